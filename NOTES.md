@@ -1,0 +1,21 @@
+# Notes
+
+## Open questions about the spec
+- **How does a pretend yarn break, and what's "its place"?** A caller breaks it, at once or after
+  some more loops. The machine stops at that very needle, and mending the yarn finishes the pass. A
+  pass is still accepted or refused as a whole, before its first needle moves.
+- **How far can loops stretch?** The caller says so for each yarn, in needle widths. A strand can
+  span that much more than when it was laid, and one more for each stitch since knitted on either end.
+- **What snags?** A float that jumps more than 8 needles, a transfer across the yarn that trails from
+  a feeder, and two needles that transfer into each other.
+- **What would drop stitches?** Knitting on an empty needle, a transfer past the end of the other
+  bed, and a fifth loop on one needle.
+- **Who may use a machine?** The spec has no accounts, so anyone who can reach the port may.
+
+## Rules that must always hold
+1. No loop goes missing. Each is on one needle, held by a later stitch, or dropped because I asked.
+2. A pass is accepted or refused as a whole. A refused one leaves my machine as it was.
+3. The beds never shift farther than the loops joining them can stretch.
+4. I never have to fetch the carriage or a feeder myself, and no empty pass is wasted.
+5. A yarn break doesn't change my fabric. Once it's mended, no needle is missed or worked twice.
+6. Once I'm told that a pass is done, it stays done, even if the server crashes.
