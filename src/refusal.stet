@@ -1,6 +1,15 @@
 // Why a request was refused. A refused request changes nothing.
+import ./needles { Needle }
 
-pub type Refusal = unknown_command | malformed(expected: Text) | name_taken | too_many_machines
+pub type Refusal =
+  | unknown_command
+  | malformed(expected: Text)
+  | name_taken
+  | too_many_machines
+  | no_needle(Needle)
+  | empty_needle(Needle)
+  | overfull(Needle)
+  | nothing_facing(Needle)
 
 // Returns a word for programs to match, followed by an explanation for people.
 pub fn Refusal.describe(self) -> Text {
@@ -9,5 +18,9 @@ pub fn Refusal.describe(self) -> Text {
     :malformed(expected) => "syntax expected {expected}"
     :name_taken => "exists a machine already has that name"
     :too_many_machines => "full the server has no room for another machine"
+    :no_needle(needle) => "needle {needle} is past the end of the bed"
+    :empty_needle(needle) => "drop {needle} has no loop to knit through, so tuck on it first"
+    :overfull(needle) => "drop {needle} would have more loops than its hook can hold"
+    :nothing_facing(needle) => "drop no needle faces {needle}"
   }
 }
