@@ -1,6 +1,8 @@
-// The two needle beds, and every loop that hangs on them. Other modules can't write these fields.
+// The two needle beds, the loops that hang on them and the strands between those loops. Other
+// modules can't write these fields.
 import ./needles { Needle, Number, Rack }
 import ./refusal { Refusal }
+import ./strands { Strand, Stretch }
 
 pub const max_loops_per_needle = 4
 
@@ -13,12 +15,16 @@ pub type Beds {
   pub readonly width: Number,
   pub readonly rack: Rack = 0,
   pub readonly loops: List<Loop> = [],  // The loops that are on needles, oldest first.
+  pub readonly strands: List<Strand> = [],
   pub readonly made: Size = 0,
   pub readonly held: Size = 0,
   pub readonly dropped: Size = 0,
 }
   // Every loop that was ever made is on a needle, held by a later stitch or dropped.
   claim @made == @loops.size + @held + @dropped
+
+  // The beds are never farther apart than the yarn between them can stretch.
+  claim every strand in @strands { strand.span(@rack) <= strand.reach }
 
 pub fn Beds.new(width: Number) -> Beds { Beds { width } }
 
@@ -46,6 +52,7 @@ pub fn Beds.knit(edit self, needle: Needle) -> List<Loop> {
   if held.is_empty() { fail Refusal.empty_needle(needle) }
   @loops.retain(it => it.needle != needle)
   @held += held.size
+  @strands = @strands.filter_map(it => it.after_knit(needle))
   @add_loop(needle)
   held
 }
@@ -61,6 +68,7 @@ pub fn Beds.drop(edit self, needle: Needle) -> List<Loop> {
   dropped = @loops_on(needle)
   @loops.retain(it => it.needle != needle)
   @dropped += dropped.size
+  @strands.retain(it => not it.ends_at(needle))
   dropped
 }
 
@@ -70,5 +78,25 @@ pub fn Beds.transfer(edit self, from: Needle) -> Needle {
   to = from.facing(@rack, @width) else fail Refusal.nothing_facing(from)
   if @count_on(from) + @count_on(to) > max_loops_per_needle { fail Refusal.overfull(to) }
   @loops = @loops.map(it => if it.needle == from { Loop { ..it, needle: to } } else { it })
+  @strands = @strands.filter_map(it => it.after_transfer(from, to))
   to
+}
+
+// Records the yarn that a feeder has just laid from one needle's loop to another's.
+pub fn Beds.join(edit self, from: Needle, to: Needle, stretch: Stretch) {
+  if from == to { return }
+  laid = Strand { from, to, reach: needles.distance(from, to, @rack) + stretch }
+
+  // An older, looser strand between the same needles could never be the first to tear.
+  @strands.retain(it => not (it.ends_at(from) and it.ends_at(to) and it.reach >= laid.reach))
+  @strands.push(laid)
+}
+
+// Slides the back bed.
+pub fn Beds.shift(edit self, rack: Rack) {
+  if @strands.first_where(it => it.span(rack) > it.reach) is some(tight) {
+    fail Refusal.overstretched(tight.from, tight.to, tight.span(rack), tight.reach)
+  }
+
+  @rack = rack
 }

@@ -49,3 +49,63 @@ test "no needle past the end of the bed can work" {
   expect beds.transfer(back(11)) fails :no_needle(_)
   expect beds.drop(back(11)) fails :no_needle(_)
 }
+
+// One strand, laid over 1 needle width, can reach over 3.
+fn joined(from: Needle, to: Needle) -> Beds {
+  var beds = tucked_on([from, to])
+  beds.join(from, to, 2)
+  beds
+}
+
+fn Beds.allowed_racks(self) -> List<Int> {
+  var allowed = List<Int>()
+  for rack in -8..=8 {
+    var trial = copy self
+    trial.shift(rack) catch _ { continue }
+    allowed.push(rack)
+  }
+
+  allowed
+}
+
+test "a strand between the beds limits the shift both ways" {
+  var beds = joined(front(4), back(5))
+  expect beds.allowed_racks() == [-4, -3, -2, -1, 0, 1, 2]
+  expect beds.shift(3) fails :overstretched(_, _, 4, 3)
+  expect beds.rack == 0
+}
+
+test "a strand on one bed limits nothing until one end is transferred" {
+  var beds = joined(front(4), front(5))
+  expect beds.allowed_racks().size == 17
+  _ = beds.transfer(front(5))
+  expect beds.allowed_racks() == [-4, -3, -2, -1, 0, 1, 2]
+}
+
+test "a strand in the fabric still joins the beds, with more give for each row" {
+  var beds = joined(front(4), back(5))
+  _ = beds.knit(front(4))
+  expect beds.allowed_racks().last() == 3
+  _ = beds.knit(back(5))
+  expect beds.allowed_racks().last() == 4
+}
+
+test "dropping either end frees the beds" {
+  var beds = joined(front(4), back(5))
+  _ = beds.drop(each(front(4), back(5)))
+  expect beds.allowed_racks().size == 17
+}
+
+test "of two strands between the same needles, the tighter one counts" {
+  var beds = joined(front(4), back(5))
+  beds.join(back(5), front(4), 6)
+  expect beds.allowed_racks().last() == 2
+  beds.join(back(5), front(4), 0)
+  expect beds.allowed_racks().last() == 0
+}
+
+test "strands don't pile up as the fabric grows" {
+  var beds = joined(front(4), back(5))
+  for _ in 0..600 { _ = beds.knit(front(4)) }
+  expect beds.strands.is_empty()
+}

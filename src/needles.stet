@@ -30,6 +30,8 @@ pub fn Needle.column(self, rack: Rack) -> Column {
   }
 }
 
+pub fn distance(a: Needle, b: Needle, rack: Rack) -> Int { (a.column(rack) - b.column(rack)).abs() }
+
 // Returns the needle across from this one, or none if the other bed doesn't reach that far.
 pub fn Needle.facing(self, rack: Rack, width: Number) -> Needle? {
   claim if result is some(other) {

@@ -10,6 +10,7 @@ pub type Refusal =
   | empty_needle(Needle)
   | overfull(Needle)
   | nothing_facing(Needle)
+  | overstretched(from: Needle, to: Needle, span: Int, reach: Int)
 
 // Returns a word for programs to match, followed by an explanation for people.
 pub fn Refusal.describe(self) -> Text {
@@ -22,5 +23,7 @@ pub fn Refusal.describe(self) -> Text {
     :empty_needle(needle) => "drop {needle} has no loop to knit through, so tuck on it first"
     :overfull(needle) => "drop {needle} would have more loops than its hook can hold"
     :nothing_facing(needle) => "drop no needle faces {needle}"
+    :overstretched(from, to, span, reach) =>
+      "stretch the yarn from {from} to {to} would span {span} needles, and can span {reach}"
   }
 }
