@@ -1,4 +1,5 @@
 // Why a request was refused. A refused request changes nothing.
+import ./feeders { FeederNumber }
 import ./needles { Needle }
 
 pub type Refusal =
@@ -11,6 +12,11 @@ pub type Refusal =
   | overfull(Needle)
   | nothing_facing(Needle)
   | overstretched(from: Needle, to: Needle, span: Int, reach: Int)
+  | long_float(from: Needle, to: Needle)
+  | head_on(from: Needle, to: Needle)
+  | trailing_yarn(Needle, FeederNumber)
+  | threaded(FeederNumber)
+  | unthreaded(FeederNumber)
 
 // Returns a word for programs to match, followed by an explanation for people.
 pub fn Refusal.describe(self) -> Text {
@@ -25,5 +31,11 @@ pub fn Refusal.describe(self) -> Text {
     :nothing_facing(needle) => "drop no needle faces {needle}"
     :overstretched(from, to, span, reach) =>
       "stretch the yarn from {from} to {to} would span {span} needles, and can span {reach}"
+    :long_float(from, to) =>
+      "snag the yarn from {from} to {to} would float past more than {feeders.max_float} needles"
+    :head_on(from, to) => "snag {from} and {to} would transfer into each other"
+    :trailing_yarn(needle, feeder) => "snag {needle} would catch the yarn from feeder {feeder}"
+    :threaded(feeder) => "yarn feeder {feeder} already has yarn"
+    :unthreaded(feeder) => "yarn feeder {feeder} has no yarn"
   }
 }

@@ -1,0 +1,25 @@
+// The record of what a pass did. A machine's courses, in order, describe all of its fabric.
+import ./beds { Loop, LoopId }
+import ./carriage { Side }
+import ./feeders { FeederNumber }
+import ./names { Name }
+import ./needles { Needle, Rack }
+
+pub data Course {
+  toward: Side,
+  rack: Rack,
+  empty_passes: Size = 0,  // How many were added before it.
+  yarn: Yarn? = none,
+  marks: List<Mark>,  // In the order that the carriage reached them.
+}
+
+pub data Yarn { feeder: FeederNumber, name: Name }
+
+pub data Mark { needle: Needle, effect: Effect }
+
+pub type Effect =
+  | knit(made: LoopId, held: List<Loop>)
+  | tuck(made: LoopId, was_empty: Bool)
+  | skip
+  | transfer(to: Needle)
+  | drop(dropped: List<Loop>)

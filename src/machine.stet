@@ -1,0 +1,158 @@
+// The beds, the carriage and the feeders, and what each step of a pattern does to them.
+import ./beds { Beds }
+import ./carriage { Side }
+import ./courses { Course, Effect, Mark, Yarn }
+import ./feeders { Feeder, FeederNumber }
+import ./needles { Needle, Number, Rack }
+import ./refusal { Refusal }
+import ./steps { Action, Step, Work, YarnPass }
+
+pub type Machine {
+  pub readonly beds: Beds,
+  pub readonly carriage: Side = :left,
+  pub readonly feeders: Map<FeederNumber, Feeder> = Map(),
+}
+
+pub fn Machine.new(width: Number) -> Machine { Machine { beds: Beds(width) } }
+
+// Returns the machine as the step would leave it, and the course if the step is a pass. The work is
+// done on a copy, so a step that's refused partway leaves no trace.
+pub fn Machine.after(self, step: Step) -> (Machine, Course?) {
+  var next = copy self
+  match step {
+    :thread(number, yarn, stretch) => {
+      if @feeders.has(number) { fail Refusal.threaded(number) }
+      next.feeders[number] = Feeder { yarn, stretch }
+    }
+    :cut(number) => {
+      if next.feeders.swap_remove(number) is none { fail Refusal.unthreaded(number) }
+    }
+    :shift(rack) => next.beds.shift(rack)
+    :pass(rack, work) => {
+      if rack is some(position) { next.beds.shift(position) }
+      course = next.run_pass(work)
+      return (next, course)
+    }
+  }
+
+  (next, none)
+}
+
+// A transfer or a drop needs no feeder, so it starts from wherever the carriage is.
+fn Machine.run_pass(edit self, work: Work) -> Course {
+  course = match work {
+    :yarn(pass) => @lay_yarn(pass)
+    :transfer(chosen) => @transfer(chosen, @carriage.opposite())
+    :drop(chosen) => @drop(chosen, @carriage.opposite())
+  }
+
+  @carriage = course.toward
+  course
+}
+
+// Within a column, the front needle is a little to the left of the back one.
+fn in_travel_order(chosen: [Needle], toward: Side, rack: Rack) -> List<Needle> {
+  rightward = chosen.sorted_by(needle => (needle.column(rack), Int(needle.bed)))
+  if toward is :right { rightward } else { rightward.reversed() }
+}
+
+// ## Passes with yarn
+
+fn Machine.lay_yarn(edit self, pass: YarnPass) -> Course {
+  YarnPass { toward, feeder: number, actions } = pass
+  edit feeder = @feeders.get(number) else fail Refusal.unthreaded(number)
+  rack = @beds.rack
+  route = in_travel_order(actions.keys(), toward, rack)
+  is_feeder_ready = route.all(needle => feeder.is_ready_for(toward, needle.column(rack)))
+
+  var marks = List<Mark>()
+  for needle in route {
+    effect = work_needle(edit @beds, edit feeder, needle, actions[needle])
+    feeder.move_past(toward, needle.column(rack))
+    marks.push(Mark { needle, effect })
+  }
+
+  Course {
+    toward,
+    rack,
+    empty_passes: carriage.empty_passes(@carriage, toward, is_feeder_ready),
+    yarn: Yarn { feeder: number, name: feeder.yarn },
+    marks,
+  }
+}
+
+fn work_needle(edit beds: Beds, edit feeder: Feeder, needle: Needle, action: Action) -> Effect {
+  match action {
+    :skip => {
+      beds.check_has(needle)
+      :skip
+    }
+    :knit => {
+      held = beds.knit(needle)
+      draw_yarn(edit beds, edit feeder, needle)
+      :knit(beds.made, held)
+    }
+    :tuck => {
+      was_empty = beds.count_on(needle) == 0
+      beds.tuck(needle)
+      draw_yarn(edit beds, edit feeder, needle)
+      :tuck(beds.made, was_empty)
+    }
+  }
+}
+
+// Runs the feeder's yarn from its previous loop to the new one on this needle.
+fn draw_yarn(edit beds: Beds, edit feeder: Feeder, needle: Needle) {
+  if feeder.anchor is some(anchor) {
+    needles_passed = needles.distance(anchor, needle, beds.rack) - 1
+    if needles_passed > feeders.max_float { fail Refusal.long_float(anchor, needle) }
+    beds.join(anchor, needle, feeder.stretch)
+  }
+
+  feeder.anchor = needle
+}
+
+// ## Passes without yarn
+
+fn Machine.transfer(edit self, chosen: Set<Needle>, toward: Side) -> Course {
+  var marks = List<Mark>()
+  for from in in_travel_order(chosen.keys(), toward, @beds.rack) {
+    @check_gap_is_clear(from, chosen)
+    to = @beds.transfer(from)
+    @move_anchors(from, to)
+    marks.push(Mark { needle: from, effect: :transfer(to) })
+  }
+
+  Course { toward, rack: @beds.rack, marks }
+}
+
+// A needle that transfers reaches across the gap between the beds, and would catch anything there.
+fn Machine.check_gap_is_clear(self, from: Needle, chosen: Set<Needle>) {
+  @beds.check_has(from)
+  if from.facing(@beds.rack, @beds.width) is some(to) and chosen.has(to) {
+    fail Refusal.head_on(from, to)
+  }
+
+  for number, feeder in @feeders {
+    if feeder.trails_across(from.column(@beds.rack), @beds.rack) {
+      fail Refusal.trailing_yarn(from, number)
+    }
+  }
+}
+
+fn Machine.drop(edit self, chosen: Set<Needle>, toward: Side) -> Course {
+  var marks = List<Mark>()
+  for needle in in_travel_order(chosen.keys(), toward, @beds.rack) {
+    dropped = @beds.drop(needle)
+    @move_anchors(needle, none)
+    marks.push(Mark { needle, effect: :drop(dropped) })
+  }
+
+  Course { toward, rack: @beds.rack, marks }
+}
+
+fn Machine.move_anchors(edit self, from: Needle, to: Needle?) {
+  for _, edit feeder in @feeders {
+    if feeder.anchor == from { feeder.anchor = to }
+  }
+}
