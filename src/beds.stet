@@ -1,5 +1,6 @@
 // The two needle beds, the loops that hang on them and the strands between those loops. Other
 // modules can't write these fields.
+import bytes { Bytes }
 import ./needles { Needle, Number, Rack }
 import ./refusal { Refusal }
 import ./strands { Strand, Stretch }
@@ -25,6 +26,8 @@ pub type Beds {
 
   // The beds are never farther apart than the yarn between them can stretch.
   claim every strand in @strands { strand.span(@rack) <= strand.reach }
+
+pub Beds is Bytes
 
 pub fn Beds.new(width: Number) -> Beds { Beds { width } }
 

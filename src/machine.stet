@@ -1,4 +1,5 @@
 // The beds, the carriage and the feeders, and what each step of a pattern does to them.
+import bytes { Bytes }
 import ./beds { Beds }
 import ./carriage { Side }
 import ./courses { Course, Effect, Mark, Yarn }
@@ -12,6 +13,8 @@ pub type Machine {
   pub readonly carriage: Side = :left,
   pub readonly feeders: Map<FeederNumber, Feeder> = Map(),
 }
+
+pub Machine is Bytes
 
 pub fn Machine.new(width: Number) -> Machine { Machine { beds: Beds(width) } }
 

@@ -1,4 +1,5 @@
 // Where things are on the two beds. Distances are in needle widths.
+import bytes { Bytes }
 
 pub const max_width = 500
 pub const max_rack = 8
@@ -18,6 +19,8 @@ pub table Bed | letter: Str {
 }
 
 pub data Needle { bed: Bed, number: Number }
+
+pub Needle is Bytes
 
 pub Needle is Shown {
   fn text(self) -> Text { "{@bed.letter}{@number}" }

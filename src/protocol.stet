@@ -1,37 +1,60 @@
 // Parses a line into a request. README.md lists the commands.
+import ./carriage { Side }
 import ./names { Name }
 import ./needles { Number }
 import ./refusal { Refusal }
+import ./steps { Step, Work, YarnPass }
+import ./words
+
+const default_stretch = 2
 
 pub type Request = command(machine: Name, command: Command)
 
-pub type Command = create(width: Number)
+pub type Command = create(width: Number) | step(Step)
 
 table Verb | usage: Str {
   new      | "NEW machine needles"
+  thread   | "THREAD machine feeder yarn [stretch]"
+  cut      | "CUT machine feeder"
+  rack     | "RACK machine position"
+  pass     | "PASS machine [rack position] left|right feeder action needles ..."
+  transfer | "TRANSFER machine [rack position] needles ..."
+  drop     | "DROP machine [rack position] needles ..."
 }
 
 pub fn parse(line: [u8]) -> Request {
-  words = (line.utf8() else fail Refusal.unknown_command).words().list()
-  first = words.first() else fail Refusal.unknown_command
+  all = (line.utf8() else fail Refusal.unknown_command).words().list()
+  first = all.first() else fail Refusal.unknown_command
   verb = Verb.from_name(first.lower_ascii()) else fail Refusal.unknown_command
-  match (verb, words[1..]) {
-    (:new, [name, width]) => :command(parse_name(name), :create(parse_number(width)))
-    else => fail Refusal.malformed(verb.usage)
+  name = words.name(all.get(1) else fail Refusal.malformed(verb.usage))
+  match (verb, all[2..]) {
+    (:new, [width]) => :command(name, :create(words.number(width)))
+    else => :command(name, :step(parse_step(verb, all[2..])))
   }
 }
 
-fn parse_name(word: Str) -> Name {
-  Name.of(word) else fail Refusal.malformed("a name of up to {names.max_size} of a-z, 0-9 and -")
+fn parse_step(verb: Verb, args: [Str]) -> Step {
+  match (verb, args) {
+    (:thread, [feeder, yarn]) => :thread(words.feeder(feeder), words.name(yarn), default_stretch)
+    (:thread, [feeder, yarn, stretch]) =>
+      :thread(words.feeder(feeder), words.name(yarn), words.stretch(stretch))
+    (:cut, [feeder]) => :cut(words.feeder(feeder))
+    (:rack, [position]) => :shift(words.rack(position))
+    (:pass | :transfer | :drop, ["rack", position, ..]) =>
+      :pass(words.rack(position), parse_work(verb, args[2..]))
+    else => :pass(none, parse_work(verb, args))
+  }
 }
 
-fn parse_in_range(word: Str, what: Str, low: Int, high: Int) -> Int {
-  claim if succeeds { low <= result <= high }
-
-  if word.to_int() is some(number) and low <= number <= high { return number }
-  fail Refusal.malformed("{what} from {low} to {high}")
-}
-
-fn parse_number(word: Str) -> Number {
-  parse_in_range(word, "a needle number", 1, needles.max_width)
+fn parse_work(verb: Verb, args: [Str]) -> Work {
+  match (verb, args) {
+    (:pass, [side, feeder, _, ..]) => :yarn(YarnPass {
+      toward: Side.from_name(side) else fail Refusal.malformed("left or right"),
+      feeder: words.feeder(feeder),
+      actions: words.actions(args[2..]),
+    })
+    (:transfer, _) => :transfer(words.needle_set(args))
+    (:drop, _) => :drop(words.needle_set(args))
+    else => fail Refusal.malformed(verb.usage)
+  }
 }

@@ -5,8 +5,11 @@ import ./needles { Needle }
 pub type Refusal =
   | unknown_command
   | malformed(expected: Text)
+  | named_twice(Needle)
+  | no_machine
   | name_taken
   | too_many_machines
+  | pattern_too_long
   | no_needle(Needle)
   | empty_needle(Needle)
   | overfull(Needle)
@@ -23,8 +26,11 @@ pub fn Refusal.describe(self) -> Text {
   match self {
     :unknown_command => "unknown there's no such command"
     :malformed(expected) => "syntax expected {expected}"
+    :named_twice(needle) => "syntax {needle} is named twice"
+    :no_machine => "missing there's no such machine"
     :name_taken => "exists a machine already has that name"
     :too_many_machines => "full the server has no room for another machine"
+    :pattern_too_long => "full this machine has no room for more of its pattern"
     :no_needle(needle) => "needle {needle} is past the end of the bed"
     :empty_needle(needle) => "drop {needle} has no loop to knit through, so tuck on it first"
     :overfull(needle) => "drop {needle} would have more loops than its hook can hold"

@@ -1,26 +1,44 @@
 // The stored data.
 import server/saved_state
 import server/store
+import ./courses { Course }
+import ./jobs { Job }
 import ./names { Name }
 import ./needles { Number }
 import ./refusal { Refusal }
+import ./steps { Step }
 
 const max_machines = 1_000
 
-data Machine { width: Number }
-
-pub type State { machines: store.Table<Name, Machine> = store.Table(max_rows: max_machines) }
+// A course's key has the number of its step. Courses are apart from their job so that a pass
+// doesn't have to save the whole fabric again.
+pub type State {
+  jobs: store.Table<Name, Job> = store.Table(max_rows: max_machines),
+  courses: store.Table<(Name, Int), Course> = store.Table(),
+}
 
 pub State is store.Tables
 
 pub const database = saved_state.Database<State>.new()
 
+pub fn State.new() -> State { State {} }
+
 pub State is saved_state.Stored {
   fn rules(_before: State, _after: State, edit _tx: saved_state.Tx) {}
 }
 
+pub fn State.job(self, name: Name) -> Job { @jobs.get(name) else fail Refusal.no_machine }
+
 pub fn State.create(edit self, name: Name, width: Number) {
-  if @machines.has(name) { fail Refusal.name_taken }
-  if @machines.size() >= max_machines { fail Refusal.too_many_machines }
-  @machines.insert(name, Machine { width })
+  if @jobs.has(name) { fail Refusal.name_taken }
+  if @jobs.size() >= max_machines { fail Refusal.too_many_machines }
+  @jobs.insert(name, Job(width))
+}
+
+// Returns the course if the step is a pass.
+pub fn State.take_step(edit self, name: Name, step: Step) -> Course? {
+  edit job = @jobs.get_to_edit(name) else fail Refusal.no_machine
+  course = try job.take_step(step)
+  @courses.insert((name, job.steps), course)
+  course
 }
