@@ -10,6 +10,10 @@ pub fn run(edit state: State, name: Name, command: Command) -> Text {
       state.create(name, width)
       "OK"
     }
+    :delete => {
+      state.delete(name)
+      "OK"
+    }
     :step(step) => {
       course = state.take_step(name, step)
       added = if course is some(pass) { " empty-passes {pass.empty_passes}" } else { "" }

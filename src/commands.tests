@@ -1,34 +1,23 @@
-fn State.send(edit self, line: Str) -> Text {
-  match protocol.parse(line) {
-    :command(name, command) => run(edit self, name, command)
-  } catch refusal {
-    "ERR {refusal.describe()}"
-  }
-}
+import ./helpers { send, state_after }
 
 // Four stitches on the front bed, with the carriage and the feeder at the left.
 fn swatch() -> State {
-  var state = State.new()
-  expect state.send("NEW s 12") == "OK"
-  expect state.send("THREAD s 1 red") == "OK step 1"
-  expect state.send("PASS s right 1 tuck f1-4") == "OK step 2 empty-passes 0"
-  expect state.send("PASS s left 1 knit f1-4") == "OK step 3 empty-passes 0"
-  state
+  state_after(["NEW s 12", "THREAD s 1 red", "PASS s right 1 tuck f1-4", "PASS s left 1 knit f1-4"])
 }
 
 test "a cable crosses in wool, but not in a yarn with less stretch" {
   var state = swatch()
-  expect state.send("CUT s 1") == "OK step 4"
+  expect send(edit state, "CUT s 1") == "OK step 4"
   stretch = each(1, 2)
-  expect state.send("THREAD s 1 blue {stretch}") == "OK step 5"
-  expect state.send("PASS s right 1 tuck f5-6 knit f1-4") == "OK step 6 empty-passes 0"
-  expect state.send("TRANSFER s f2-5") == "OK step 7 empty-passes 0"
-  reply = state.send("TRANSFER s rack 2 b2-3")
+  expect send(edit state, "THREAD s 1 blue {stretch}") == "OK step 5"
+  expect send(edit state, "PASS s right 1 tuck f5-6 knit f1-4") == "OK step 6 empty-passes 0"
+  expect send(edit state, "TRANSFER s f2-5") == "OK step 7 empty-passes 0"
+  reply = send(edit state, "TRANSFER s rack 2 b2-3")
   if stretch == 1 {
     expect reply == "ERR stretch the yarn from f1 to b2 would span 3 needles, and can span 2"
   } else {
     expect reply == "OK step 8 empty-passes 0"
-    expect state.send("TRANSFER s rack -2 b4-5") == "OK step 9 empty-passes 0"
+    expect send(edit state, "TRANSFER s rack -2 b4-5") == "OK step 9 empty-passes 0"
   }
 }
 
@@ -53,6 +42,6 @@ test "a refused pass says why, and changes nothing" {
     ("CUT s", "syntax expected CUT machine feeder"),
     ("RACK t 1", "missing there's no such machine"),
   )
-  expect state.send(line) == "ERR {reply}"
+  expect send(edit state, line) == "ERR {reply}"
   expect state.job("s") == before
 }

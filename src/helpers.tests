@@ -1,5 +1,32 @@
 // Shorthand that several files of tests share.
+import ./commands
 import ./needles { Needle, Number }
+import ./protocol
+import ./queries
+import ./state { State }
 
 pub fn front(number: Number) -> Needle { Needle { bed: :front, number } }
 pub fn back(number: Number) -> Needle { Needle { bed: :back, number } }
+
+// Returns the reply that a server with this state would give.
+pub fn send(edit state: State, line: Str) -> Text {
+  respond(edit state, line) catch refusal { "ERR {refusal.describe()}" }
+}
+
+fn respond(edit state: State, line: Str) -> Text {
+  match protocol.parse(line) {
+    :query(query) => queries.run(state, query)
+    :command(name, command) => commands.run(edit state, name, command)
+  }
+}
+
+// Every line has to be accepted.
+pub fn state_after(lines: [Str]) -> State {
+  var state = State.new()
+  for line in lines {
+    reply = send(edit state, line)
+    if reply.starts_with("ERR") { panic("{line}: {reply}") }
+  }
+
+  state
+}

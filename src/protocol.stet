@@ -8,12 +8,19 @@ import ./words
 
 const default_stretch = 2
 
-pub type Request = command(machine: Name, command: Command)
+pub type Request = query(Query) | command(machine: Name, command: Command)
 
-pub type Command = create(width: Number) | step(Step)
+pub type Query = list | status(Name) | needles(Name) | course(Name, step: Int)
+
+pub type Command = create(width: Number) | delete | step(Step)
 
 table Verb | usage: Str {
   new      | "NEW machine needles"
+  delete   | "DELETE machine"
+  list     | "LIST"
+  status   | "STATUS machine"
+  needles  | "NEEDLES machine"
+  course   | "COURSE machine step"
   thread   | "THREAD machine feeder yarn [stretch]"
   cut      | "CUT machine feeder"
   rack     | "RACK machine position"
@@ -26,9 +33,15 @@ pub fn parse(line: [u8]) -> Request {
   all = (line.utf8() else fail Refusal.unknown_command).words().list()
   first = all.first() else fail Refusal.unknown_command
   verb = Verb.from_name(first.lower_ascii()) else fail Refusal.unknown_command
+  if verb is :list and all.size == 1 { return :query(:list) }
+
   name = words.name(all.get(1) else fail Refusal.malformed(verb.usage))
   match (verb, all[2..]) {
     (:new, [width]) => :command(name, :create(words.number(width)))
+    (:delete, []) => :command(name, :delete)
+    (:status, []) => :query(:status(name))
+    (:needles, []) => :query(:needles(name))
+    (:course, [step]) => :query(:course(name, words.step_number(step)))
     else => :command(name, :step(parse_step(verb, all[2..])))
   }
 }

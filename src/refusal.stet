@@ -7,6 +7,7 @@ pub type Refusal =
   | malformed(expected: Text)
   | named_twice(Needle)
   | no_machine
+  | no_course
   | name_taken
   | too_many_machines
   | pattern_too_long
@@ -28,6 +29,7 @@ pub fn Refusal.describe(self) -> Text {
     :malformed(expected) => "syntax expected {expected}"
     :named_twice(needle) => "syntax {needle} is named twice"
     :no_machine => "missing there's no such machine"
+    :no_course => "missing there's no pass at that step"
     :name_taken => "exists a machine already has that name"
     :too_many_machines => "full the server has no room for another machine"
     :pattern_too_long => "full this machine has no room for more of its pattern"

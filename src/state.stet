@@ -29,10 +29,23 @@ pub State is saved_state.Stored {
 
 pub fn State.job(self, name: Name) -> Job { @jobs.get(name) else fail Refusal.no_machine }
 
+pub fn State.machine_names(self) -> List<Name> { @jobs.all().keys() }
+
+pub fn State.course(self, name: Name, step: Int) -> Course {
+  if not @jobs.has(name) { fail Refusal.no_machine }
+  @courses.get((name, step)) else fail Refusal.no_course
+}
+
 pub fn State.create(edit self, name: Name, width: Number) {
   if @jobs.has(name) { fail Refusal.name_taken }
   if @jobs.size() >= max_machines { fail Refusal.too_many_machines }
   @jobs.insert(name, Job(width))
+}
+
+pub fn State.delete(edit self, name: Name) {
+  if not @jobs.has(name) { fail Refusal.no_machine }
+  @jobs.remove(name)
+  _ = @courses.remove_range(:under(name))
 }
 
 // Returns the course if the step is a pass.

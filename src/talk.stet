@@ -5,6 +5,7 @@ import server/listener
 import server/rules
 import ./commands
 import ./protocol
+import ./queries
 import ./refusal { Refusal }
 import ./state { database }
 
@@ -40,6 +41,7 @@ pub fn handle_connection(edit connection: listener.Connection) {
 
 fn respond(line: [u8]) -> Text {
   match protocol.parse(line) {
+    :query(query) => queries.run(database.state(), query)
     :command(name, command) =>
       database.change(rules.no_caller(), (state, _) => commands.run(edit state, name, command))
   }

@@ -25,6 +25,10 @@ pub fn rack(word: Str) -> Rack {
   in_range(word, "a rack", -needles.max_rack, needles.max_rack)
 }
 
+pub fn step_number(word: Str) -> Int {
+  word.parse_digits(10) else fail Refusal.malformed("the number of a step")
+}
+
 // Reads "f3", or a range such as "b1-10", or every other needle in it as "b1-10/2".
 fn needle_range(word: Str) -> List<Needle> {
   bed = Bed.all.first_where(it => word.starts_with(it.letter))

@@ -1,0 +1,77 @@
+// The commands that only read. Each reply is a listing: "OK n", and then n lines.
+import ./beds { Beds, Loop }
+import ./courses { Course, Mark }
+import ./feeders { Feeder }
+import ./jobs { Job }
+import ./needles { Bed, Needle }
+import ./protocol { Query }
+import ./state { State }
+
+pub fn run(state: State, query: Query) -> Text {
+  lines = match query {
+    :list => state.machine_names().map(name => "{name}")
+    :status(name) => status_lines(state.job(name))
+    :needles(name) => needle_lines(state.job(name).machine.beds)
+    :course(name, step) => course_lines(state.course(name, step))
+  }
+
+  var reply = "OK {lines.size}"
+  for line in lines { reply.add("\n{line}") }
+  reply
+}
+
+fn status_lines(job: Job) -> List<Text> {
+  beds = job.machine.beds
+  var lines: List<Text> = [
+    "step {job.steps}",
+    "needles {beds.width}",
+    "rack {beds.rack}",
+    "carriage {job.machine.carriage.name}",
+    "loops {beds.made} on-needles {beds.loops.size} held {beds.held} dropped {beds.dropped}",
+  ]
+  for number in job.machine.feeders.keys().sorted() {
+    lines.push("feeder {number} {describe_feeder(job.machine.feeders[number])}")
+  }
+
+  lines
+}
+
+fn describe_feeder(feeder: Feeder) -> Text {
+  anchor = if feeder.anchor is some(needle) { " from {needle}" } else { "" }
+  "{feeder.yarn} stretch {feeder.stretch} after-column {feeder.after_column}{anchor}"
+}
+
+fn needle_lines(beds: Beds) -> List<Text> {
+  var lines = List<Text>()
+  for bed in Bed.all {
+    for number in 1..=beds.width {
+      needle = Needle { bed, number }
+      loops = beds.loops_on(needle)
+      if not loops.is_empty() { lines.push("{needle}{ids(loops)}") }
+    }
+  }
+
+  lines
+}
+
+fn course_lines(course: Course) -> List<Text> {
+  yarn = if course.yarn is some(it) { " feeder {it.feeder} {it.name}" } else { "" }
+  var lines: List<Text> = [
+    "toward {course.toward.name} rack {course.rack} empty-passes {course.empty_passes}{yarn}",
+  ]
+  lines.append(course.marks.map(mark => describe_mark(mark)))
+  lines
+}
+
+fn describe_mark(mark: Mark) -> Text {
+  match mark.effect {
+    :knit(made, held) => "{mark.needle} knit {made} holds{ids(held)}"
+    :tuck(made, _) => "{mark.needle} tuck {made}"
+    :skip => "{mark.needle} skip"
+    :transfer(to) => "{mark.needle} transfer {to}"
+    :drop(dropped) => "{mark.needle} drop{ids(dropped)}"
+  }
+}
+
+// Each id has a space before it.
+fn ids(loops: [Loop]) -> Text { loops.map(it => " {it.id}").join("") }

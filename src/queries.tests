@@ -1,0 +1,60 @@
+import ./helpers { send, state_after }
+
+fn swatch() -> State {
+  state_after([
+    "NEW s 12",
+    "THREAD s 2 red",
+    "THREAD s 1 blue 4",
+    "PASS s right 2 tuck f1-3",
+    "TRANSFER s f1",
+    "PASS s rack 1 left 2 tuck f3 skip f2 knit b1",
+    "DROP s f3",
+  ])
+}
+
+test "STATUS accounts for every loop and feeder" {
+  var state = swatch()
+  expect send(edit state, "STATUS s") == """
+    OK 7
+    step 6
+    needles 12
+    rack 1
+    carriage right
+    loops 5 on-needles 2 held 1 dropped 2
+    feeder 1 blue stretch 4 after-column 0
+    feeder 2 red stretch 2 after-column 1 from b1
+    """
+}
+
+test "NEEDLES lists the loops on each needle that has any" {
+  var state = swatch()
+  _ = send(edit state, "TRANSFER s b1")
+  expect send(edit state, "NEEDLES s") == "OK 1\nf2 2 5"
+}
+
+test "COURSE says what a pass did with each loop" {
+  var state = swatch()
+  expect send(edit state, "COURSE s 4") == "OK 2\ntoward left rack 0 empty-passes 0\nf1 transfer b1"
+  expect send(edit state, "COURSE s 5") == """
+    OK 4
+    toward left rack 1 empty-passes 1 feeder 2 red
+    f3 tuck 4
+    b1 knit 5 holds 1
+    f2 skip
+    """
+  expect send(edit state, "COURSE s 6") == "OK 2\ntoward right rack 1 empty-passes 0\nf3 drop 3 4"
+  expect send(edit state, "COURSE s {each(1, 7)}") == "ERR missing there's no pass at that step"
+}
+
+test "DELETE removes a machine with its fabric, and leaves the others" {
+  var state = swatch()
+  for line in ["NEW s2 5", "DROP s2 f1"] { _ = send(edit state, line) }
+  expect send(edit state, "LIST") == "OK 2\ns\ns2"
+  expect send(edit state, "DELETE s") == "OK"
+  expect send(edit state, "DELETE s") == "ERR missing there's no such machine"
+  expect send(edit state, "LIST") == "OK 1\ns2"
+  expect send(edit state, "COURSE s2 1").starts_with("OK")
+
+  expect send(edit state, "NEW s 5") == "OK"
+  expect send(edit state, "COURSE s 3") == "ERR missing there's no pass at that step"
+}
