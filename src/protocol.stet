@@ -10,7 +10,12 @@ const default_stretch = 2
 
 pub type Request = query(Query) | command(machine: Name, command: Command)
 
-pub type Query = list | status(Name) | needles(Name) | course(Name, step: Int)
+pub type Query =
+  | list
+  | status(Name)
+  | needles(Name)
+  | course(Name, step: Int)
+  | chart(Name, first_step: Int, last_step: Int)
 
 pub type Command = create(width: Number) | delete | step(Step)
 
@@ -21,6 +26,7 @@ table Verb | usage: Str {
   status   | "STATUS machine"
   needles  | "NEEDLES machine"
   course   | "COURSE machine step"
+  chart    | "CHART machine [first-step last-step]"
   thread   | "THREAD machine feeder yarn [stretch]"
   cut      | "CUT machine feeder"
   rack     | "RACK machine position"
@@ -42,6 +48,8 @@ pub fn parse(line: [u8]) -> Request {
     (:status, []) => :query(:status(name))
     (:needles, []) => :query(:needles(name))
     (:course, [step]) => :query(:course(name, words.step_number(step)))
+    (:chart, []) => :query(:chart(name, 1, Int.max_value()))
+    (:chart, [from, to]) => :query(:chart(name, words.step_number(from), words.step_number(to)))
     else => :command(name, :step(parse_step(verb, all[2..])))
   }
 }

@@ -1,5 +1,6 @@
 // The commands that only read. Each reply is a listing: "OK n", and then n lines.
 import ./beds { Beds, Loop }
+import ./chart { Chart }
 import ./courses { Course, Mark }
 import ./feeders { Feeder }
 import ./jobs { Job }
@@ -13,11 +14,23 @@ pub fn run(state: State, query: Query) -> Text {
     :status(name) => status_lines(state.job(name))
     :needles(name) => needle_lines(state.job(name).machine.beds)
     :course(name, step) => course_lines(state.course(name, step))
+    :chart(name, first, last) => {
+      var drawing = Chart()
+      for row in state.courses_between(name, first, last) { drawing.add(row.key().1, row.value()) }
+      drawing.lines()
+    }
   }
 
   var reply = "OK {lines.size}"
   for line in lines { reply.add("\n{line}") }
   reply
+}
+
+// Roughly the most memory that `run` takes. Only a chart can be large.
+pub fn memory_needed(state: State, query: Query) -> Int {
+  :chart(name, _, _) = query else return 0
+  job = state.job(name)
+  job.steps * chart.memory_per_course(job.machine.beds.width)
 }
 
 fn status_lines(job: Job) -> List<Text> {

@@ -36,6 +36,17 @@ pub fn State.course(self, name: Name, step: Int) -> Course {
   @courses.get((name, step)) else fail Refusal.no_course
 }
 
+// Both steps are included.
+pub fn State.courses_between(
+  self,
+  name: Name,
+  first: Int,
+  last: Int,
+) -> store.Iter<(Name, Int), Course> {
+  if not @jobs.has(name) { fail Refusal.no_machine }
+  @courses.all().from((name, first)).through((name, last))
+}
+
 pub fn State.create(edit self, name: Name, width: Number) {
   if @jobs.has(name) { fail Refusal.name_taken }
   if @jobs.size() >= max_machines { fail Refusal.too_many_machines }

@@ -1,10 +1,11 @@
 // Handles one connection. A write gets its reply only once it's safely on disk.
+import cores
 import error
 import net
 import server/listener
 import server/rules
 import ./commands
-import ./protocol
+import ./protocol { Query }
 import ./queries
 import ./refusal { Refusal }
 import ./state { database }
@@ -22,12 +23,13 @@ pub fn handle_connection(edit connection: listener.Connection) {
   loop {
     connection.mark_idle()  // A shutdown doesn't wait for a connection that is between requests.
     line = connection.read_line(max_line_size)
-    reply = respond(line) catch e {
+    reply = respond(edit connection, line) catch e {
       match e {
         // The client may be speaking another protocol, so its later lines mustn't run as commands.
         Refusal(:unknown_command) =>
           return connection.send("ERR {Refusal.unknown_command.describe()}\n")
         Refusal(refusal) => "ERR {refusal.describe()}"
+        listener.EndReason(reason) => fail reason
         error.Error(failure) => {
           Log.line("can't save a change: {failure}")
           return connection.send("ERR down the change may not have been saved\n")
@@ -39,17 +41,24 @@ pub fn handle_connection(edit connection: listener.Connection) {
   }
 }
 
-fn respond(line: [u8]) -> Text {
+fn respond(edit connection: listener.Connection, line: [u8]) -> Text {
   match protocol.parse(line) {
-    :query(query) => queries.run(database.state(), query)
+    :query(query) => answer(edit connection, query)
     :command(name, command) =>
       database.change(rules.no_caller(), (state, _) => commands.run(edit state, name, command))
   }
 }
 
+// A chart of a whole garment is slow to draw and large, so it mustn't hold up other callers.
+fn answer(edit connection: listener.Connection, query: Query) -> Text {
+  connection.reserve_memory(queries.memory_needed(database.state(), query))
+  snapshot = database.state()
+  cores.compute(() => queries.run(snapshot, query)) else fail listener.EndReason.aborted
+}
+
 pub fn send_goodbye(socket: net.Conn, reason: listener.EndReason) {
   match reason {
-    :full => _ = Net.write(socket, "ERR busy the server has too many callers\n")
+    :full => _ = Net.write(socket, "ERR busy the server has no room for this caller\n")
     :too_long => _ = Net.write(socket, "ERR long a line may have {max_line_size} bytes\n")
     :draining | :idle | :stopped(_) | :closed | :aborted => {}
   }

@@ -1,0 +1,81 @@
+// Draws fabric as a stitch chart, seen from the front. It has a column for each needle number, and
+// the newest row is on top, as it hangs on the machine.
+import ./beds { Loop }
+import ./courses { Course, Mark }
+import ./needles { Bed, Needle, Number }
+
+const not_worked: u8 = '.'
+
+data Cell { number: Number, symbol: u8 }
+data Row { cells: List<Cell>, label: Text }
+
+pub type Chart { rows: List<Row> = [] }
+
+pub fn Chart.new() -> Chart { Chart {} }
+
+// Allows for a row's cells, its line and that line's copies in the reply.
+pub fn memory_per_course(width: Number) -> Int { 8 * width + 512 }
+
+// A pass that uses both needles of the same number takes a row for each bed.
+pub fn Chart.add(edit self, step: Int, course: Course) {
+  yarn = if course.yarn is some(it) { " {it.name}" } else { "" }
+  label = "{step} {if course.toward is :right { ">" } else { "<" }}{yarn}"
+  front = cells_on(:front, course.marks)
+  back = cells_on(:back, course.marks)
+  front_numbers = Set.of(front.map(cell => cell.number))
+  if back.any(cell => front_numbers.has(cell.number)) {
+    @rows.push(Row { cells: back, label: "{label} back" })
+    @rows.push(Row { cells: front, label: "{label} front" })
+  } else if front.size + back.size > 0 {
+    @rows.push(Row { cells: front + back, label })
+  }
+}
+
+fn cells_on(bed: Bed, marks: [Mark]) -> List<Cell> {
+  marks.filter_map(mark => {
+    if mark.needle.bed != bed { return none }
+    Cell { number: mark.needle.number, symbol: try symbol_for(mark) }
+  })
+}
+
+// A transfer leaves no mark of its own. It shows in the stitch that's knitted through the loop.
+fn symbol_for(mark: Mark) -> u8? {
+  match mark.effect {
+    :knit(_, held) => stitch_symbol(mark.needle, held)
+    :tuck(_, was_empty) => if was_empty { 'o' } else { 'u' }
+    :skip => '='
+    :drop(dropped) => if dropped.is_empty() { none } else { 'x' }
+    :transfer(_) => none
+  }
+}
+
+fn stitch_symbol(needle: Needle, held: [Loop]) -> u8 {
+  origin = held[0].formed_on
+  if held.any(it => it.formed_on != origin) { return '^' }
+  if origin < needle.number { return '/' }
+  if origin > needle.number { return '\\' }
+  if needle.bed is :front { '|' } else { '-' }
+}
+
+// The last line is a ruler, with the final digit of each needle's number.
+pub fn Chart.lines(self) -> List<Text> {
+  if @rows.is_empty() { return [] }
+  var first: Int = needles.max_width, last = 1
+  for row in @rows {
+    for cell in row.cells {
+      first = min(first, cell.number)
+      last = max(last, cell.number)
+    }
+  }
+
+  var lines = List<Text>()
+  for row in reverse @rows {
+    var symbols = List.filled(last - first + 1, not_worked)
+    for cell in row.cells { symbols[cell.number - first] = cell.symbol }
+    lines.push("{symbols.utf8_lossy()}  {row.label}")
+  }
+
+  ruler = List.filled_by(last - first + 1, i => "{(first + i) % 10}").join("")
+  lines.push("{ruler}  needles {first}-{last}")
+  lines
+}

@@ -1,0 +1,44 @@
+import ./helpers { send, state_after }
+
+fn chart_of(pattern: [Str], range: Str = "") -> List<Text> {
+  var state = state_after(["NEW s 20", "THREAD s 1 red"] + pattern)
+  send(edit state, "CHART s {range}").lines()[1..].map(line => "{line}")
+}
+
+test "a machine with no fabric has an empty chart" {
+  expect chart_of(["TRANSFER s f1", "DROP s f1"]) == []
+}
+
+test "a chart shows each kind of stitch, on just the needles that were used" {
+  pattern = [
+    "PASS s right 1 tuck f8 b9 f10 b11",
+    "PASS s left 1 knit f8 b9 tuck f10 skip b11",
+    "PASS s right 1 knit f8 f10 b11",
+    "DROP s b9",
+  ]
+  expect chart_of(pattern) == [
+    ".x..  5 <",
+    "|.|-  4 > red",
+    "|-u=  3 < red",
+    "oooo  2 > red",
+    "8901  needles 8-11",
+  ]
+  expect chart_of(pattern, "3 4") == ["|.|-  4 > red", "|-u=  3 < red", "8901  needles 8-11"]
+  expect chart_of(pattern, "4 3") == []
+}
+
+test "moved loops show as leaning stitches and decreases" {
+  pattern = [
+    "PASS s right 1 tuck f1-6",
+    "TRANSFER s f1-2 f4",
+    "TRANSFER s rack 1 b1 b4",
+    "TRANSFER s rack -1 b2",
+    "PASS s left 1 knit f1-3 f5-6 tuck f4",
+  ]
+  expect chart_of(pattern)[0] == `\/|o^|  6 < red`
+}
+
+test "a pass on both needles of one number takes a row for each bed" {
+  expect chart_of(["PASS s right 1 tuck f1-2 b2"])
+    == ["oo  2 > red front", ".o  2 > red back", "12  needles 1-2"]
+}
