@@ -1,4 +1,6 @@
 // The commands that write. Each edits a draft of the State, which is discarded if it's refused.
+import ./courses { Course }
+import ./jobs { Job }
 import ./names { Name }
 import ./protocol { Command }
 import ./state { State }
@@ -16,8 +18,22 @@ pub fn run(edit state: State, name: Name, command: Command) -> Text {
     }
     :step(step) => {
       course = state.take_step(name, step)
-      added = if course is some(pass) { " empty-passes {pass.empty_passes}" } else { "" }
-      "OK step {state.job(name).steps}{added}"
+      describe_place(state.job(name), course)
+    }
+    :break_yarn(feeder, after_loops) => {
+      state.break_yarn(name, feeder, after_loops)
+      "OK"
+    }
+    :mend => {
+      state.mend(name)
+      describe_place(state.job(name), none)
     }
   }
+}
+
+fn describe_place(job: Job, course: Course?) -> Text {
+  added = if course is some(pass) { " empty-passes {pass.empty_passes}" } else { "" }
+  stop = job.stop else return "OK step {job.steps}{added}"
+  needle = if stop.pass is some(pass) { " before {pass.next_needle}" } else { "" }
+  "BROKE step {job.steps}{added} feeder {stop.feeder}{needle}"
 }

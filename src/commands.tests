@@ -45,3 +45,54 @@ test "a refused pass says why, and changes nothing" {
   expect send(edit state, line) == "ERR {reply}"
   expect state.job("s") == before
 }
+
+// ## Yarn breaks
+
+test "a break stops the pass at its needle, and the mend finishes it" {
+  var state = swatch(), unbroken = swatch()
+  pass = "PASS s right 1 knit f1 f3-4 skip f2"
+  _ = send(edit unbroken, pass)
+
+  expect send(edit state, "BREAK s 1 2") == "OK"
+  expect send(edit state, pass) == "BROKE step 4 empty-passes 0 feeder 1 before f4"
+  expect send(edit state, "NEEDLES s") == "OK 4\nf1 9\nf2 7\nf3 10\nf4 5"
+  expect send(edit state, "CHART s 4 4") == "OK 2\n|=|  4 > red\n123  needles 1-3"
+  status = send(edit state, "STATUS s").lines().map(line => "{line}")
+  expect status.has("carriage before f4 toward right")
+  expect status.has("feeder 1 red stretch 2 after-column 3 from f3 broken")
+
+  expect send(edit state, "MEND s") == "OK step 4"
+  expect state.job("s") == unbroken.job("s")
+  expect state.course("s", 4) == unbroken.course("s", 4)
+}
+
+test "nothing moves until a broken yarn is mended" {
+  var state = swatch()
+  expect send(edit state, "BREAK s 1") == "OK"
+  line = each("PASS s right 1 knit f1-4", "RACK s 1", "CUT s 1", "DROP s f1", "BREAK s 1 5")
+  expect send(edit state, line) == "ERR stopped the yarn from feeder 1 has to be mended first"
+  expect send(edit state, "MEND s") == "OK step 3"
+  expect send(edit state, "MEND s") == "ERR running no yarn is broken"
+  expect send(edit state, line).starts_with("OK")
+}
+
+test "a planned break counts the loops of accepted passes, and may come at the end of one" {
+  var state = swatch()
+  expect send(edit state, "BREAK s 1 8") == "OK"
+  expect send(edit state, "PASS s right 1 knit f1-4") == "OK step 4 empty-passes 0"
+  expect send(edit state, "STATUS s").ends_with("breaks-after 4")
+
+  // The yarn would break before f5, but the pass is judged as a whole.
+  expect send(edit state, "PASS s right 1 knit f1-5").starts_with("ERR drop")
+  expect send(edit state, "PASS s left 1 knit f1-4") == "BROKE step 5 empty-passes 0 feeder 1"
+  expect send(edit state, "MEND s") == "OK step 5"
+  expect send(edit state, "PASS s right 1 knit f1-4") == "OK step 6 empty-passes 0"
+}
+
+test "a planned break goes with the yarn when that's cut" {
+  var state = swatch()
+  for line in ["BREAK s 1 1", "CUT s 1"] { _ = send(edit state, line) }
+  expect send(edit state, "BREAK s 1") == "ERR yarn feeder 1 has no yarn"
+  _ = send(edit state, "THREAD s 1 blue")
+  expect send(edit state, "PASS s right 1 knit f1-4") == "OK step 6 empty-passes 0"
+}

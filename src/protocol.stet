@@ -1,5 +1,6 @@
 // Parses a line into a request. README.md lists the commands.
 import ./carriage { Side }
+import ./feeders { FeederNumber }
 import ./names { Name }
 import ./needles { Number }
 import ./refusal { Refusal }
@@ -17,7 +18,12 @@ pub type Query =
   | course(Name, step: Int)
   | chart(Name, first_step: Int, last_step: Int)
 
-pub type Command = create(width: Number) | delete | step(Step)
+pub type Command =
+  | create(width: Number)
+  | delete
+  | step(Step)
+  | break_yarn(FeederNumber, after_loops: Size)
+  | mend
 
 table Verb | usage: Str {
   new      | "NEW machine needles"
@@ -33,6 +39,8 @@ table Verb | usage: Str {
   pass     | "PASS machine [rack position] left|right feeder action needles ..."
   transfer | "TRANSFER machine [rack position] needles ..."
   drop     | "DROP machine [rack position] needles ..."
+  break    | "BREAK machine feeder [after-loops]"
+  mend     | "MEND machine"
 }
 
 pub fn parse(line: [u8]) -> Request {
@@ -45,6 +53,10 @@ pub fn parse(line: [u8]) -> Request {
   match (verb, all[2..]) {
     (:new, [width]) => :command(name, :create(words.number(width)))
     (:delete, []) => :command(name, :delete)
+    (:break, [feeder]) => :command(name, :break_yarn(words.feeder(feeder), 0))
+    (:break, [feeder, loops]) =>
+      :command(name, :break_yarn(words.feeder(feeder), words.loop_count(loops)))
+    (:mend, []) => :command(name, :mend)
     (:status, []) => :query(:status(name))
     (:needles, []) => :query(:needles(name))
     (:course, [step]) => :query(:course(name, words.step_number(step)))

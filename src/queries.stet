@@ -2,7 +2,7 @@
 import ./beds { Beds, Loop }
 import ./chart { Chart }
 import ./courses { Course, Mark }
-import ./feeders { Feeder }
+import ./feeders { Feeder, FeederNumber }
 import ./jobs { Job }
 import ./needles { Bed, Needle }
 import ./protocol { Query }
@@ -39,14 +39,25 @@ fn status_lines(job: Job) -> List<Text> {
     "step {job.steps}",
     "needles {beds.width}",
     "rack {beds.rack}",
-    "carriage {job.machine.carriage.name}",
+    "carriage {describe_carriage(job)}",
     "loops {beds.made} on-needles {beds.loops.size} held {beds.held} dropped {beds.dropped}",
   ]
   for number in job.machine.feeders.keys().sorted() {
-    lines.push("feeder {number} {describe_feeder(job.machine.feeders[number])}")
+    feeder = describe_feeder(job.machine.feeders[number])
+    lines.push("feeder {number} {feeder}{describe_break(job, number)}")
   }
 
   lines
+}
+
+fn describe_carriage(job: Job) -> Text {
+  side = job.machine.carriage.name
+  if job.stop?.pass is some(pass) { "before {pass.next_needle} toward {side}" } else { side }
+}
+
+fn describe_break(job: Job, feeder: FeederNumber) -> Text {
+  if job.stop?.feeder == feeder { return " broken" }
+  if job.loops_until_break.get(feeder) is some(loops) { " breaks-after {loops}" } else { "" }
 }
 
 fn describe_feeder(feeder: Feeder) -> Text {

@@ -21,6 +21,8 @@ pub type Refusal =
   | trailing_yarn(Needle, FeederNumber)
   | threaded(FeederNumber)
   | unthreaded(FeederNumber)
+  | stopped(FeederNumber)
+  | not_stopped
 
 // Returns a word for programs to match, followed by an explanation for people.
 pub fn Refusal.describe(self) -> Text {
@@ -45,5 +47,7 @@ pub fn Refusal.describe(self) -> Text {
     :trailing_yarn(needle, feeder) => "snag {needle} would catch the yarn from feeder {feeder}"
     :threaded(feeder) => "yarn feeder {feeder} already has yarn"
     :unthreaded(feeder) => "yarn feeder {feeder} has no yarn"
+    :stopped(feeder) => "stopped the yarn from feeder {feeder} has to be mended first"
+    :not_stopped => "running no yarn is broken"
   }
 }

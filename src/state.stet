@@ -2,6 +2,7 @@
 import server/saved_state
 import server/store
 import ./courses { Course }
+import ./feeders { FeederNumber }
 import ./jobs { Job }
 import ./names { Name }
 import ./needles { Number }
@@ -65,4 +66,14 @@ pub fn State.take_step(edit self, name: Name, step: Step) -> Course? {
   course = try job.take_step(step)
   @courses.insert((name, job.steps), course)
   course
+}
+
+pub fn State.break_yarn(edit self, name: Name, feeder: FeederNumber, after_loops: Size) {
+  edit job = @jobs.get_to_edit(name) else fail Refusal.no_machine
+  job.break_yarn(feeder, after_loops)
+}
+
+pub fn State.mend(edit self, name: Name) {
+  edit job = @jobs.get_to_edit(name) else fail Refusal.no_machine
+  if job.mend() is some(whole) { @courses.put((name, job.steps), whole) }
 }

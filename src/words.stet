@@ -1,5 +1,6 @@
 // Parses the words that commands are made of, and says what was expected if it can't.
 import ./feeders { FeederNumber }
+import ./jobs
 import ./names { Name }
 import ./needles { Bed, Needle, Number, Rack }
 import ./refusal { Refusal }
@@ -28,6 +29,8 @@ pub fn rack(word: Str) -> Rack {
 pub fn step_number(word: Str) -> Int {
   word.parse_digits(10) else fail Refusal.malformed("the number of a step")
 }
+
+pub fn loop_count(word: Str) -> Size { in_range(word, "a number of loops", 0, jobs.max_marks) }
 
 // Reads "f3", or a range such as "b1-10", or every other needle in it as "b1-10/2".
 fn needle_range(word: Str) -> List<Needle> {
