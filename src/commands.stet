@@ -16,7 +16,8 @@ pub fn run(edit state: State, name: Name, command: Command) -> Text {
       state.delete(name)
       "OK"
     }
-    :step(step) => {
+    :step(step, number) => {
+      if number is some(expected) { state.job(name).check_next_step(expected) }
       course = state.take_step(name, step)
       describe_place(state.job(name), course)
     }

@@ -40,6 +40,12 @@ test "a refused pass says why, and changes nothing" {
     ("DROP s", "syntax expected at least one needle"),
     ("RACK s 9", "syntax expected a rack from -8 to 8"),
     ("CUT s", "syntax expected CUT machine feeder"),
+    ("AT 3 RACK s 1", "place the next step is 4"),
+    ("AT 5 RACK s 1", "place the next step is 4"),
+    (
+      "AT 4 DELETE s",
+      "syntax expected AT step, and then THREAD, CUT, RACK, PASS, TRANSFER or DROP",
+    ),
     ("RACK t 1", "missing there's no such machine"),
   )
   expect send(edit state, line) == "ERR {reply}"

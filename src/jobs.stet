@@ -33,6 +33,11 @@ fn Job.check_running(self) {
   if @stop is some(stop) { fail Refusal.stopped(stop.feeder) }
 }
 
+// This keeps a pattern from running on past a refusal, and a step that's sent again from repeating.
+pub fn Job.check_next_step(self, number: Int) {
+  if number != @steps + 1 { fail Refusal.wrong_place(@steps + 1) }
+}
+
 // If the step is a pass, this returns its course, or as much as was done before the yarn broke.
 pub fn Job.take_step(edit self, step: Step) -> Course? {
   @check_running()

@@ -1,6 +1,6 @@
 // These tests run the real main on a simulated network, disk and clock.
 import tasks
-import server/scenarios { power_loss, start, write_bytes }
+import server/scenarios { power_loss, set_disk_fault, start, write_bytes }
 
 with scenarios
 
@@ -52,5 +52,79 @@ test "a line that's too long closes the connection" {
     reply = write_bytes("ann", "NEW {"a".repeat(20_000)}\n", 1s)
     expect reply.bytes() == "ERR long a line may have 16384 bytes\n"
     expect reply.is_closed()
+  })
+}
+
+// ## Patterns
+
+// Loops 1 to 3 are on f1 to f3, and the next step is 3.
+fn cast_on() {
+  expect send("setup", "NEW s 10\nTHREAD s 1 red\nPASS s right 1 tuck f1-3").lines().first() == "OK"
+  expect send("setup", "NEEDLES s") == cast_on_needles
+}
+
+const cast_on_needles = "OK 3\nf1 1\nf2 2\nf3 3"
+const knitted_needles = "OK 3\nf1 6\nf2 5\nf3 4"
+const next_pass = "AT 3 PASS s left 1 knit f1-3"
+
+test "a numbered pattern goes no further than its first refusal" {
+  with_server(() => {
+    cast_on()
+    expect send("ann", "AT 3 PASS s left 1 knit f1-4\nAT 4 DROP s f1-3")
+      == "ERR drop f4 has no loop to knit through, so tuck on it first\nERR place the next step is 3"
+    expect send("ann", "NEEDLES s") == cast_on_needles
+  })
+}
+
+test "when several clients send the same step at once, it's knitted once" {
+  with_server(() => {
+    cast_on()
+    replies = simulate(only: [], () => tasks.map_index(3, i => send("client-{i}", next_pass)))
+    expect replies.count(reply => reply == "OK step 3 empty-passes 0") == 1
+    expect replies.count(reply => reply == "ERR place the next step is 4") == 2
+    expect send("reader", "NEEDLES s") == knitted_needles
+  })
+}
+
+test "a machine keeps its place through a yarn break and a power failure" {
+  with_server(() => {
+    cast_on()
+    expect send("before", "BREAK s 1 1") == "OK"
+    expect send("before", next_pass) == "BROKE step 3 empty-passes 0 feeder 1 before f2"
+    power_loss()
+    start([])
+    expect send("after", "NEEDLES s") == "OK 3\nf1 1\nf2 2\nf3 4"
+    expect send("after", "MEND s") == "OK step 3"
+    expect send("after", "NEEDLES s") == knitted_needles
+    expect send("after", "CHART s") == "OK 3\n|||  3 < red\nooo  2 > red\n123  needles 1-3"
+  })
+}
+
+test "a pass that can't be saved isn't visible to later reads" {
+  with_server(() => {
+    cast_on()
+    set_disk_fault(:full)
+    expect send("writer", next_pass) == "ERR down the change may not have been saved"
+    expect send("reader", "NEEDLES s") == cast_on_needles
+
+    set_disk_fault(:ok)
+    expect send("reader", next_pass) == "OK step 3 empty-passes 0"
+  })
+}
+
+test "whatever fails, a pass happens whole or not at all, and a confirmed one is kept" {
+  with_server(() => {
+    cast_on()
+    reply = simulate(() => send("writer", next_pass))
+
+    needles = send("reader", "NEEDLES s")
+    has_course = send("reader", "COURSE s 3").starts_with("OK 4")
+    was_saved = needles == knitted_needles and has_course
+    was_dropped = needles == cast_on_needles and not has_course
+    expect was_saved or (was_dropped and not reply.starts_with("OK"))
+
+    // Since the step is numbered, it's safe to send again.
+    _ = send("retry", next_pass)
+    expect send("reader", "NEEDLES s") == knitted_needles
   })
 }

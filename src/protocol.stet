@@ -21,7 +21,7 @@ pub type Query =
 pub type Command =
   | create(width: Number)
   | delete
-  | step(Step)
+  | step(Step, number: Int?)
   | break_yarn(FeederNumber, after_loops: Size)
   | mend
 
@@ -39,14 +39,28 @@ table Verb | usage: Str {
   pass     | "PASS machine [rack position] left|right feeder action needles ..."
   transfer | "TRANSFER machine [rack position] needles ..."
   drop     | "DROP machine [rack position] needles ..."
+  at       | "AT step, and then THREAD, CUT, RACK, PASS, TRANSFER or DROP"
   break    | "BREAK machine feeder [after-loops]"
   mend     | "MEND machine"
 }
 
 pub fn parse(line: [u8]) -> Request {
   all = (line.utf8() else fail Refusal.unknown_command).words().list()
+  if parse_verb(all) is not :at { return parse_request(all) }
+
+  if all.size < 3 { fail Refusal.malformed(Verb.at.usage) }
+  :command(name, :step(step, _)) =
+    parse_request(all[2..]) else fail Refusal.malformed(Verb.at.usage)
+  :command(name, :step(step, words.step_number(all[1])))
+}
+
+fn parse_verb(all: [Str]) -> Verb {
   first = all.first() else fail Refusal.unknown_command
-  verb = Verb.from_name(first.lower_ascii()) else fail Refusal.unknown_command
+  Verb.from_name(first.lower_ascii()) else fail Refusal.unknown_command
+}
+
+fn parse_request(all: [Str]) -> Request {
+  verb = parse_verb(all)
   if verb is :list and all.size == 1 { return :query(:list) }
 
   name = words.name(all.get(1) else fail Refusal.malformed(verb.usage))
@@ -62,7 +76,7 @@ pub fn parse(line: [u8]) -> Request {
     (:course, [step]) => :query(:course(name, words.step_number(step)))
     (:chart, []) => :query(:chart(name, 1, Int.max_value()))
     (:chart, [from, to]) => :query(:chart(name, words.step_number(from), words.step_number(to)))
-    else => :command(name, :step(parse_step(verb, all[2..])))
+    else => :command(name, :step(parse_step(verb, all[2..]), none))
   }
 }
 

@@ -23,6 +23,7 @@ pub type Refusal =
   | unthreaded(FeederNumber)
   | stopped(FeederNumber)
   | not_stopped
+  | wrong_place(next_step: Int)
 
 // Returns a word for programs to match, followed by an explanation for people.
 pub fn Refusal.describe(self) -> Text {
@@ -49,5 +50,6 @@ pub fn Refusal.describe(self) -> Text {
     :unthreaded(feeder) => "yarn feeder {feeder} has no yarn"
     :stopped(feeder) => "stopped the yarn from feeder {feeder} has to be mended first"
     :not_stopped => "running no yarn is broken"
+    :wrong_place(next_step) => "place the next step is {next_step}"
   }
 }
