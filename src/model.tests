@@ -1,0 +1,262 @@
+// Compares the server's replies with a slow model that shares none of its code. The model keeps
+// every loop and every strand for ever, and finds where one hangs by climbing the fabric.
+import random
+import ./helpers { send, state_after }
+import ./state { State }
+
+const width = 12
+
+data Hook { is_back: Bool, number: Int }
+
+type Fate = on(Hook) | held_by(Int) | dropped
+
+// `length` is how far it could reach if both loops were on needles.
+data Link { first: Int, second: Int, length: Int }
+
+// Its position is in half columns, so it's always odd.
+data Spool { stretch: Int, position: Int = 1, last_loop: Int? = none }
+
+data Model {
+  fates: List<Fate> = [],
+  links: List<Link> = [],
+  spools: Map<Int, Spool> = Map(),
+  rack: Int = 0,
+  is_at_left: Bool = true,
+}
+
+data Refused { word: Text }
+
+fn Hook.word(self) -> Text { "{if @is_back { "b" } else { "f" }}{@number}" }
+
+fn all_hooks() -> List<Hook> {
+  List.filled_by(2 * width, i => Hook { is_back: i >= width, number: i % width + 1 })
+}
+
+fn Model.column(self, hook: Hook) -> Int {
+  hook.number + if hook.is_back { @rack } else { 0 }
+}
+
+fn Model.loops_on(self, hook: Hook) -> List<Int> {
+  List.filled_by(@fates.size, i => i).filter(i => @fates[i] == :on(hook))
+}
+
+// Returns the column that a loop hangs from, and how many rows below the needle it is.
+fn Model.hangs_at(self, index: Int) -> (Int, Int)? {
+  match @fates[index] {
+    :on(hook) => (@column(hook), 0)
+    :held_by(later) => @hangs_at(later).map(((column, depth)) => (column, depth + 1))
+    :dropped => none
+  }
+}
+
+fn Model.shift(edit self, rack: Int) {
+  @rack = rack
+  for link in @links {
+    (a, a_depth) = @hangs_at(link.first) else continue
+    (b, b_depth) = @hangs_at(link.second) else continue
+    if (a - b).abs() > link.length + a_depth + b_depth { fail Refused { word: "stretch" } }
+  }
+}
+
+fn Model.route(self, hooks: [Hook], is_rightward: Bool) -> List<Hook> {
+  sign = if is_rightward { 1 } else { -1 }
+  hooks.sorted_by(hook => sign * (2 * @column(hook) + if hook.is_back { 1 } else { 0 }))
+}
+
+// Returns the number of empty passes, which it finds by running them.
+fn Model.pass(edit self, is_rightward: Bool, feeder: Int, actions: Map<Hook, Text>) -> Int {
+  var spool = @spools.get(feeder) else fail Refused { word: "yarn" }
+  route = @route(actions.keys(), is_rightward)
+  sign = if is_rightward { 1 } else { -1 }
+  var empty_passes = 0
+  while @is_at_left != is_rightward or sign * spool.position > sign * 2 * @column(route[0]) {
+    if @is_at_left != is_rightward { spool.position = -sign * 999 }
+    @is_at_left = not @is_at_left
+    empty_passes += 1
+  }
+
+  for hook in route {
+    spool.position = 2 * @column(hook) + sign
+    if actions[hook] != "skip" {
+      @make_loop(edit spool, hook, is_knit: actions[hook] == "knit")
+    }
+  }
+
+  @spools[feeder] = spool
+  @is_at_left = not @is_at_left
+  empty_passes
+}
+
+fn Model.make_loop(edit self, edit spool: Spool, hook: Hook, is_knit: Bool) {
+  old_loops = @loops_on(hook)
+  if old_loops.size == (if is_knit { 0 } else { 4 }) { fail Refused { word: "drop" } }
+  made = @fates.size
+  @fates.push(:on(hook))
+  if is_knit {
+    for index in old_loops { @fates[index] = :held_by(made) }
+  }
+
+  if spool.last_loop is some(last) and @hangs_at(last) is some((column, depth)) {
+    span = (column - @column(hook)).abs()
+    if span > 9 { fail Refused { word: "snag" } }
+    @links.push(Link { first: last, second: made, length: span + spool.stretch - depth })
+  }
+
+  spool.last_loop = made
+}
+
+fn Model.transfer(edit self, hooks: [Hook]) {
+  for hook in @route(hooks, @is_at_left) {
+    here = 2 * @column(hook)
+    for _, spool in @spools {
+      (column, _) = @hangs_at(spool.last_loop else continue) else continue
+      if (here - 2 * column) * (here - spool.position) < 0 { fail Refused { word: "snag" } }
+    }
+
+    target = all_hooks().first_where(it => it != hook and @column(it) == @column(hook))
+      else fail Refused { word: "drop" }
+    if hooks.has(target) { fail Refused { word: "snag" } }
+    for index in @loops_on(hook) { @fates[index] = :on(target) }
+    if @loops_on(target).size > 4 { fail Refused { word: "drop" } }
+  }
+
+  @is_at_left = not @is_at_left
+}
+
+fn Model.drop(edit self, hooks: [Hook]) {
+  for index in hooks.flat_map(hook => @loops_on(hook)) { @fates[index] = :dropped }
+  @is_at_left = not @is_at_left
+}
+
+fn Model.needles_reply(self) -> Text {
+  used = all_hooks().filter(hook => not @loops_on(hook).is_empty())
+  lines = used.map(hook => "\n{hook.word()}{@loops_on(hook).map(i => " {i + 1}").join("")}")
+  "OK {used.size}{lines.join("")}"
+}
+
+fn Model.loops_line(self) -> Text {
+  held = @fates.count(fate => fate is :held_by(_))
+  dropped = @fates.count(fate => fate is :dropped)
+  "loops {@fates.size} on-needles {@fates.count(fate => fate is :on(_))} held {held} dropped {dropped}"
+}
+
+// ## Random patterns
+
+type Move =
+  | thread(feeder: Int, stretch: Int)
+  | cut(feeder: Int)
+  | shift(rack: Int)
+  | pass(is_rightward: Bool, feeder: Int, actions: Map<Hook, Text>)
+  | transfer(rack: Int, hooks: List<Hook>)
+  | drop(hooks: List<Hook>)
+
+fn hook_words(hooks: [Hook]) -> Text { hooks.map(hook => hook.word()).join(" ") }
+
+fn Move.line(self) -> Text {
+  match self {
+    :thread(feeder, stretch) => "THREAD m {feeder} wool {stretch}"
+    :cut(feeder) => "CUT m {feeder}"
+    :shift(rack) => "RACK m {rack}"
+    :pass(is_rightward, feeder, actions) => {
+      work = actions.map((hook, action) => "{action} {hook.word()}").join(" ")
+      "PASS m {if is_rightward { "right" } else { "left" }} {feeder} {work}"
+    }
+    :transfer(rack, hooks) => "TRANSFER m rack {rack} {hook_words(hooks)}"
+    :drop(hooks) => "DROP m {hook_words(hooks)}"
+  }
+}
+
+// Returns how the reply should end.
+fn Model.make(edit self, move: Move) -> Text {
+  match move {
+    :thread(feeder, stretch) => {
+      if @spools.has(feeder) { fail Refused { word: "yarn" } }
+      @spools[feeder] = Spool { stretch }
+    }
+    :cut(feeder) => _ = @spools.swap_remove(feeder) else fail Refused { word: "yarn" }
+    :shift(rack) => @shift(rack)
+    :pass(is_rightward, feeder, actions) =>
+      return " empty-passes {@pass(is_rightward, feeder, actions)}"
+    :transfer(rack, hooks) => {
+      @shift(rack)
+      @transfer(hooks)
+    }
+    :drop(hooks) => @drop(hooks)
+  }
+
+  if move is :transfer(_, _) | :drop(_) { " empty-passes 0" } else { "" }
+}
+
+// Most of these moves make sense for the model as it stands, so that a pattern gets somewhere.
+fn Model.random_move(self, edit rng: random.Rng) -> Move {
+  var hooks = all_hooks()
+  rng.shuffle(edit hooks)
+  feeder = rng.below(2) + 1
+  match rng.below(20) {
+    0..=2 => :thread(feeder, rng.below(4))
+    3 => :cut(feeder)
+    4..=6 => :shift(rng.below(17) - 8)
+    7 => :drop(copy hooks[..=rng.below(6)])
+    8..=12 => :transfer(rng.below(5) - 2, copy hooks[..=rng.below(3)])
+    else => {
+      var actions = Map<Hook, Text>()
+      for hook in hooks[..=rng.below(8)] {
+        actions[hook] = match rng.below(30) {
+          0 => "knit"
+          1..=4 => "skip"
+          5..=12 => "tuck"
+          else => if @loops_on(hook).is_empty() { "tuck" } else { "knit" }
+        }
+      }
+
+      :pass(rng.below(2) == 0, feeder, actions)
+    }
+  }
+}
+
+// Returns the first word or two of each reply, such as "OK" or "ERR snag".
+fn compare_with_model(seed: u64) -> Set<Text> {
+  var rng = random.new(seed), model = Model {}, steps = 0, outcomes = Set<Text>()
+  var state = state_after(["NEW m {width}"]), fragile = state_after(["NEW m {width}"])
+  for _ in 0..80 {
+    move = model.random_move(edit rng)
+    reply = send(edit state, move.line())
+    var next = copy model
+    expected = "OK step {steps + 1}{next.make(move)}" catch refused { "ERR {refused.word}" }
+    if expected.starts_with("OK") {
+      expect reply == expected
+      model = next
+      steps += 1
+    } else {
+      expect reply.starts_with("{expected} ")
+      outcomes.add(expected)
+    }
+
+    expect send(edit state, "NEEDLES m") == model.needles_reply()
+    expect send(edit state, "STATUS m").contains("\n{model.loops_line()}")
+    if follow_with_breaks(edit fragile, move, edit rng) { outcomes.add("BROKE") }
+    expect fragile.job("m").machine == state.job("m").machine
+  }
+
+  expect send(edit fragile, "CHART m") == send(edit state, "CHART m")
+  outcomes
+}
+
+// Makes the move on a machine whose yarn keeps breaking. Returns whether it broke.
+fn follow_with_breaks(edit state: State, move: Move, edit rng: random.Rng) -> Bool {
+  _ = send(edit state, "BREAK m {rng.below(2) + 1} {rng.below(9) + 1}")
+  has_broken = send(edit state, move.line()).starts_with("BROKE")
+  expect send(edit state, "MEND m").starts_with("OK") == has_broken
+  has_broken
+}
+
+test "the server agrees with the model, however often its yarn breaks" (seed: u64) {
+  set_time_limit(120s)
+  _ = compare_with_model(seed)
+}
+
+test "the random patterns reach every kind of refusal" {
+  var outcomes = Set<Text>()
+  for seed in 0..10 { outcomes.add_all(compare_with_model(u64(seed))) }
+  expect outcomes.keys().sorted() == ["BROKE", "ERR drop", "ERR snag", "ERR stretch", "ERR yarn"]
+}
