@@ -31,6 +31,17 @@ pub Beds is Bytes
 
 pub fn Beds.new(width: Number) -> Beds { Beds { width } }
 
+pub spec fn copies(loops: [Loop], id: Int) -> Int { loops.count(it => it.id == id) }
+
+// Each loop that was on the beds before, or has been made since, is now in exactly one place.
+// That's on the beds or among those released. No other loop has appeared.
+pub spec fn accounts_for(before: Beds, after: Beds, released: [Loop]) -> Bool {
+  before.made <= after.made and every id: Int {
+    copies(after.loops, id) + copies(released, id)
+      == copies(before.loops, id) + if before.made < id <= after.made { 1 } else { 0 }
+  }
+}
+
 pub fn Beds.loops_on(self, needle: Needle) -> List<Loop> {
   @loops.filter(it => it.needle == needle)
 }
@@ -43,6 +54,11 @@ pub fn Beds.check_has(self, needle: Needle) {
 
 // Lays a new loop in the needle's hook, beside any that are there.
 pub fn Beds.tuck(edit self, needle: Needle) {
+  claim succeeds == (needle.number <= @width and (old self).count_on(needle) < 4)
+  claim if succeeds {
+    accounts_for(old self, self, []) and @dropped == old @dropped
+  }
+
   @check_has(needle)
   if @count_on(needle) >= max_loops_per_needle { fail Refusal.overfull(needle) }
   @add_loop(needle)
@@ -50,14 +66,42 @@ pub fn Beds.tuck(edit self, needle: Needle) {
 
 // Pulls a new loop through those on the needle, and returns the ones that it now holds.
 pub fn Beds.knit(edit self, needle: Needle) -> List<Loop> {
+  claim succeeds == (needle.number <= @width and (old self).count_on(needle) > 0)
+  claim if succeeds { result == (old self).loops_on(needle) }
+  claim if succeeds {
+    accounts_for(old self, self, result) and @dropped == old @dropped
+  }
+
   @check_has(needle)
-  held = @loops_on(needle)
-  if held.is_empty() { fail Refusal.empty_needle(needle) }
-  @loops.retain(it => it.needle != needle)
+  if @count_on(needle) == 0 { fail Refusal.empty_needle(needle) }
+  held = take_off(edit @loops, needle)
   @held += held.size
   @strands = @strands.filter_map(it => it.after_knit(needle))
   @add_loop(needle)
   held
+}
+
+// Removes the needle's loops from the list, and returns them.
+fn take_off(edit loops: List<Loop>, needle: Needle) -> List<Loop> {
+  claim result == (old loops).filter(it => it.needle == needle)
+  claim loops.size + result.size == (old loops).size
+  claim every id: Int {
+    copies(loops, id) + copies(result, id) == copies(old loops, id)
+  }
+
+  var taken = List<Loop>(), kept = List<Loop>()
+  for at, it in loops {
+    invariant taken == loops[..at].filter(each => each.needle == needle)
+    invariant kept.size + taken.size == at
+    invariant every id: Int {
+      copies(kept, id) + copies(taken, id) == copies(loops[..at], id)
+    }
+
+    if it.needle == needle { taken.push(it) } else { kept.push(it) }
+  }
+
+  loops = kept
+  taken
 }
 
 fn Beds.add_loop(edit self, needle: Needle) {
@@ -67,9 +111,11 @@ fn Beds.add_loop(edit self, needle: Needle) {
 
 // Lets go of the needle's loops on purpose, and returns them.
 pub fn Beds.drop(edit self, needle: Needle) -> List<Loop> {
+  claim if succeeds { result == (old self).loops_on(needle) }
+  claim if succeeds { accounts_for(old self, self, result) }
+
   @check_has(needle)
-  dropped = @loops_on(needle)
-  @loops.retain(it => it.needle != needle)
+  dropped = take_off(edit @loops, needle)
   @dropped += dropped.size
   @strands.retain(it => not it.ends_at(needle))
   dropped
@@ -77,6 +123,10 @@ pub fn Beds.drop(edit self, needle: Needle) -> List<Loop> {
 
 // Hands the needle's loops to the one that faces it, and returns that needle.
 pub fn Beds.transfer(edit self, from: Needle) -> Needle {
+  claim if succeeds {
+    accounts_for(old self, self, []) and @dropped == old @dropped
+  }
+
   @check_has(from)
   to = from.facing(@rack, @width) else fail Refusal.nothing_facing(from)
   if @count_on(from) + @count_on(to) > max_loops_per_needle { fail Refusal.overfull(to) }
@@ -97,6 +147,10 @@ pub fn Beds.join(edit self, from: Needle, to: Needle, stretch: Stretch) {
 
 // Slides the back bed.
 pub fn Beds.shift(edit self, rack: Rack) {
+  claim succeeds == every strand in old @strands { strand.span(rack) <= strand.reach }
+  claim if succeeds { @rack == rack } else { @rack == old @rack }
+  claim @strands == old @strands and @loops == old @loops
+
   if @strands.first_where(it => it.span(rack) > it.reach) is some(tight) {
     fail Refusal.overstretched(tight.from, tight.to, tight.span(rack), tight.reach)
   }

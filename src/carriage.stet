@@ -17,3 +17,17 @@ pub table empty_passes(carriage: Side, toward: Side, is_feeder_ready: Bool) -> S
   _      | _      | true  => 0
   _      | _      | false => 2
 }
+
+// Whether a pass can start after that many empty ones, each of which takes the carriage across.
+spec fn can_start_after(count: Int, carriage: Side, toward: Side, is_feeder_ready: Bool) -> Bool {
+  spec is_at_start = (count % 2 == 0) == (carriage != toward)
+  is_at_start and (is_feeder_ready or count > 0)
+}
+
+// The empty passes are enough, and no fewer would do.
+claim every carriage: Side, toward: Side, is_feeder_ready: Bool {
+  spec count = empty_passes(carriage, toward, is_feeder_ready)
+  can_start_after(count, carriage, toward, is_feeder_ready) and every fewer in 0..count {
+    not can_start_after(fewer, carriage, toward, is_feeder_ready)
+  }
+}

@@ -23,3 +23,14 @@ pub type Effect =
   | skip
   | transfer(to: Needle)
   | drop(dropped: List<Loop>)
+
+// The loops that came off a needle for good, to be held by the new stitch or dropped.
+pub spec fn Effect.released(self) -> [Loop] {
+  match self {
+    :knit(_, held) => held
+    :drop(dropped) => dropped
+    :tuck(_, _) | :skip | :transfer(_) => []
+  }
+}
+
+pub spec fn released_by(marks: [Mark]) -> [Loop] { marks.flat_map(mark => mark.effect.released()) }

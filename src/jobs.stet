@@ -29,6 +29,11 @@ pub Job is store.Row
 
 pub fn Job.new(width: Number) -> Job { Job { machine: Machine(width) } }
 
+// The machine as it will be once any broken yarn is mended.
+spec fn Job.when_mended(self) -> Machine {
+  if @stop is some(stop) and stop.pass is some(pass) { pass.finished } else { @machine }
+}
+
 fn Job.check_running(self) {
   if @stop is some(stop) { fail Refusal.stopped(stop.feeder) }
 }
@@ -40,6 +45,16 @@ pub fn Job.check_next_step(self, number: Int) {
 
 // If the step is a pass, this returns its course, or as much as was done before the yarn broke.
 pub fn Job.take_step(edit self, step: Step) -> Course? {
+  // **All or nothing.** A refused step changes nothing.
+  claim if fails { identical(self, old self) }
+
+  // An accepted one is done in full, whether or not the yarn breaks on the way.
+  claim if succeeds { identical(@when_mended(), (old @machine).after(step).0) }
+  claim if succeeds { @steps == old @steps + 1 }
+
+  // A broken yarn can't be knitted past.
+  claim if old @stop is not none { fails }
+
   @check_running()
   (finished, course) = @machine.after(step)
   marks = @marks + (course?.marks.size else 0)
@@ -104,6 +119,8 @@ fn Job.interrupt(
 
 // Breaks a feeder's yarn once it has made that many more loops, or at once if that's 0.
 pub fn Job.break_yarn(edit self, feeder: FeederNumber, after_loops: Size) {
+  claim identical(@when_mended(), (old self).when_mended()) and @steps == old @steps
+
   @check_running()
   if not @machine.feeders.has(feeder) { fail Refusal.unthreaded(feeder) }
   if after_loops == 0 {
@@ -117,6 +134,10 @@ pub fn Job.break_yarn(edit self, feeder: FeederNumber, after_loops: Size) {
 // Ties the yarn together again. If the break interrupted a pass, this finishes it and returns its
 // whole course.
 pub fn Job.mend(edit self) -> Course? {
+  claim succeeds == (old @stop is not none)
+  claim @stop is none
+  claim identical(@machine, (old self).when_mended()) and @steps == old @steps
+
   stop = @stop.take() else fail Refusal.not_stopped
   pass = try stop.pass
   @machine = pass.finished

@@ -1,8 +1,8 @@
 // The beds, the carriage and the feeders, and what each step of a pattern does to them.
 import bytes { Bytes }
-import ./beds { Beds }
+import ./beds { accounts_for, Beds }
 import ./carriage { Side }
-import ./courses { Course, Effect, Mark, Yarn }
+import ./courses { Course, Effect, Mark, released_by, Yarn }
 import ./feeders { Feeder, FeederNumber }
 import ./needles { Needle, Number, Rack }
 import ./refusal { Refusal }
@@ -21,6 +21,17 @@ pub fn Machine.new(width: Number) -> Machine { Machine { beds: Beds(width) } }
 // Returns the machine as the step would leave it, and the course if the step is a pass. The work is
 // done on a copy, so a step that's refused partway leaves no trace.
 pub fn Machine.after(self, step: Step) -> (Machine, Course?) {
+  // **No loop goes missing.** One that leaves the needles is in the course, as held or dropped.
+  claim if succeeds {
+    match result.1 {
+      some(course) => accounts_for(@beds, result.0.beds, released_by(course.marks))
+      none => accounts_for(@beds, result.0.beds, [])
+    }
+  }
+
+  // Nothing is dropped unless the pattern asks for it.
+  claim if succeeds and step is not :pass(_, :drop(_)) { result.0.beds.dropped == @beds.dropped }
+
   var next = copy self
   match step {
     :thread(number, yarn, stretch) => {
@@ -62,6 +73,9 @@ fn in_travel_order(chosen: [Needle], toward: Side, rack: Rack) -> List<Needle> {
 // ## Passes with yarn
 
 fn Machine.lay_yarn(edit self, pass: YarnPass) -> Course {
+  claim if succeeds { accounts_for(old @beds, @beds, released_by(result.marks)) }
+  claim if succeeds { @beds.dropped == old @beds.dropped }
+
   YarnPass { toward, feeder: number, actions } = pass
   edit feeder = @feeders.get(number) else fail Refusal.unthreaded(number)
   rack = @beds.rack
@@ -70,6 +84,9 @@ fn Machine.lay_yarn(edit self, pass: YarnPass) -> Course {
 
   var marks = List<Mark>()
   for needle in route {
+    invariant accounts_for(old @beds, @beds, released_by(marks))
+      and @beds.dropped == old @beds.dropped
+
     effect = work_needle(edit @beds, edit feeder, needle, actions[needle])
     feeder.move_past(toward, needle.column(rack))
     marks.push(Mark { needle, effect })
@@ -85,6 +102,10 @@ fn Machine.lay_yarn(edit self, pass: YarnPass) -> Course {
 }
 
 fn work_needle(edit beds: Beds, edit feeder: Feeder, needle: Needle, action: Action) -> Effect {
+  claim if succeeds {
+    accounts_for(old beds, beds, result.released()) and beds.dropped == old beds.dropped
+  }
+
   match action {
     :skip => {
       beds.check_has(needle)
@@ -118,8 +139,14 @@ fn draw_yarn(edit beds: Beds, edit feeder: Feeder, needle: Needle) {
 // ## Passes without yarn
 
 fn Machine.transfer(edit self, chosen: Set<Needle>, toward: Side) -> Course {
+  claim if succeeds { accounts_for(old @beds, @beds, released_by(result.marks)) }
+  claim if succeeds { @beds.dropped == old @beds.dropped }
+
   var marks = List<Mark>()
   for from in in_travel_order(chosen.keys(), toward, @beds.rack) {
+    invariant accounts_for(old @beds, @beds, released_by(marks))
+      and @beds.dropped == old @beds.dropped
+
     @check_gap_is_clear(from, chosen)
     to = @beds.transfer(from)
     @move_anchors(from, to)
@@ -144,8 +171,12 @@ fn Machine.check_gap_is_clear(self, from: Needle, chosen: Set<Needle>) {
 }
 
 fn Machine.drop(edit self, chosen: Set<Needle>, toward: Side) -> Course {
+  claim if succeeds { accounts_for(old @beds, @beds, released_by(result.marks)) }
+
   var marks = List<Mark>()
   for needle in in_travel_order(chosen.keys(), toward, @beds.rack) {
+    invariant accounts_for(old @beds, @beds, released_by(marks))
+
     dropped = @beds.drop(needle)
     @move_anchors(needle, none)
     marks.push(Mark { needle, effect: :drop(dropped) })

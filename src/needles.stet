@@ -33,7 +33,14 @@ pub fn Needle.column(self, rack: Rack) -> Column {
   }
 }
 
-pub fn distance(a: Needle, b: Needle, rack: Rack) -> Int { (a.column(rack) - b.column(rack)).abs() }
+pub fn distance(a: Needle, b: Needle, rack: Rack) -> Int {
+  // Shifting moves nothing apart on one bed.
+  claim if a.bed == b.bed { result == (a.number - b.number).abs() }
+  claim if a.bed is :back and b.bed is :front { result == (a.number + rack - b.number).abs() }
+  claim if a.bed is :front and b.bed is :back { result == (b.number + rack - a.number).abs() }
+
+  (a.column(rack) - b.column(rack)).abs()
+}
 
 // Returns the needle across from this one, or none if the other bed doesn't reach that far.
 pub fn Needle.facing(self, rack: Rack, width: Number) -> Needle? {
