@@ -67,6 +67,15 @@ const cast_on_needles = "OK 3\nf1 1\nf2 2\nf3 3"
 const knitted_needles = "OK 3\nf1 6\nf2 5\nf3 4"
 const next_pass = "AT 3 PASS s left 1 knit f1-3"
 
+test "blank lines and comments get no reply, and QUIT closes the connection" {
+  with_server(() => {
+    reply = write_bytes("ann", "# A scarf\r\n\r\nNEW s 10\r\nQUIT\r\nDELETE s\r\n", 10s)
+    expect reply.bytes() == "OK\n"
+    expect reply.is_closed()
+    expect send("bo", "LIST") == "OK 1\ns"
+  })
+}
+
 test "a numbered pattern goes no further than its first refusal" {
   with_server(() => {
     cast_on()

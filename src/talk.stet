@@ -22,7 +22,10 @@ pub const options: listener.Options = listener.Options {
 pub fn handle_connection(edit connection: listener.Connection) {
   loop {
     connection.mark_idle()  // A shutdown doesn't wait for a connection that is between requests.
-    line = connection.read_line(max_line_size)
+    line = connection.read_line(max_line_size).trim()
+    if line.is_empty() or line.starts_with("#") { continue }
+    if line.equals_no_case_ascii("QUIT") { return }
+
     reply = respond(edit connection, line) catch e {
       match e {
         // The client may be speaking another protocol, so its later lines mustn't run as commands.
