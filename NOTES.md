@@ -19,3 +19,22 @@
 4. I never have to fetch the carriage or a feeder myself, and no empty pass is wasted.
 5. A yarn break doesn't change my fabric. Once it's mended, no needle is missed or worked twice.
 6. Once I'm told that a pass is done, it stays done, even if the server crashes.
+
+## Other rules
+- The carriage crosses the whole machine on every pass. It starts at the left, as a newly threaded
+  feeder does. A transfer or a drop goes from whichever side the carriage is on.
+- Needles work in the order that the carriage reaches them, however they were listed. Of two that
+  face each other, the front one counts as a little to the left.
+- A feeder rests just past the last needle that it was given, even a skipped one. So a pass of skips
+  moves a feeder's yarn out of a transfer's way.
+- A float is measured from the needle that the feeder's latest loop hangs from, even in an earlier pass.
+- A transfer or a drop may name an empty needle. No pass may name a needle twice.
+- A dropped loop doesn't ladder: the loops that it held still count as held. All yarn that hung from
+  its needle goes slack, and no longer limits a shift or counts toward a float.
+- A pass's rack stays in place after it.
+- A break stops the whole machine, and the mend ties the same yarn together again. A feeder has one
+  planned break at most, which a later BREAK replaces and a CUT cancels. BREAK and MEND aren't steps.
+- A chart has a row for each pass that has yarn or drops a loop, or two if the pass uses both needles
+  of one number. Its columns are needle numbers, whatever the rack was.
+- A name has up to 32 of a-z, 0-9 and -. Only the commands themselves may be in either case.
+- A connection that's silent for ten minutes is closed.
