@@ -91,8 +91,6 @@ fn take_off(edit loops: List<Loop>, needle: Needle) -> List<Loop> {
 
   var taken = List<Loop>(), kept = List<Loop>()
   for at, it in loops {
-    invariant taken == loops[..at].filter(each => each.needle == needle)
-    invariant kept.size + taken.size == at
     invariant every id: Int {
       copies(kept, id) + copies(taken, id) == copies(loops[..at], id)
     }

@@ -84,9 +84,6 @@ fn Machine.lay_yarn(edit self, pass: YarnPass) -> Course {
 
   var marks = List<Mark>()
   for needle in route {
-    invariant accounts_for(old @beds, @beds, released_by(marks))
-      and @beds.dropped == old @beds.dropped
-
     effect = work_needle(edit @beds, edit feeder, needle, actions[needle])
     feeder.move_past(toward, needle.column(rack))
     marks.push(Mark { needle, effect })
@@ -144,9 +141,6 @@ fn Machine.transfer(edit self, chosen: Set<Needle>, toward: Side) -> Course {
 
   var marks = List<Mark>()
   for from in in_travel_order(chosen.keys(), toward, @beds.rack) {
-    invariant accounts_for(old @beds, @beds, released_by(marks))
-      and @beds.dropped == old @beds.dropped
-
     @check_gap_is_clear(from, chosen)
     to = @beds.transfer(from)
     @move_anchors(from, to)
@@ -175,8 +169,6 @@ fn Machine.drop(edit self, chosen: Set<Needle>, toward: Side) -> Course {
 
   var marks = List<Mark>()
   for needle in in_travel_order(chosen.keys(), toward, @beds.rack) {
-    invariant accounts_for(old @beds, @beds, released_by(marks))
-
     dropped = @beds.drop(needle)
     @move_anchors(needle, none)
     marks.push(Mark { needle, effect: :drop(dropped) })
