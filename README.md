@@ -90,10 +90,10 @@ The server closes the connection after `ERR unknown` (not a command), `ERR long`
   shift is refused only if one couldn't. Keeping that record of strands is only tested.
 - The empty passes before a pass are enough, and no fewer would do, given which side the carriage is
   on and whether the feeder has to be fetched. Following those two is only tested.
-- Once a yarn is mended, the needles, feeders and carriage are as if it hadn't broken. No step is
-  accepted until then.
+- Once a yarn is mended, the needles, feeders and carriage are as if it hadn't broken. A machine that
+  has stopped for a break accepts no step. That it stops, and where, is only tested.
 
 The rest is only tested. Random patterns, with and without yarn breaks, are compared with a separate
 model that keeps every loop, which covers the refusals, the strands and the empty passes. Simulated
 crashes, full disks and racing callers check that a confirmed pass is kept, whole and once. Parsing,
-replies, charts and where a break stops have example tests, and a script knits a million stitches.
+replies and charts have example tests, and a script knits a million stitches.
