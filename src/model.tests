@@ -22,11 +22,16 @@ data Model {
   spools: Map<Int, Spool> = Map(),
   rack: Int = 0,
   is_at_left: Bool = true,
+  steps: Int = 0,
 }
 
 data Refused { word: Text }
 
 fn Hook.word(self) -> Text { "{if @is_back { "b" } else { "f" }}{@number}" }
+
+fn Hook.check_exists(self) {
+  if @number > width { fail Refused { word: "needle" } }
+}
 
 fn all_hooks() -> List<Hook> {
   List.filled_by(2 * width, i => Hook { is_back: i >= width, number: i % width + 1 })
@@ -76,6 +81,7 @@ fn Model.pass(edit self, is_rightward: Bool, feeder: Int, actions: Map<Hook, Tex
   }
 
   for hook in route {
+    hook.check_exists()
     spool.position = 2 * @column(hook) + sign
     if actions[hook] != "skip" {
       @make_loop(edit spool, hook, is_knit: actions[hook] == "knit")
@@ -107,6 +113,7 @@ fn Model.make_loop(edit self, edit spool: Spool, hook: Hook, is_knit: Bool) {
 
 fn Model.transfer(edit self, hooks: [Hook]) {
   for hook in @route(hooks, @is_at_left) {
+    hook.check_exists()
     here = 2 * @column(hook)
     for _, spool in @spools {
       (column, _) = @hangs_at(spool.last_loop else continue) else continue
@@ -124,6 +131,7 @@ fn Model.transfer(edit self, hooks: [Hook]) {
 }
 
 fn Model.drop(edit self, hooks: [Hook]) {
+  for hook in hooks { hook.check_exists() }
   for index in hooks.flat_map(hook => @loops_on(hook)) { @fates[index] = :dropped }
   @is_at_left = not @is_at_left
 }
@@ -146,24 +154,45 @@ type Move =
   | thread(feeder: Int, stretch: Int)
   | cut(feeder: Int)
   | shift(rack: Int)
-  | pass(is_rightward: Bool, feeder: Int, actions: Map<Hook, Text>)
-  | transfer(rack: Int, hooks: List<Hook>)
-  | drop(hooks: List<Hook>)
+  | pass(rack: Int?, is_rightward: Bool, feeder: Int, actions: Map<Hook, Text>)
+  | transfer(rack: Int?, hooks: List<Hook>)
+  | drop(rack: Int?, hooks: List<Hook>)
+
+// `at` is the number that follows AT, if the line has one.
+data Request { at: Int?, move: Move }
 
 fn hook_words(hooks: [Hook]) -> Text { hooks.map(hook => hook.word()).join(" ") }
 
-fn Move.line(self) -> Text {
-  match self {
+fn rack_words(rack: Int?) -> Text {
+  if rack is some(it) { " rack {it}" } else { "" }
+}
+
+fn side_word(is_right: Bool) -> Str {
+  if is_right { "right" } else { "left" }
+}
+
+fn Request.line(self) -> Text {
+  line = match @move {
     :thread(feeder, stretch) => "THREAD m {feeder} wool {stretch}"
     :cut(feeder) => "CUT m {feeder}"
     :shift(rack) => "RACK m {rack}"
-    :pass(is_rightward, feeder, actions) => {
+    :pass(rack, is_rightward, feeder, actions) => {
       work = actions.map((hook, action) => "{action} {hook.word()}").join(" ")
-      "PASS m {if is_rightward { "right" } else { "left" }} {feeder} {work}"
+      "PASS m{rack_words(rack)} {side_word(is_rightward)} {feeder} {work}"
     }
-    :transfer(rack, hooks) => "TRANSFER m rack {rack} {hook_words(hooks)}"
-    :drop(hooks) => "DROP m {hook_words(hooks)}"
+    :transfer(rack, hooks) => "TRANSFER m{rack_words(rack)} {hook_words(hooks)}"
+    :drop(rack, hooks) => "DROP m{rack_words(rack)} {hook_words(hooks)}"
   }
+
+  if @at is some(step) { "AT {step} {line}" } else { line }
+}
+
+// Returns the reply. The model is left half changed if it refuses.
+fn Model.answer(edit self, request: Request) -> Text {
+  @steps += 1
+  if request.at is some(step) and step != @steps { fail Refused { word: "place" } }
+  ending = @make(request.move)
+  "OK step {@steps}{ending}"
 }
 
 // Returns how the reply should end.
@@ -175,29 +204,44 @@ fn Model.make(edit self, move: Move) -> Text {
     }
     :cut(feeder) => _ = @spools.swap_remove(feeder) else fail Refused { word: "yarn" }
     :shift(rack) => @shift(rack)
-    :pass(is_rightward, feeder, actions) =>
+    :pass(rack, is_rightward, feeder, actions) => {
+      @shift(rack else @rack)
       return " empty-passes {@pass(is_rightward, feeder, actions)}"
+    }
     :transfer(rack, hooks) => {
-      @shift(rack)
+      @shift(rack else @rack)
       @transfer(hooks)
     }
-    :drop(hooks) => @drop(hooks)
+    :drop(rack, hooks) => {
+      @shift(rack else @rack)
+      @drop(hooks)
+    }
   }
 
-  if move is :transfer(_, _) | :drop(_) { " empty-passes 0" } else { "" }
+  if move is :transfer(_, _) | :drop(_, _) { " empty-passes 0" } else { "" }
 }
 
 // Most of these moves make sense for the model as it stands, so that a pattern gets somewhere.
 fn Model.random_move(self, edit rng: random.Rng) -> Move {
   var hooks = all_hooks()
   rng.shuffle(edit hooks)
+  if rng.below(15) == 0 {
+    hooks[rng.below(2)] = Hook { is_back: rng.below(2) == 0, number: width + 1 + rng.below(2) }
+  }
+
   feeder = rng.below(2) + 1
+  rack: Int? = match rng.below(8) {
+    0 => rng.below(17) - 8
+    1..=3 => rng.below(5) - 2
+    else => none
+  }
+
   match rng.below(20) {
     0..=2 => :thread(feeder, rng.below(4))
     3 => :cut(feeder)
     4..=6 => :shift(rng.below(17) - 8)
-    7 => :drop(copy hooks[..=rng.below(6)])
-    8..=12 => :transfer(rng.below(5) - 2, copy hooks[..=rng.below(3)])
+    7 => :drop(rack, copy hooks[..=rng.below(6)])
+    8..=12 => :transfer(rack, copy hooks[..=rng.below(3)])
     else => {
       var actions = Map<Hook, Text>()
       for hook in hooks[..=rng.below(8)] {
@@ -209,32 +253,44 @@ fn Model.random_move(self, edit rng: random.Rng) -> Move {
         }
       }
 
-      :pass(rng.below(2) == 0, feeder, actions)
+      :pass(rack, rng.below(2) == 0, feeder, actions)
     }
   }
 }
 
-// Returns the first word or two of each reply, such as "OK" or "ERR snag".
+fn Model.random_request(self, edit rng: random.Rng) -> Request {
+  at: Int? = match rng.below(30) {
+    0 => @steps
+    1 => @steps + 2
+    2..=11 => @steps + 1
+    else => none
+  }
+
+  Request { at, move: @random_move(edit rng) }
+}
+
+// Returns the kinds of reply that were given, such as "DROP OK" or "PASS ERR snag".
 fn compare_with_model(seed: u64) -> Set<Text> {
-  var rng = random.new(seed), model = Model {}, steps = 0, outcomes = Set<Text>()
+  var rng = random.new(seed), model = Model {}, outcomes = Set<Text>()
   var state = state_after(["NEW m {width}"]), fragile = state_after(["NEW m {width}"])
-  for _ in 0..80 {
-    move = model.random_move(edit rng)
-    reply = send(edit state, move.line())
+  for _ in 0..100 {
+    request = model.random_request(edit rng)
+    reply = send(edit state, request.line())
     var next = copy model
-    expected = "OK step {steps + 1}{next.make(move)}" catch refused { "ERR {refused.word}" }
+    expected = next.answer(request) catch refused { "ERR {refused.word}" }
+    verb = copy Request { ..request, at: none }.line().cut(' ').0
     if expected.starts_with("OK") {
       expect reply == expected
       model = next
-      steps += 1
+      outcomes.add("{verb} OK")
     } else {
       expect reply.starts_with("{expected} ")
-      outcomes.add(expected)
+      outcomes.add("{verb} {expected}")
     }
 
     expect send(edit state, "NEEDLES m") == model.needles_reply()
     expect send(edit state, "STATUS m").contains("\n{model.loops_line()}")
-    if follow_with_breaks(edit fragile, move, edit rng) { outcomes.add("BROKE") }
+    if follow_with_breaks(edit fragile, request, edit rng) { outcomes.add("{verb} BROKE") }
     expect fragile.job("m").machine == state.job("m").machine
   }
 
@@ -243,9 +299,9 @@ fn compare_with_model(seed: u64) -> Set<Text> {
 }
 
 // Makes the move on a machine whose yarn keeps breaking. Returns whether it broke.
-fn follow_with_breaks(edit state: State, move: Move, edit rng: random.Rng) -> Bool {
+fn follow_with_breaks(edit state: State, request: Request, edit rng: random.Rng) -> Bool {
   _ = send(edit state, "BREAK m {rng.below(2) + 1} {rng.below(9) + 1}")
-  has_broken = send(edit state, move.line()).starts_with("BROKE")
+  has_broken = send(edit state, request.line()).starts_with("BROKE")
   expect send(edit state, "MEND m").starts_with("OK") == has_broken
   has_broken
 }
@@ -255,8 +311,23 @@ test "the server agrees with the model, however often its yarn breaks" (seed: u6
   _ = compare_with_model(seed)
 }
 
-test "the random patterns reach every kind of refusal" {
+test "the random patterns reach every kind of reply to every kind of step" {
+  set_time_limit(120s)
   var outcomes = Set<Text>()
-  for seed in 0..10 { outcomes.add_all(compare_with_model(u64(seed))) }
-  expect outcomes.keys().sorted() == ["BROKE", "ERR drop", "ERR snag", "ERR stretch", "ERR yarn"]
+  for seed in 0..20 { outcomes.add_all(compare_with_model(u64(seed))) }
+  refusals = [
+    ("THREAD", "place yarn"),
+    ("CUT", "place yarn"),
+    ("RACK", "place stretch"),
+    ("PASS", "place stretch needle drop snag yarn"),
+    ("TRANSFER", "place stretch needle drop snag"),
+    ("DROP", "place stretch needle"),
+  ]
+  var expected: List<Text> = ["PASS BROKE"]
+  for (verb, words) in refusals {
+    expected.push("{verb} OK")
+    for word in words.words() { expected.push("{verb} ERR {word}") }
+  }
+
+  expect outcomes.keys().sorted() == expected.sorted()
 }
