@@ -14,10 +14,23 @@ type Fate = on(Hook) | held_by(Int) | dropped
 data Link { first: Int, second: Int, length: Int }
 
 // Its position is in half columns, so it's always odd.
-data Spool { stretch: Int, position: Int = 1, last_loop: Int? = none }
+data Spool { yarn: Text, stretch: Int, position: Int = 1, last_loop: Int? = none }
+
+// What a pass did at one needle, as COURSE words it and as CHART draws it.
+data Entry { hook: Hook, words: Text, symbol: Text? = none }
+
+data Record {
+  is_rightward: Bool,
+  rack: Int,
+  empty_passes: Int = 0,
+  yarn: (Int, Text)? = none,
+  entries: List<Entry> = [],
+}
 
 data Model {
   fates: List<Fate> = [],
+  birthplaces: List<Int> = [],  // The number of the needle that made each loop.
+  records: Map<Int, Record> = Map(),
   links: List<Link> = [],
   spools: Map<Int, Spool> = Map(),
   rack: Int = 0,
@@ -45,13 +58,18 @@ fn Model.loops_on(self, hook: Hook) -> List<Int> {
   List.filled_by(@fates.size, i => i).filter(i => @fates[i] == :on(hook))
 }
 
-// Returns the column that a loop hangs from, and how many rows below the needle it is.
-fn Model.hangs_at(self, index: Int) -> (Int, Int)? {
+// Returns the needle that a loop hangs from, and how many rows below it the loop is.
+fn Model.hangs_from(self, index: Int) -> (Hook, Int)? {
   match @fates[index] {
-    :on(hook) => (@column(hook), 0)
-    :held_by(later) => @hangs_at(later).map(((column, depth)) => (column, depth + 1))
+    :on(hook) => (hook, 0)
+    :held_by(later) => @hangs_from(later).map(((hook, depth)) => (hook, depth + 1))
     :dropped => none
   }
+}
+
+// The same, with the needle's column.
+fn Model.hangs_at(self, index: Int) -> (Int, Int)? {
+  @hangs_from(index).map(((hook, depth)) => (@column(hook), depth))
 }
 
 fn Model.shift(edit self, rack: Int) {
@@ -68,8 +86,8 @@ fn Model.route(self, hooks: [Hook], is_rightward: Bool) -> List<Hook> {
   hooks.sorted_by(hook => sign * (2 * @column(hook) + if hook.is_back { 1 } else { 0 }))
 }
 
-// Returns the number of empty passes, which it finds by running them.
-fn Model.pass(edit self, is_rightward: Bool, feeder: Int, actions: Map<Hook, Text>) -> Int {
+// Finds the number of empty passes by running them.
+fn Model.pass(edit self, is_rightward: Bool, feeder: Int, actions: Map<Hook, Text>) {
   var spool = @spools.get(feeder) else fail Refused { word: "yarn" }
   route = @route(actions.keys(), is_rightward)
   sign = if is_rightward { 1 } else { -1 }
@@ -80,8 +98,10 @@ fn Model.pass(edit self, is_rightward: Bool, feeder: Int, actions: Map<Hook, Tex
     empty_passes += 1
   }
 
+  @records[@steps] = Record { is_rightward, rack: @rack, empty_passes, yarn: (feeder, spool.yarn) }
   for hook in route {
     hook.check_exists()
+    @note(@entry_for(hook, actions[hook]))
     spool.position = 2 * @column(hook) + sign
     if actions[hook] != "skip" {
       @make_loop(edit spool, hook, is_knit: actions[hook] == "knit")
@@ -90,7 +110,30 @@ fn Model.pass(edit self, is_rightward: Bool, feeder: Int, actions: Map<Hook, Tex
 
   @spools[feeder] = spool
   @is_at_left = not @is_at_left
-  empty_passes
+}
+
+fn Model.note(edit self, take entry: Entry) { @records[@steps].entries.push(entry) }
+
+// Describes an action that's about to be made.
+fn Model.entry_for(self, hook: Hook, action: Str) -> Entry {
+  old_loops = @loops_on(hook)
+  made = @fates.size + 1
+  if action == "skip" { return Entry { hook, words: "skip", symbol: "=" } }
+  if action == "tuck" {
+    return Entry {
+      hook,
+      words: "tuck {made}",
+      symbol: if old_loops.is_empty() { "o" } else { "u" },
+    }
+  }
+
+  symbol = match Set.of(old_loops.map(i => hook.number - @birthplaces[i])).keys() {
+    [0] => if hook.is_back { "-" } else { "|" }
+    [moved] => if moved > 0 { "/" } else { `\` }
+    else => "^"
+  }
+
+  Entry { hook, words: "knit {made} holds{id_words(old_loops)}", symbol }
 }
 
 fn Model.make_loop(edit self, edit spool: Spool, hook: Hook, is_knit: Bool) {
@@ -98,6 +141,7 @@ fn Model.make_loop(edit self, edit spool: Spool, hook: Hook, is_knit: Bool) {
   if old_loops.size == (if is_knit { 0 } else { 4 }) { fail Refused { word: "drop" } }
   made = @fates.size
   @fates.push(:on(hook))
+  @birthplaces.push(hook.number)
   if is_knit {
     for index in old_loops { @fates[index] = :held_by(made) }
   }
@@ -112,6 +156,7 @@ fn Model.make_loop(edit self, edit spool: Spool, hook: Hook, is_knit: Bool) {
 }
 
 fn Model.transfer(edit self, hooks: [Hook]) {
+  @records[@steps] = Record { is_rightward: @is_at_left, rack: @rack }
   for hook in @route(hooks, @is_at_left) {
     hook.check_exists()
     here = 2 * @column(hook)
@@ -125,33 +170,101 @@ fn Model.transfer(edit self, hooks: [Hook]) {
     if hooks.has(target) { fail Refused { word: "snag" } }
     for index in @loops_on(hook) { @fates[index] = :on(target) }
     if @loops_on(target).size > 4 { fail Refused { word: "drop" } }
+    @note(Entry { hook, words: "transfer {target.word()}" })
   }
 
   @is_at_left = not @is_at_left
 }
 
 fn Model.drop(edit self, hooks: [Hook]) {
-  for hook in hooks { hook.check_exists() }
-  for index in hooks.flat_map(hook => @loops_on(hook)) { @fates[index] = :dropped }
+  @records[@steps] = Record { is_rightward: @is_at_left, rack: @rack }
+  for hook in @route(hooks, @is_at_left) {
+    hook.check_exists()
+    lost = @loops_on(hook)
+    for index in lost { @fates[index] = :dropped }
+    symbol: Text? = if lost.is_empty() { none } else { "x" }
+    @note(Entry { hook, words: "drop{id_words(lost)}", symbol })
+  }
+
   @is_at_left = not @is_at_left
 }
 
+// ## Queries
+
+fn listing(lines: [Text]) -> Text { "OK {lines.size}{lines.map(line => "\n{line}").join("")}" }
+
+fn id_words(indexes: [Int]) -> Text { indexes.map(i => " {i + 1}").join("") }
+
 fn Model.needles_reply(self) -> Text {
   used = all_hooks().filter(hook => not @loops_on(hook).is_empty())
-  lines = used.map(hook => "\n{hook.word()}{@loops_on(hook).map(i => " {i + 1}").join("")}")
-  "OK {used.size}{lines.join("")}"
+  listing(used.map(hook => "{hook.word()}{id_words(@loops_on(hook))}"))
 }
 
-fn Model.loops_line(self) -> Text {
+fn Model.status_reply(self) -> Text {
+  hanging = @fates.count(fate => fate is :on(_))
   held = @fates.count(fate => fate is :held_by(_))
   dropped = @fates.count(fate => fate is :dropped)
-  "loops {@fates.size} on-needles {@fates.count(fate => fate is :on(_))} held {held} dropped {dropped}"
+  lines: List<Text> = [
+    "step {@steps}",
+    "needles {width}",
+    "rack {@rack}",
+    "carriage {side_word(not @is_at_left)}",
+    "loops {@fates.size} on-needles {hanging} held {held} dropped {dropped}",
+  ]
+  listing(lines + @spools.keys().sorted().map(feeder => @feeder_line(feeder)))
+}
+
+fn Model.feeder_line(self, feeder: Int) -> Text {
+  spool = @spools[feeder]
+  column = (spool.position - 1) / 2
+  var line = "feeder {feeder} {spool.yarn} stretch {spool.stretch} after-column {column}"
+  if spool.last_loop is some(last) and @hangs_from(last) is some((hook, _)) {
+    line.add(" from {hook.word()}")
+  }
+
+  line
+}
+
+fn Model.course_reply(self, step: Int) -> Text {
+  record = @records.get(step) else return "ERR missing there's no pass at that step"
+  var heading = "toward {side_word(record.is_rightward)} rack {record.rack}"
+  heading.add(" empty-passes {record.empty_passes}")
+  if record.yarn is some((feeder, yarn)) { heading.add(" feeder {feeder} {yarn}") }
+  listing([heading] + record.entries.map(entry => "{entry.hook.word()} {entry.words}"))
+}
+
+// Returns its rows of the chart from the top down, each with its label.
+fn Record.rows(self, step: Int) -> List<(List<Entry>, Text)> {
+  drawn = @entries.filter(entry => entry.symbol is not none)
+  var label = "{step} {if @is_rightward { ">" } else { "<" }}"
+  if @yarn is some((_, yarn)) { label.add(" {yarn}") }
+  if drawn.is_empty() { return [] }
+  if Set.of(drawn.map(entry => entry.hook.number)).size == drawn.size { return [(drawn, label)] }
+  [
+    (drawn.filter(entry => not entry.hook.is_back), "{label} front"),
+    (drawn.filter(entry => entry.hook.is_back), "{label} back"),
+  ]
+}
+
+fn Model.chart_reply(self, first_step: Int, last_step: Int) -> Text {
+  steps = @records.keys().filter(step => first_step <= step <= last_step).sorted().reversed()
+  rows = steps.flat_map(step => @records[step].rows(step))
+  used = rows.flat_map(row => row.0.map(entry => entry.hook.number))
+  first = used.min() else return listing([])
+  last = used.max() else first
+  numbers = List.filled_by(last - first + 1, i => first + i)
+  lines = rows.map(((entries, label)) => {
+    symbols = numbers.map(n => copy entries.first_where(it => it.hook.number == n)?.symbol else ".")
+    "{symbols.join("")}  {label}"
+  })
+
+  listing(lines + ["{numbers.map(n => "{n % 10}").join("")}  needles {first}-{last}"])
 }
 
 // ## Random patterns
 
 type Move =
-  | thread(feeder: Int, stretch: Int)
+  | thread(feeder: Int, yarn: Text, stretch: Int)
   | cut(feeder: Int)
   | shift(rack: Int)
   | pass(rack: Int?, is_rightward: Bool, feeder: Int, actions: Map<Hook, Text>)
@@ -173,7 +286,7 @@ fn side_word(is_right: Bool) -> Str {
 
 fn Request.line(self) -> Text {
   line = match @move {
-    :thread(feeder, stretch) => "THREAD m {feeder} wool {stretch}"
+    :thread(feeder, yarn, stretch) => "THREAD m {feeder} {yarn} {stretch}"
     :cut(feeder) => "CUT m {feeder}"
     :shift(rack) => "RACK m {rack}"
     :pass(rack, is_rightward, feeder, actions) => {
@@ -191,22 +304,22 @@ fn Request.line(self) -> Text {
 fn Model.answer(edit self, request: Request) -> Text {
   @steps += 1
   if request.at is some(step) and step != @steps { fail Refused { word: "place" } }
-  ending = @make(request.move)
-  "OK step {@steps}{ending}"
+  @make(request.move)
+  record = @records.get(@steps) else return "OK step {@steps}"
+  "OK step {@steps} empty-passes {record.empty_passes}"
 }
 
-// Returns how the reply should end.
-fn Model.make(edit self, move: Move) -> Text {
+fn Model.make(edit self, move: Move) {
   match move {
-    :thread(feeder, stretch) => {
+    :thread(feeder, yarn, stretch) => {
       if @spools.has(feeder) { fail Refused { word: "yarn" } }
-      @spools[feeder] = Spool { stretch }
+      @spools[feeder] = Spool { yarn, stretch }
     }
     :cut(feeder) => _ = @spools.swap_remove(feeder) else fail Refused { word: "yarn" }
     :shift(rack) => @shift(rack)
     :pass(rack, is_rightward, feeder, actions) => {
       @shift(rack else @rack)
-      return " empty-passes {@pass(is_rightward, feeder, actions)}"
+      @pass(is_rightward, feeder, actions)
     }
     :transfer(rack, hooks) => {
       @shift(rack else @rack)
@@ -217,8 +330,6 @@ fn Model.make(edit self, move: Move) -> Text {
       @drop(hooks)
     }
   }
-
-  if move is :transfer(_, _) | :drop(_, _) { " empty-passes 0" } else { "" }
 }
 
 // Most of these moves make sense for the model as it stands, so that a pattern gets somewhere.
@@ -237,7 +348,7 @@ fn Model.random_move(self, edit rng: random.Rng) -> Move {
   }
 
   match rng.below(20) {
-    0..=2 => :thread(feeder, rng.below(4))
+    0..=2 => :thread(feeder, "wool-{rng.below(9)}", rng.below(4))
     3 => :cut(feeder)
     4..=6 => :shift(rng.below(17) - 8)
     7 => :drop(rack, copy hooks[..=rng.below(6)])
@@ -269,6 +380,23 @@ fn Model.random_request(self, edit rng: random.Rng) -> Request {
   Request { at, move: @random_move(edit rng) }
 }
 
+fn Model.compare_queries(self, edit state: State) {
+  expect send(edit state, "NEEDLES m") == @needles_reply()
+  expect send(edit state, "STATUS m") == @status_reply()
+  expect send(edit state, "COURSE m {@steps}") == @course_reply(@steps)
+  first = max(@steps - 3, 0)
+  expect send(edit state, "CHART m {first} {@steps}") == @chart_reply(first, @steps)
+}
+
+fn Model.compare_history(self, edit state: State) {
+  for step in 0..=@steps + 1 {
+    expect send(edit state, "COURSE m {step}") == @course_reply(step)
+  }
+
+  expect send(edit state, "CHART m") == @chart_reply(1, @steps)
+  expect send(edit state, "CHART m 10 20") == @chart_reply(10, 20)
+}
+
 // Returns the kinds of reply that were given, such as "DROP OK" or "PASS ERR snag".
 fn compare_with_model(seed: u64) -> Set<Text> {
   var rng = random.new(seed), model = Model {}, outcomes = Set<Text>()
@@ -288,13 +416,13 @@ fn compare_with_model(seed: u64) -> Set<Text> {
       outcomes.add("{verb} {expected}")
     }
 
-    expect send(edit state, "NEEDLES m") == model.needles_reply()
-    expect send(edit state, "STATUS m").contains("\n{model.loops_line()}")
+    model.compare_queries(edit state)
     if follow_with_breaks(edit fragile, request, edit rng) { outcomes.add("{verb} BROKE") }
     expect fragile.job("m").machine == state.job("m").machine
   }
 
-  expect send(edit fragile, "CHART m") == send(edit state, "CHART m")
+  model.compare_history(edit state)
+  model.compare_history(edit fragile)
   outcomes
 }
 
