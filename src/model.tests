@@ -14,7 +14,13 @@ type Fate = on(Hook) | held_by(Int) | dropped
 data Link { first: Int, second: Int, length: Int }
 
 // Its position is in half columns, so it's always odd.
-data Spool { yarn: Text, stretch: Int, position: Int = 1, last_loop: Int? = none }
+data Spool {
+  yarn: Text,
+  stretch: Int,
+  position: Int = 1,
+  last_loop: Int? = none,
+  breaks_after: Int? = none,
+}
 
 // What a pass did at one needle, as COURSE words it and as CHART draws it.
 data Entry { hook: Hook, words: Text, symbol: Text? = none }
@@ -36,6 +42,8 @@ data Model {
   rack: Int = 0,
   is_at_left: Bool = true,
   steps: Int = 0,
+  broken: Int? = none,               // The feeder whose yarn is broken.
+  waiting: List<(Hook, Text)> = [],  // What the carriage has yet to reach in this pass.
 }
 
 data Refused { word: Text }
@@ -99,17 +107,45 @@ fn Model.pass(edit self, is_rightward: Bool, feeder: Int, actions: Map<Hook, Tex
   }
 
   @records[@steps] = Record { is_rightward, rack: @rack, empty_passes, yarn: (feeder, spool.yarn) }
-  for hook in route {
+  @spools[feeder] = spool
+  @waiting = route.map(hook => (hook, actions[hook]))
+  @is_at_left = not @is_at_left
+  @carry_on(feeder)
+}
+
+// Unlike the server, the model really stops at a break, and works the other needles after the mend.
+fn Model.carry_on(edit self, feeder: Int) {
+  var spool = @spools[feeder]
+  while @broken is none and not @waiting.is_empty() {
+    (hook, action) = @waiting.remove(0)
     hook.check_exists()
-    @note(@entry_for(hook, actions[hook]))
-    spool.position = 2 * @column(hook) + sign
-    if actions[hook] != "skip" {
-      @make_loop(edit spool, hook, is_knit: actions[hook] == "knit")
+    @note(@entry_for(hook, action))
+    spool.position = 2 * @column(hook) + if @is_at_left { -1 } else { 1 }
+    if action == "skip" { continue }
+    @make_loop(edit spool, hook, is_knit: action == "knit")
+    if spool.breaks_after is some(loops) {
+      spool.breaks_after = if loops > 1 { loops - 1 } else { none }
+      if loops == 1 { @broken = feeder }
     }
   }
 
   @spools[feeder] = spool
-  @is_at_left = not @is_at_left
+}
+
+fn Model.check_running(self) {
+  if @broken is not none { fail Refused { word: "stopped" } }
+}
+
+fn Model.break_yarn(edit self, feeder: Int, after_loops: Int) {
+  @check_running()
+  edit spool = @spools.get(feeder) else fail Refused { word: "yarn" }
+  spool.breaks_after = if after_loops > 0 { after_loops } else { none }
+  if after_loops == 0 { @broken = feeder }
+}
+
+fn Model.mend(edit self) {
+  feeder = @broken.take() else fail Refused { word: "running" }
+  @carry_on(feeder)
 }
 
 fn Model.note(edit self, take entry: Entry) { @records[@steps].entries.push(entry) }
@@ -204,11 +240,12 @@ fn Model.status_reply(self) -> Text {
   hanging = @fates.count(fate => fate is :on(_))
   held = @fates.count(fate => fate is :held_by(_))
   dropped = @fates.count(fate => fate is :dropped)
+  place = if @waiting.first() is some((hook, _)) { "before {hook.word()} toward " } else { "" }
   lines: List<Text> = [
     "step {@steps}",
     "needles {width}",
     "rack {@rack}",
-    "carriage {side_word(not @is_at_left)}",
+    "carriage {place}{side_word(not @is_at_left)}",
     "loops {@fates.size} on-needles {hanging} held {held} dropped {dropped}",
   ]
   listing(lines + @spools.keys().sorted().map(feeder => @feeder_line(feeder)))
@@ -222,6 +259,8 @@ fn Model.feeder_line(self, feeder: Int) -> Text {
     line.add(" from {hook.word()}")
   }
 
+  if @broken == feeder { line.add(" broken") }
+  if spool.breaks_after is some(loops) { line.add(" breaks-after {loops}") }
   line
 }
 
@@ -272,7 +311,7 @@ type Move =
   | drop(rack: Int?, hooks: List<Hook>)
 
 // `at` is the number that follows AT, if the line has one.
-data Request { at: Int?, move: Move }
+type Request = step(at: Int?, move: Move) | break_yarn(feeder: Int, after_loops: Int) | mend
 
 fn hook_words(hooks: [Hook]) -> Text { hooks.map(hook => hook.word()).join(" ") }
 
@@ -284,8 +323,8 @@ fn side_word(is_right: Bool) -> Str {
   if is_right { "right" } else { "left" }
 }
 
-fn Request.line(self) -> Text {
-  line = match @move {
+fn Move.line(self) -> Text {
+  match self {
     :thread(feeder, yarn, stretch) => "THREAD m {feeder} {yarn} {stretch}"
     :cut(feeder) => "CUT m {feeder}"
     :shift(rack) => "RACK m {rack}"
@@ -296,17 +335,51 @@ fn Request.line(self) -> Text {
     :transfer(rack, hooks) => "TRANSFER m{rack_words(rack)} {hook_words(hooks)}"
     :drop(rack, hooks) => "DROP m{rack_words(rack)} {hook_words(hooks)}"
   }
+}
 
-  if @at is some(step) { "AT {step} {line}" } else { line }
+fn Request.line(self) -> Text {
+  match self {
+    :step(some(at), move) => "AT {at} {move.line()}"
+    :step(none, move) => move.line()
+    :break_yarn(feeder, after_loops) => "BREAK m {feeder} {after_loops}"
+    :mend => "MEND m"
+  }
+}
+
+fn Request.verb(self) -> Text {
+  line = if self is :step(_, move) { move.line() } else { @line() }
+  line.cut(' ').0
 }
 
 // Returns the reply. The model is left half changed if it refuses.
 fn Model.answer(edit self, request: Request) -> Text {
+  match request {
+    :step(at, move) => @take_step(at, move)
+    :break_yarn(feeder, after_loops) => {
+      @break_yarn(feeder, after_loops)
+      "OK"
+    }
+    :mend => {
+      @mend()
+      "OK step {@steps}"
+    }
+  }
+}
+
+fn Model.take_step(edit self, at: Int?, move: Move) -> Text {
   @steps += 1
-  if request.at is some(step) and step != @steps { fail Refused { word: "place" } }
-  @make(request.move)
+  if at is some(step) and step != @steps { fail Refused { word: "place" } }
+  @check_running()
+  @make(move)
   record = @records.get(@steps) else return "OK step {@steps}"
-  "OK step {@steps} empty-passes {record.empty_passes}"
+  done = "step {@steps} empty-passes {record.empty_passes}"
+  feeder = @broken else return "OK {done}"
+
+  // The pass is judged as a whole, with the needles that it hasn't reached.
+  var mended = copy self
+  mended.mend()
+  (hook, _) = @waiting.first() else return "BROKE {done} feeder {feeder}"
+  "BROKE {done} feeder {feeder} before {hook.word()}"
 }
 
 fn Model.make(edit self, move: Move) {
@@ -369,7 +442,7 @@ fn Model.random_move(self, edit rng: random.Rng) -> Move {
   }
 }
 
-fn Model.random_request(self, edit rng: random.Rng) -> Request {
+fn Model.random_step(self, edit rng: random.Rng) -> Request {
   at: Int? = match rng.below(30) {
     0 => @steps
     1 => @steps + 2
@@ -377,8 +450,10 @@ fn Model.random_request(self, edit rng: random.Rng) -> Request {
     else => none
   }
 
-  Request { at, move: @random_move(edit rng) }
+  :step(at, @random_move(edit rng))
 }
+
+fn random_break(edit rng: random.Rng) -> Request { :break_yarn(rng.below(2) + 1, rng.below(10)) }
 
 fn Model.compare_queries(self, edit state: State) {
   expect send(edit state, "NEEDLES m") == @needles_reply()
@@ -397,41 +472,61 @@ fn Model.compare_history(self, edit state: State) {
   expect send(edit state, "CHART m 10 20") == @chart_reply(10, 20)
 }
 
-// Returns the kinds of reply that were given, such as "DROP OK" or "PASS ERR snag".
-fn compare_with_model(seed: u64) -> Set<Text> {
-  var rng = random.new(seed), model = Model {}, outcomes = Set<Text>()
-  var state = state_after(["NEW m {width}"]), fragile = state_after(["NEW m {width}"])
-  for _ in 0..100 {
-    request = model.random_request(edit rng)
-    reply = send(edit state, request.line())
-    var next = copy model
-    expected = next.answer(request) catch refused { "ERR {refused.word}" }
-    verb = copy Request { ..request, at: none }.line().cut(' ').0
-    if expected.starts_with("OK") {
-      expect reply == expected
-      model = next
-      outcomes.add("{verb} OK")
-    } else {
-      expect reply.starts_with("{expected} ")
-      outcomes.add("{verb} {expected}")
-    }
-
-    model.compare_queries(edit state)
-    if follow_with_breaks(edit fragile, request, edit rng) { outcomes.add("{verb} BROKE") }
-    expect fragile.job("m").machine == state.job("m").machine
-  }
-
-  model.compare_history(edit state)
-  model.compare_history(edit fragile)
-  outcomes
+// A server and a model, which are given the same requests.
+data Pair {
+  state: State,
+  model: Model = Model {},
+  outcomes: Set<Text> = Set(),  // The kinds of reply so far, such as "DROP OK" or "PASS ERR snag".
 }
 
-// Makes the move on a machine whose yarn keeps breaking. Returns whether it broke.
-fn follow_with_breaks(edit state: State, request: Request, edit rng: random.Rng) -> Bool {
-  _ = send(edit state, "BREAK m {rng.below(2) + 1} {rng.below(9) + 1}")
-  has_broken = send(edit state, request.line()).starts_with("BROKE")
-  expect send(edit state, "MEND m").starts_with("OK") == has_broken
-  has_broken
+fn Pair.new() -> Pair { Pair { state: state_after(["NEW m {width}"]) } }
+
+fn Pair.ask(edit self, request: Request) {
+  reply = send(edit @state, request.line())
+  var next = copy @model
+  expected = next.answer(request) catch refused { "ERR {refused.word}" }
+  if expected.starts_with("ERR") {
+    expect reply.starts_with("{expected} ")
+    @outcomes.add("{request.verb()} {expected}")
+  } else {
+    expect reply == expected
+    @model = next
+    @outcomes.add("{request.verb()} {expected.cut(' ').0}")
+    if not @model.waiting.is_empty() { @outcomes.add("stopped in mid-pass") }
+  }
+
+  @model.compare_queries(edit @state)
+}
+
+// Asks a stopped machine for something that it has to refuse, and then mends it.
+fn Pair.pester_and_mend(edit self, edit rng: random.Rng) {
+  if @model.broken is not none {
+    @ask(if rng.below(4) == 0 { random_break(edit rng) } else { @model.random_step(edit rng) })
+  }
+
+  @ask(:mend)
+}
+
+// Knits one pattern on two machines, one of whose yarn keeps breaking. Returns their outcomes.
+fn compare_with_model(seed: u64) -> Set<Text> {
+  var rng = random.new(seed), sound = Pair(), fragile = Pair()
+  for _ in 0..100 {
+    step = sound.model.random_step(edit rng)
+    sound.ask(step)
+
+    if rng.below(3) > 0 {
+      fragile.ask(random_break(edit rng))
+      fragile.pester_and_mend(edit rng)
+    }
+
+    fragile.ask(step)
+    fragile.pester_and_mend(edit rng)
+    expect fragile.state.job("m").machine == sound.state.job("m").machine
+  }
+
+  sound.model.compare_history(edit sound.state)
+  sound.model.compare_history(edit fragile.state)
+  sound.outcomes.union(fragile.outcomes)
 }
 
 test "the server agrees with the model, however often its yarn breaks" (seed: u64) {
@@ -439,19 +534,21 @@ test "the server agrees with the model, however often its yarn breaks" (seed: u6
   _ = compare_with_model(seed)
 }
 
-test "the random patterns reach every kind of reply to every kind of step" {
+test "the random patterns reach every kind of reply to every kind of request" {
   set_time_limit(120s)
   var outcomes = Set<Text>()
   for seed in 0..20 { outcomes.add_all(compare_with_model(u64(seed))) }
   refusals = [
-    ("THREAD", "place yarn"),
-    ("CUT", "place yarn"),
-    ("RACK", "place stretch"),
-    ("PASS", "place stretch needle drop snag yarn"),
-    ("TRANSFER", "place stretch needle drop snag"),
-    ("DROP", "place stretch needle"),
+    ("THREAD", "stopped place yarn"),
+    ("CUT", "stopped place yarn"),
+    ("RACK", "stopped place stretch"),
+    ("PASS", "stopped place stretch needle drop snag yarn"),
+    ("TRANSFER", "stopped place stretch needle drop snag"),
+    ("DROP", "stopped place stretch needle"),
+    ("BREAK", "stopped yarn"),
+    ("MEND", "running"),
   ]
-  var expected: List<Text> = ["PASS BROKE"]
+  var expected: List<Text> = ["PASS BROKE", "stopped in mid-pass"]
   for (verb, words) in refusals {
     expected.push("{verb} OK")
     for word in words.words() { expected.push("{verb} ERR {word}") }
