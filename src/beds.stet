@@ -24,6 +24,10 @@ pub type Beds {
   // Every loop that was ever made is on a needle, held by a later stitch or dropped.
   claim @made == @loops.size + @held + @dropped
 
+  // No loop is on the beds twice, and a new one never gets the id of one that's there.
+  claim every at in 1..@loops.size { @loops[at - 1].id < @loops[at].id }
+  claim every it in @loops { it.id <= @made }
+
   // The beds are never farther apart than the yarn between them can stretch.
   claim every strand in @strands { strand.span(@rack) <= strand.reach }
 
@@ -42,11 +46,29 @@ pub spec fn accounts_for(before: Beds, after: Beds, released: [Loop]) -> Bool {
   }
 }
 
+pub proof fn no_loop_is_in_two_places(beds: Beds, id: Int) { claim copies(beds.loops, id) <= 1 }
+
+pub spec fn Beds.on(self, needle: Needle) -> [Loop] { @loops.filter(it => it.needle == needle) }
+
+pub spec fn same_elsewhere(before: Beds, after: Beds, needle: Needle) -> Bool {
+  every other: Needle { other == needle or after.on(other) == before.on(other) }
+}
+
+pub spec fn new_loop(id: LoopId, needle: Needle) -> Loop {
+  Loop { id, needle, formed_on: needle.number }
+}
+
 pub fn Beds.loops_on(self, needle: Needle) -> List<Loop> {
+  claim result == @on(needle)
+
   @loops.filter(it => it.needle == needle)
 }
 
-pub fn Beds.count_on(self, needle: Needle) -> Size { @loops.count(it => it.needle == needle) }
+pub fn Beds.count_on(self, needle: Needle) -> Size {
+  claim result == @on(needle).size
+
+  @loops.count(it => it.needle == needle)
+}
 
 pub fn Beds.check_has(self, needle: Needle) {
   if needle.number > @width { fail Refusal.no_needle(needle) }
@@ -54,7 +76,12 @@ pub fn Beds.check_has(self, needle: Needle) {
 
 // Lays a new loop in the needle's hook, beside any that are there.
 pub fn Beds.tuck(edit self, needle: Needle) {
-  claim succeeds == (needle.number <= @width and (old self).count_on(needle) < 4)
+  claim succeeds == (needle.number <= @width and (old self).on(needle).size < 4)
+  claim if succeeds {
+    @on(needle) == (old self).on(needle) + [new_loop(@made, needle)]
+  }
+
+  claim same_elsewhere(old self, self, needle)
   claim if succeeds {
     accounts_for(old self, self, []) and @dropped == old @dropped
   }
@@ -66,8 +93,12 @@ pub fn Beds.tuck(edit self, needle: Needle) {
 
 // Pulls a new loop through those on the needle, and returns the ones that it now holds.
 pub fn Beds.knit(edit self, needle: Needle) -> List<Loop> {
-  claim succeeds == (needle.number <= @width and (old self).count_on(needle) > 0)
-  claim if succeeds { result == (old self).loops_on(needle) }
+  claim succeeds == (needle.number <= @width and (old self).on(needle).size > 0)
+  claim if succeeds {
+    result == (old self).on(needle) and @on(needle) == [new_loop(@made, needle)]
+  }
+
+  claim same_elsewhere(old self, self, needle)
   claim if succeeds {
     accounts_for(old self, self, result) and @dropped == old @dropped
   }
@@ -84,6 +115,12 @@ pub fn Beds.knit(edit self, needle: Needle) -> List<Loop> {
 // Removes the needle's loops from the list, and returns them.
 fn take_off(edit loops: List<Loop>, needle: Needle) -> List<Loop> {
   claim result == (old loops).filter(it => it.needle == needle)
+  claim loops == (old loops).filter(it => it.needle != needle)
+  claim every other: Needle {
+    loops.filter(it => it.needle == other)
+      == if other == needle { [] } else { (old loops).filter(it => it.needle == other) }
+  }
+
   claim loops.size + result.size == (old loops).size
   claim every id: Int {
     copies(loops, id) + copies(result, id) == copies(old loops, id)
@@ -109,7 +146,9 @@ fn Beds.add_loop(edit self, needle: Needle) {
 
 // Lets go of the needle's loops on purpose, and returns them.
 pub fn Beds.drop(edit self, needle: Needle) -> List<Loop> {
-  claim if succeeds { result == (old self).loops_on(needle) }
+  claim succeeds == (needle.number <= @width)
+  claim if succeeds { result == (old self).on(needle) and @on(needle) == [] }
+  claim same_elsewhere(old self, self, needle)
   claim if succeeds { accounts_for(old self, self, result) }
 
   @check_has(needle)
@@ -121,6 +160,12 @@ pub fn Beds.drop(edit self, needle: Needle) -> List<Loop> {
 
 // Hands the needle's loops to the one that faces it, and returns that needle.
 pub fn Beds.transfer(edit self, from: Needle) -> Needle {
+  claim if succeeds { result == from.facing(@rack, @width) }
+  claim if succeeds {
+    @loops
+      == (old @loops).map(it => if it.needle == from { Loop { ..it, needle: result } } else { it })
+  }
+
   claim if succeeds {
     accounts_for(old self, self, []) and @dropped == old @dropped
   }
