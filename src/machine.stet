@@ -1,10 +1,14 @@
 // The beds, the carriage and the feeders, and what each step of a pattern does to them.
 import bytes { Bytes }
-import ./beds { accounts_for, Beds }
+import ./beds { accounts_for, Beds, same_elsewhere }
 import ./carriage { Side }
 import ./courses { Course, Effect, Mark, released_by, Yarn }
 import ./feeders { Feeder, FeederNumber }
 import ./needles { Needle, Number, Rack }
+import ./outcomes {
+  carries_out, explains, loops_cross, marks_drop, marks_explain, marks_follow, marks_transfer,
+}
+import ./plans { has_no_repeats, plan_for, route_through }
 import ./refusal { Refusal }
 import ./steps { Action, Step, Work, YarnPass }
 
@@ -32,6 +36,12 @@ pub fn Machine.after(self, step: Step) -> (Machine, Course?) {
   // Nothing is dropped unless the pattern asks for it.
   claim if succeeds and step is not :pass(_, :drop(_)) { result.0.beds.dropped == @beds.dropped }
 
+  // **Each loop is where the step put it,** and no needle changes that the step didn't involve.
+  claim if succeeds { places_loops(self, step, result.0, result.1) }
+  claim if succeeds {
+    result.0.beds.rack == @rack_for(step) and result.0.beds.width == @beds.width
+  }
+
   var next = copy self
   match step {
     :thread(number, yarn, stretch) => {
@@ -52,6 +62,30 @@ pub fn Machine.after(self, step: Step) -> (Machine, Course?) {
   (next, none)
 }
 
+pub spec fn Machine.rack_for(self, step: Step) -> Rack {
+  match step {
+    :shift(rack) | :pass(some(rack), _) => rack
+    else => @beds.rack
+  }
+}
+
+spec fn places_loops(before: Machine, step: Step, after: Machine, result: Course?) -> Bool {
+  :pass(_, work) = step else return result is none and after.beds.loops == before.beds.loops
+  course = result else return false
+  rack = before.rack_for(step)
+  match work {
+    :yarn(pass) => marks_follow(course.marks, plan_for(pass, rack))
+      and marks_explain(course.marks, before.beds, after.beds)
+    :transfer(chosen) => {
+      route = route_through(chosen.keys(), course.toward, rack)
+      marks_transfer(course.marks, route, rack)
+        and loops_cross(before.beds.loops, after.beds.loops, route, rack)
+    }
+    :drop(chosen) => marks_drop(course.marks, route_through(chosen.keys(), course.toward, rack))
+      and marks_explain(course.marks, before.beds, after.beds)
+  }
+}
+
 // A transfer or a drop needs no feeder, so it starts from wherever the carriage is.
 fn Machine.run_pass(edit self, work: Work) -> Course {
   course = match work {
@@ -66,6 +100,8 @@ fn Machine.run_pass(edit self, work: Work) -> Course {
 
 // Within a column, the front needle is a little to the left of the back one.
 fn in_travel_order(chosen: [Needle], toward: Side, rack: Rack) -> List<Needle> {
+  claim if has_no_repeats(chosen) { result == route_through(chosen, toward, rack) }
+
   rightward = chosen.sorted_by(needle => (needle.column(rack), Int(needle.bed)))
   if toward is :right { rightward } else { rightward.reversed() }
 }
@@ -75,6 +111,8 @@ fn in_travel_order(chosen: [Needle], toward: Side, rack: Rack) -> List<Needle> {
 fn Machine.lay_yarn(edit self, pass: YarnPass) -> Course {
   claim if succeeds { accounts_for(old @beds, @beds, released_by(result.marks)) }
   claim if succeeds { @beds.dropped == old @beds.dropped }
+  claim if succeeds { marks_follow(result.marks, plan_for(pass, @beds.rack)) }
+  claim if succeeds { marks_explain(result.marks, old @beds, @beds) }
 
   YarnPass { toward, feeder: number, actions } = pass
   edit feeder = @feeders.get(number) else fail Refusal.unthreaded(number)
@@ -83,7 +121,12 @@ fn Machine.lay_yarn(edit self, pass: YarnPass) -> Course {
   is_feeder_ready = route.all(needle => feeder.is_ready_for(toward, needle.column(rack)))
 
   var marks = List<Mark>()
-  for needle in route {
+  spec plan = plan_for(pass, rack)
+  prove has_no_repeats(route)
+  for at, needle in route {
+    invariant marks_follow(marks, plan[..at])
+    invariant marks_explain(marks, old @beds, @beds)
+
     effect = work_needle(edit @beds, edit feeder, needle, actions[needle])
     feeder.move_past(toward, needle.column(rack))
     marks.push(Mark { needle, effect })
@@ -102,6 +145,12 @@ fn work_needle(edit beds: Beds, edit feeder: Feeder, needle: Needle, action: Act
   claim if succeeds {
     accounts_for(old beds, beds, result.released()) and beds.dropped == old beds.dropped
   }
+
+  claim if succeeds {
+    carries_out(result, action) and explains(result, needle, (old beds).on(needle), beds.on(needle))
+  }
+
+  claim same_elsewhere(old beds, beds, needle)
 
   match action {
     :skip => {
@@ -138,11 +187,26 @@ fn draw_yarn(edit beds: Beds, edit feeder: Feeder, needle: Needle) {
 fn Machine.transfer(edit self, chosen: Set<Needle>, toward: Side) -> Course {
   claim if succeeds { accounts_for(old @beds, @beds, released_by(result.marks)) }
   claim if succeeds { @beds.dropped == old @beds.dropped }
+  spec route = route_through(chosen.keys(), toward, (old @beds).rack)
+  claim if succeeds {
+    result.toward == toward and marks_transfer(result.marks, route, @beds.rack)
+  }
+
+  claim if succeeds { loops_cross(old @beds.loops, @beds.loops, route, @beds.rack) }
 
   var marks = List<Mark>()
-  for from in in_travel_order(chosen.keys(), toward, @beds.rack) {
+  prove every needle in route { chosen.has(needle) }
+  for at, from in in_travel_order(chosen.keys(), toward, @beds.rack) {
+    invariant marks_transfer(marks, route[..at], @beds.rack)
+    invariant loops_cross(old @beds.loops, @beds.loops, route[..at], @beds.rack)
+    invariant every needle in route[..at] {
+      every other in route { not outcomes.faces(needle, other, @beds.rack) }
+    }
+
     @check_gap_is_clear(from, chosen)
     to = @beds.transfer(from)
+    prove not chosen.has(to)
+    prove every other: Needle { outcomes.faces(from, other, @beds.rack) == (other == to) }
     @move_anchors(from, to)
     marks.push(Mark { needle: from, effect: :transfer(to) })
   }
@@ -166,9 +230,17 @@ fn Machine.check_gap_is_clear(self, from: Needle, chosen: Set<Needle>) {
 
 fn Machine.drop(edit self, chosen: Set<Needle>, toward: Side) -> Course {
   claim if succeeds { accounts_for(old @beds, @beds, released_by(result.marks)) }
+  spec route = route_through(chosen.keys(), toward, (old @beds).rack)
+  claim if succeeds {
+    result.toward == toward
+      and marks_drop(result.marks, route)
+      and marks_explain(result.marks, old @beds, @beds)
+  }
 
   var marks = List<Mark>()
-  for needle in in_travel_order(chosen.keys(), toward, @beds.rack) {
+  for at, needle in in_travel_order(chosen.keys(), toward, @beds.rack) {
+    invariant marks_drop(marks, route[..at]) and marks_explain(marks, old @beds, @beds)
+
     dropped = @beds.drop(needle)
     @move_anchors(needle, none)
     marks.push(Mark { needle, effect: :drop(dropped) })

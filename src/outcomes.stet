@@ -1,0 +1,71 @@
+// What an accepted pass has to leave behind. Only claims use this module.
+import ./beds { Beds, Loop, new_loop }
+import ./courses { Effect, Mark }
+import ./needles { Needle, Number, Rack }
+import ./plans { Task }
+import ./steps { Action }
+
+// ## Loops
+
+pub spec fn carries_out(effect: Effect, action: Action) -> Bool {
+  match action {
+    :knit => effect is :knit(_, _)
+    :tuck => effect is :tuck(_, _)
+    :skip => effect is :skip
+  }
+}
+
+// Whether a needle that had the loops `was` has the right ones `now`, and the effect names them.
+pub spec fn explains(effect: Effect, needle: Needle, was: [Loop], now: [Loop]) -> Bool {
+  match effect {
+    :knit(made, held) => held == was and now == [new_loop(made, needle)]
+    :tuck(made, was_empty) => was_empty == (was.size == 0) and now == was + [new_loop(made, needle)]
+    :skip => now == was
+    :drop(dropped) => dropped == was and now == []
+    :transfer(_) => false
+  }
+}
+
+// Each mark says what became of its needle's loops, and every other needle has kept its own.
+pub spec fn marks_explain(marks: [Mark], before: Beds, after: Beds) -> Bool {
+  (every mark in marks {
+    explains(mark.effect, mark.needle, before.on(mark.needle), after.on(mark.needle))
+  })
+    and every needle: Needle {
+      marks.any(mark => mark.needle == needle) or after.on(needle) == before.on(needle)
+    }
+}
+
+pub spec fn marks_follow(marks: [Mark], plan: [Task]) -> Bool {
+  marks.size == plan.size and every at, task in plan {
+    marks[at].needle == task.needle and carries_out(marks[at].effect, task.action)
+  }
+}
+
+pub spec fn marks_drop(marks: [Mark], route: [Needle]) -> Bool {
+  marks.size == route.size
+    and every at, needle in route { marks[at].needle == needle and marks[at].effect is :drop(_) }
+}
+
+pub spec fn faces(a: Needle, b: Needle, rack: Rack) -> Bool {
+  a.bed != b.bed and needles.distance(a, b, rack) == 0
+}
+
+pub spec fn marks_transfer(marks: [Mark], route: [Needle], rack: Rack) -> Bool {
+  marks.size == route.size and every at, needle in route {
+    marks[at].needle == needle and marks[at].effect is :transfer(to) and faces(needle, to, rack)
+  }
+}
+
+// Whether what hung from `was` hangs from `now`, once the route's needles have transferred.
+pub spec fn ends_up_on(now: Needle, was: Needle, route: [Needle], rack: Rack) -> Bool {
+  if route.has(was) { faces(was, now, rack) } else { now == was }
+}
+
+pub spec fn loops_cross(before: [Loop], after: [Loop], route: [Needle], rack: Rack) -> Bool {
+  after.size == before.size and every at, was in before {
+    after[at].id == was.id
+      and after[at].formed_on == was.formed_on
+      and ends_up_on(after[at].needle, was.needle, route, rack)
+  }
+}
