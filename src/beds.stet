@@ -3,7 +3,7 @@
 import bytes { Bytes }
 import ./needles { Needle, Number, Rack }
 import ./refusal { Refusal }
-import ./strands { Strand, Stretch }
+import ./strands { Strand, Stretch, tightest, unlimited }
 
 pub const max_loops_per_needle = 4
 
@@ -58,6 +58,8 @@ pub spec fn new_loop(id: LoopId, needle: Needle) -> Loop {
   Loop { id, needle, formed_on: needle.number }
 }
 
+pub spec fn Beds.reach(self, a: Needle, b: Needle) -> Int { tightest(@strands, a, b) }
+
 pub fn Beds.loops_on(self, needle: Needle) -> List<Loop> {
   claim result == @on(needle)
 
@@ -86,6 +88,8 @@ pub fn Beds.tuck(edit self, needle: Needle) {
     accounts_for(old self, self, []) and @dropped == old @dropped
   }
 
+  claim @strands == old @strands
+
   @check_has(needle)
   if @count_on(needle) >= max_loops_per_needle { fail Refusal.overfull(needle) }
   @add_loop(needle)
@@ -101,6 +105,14 @@ pub fn Beds.knit(edit self, needle: Needle) -> List<Loop> {
   claim same_elsewhere(old self, self, needle)
   claim if succeeds {
     accounts_for(old self, self, result) and @dropped == old @dropped
+  }
+
+  // The yarn that hangs from this needle gains one needle width, and no other yarn changes.
+  claim if succeeds {
+    every a: Needle, b: Needle {
+      @reach(a, b)
+        == min((old self).reach(a, b) + if needle == a or needle == b { 1 } else { 0 }, unlimited)
+    }
   }
 
   @check_has(needle)
@@ -151,6 +163,13 @@ pub fn Beds.drop(edit self, needle: Needle) -> List<Loop> {
   claim same_elsewhere(old self, self, needle)
   claim if succeeds { accounts_for(old self, self, result) }
 
+  // The yarn that hung from this needle goes slack, and no other yarn changes.
+  claim if succeeds {
+    every a: Needle, b: Needle {
+      @reach(a, b) == if needle == a or needle == b { unlimited } else { (old self).reach(a, b) }
+    }
+  }
+
   @check_has(needle)
   dropped = take_off(edit @loops, needle)
   @dropped += dropped.size
@@ -170,6 +189,15 @@ pub fn Beds.transfer(edit self, from: Needle) -> Needle {
     accounts_for(old self, self, []) and @dropped == old @dropped
   }
 
+  // The yarn goes with the loops. The tighter counts where both needles were joined to another.
+  claim if succeeds {
+    every a: Needle, b: Needle {
+      if a != b {
+        @reach(a, b) == (old self).reach_after_transfer(a, b, from, result)
+      }
+    }
+  }
+
   @check_has(from)
   to = from.facing(@rack, @width) else fail Refusal.nothing_facing(from)
   if @count_on(from) + @count_on(to) > max_loops_per_needle { fail Refusal.overfull(to) }
@@ -178,8 +206,25 @@ pub fn Beds.transfer(edit self, from: Needle) -> Needle {
   to
 }
 
+pub spec fn Beds.reach_after_transfer(self, a: Needle, b: Needle, from: Needle, to: Needle) -> Int {
+  if a == from or b == from { return unlimited }
+  if a == to { return min(@reach(a, b), @reach(from, b)) }
+  if b == to { return min(@reach(a, b), @reach(a, from)) }
+  @reach(a, b)
+}
+
 // Records the yarn that a feeder has just laid from one needle's loop to another's.
 pub fn Beds.join(edit self, from: Needle, to: Needle, stretch: Stretch) {
+  // It limits these two needles, unless they have a tighter one, and nothing is loosened.
+  claim every a: Needle, b: Needle {
+    @reach(a, b)
+      == if a != b and ((a == from and b == to) or (a == to and b == from)) {
+        min((old self).reach(a, b), needles.distance(from, to, @rack) + stretch)
+      } else {
+        (old self).reach(a, b)
+      }
+  }
+
   if from == to { return }
   laid = Strand { from, to, reach: needles.distance(from, to, @rack) + stretch }
 
@@ -188,9 +233,14 @@ pub fn Beds.join(edit self, from: Needle, to: Needle, stretch: Stretch) {
   @strands.push(laid)
 }
 
+pub spec fn Beds.can_shift_to(self, rack: Rack) -> Bool {
+  every a: Needle, b: Needle { needles.distance(a, b, rack) <= @reach(a, b) }
+}
+
 // Slides the back bed.
 pub fn Beds.shift(edit self, rack: Rack) {
   claim succeeds == every strand in old @strands { strand.span(rack) <= strand.reach }
+  claim succeeds == (old self).can_shift_to(rack)
   claim if succeeds { @rack == rack } else { @rack == old @rack }
   claim @strands == old @strands and @loops == old @loops
 

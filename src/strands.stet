@@ -35,3 +35,31 @@ pub fn Strand.after_transfer(self, from: Needle, to: Needle) -> Strand? {
 
   if moved.from == moved.to { none } else { moved }
 }
+
+// ## For claims
+
+// The reach between needles that no strand joins.
+pub const unlimited: Int = max_reach
+
+// So letting go of a strand that reaches that far never allows a shift that it would have stopped.
+claim every a: Needle, b: Needle, rack: Rack { needles.distance(a, b, rack) <= unlimited }
+
+pub spec fn Strand.joins(self, a: Needle, b: Needle) -> Bool {
+  (@from == a and @to == b) or (@from == b and @to == a)
+}
+
+// How far apart two needles may be pulled, which is the reach of the tightest strand between them.
+pub spec fn tightest(strands: [Strand], a: Needle, b: Needle) -> Int {
+  opaque
+
+  claim 0 <= result <= unlimited
+  claim every it in strands {
+    if it.joins(a, b) { result <= it.reach }
+  }
+
+  claim result == unlimited or any it in strands { it.joins(a, b) and result == it.reach }
+
+  last = strands.last() else return unlimited
+  others = tightest(strands[..strands.size - 1], a, b)
+  if last.joins(a, b) { min(others, last.reach) } else { others }
+}
