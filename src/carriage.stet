@@ -24,10 +24,13 @@ spec fn can_start_after(count: Int, carriage: Side, toward: Side, is_feeder_read
   is_at_start and (is_feeder_ready or count > 0)
 }
 
-// The empty passes are enough, and no fewer would do.
-claim every carriage: Side, toward: Side, is_feeder_ready: Bool {
-  spec count = empty_passes(carriage, toward, is_feeder_ready)
+// That many empty passes are enough, and no fewer would do.
+pub spec fn is_fewest(count: Int, carriage: Side, toward: Side, is_feeder_ready: Bool) -> Bool {
   can_start_after(count, carriage, toward, is_feeder_ready) and every fewer in 0..count {
     not can_start_after(fewer, carriage, toward, is_feeder_ready)
   }
+}
+
+claim every carriage: Side, toward: Side, is_feeder_ready: Bool {
+  is_fewest(empty_passes(carriage, toward, is_feeder_ready), carriage, toward, is_feeder_ready)
 }

@@ -5,10 +5,8 @@ import ./carriage { Side }
 import ./courses { Course, Effect, Mark, released_by, Yarn }
 import ./feeders { Feeder, FeederNumber }
 import ./needles { Needle, Number, Rack }
-import ./outcomes {
-  carries_out, explains, loops_cross, marks_drop, marks_explain, marks_follow, marks_transfer,
-}
-import ./plans { has_no_repeats, plan_for, route_through }
+import ./outcomes
+import ./plans { has_no_repeats, meets_first, plan_for, route_through }
 import ./refusal { Refusal }
 import ./steps { Action, Step, Work, YarnPass }
 
@@ -42,6 +40,10 @@ pub fn Machine.after(self, step: Step) -> (Machine, Course?) {
     result.0.beds.rack == @rack_for(step) and result.0.beds.width == @beds.width
   }
 
+  // **The carriage and the feeders are followed,** and fetched by as few empty passes as will do.
+  claim if succeeds { moves_feeders(self, step, result.0) }
+  claim if succeeds { moves_carriage(self, step, result.0, result.1) }
+
   var next = copy self
   match step {
     :thread(number, yarn, stretch) => {
@@ -74,16 +76,68 @@ spec fn places_loops(before: Machine, step: Step, after: Machine, result: Course
   course = result else return false
   rack = before.rack_for(step)
   match work {
-    :yarn(pass) => marks_follow(course.marks, plan_for(pass, rack))
-      and marks_explain(course.marks, before.beds, after.beds)
+    :yarn(pass) => outcomes.marks_follow(course.marks, plan_for(pass, rack))
+      and outcomes.marks_explain(course.marks, before.beds, after.beds)
     :transfer(chosen) => {
       route = route_through(chosen.keys(), course.toward, rack)
-      marks_transfer(course.marks, route, rack)
-        and loops_cross(before.beds.loops, after.beds.loops, route, rack)
+      outcomes.marks_transfer(course.marks, route, rack)
+        and outcomes.loops_cross(before.beds.loops, after.beds.loops, route, rack)
     }
-    :drop(chosen) => marks_drop(course.marks, route_through(chosen.keys(), course.toward, rack))
-      and marks_explain(course.marks, before.beds, after.beds)
+    :drop(chosen) => outcomes.marks_drop(
+      course.marks,
+      route_through(chosen.keys(), course.toward, rack),
+    ) and outcomes.marks_explain(course.marks, before.beds, after.beds)
   }
+}
+
+spec fn moves_feeders(before: Machine, step: Step, after: Machine) -> Bool {
+  rack = before.rack_for(step)
+  match step {
+    :thread(number, yarn, stretch) => outcomes.only_changes(number, before.feeders, after.feeders)
+      and after.feeders.get(number) == Feeder { yarn, stretch, after_column: 0, anchor: none }
+    :cut(number) =>
+      outcomes.only_changes(number, before.feeders, after.feeders) and not after.feeders.has(number)
+    :shift(_) => identical(after.feeders, before.feeders)
+    :pass(_, :yarn(pass)) => outcomes.only_changes(pass.feeder, before.feeders, after.feeders)
+      and before.feeders.get(pass.feeder) is some(was)
+      and after.feeders.get(pass.feeder) is some(now)
+      and outcomes.has_fed(was, now, plan_for(pass, rack), pass.toward, rack)
+    :pass(_, :transfer(chosen)) => outcomes.stay_parked(before.feeders, after.feeders)
+      and outcomes.anchors_cross(
+        before.feeders,
+        after.feeders,
+        route_through(chosen.keys(), after.carriage, rack),
+        rack,
+      )
+    :pass(_, :drop(chosen)) => outcomes.stay_parked(before.feeders, after.feeders)
+      and outcomes.anchors_let_go(
+        before.feeders,
+        after.feeders,
+        route_through(chosen.keys(), after.carriage, rack),
+      )
+  }
+}
+
+spec fn moves_carriage(before: Machine, step: Step, after: Machine, result: Course?) -> Bool {
+  :pass(_, work) = step else return after.carriage == before.carriage
+  course = result else return false
+  course.toward == after.carriage
+    and course.rack == after.beds.rack
+    and before.needs_empty_passes(step, course.empty_passes)
+    and if work is :yarn(pass) {
+      course.toward == pass.toward
+    } else {
+      course.toward != before.carriage
+    }
+}
+
+// Whether that's the least number of empty passes that lets the step begin.
+pub spec fn Machine.needs_empty_passes(self, step: Step, count: Int) -> Bool {
+  :pass(_, :yarn(pass)) = step else return count == 0
+  feeder = @feeders.get(pass.feeder) else return false
+  rack = @rack_for(step)
+  is_ready = meets_first(feeder, plan_for(pass, rack), pass.toward, rack)
+  carriage.is_fewest(count, @carriage, pass.toward, is_ready)
 }
 
 // A transfer or a drop needs no feeder, so it starts from wherever the carriage is.
@@ -111,8 +165,24 @@ fn in_travel_order(chosen: [Needle], toward: Side, rack: Rack) -> List<Needle> {
 fn Machine.lay_yarn(edit self, pass: YarnPass) -> Course {
   claim if succeeds { accounts_for(old @beds, @beds, released_by(result.marks)) }
   claim if succeeds { @beds.dropped == old @beds.dropped }
-  claim if succeeds { marks_follow(result.marks, plan_for(pass, @beds.rack)) }
-  claim if succeeds { marks_explain(result.marks, old @beds, @beds) }
+  claim if succeeds {
+    outcomes.marks_follow(result.marks, plan_for(pass, @beds.rack))
+  }
+
+  claim if succeeds { outcomes.marks_explain(result.marks, old @beds, @beds) }
+  claim if succeeds { result.toward == pass.toward and result.rack == @beds.rack }
+  claim outcomes.only_changes(pass.feeder, old @feeders, @feeders)
+  claim if succeeds {
+    (old @feeders).get(pass.feeder) is some(was)
+      and @feeders.get(pass.feeder) is some(now)
+      and outcomes.has_fed(was, now, plan_for(pass, @beds.rack), pass.toward, @beds.rack)
+      and carriage.is_fewest(
+        result.empty_passes,
+        @carriage,
+        pass.toward,
+        meets_first(was, plan_for(pass, @beds.rack), pass.toward, @beds.rack),
+      )
+  }
 
   YarnPass { toward, feeder: number, actions } = pass
   edit feeder = @feeders.get(number) else fail Refusal.unthreaded(number)
@@ -122,10 +192,13 @@ fn Machine.lay_yarn(edit self, pass: YarnPass) -> Course {
 
   var marks = List<Mark>()
   spec plan = plan_for(pass, rack)
+  spec parked = feeder
   prove has_no_repeats(route)
+  prove is_feeder_ready == meets_first(feeder, plan, toward, rack)
   for at, needle in route {
-    invariant marks_follow(marks, plan[..at])
-    invariant marks_explain(marks, old @beds, @beds)
+    invariant outcomes.has_fed(parked, feeder, plan[..at], toward, rack)
+    invariant outcomes.marks_follow(marks, plan[..at])
+    invariant outcomes.marks_explain(marks, old @beds, @beds)
 
     effect = work_needle(edit @beds, edit feeder, needle, actions[needle])
     feeder.move_past(toward, needle.column(rack))
@@ -147,7 +220,8 @@ fn work_needle(edit beds: Beds, edit feeder: Feeder, needle: Needle, action: Act
   }
 
   claim if succeeds {
-    carries_out(result, action) and explains(result, needle, (old beds).on(needle), beds.on(needle))
+    outcomes.carries_out(result, action)
+      and outcomes.explains(result, needle, (old beds).on(needle), beds.on(needle))
   }
 
   claim same_elsewhere(old beds, beds, needle)
@@ -189,16 +263,26 @@ fn Machine.transfer(edit self, chosen: Set<Needle>, toward: Side) -> Course {
   claim if succeeds { @beds.dropped == old @beds.dropped }
   spec route = route_through(chosen.keys(), toward, (old @beds).rack)
   claim if succeeds {
-    result.toward == toward and marks_transfer(result.marks, route, @beds.rack)
+    result.toward == toward and outcomes.marks_transfer(result.marks, route, @beds.rack)
   }
 
-  claim if succeeds { loops_cross(old @beds.loops, @beds.loops, route, @beds.rack) }
+  claim if succeeds { result.rack == @beds.rack and result.empty_passes == 0 }
+  claim if succeeds { outcomes.stay_parked(old @feeders, @feeders) }
+  claim if succeeds {
+    outcomes.anchors_cross(old @feeders, @feeders, route, @beds.rack)
+  }
+
+  claim if succeeds {
+    outcomes.loops_cross(old @beds.loops, @beds.loops, route, @beds.rack)
+  }
 
   var marks = List<Mark>()
   prove every needle in route { chosen.has(needle) }
   for at, from in in_travel_order(chosen.keys(), toward, @beds.rack) {
-    invariant marks_transfer(marks, route[..at], @beds.rack)
-    invariant loops_cross(old @beds.loops, @beds.loops, route[..at], @beds.rack)
+    invariant outcomes.stay_parked(old @feeders, @feeders)
+    invariant outcomes.anchors_cross(old @feeders, @feeders, route[..at], @beds.rack)
+    invariant outcomes.marks_transfer(marks, route[..at], @beds.rack)
+    invariant outcomes.loops_cross(old @beds.loops, @beds.loops, route[..at], @beds.rack)
     invariant every needle in route[..at] {
       every other in route { not outcomes.faces(needle, other, @beds.rack) }
     }
@@ -233,13 +317,20 @@ fn Machine.drop(edit self, chosen: Set<Needle>, toward: Side) -> Course {
   spec route = route_through(chosen.keys(), toward, (old @beds).rack)
   claim if succeeds {
     result.toward == toward
-      and marks_drop(result.marks, route)
-      and marks_explain(result.marks, old @beds, @beds)
+      and outcomes.marks_drop(result.marks, route)
+      and outcomes.marks_explain(result.marks, old @beds, @beds)
   }
+
+  claim if succeeds { result.rack == @beds.rack and result.empty_passes == 0 }
+  claim if succeeds { outcomes.stay_parked(old @feeders, @feeders) }
+  claim if succeeds { outcomes.anchors_let_go(old @feeders, @feeders, route) }
 
   var marks = List<Mark>()
   for at, needle in in_travel_order(chosen.keys(), toward, @beds.rack) {
-    invariant marks_drop(marks, route[..at]) and marks_explain(marks, old @beds, @beds)
+    invariant outcomes.stay_parked(old @feeders, @feeders)
+    invariant outcomes.anchors_let_go(old @feeders, @feeders, route[..at])
+    invariant outcomes.marks_drop(marks, route[..at])
+      and outcomes.marks_explain(marks, old @beds, @beds)
 
     dropped = @beds.drop(needle)
     @move_anchors(needle, none)
@@ -250,6 +341,12 @@ fn Machine.drop(edit self, chosen: Set<Needle>, toward: Side) -> Course {
 }
 
 fn Machine.move_anchors(edit self, from: Needle, to: Needle?) {
+  claim outcomes.stay_parked(old @feeders, @feeders)
+  claim every number: FeederNumber {
+    spec was = (old @feeders).get(number)?.anchor
+    @feeders.get(number)?.anchor == if was == from { to } else { was }
+  }
+
   for _, edit feeder in @feeders {
     if feeder.anchor == from { feeder.anchor = to }
   }

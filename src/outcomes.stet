@@ -1,8 +1,10 @@
 // What an accepted pass has to leave behind. Only claims use this module.
 import ./beds { Beds, Loop, new_loop }
+import ./carriage { Side }
 import ./courses { Effect, Mark }
+import ./feeders { Feeder, FeederNumber }
 import ./needles { Needle, Number, Rack }
-import ./plans { Task }
+import ./plans { position, resting_position, Task, yarn_end }
 import ./steps { Action }
 
 // ## Loops
@@ -67,5 +69,50 @@ pub spec fn loops_cross(before: [Loop], after: [Loop], route: [Needle], rack: Ra
     after[at].id == was.id
       and after[at].formed_on == was.formed_on
       and ends_up_on(after[at].needle, was.needle, route, rack)
+  }
+}
+
+// ## Feeders
+
+pub type Feeders = Map<FeederNumber, Feeder>
+
+pub spec fn only_changes(number: FeederNumber, before: Feeders, after: Feeders) -> Bool {
+  every other: FeederNumber { other == number or after.get(other) == before.get(other) }
+}
+
+// The feeder rests just past the plan's last needle, and its yarn hangs from its latest loop.
+pub spec fn has_fed(was: Feeder, now: Feeder, plan: [Task], toward: Side, rack: Rack) -> Bool {
+  last = plan.last() else return now == was
+  resting_position(now) == position(last.needle, rack) + (if toward is :right { 1 } else { -1 })
+    and now.anchor == yarn_end(was.anchor, plan)
+    and now.yarn == was.yarn
+    and now.stretch == was.stretch
+}
+
+// The same feeders have the same yarn, and rest where they did.
+pub spec fn stay_parked(before: Feeders, after: Feeders) -> Bool {
+  every number: FeederNumber {
+    match (before.get(number), after.get(number)) {
+      (some(was), some(now)) => now == Feeder { ..was, anchor: now.anchor }
+      (none, none) => true
+      else => false
+    }
+  }
+}
+
+pub spec fn anchors_cross(before: Feeders, after: Feeders, route: [Needle], rack: Rack) -> Bool {
+  every number: FeederNumber {
+    match (before.get(number)?.anchor, after.get(number)?.anchor) {
+      (some(was), some(now)) => ends_up_on(now, was, route, rack)
+      (none, none) => true
+      else => false
+    }
+  }
+}
+
+pub spec fn anchors_let_go(before: Feeders, after: Feeders, route: [Needle]) -> Bool {
+  every number: FeederNumber {
+    after.get(number)?.anchor
+      == if before.get(number)?.anchor is some(was) and not route.has(was) { was } else { none }
   }
 }
