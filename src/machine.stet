@@ -44,6 +44,9 @@ pub fn Machine.after(self, step: Step) -> (Machine, Course?) {
   claim if succeeds { moves_feeders(self, step, result.0) }
   claim if succeeds { moves_carriage(self, step, result.0, result.1) }
 
+  // **All yarn is on record,** with the reach that it really has, until it's dropped.
+  claim if succeeds { tracks_strands(self, step, result.0) }
+
   var next = copy self
   match step {
     :thread(number, yarn, stretch) => {
@@ -87,6 +90,25 @@ spec fn places_loops(before: Machine, step: Step, after: Machine, result: Course
       course.marks,
       route_through(chosen.keys(), course.toward, rack),
     ) and outcomes.marks_explain(course.marks, before.beds, after.beds)
+  }
+}
+
+spec fn tracks_strands(before: Machine, step: Step, after: Machine) -> Bool {
+  :pass(_, work) = step else return after.beds.strands == before.beds.strands
+  rack = before.rack_for(step)
+  match work {
+    :yarn(pass) => before.feeders.get(pass.feeder) is some(feeder)
+      and outcomes.strands_are_laid(before.beds, after.beds, feeder, plan_for(pass, rack), rack)
+    :transfer(chosen) => {
+      route = route_through(chosen.keys(), after.carriage, rack)
+      outcomes.strands_cross(before.beds, after.beds, route, rack)
+        and outcomes.has_no_head_on(route, rack)
+    }
+    :drop(chosen) => outcomes.strands_let_go(
+      before.beds,
+      after.beds,
+      route_through(chosen.keys(), after.carriage, rack),
+    )
   }
 }
 
@@ -184,6 +206,11 @@ fn Machine.lay_yarn(edit self, pass: YarnPass) -> Course {
       )
   }
 
+  claim if succeeds {
+    (old @feeders).get(pass.feeder) is some(was)
+      and outcomes.strands_are_laid(old @beds, @beds, was, plan_for(pass, @beds.rack), @beds.rack)
+  }
+
   YarnPass { toward, feeder: number, actions } = pass
   edit feeder = @feeders.get(number) else fail Refusal.unthreaded(number)
   rack = @beds.rack
@@ -197,6 +224,7 @@ fn Machine.lay_yarn(edit self, pass: YarnPass) -> Course {
   prove is_feeder_ready == meets_first(feeder, plan, toward, rack)
   for at, needle in route {
     invariant outcomes.has_fed(parked, feeder, plan[..at], toward, rack)
+    invariant outcomes.strands_are_laid(old @beds, @beds, parked, plan[..at], rack)
     invariant outcomes.marks_follow(marks, plan[..at])
     invariant outcomes.marks_explain(marks, old @beds, @beds)
 
@@ -225,6 +253,15 @@ fn work_needle(edit beds: Beds, edit feeder: Feeder, needle: Needle, action: Act
   }
 
   claim same_elsewhere(old beds, beds, needle)
+  claim if succeeds {
+    outcomes.strands_are_laid(
+      old beds,
+      beds,
+      old feeder,
+      [plans.Task { needle, action }],
+      beds.rack,
+    )
+  }
 
   match action {
     :skip => {
@@ -276,11 +313,15 @@ fn Machine.transfer(edit self, chosen: Set<Needle>, toward: Side) -> Course {
     outcomes.loops_cross(old @beds.loops, @beds.loops, route, @beds.rack)
   }
 
+  claim if succeeds { outcomes.strands_cross(old @beds, @beds, route, @beds.rack) }
+  claim if succeeds { outcomes.has_no_head_on(route, @beds.rack) }
+
   var marks = List<Mark>()
   prove every needle in route { chosen.has(needle) }
   for at, from in in_travel_order(chosen.keys(), toward, @beds.rack) {
     invariant outcomes.stay_parked(old @feeders, @feeders)
     invariant outcomes.anchors_cross(old @feeders, @feeders, route[..at], @beds.rack)
+    invariant outcomes.strands_cross(old @beds, @beds, route[..at], @beds.rack)
     invariant outcomes.marks_transfer(marks, route[..at], @beds.rack)
     invariant outcomes.loops_cross(old @beds.loops, @beds.loops, route[..at], @beds.rack)
     invariant every needle in route[..at] {
@@ -300,6 +341,8 @@ fn Machine.transfer(edit self, chosen: Set<Needle>, toward: Side) -> Course {
 
 // A needle that transfers reaches across the gap between the beds, and would catch anything there.
 fn Machine.check_gap_is_clear(self, from: Needle, chosen: Set<Needle>) {
+  claim if succeeds and from.facing(@beds.rack, @beds.width) is some(to) { not chosen.has(to) }
+
   @beds.check_has(from)
   if from.facing(@beds.rack, @beds.width) is some(to) and chosen.has(to) {
     fail Refusal.head_on(from, to)
@@ -323,12 +366,14 @@ fn Machine.drop(edit self, chosen: Set<Needle>, toward: Side) -> Course {
 
   claim if succeeds { result.rack == @beds.rack and result.empty_passes == 0 }
   claim if succeeds { outcomes.stay_parked(old @feeders, @feeders) }
+  claim if succeeds { outcomes.strands_let_go(old @beds, @beds, route) }
   claim if succeeds { outcomes.anchors_let_go(old @feeders, @feeders, route) }
 
   var marks = List<Mark>()
   for at, needle in in_travel_order(chosen.keys(), toward, @beds.rack) {
     invariant outcomes.stay_parked(old @feeders, @feeders)
     invariant outcomes.anchors_let_go(old @feeders, @feeders, route[..at])
+    invariant outcomes.strands_let_go(old @beds, @beds, route[..at])
     invariant outcomes.marks_drop(marks, route[..at])
       and outcomes.marks_explain(marks, old @beds, @beds)
 

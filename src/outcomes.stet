@@ -6,6 +6,7 @@ import ./feeders { Feeder, FeederNumber }
 import ./needles { Needle, Number, Rack }
 import ./plans { position, resting_position, Task, yarn_end }
 import ./steps { Action }
+import ./strands { unlimited }
 
 // ## Loops
 
@@ -114,5 +115,115 @@ pub spec fn anchors_let_go(before: Feeders, after: Feeders, route: [Needle]) -> 
   every number: FeederNumber {
     after.get(number)?.anchor
       == if before.get(number)?.anchor is some(was) and not route.has(was) { was } else { none }
+  }
+}
+
+// ## Strands
+
+// Whether the plan's task at this index lays yarn between the two needles.
+spec fn lays(feeder: Feeder, plan: [Task], at: Int, a: Needle, b: Needle) -> Bool {
+  task = plan.get(at) else return false
+  from = yarn_end(feeder.anchor, plan[..at]) else return false
+  task.action is not :skip
+    and ((from == a and task.needle == b) or (from == b and task.needle == a))
+}
+
+// How many stitches the plan knits on either needle.
+spec fn stitches_on(plan: [Task], a: Needle, b: Needle) -> Int {
+  plan.count(task => task.action is :knit and (task.needle == a or task.needle == b))
+}
+
+// The reach between two needles once the feeder has worked the plan, if it was `before`.
+pub spec fn reach_after(
+  before: Int,
+  feeder: Feeder,
+  plan: [Task],
+  rack: Rack,
+  a: Needle,
+  b: Needle,
+) -> Int {
+  // Older yarn is never forgotten, and gains no more than a needle width for each stitch.
+  claim result <= before + stitches_on(plan, a, b)
+
+  // Each strand that's laid is recorded, with the give of just the stitches that come after it.
+  claim every at in 0..plan.size {
+    if lays(feeder, plan, at, a, b) {
+      result <= needles.distance(a, b, rack) + feeder.stretch + stitches_on(plan[at + 1..], a, b)
+    }
+  }
+
+  if plan.size == 0 { return before }
+  last = plan.size - 1
+  earlier = reach_after(before, feeder, plan[..last], rack, a, b)
+  older = min(earlier + stitches_on(plan[last..], a, b), unlimited)
+  laid = needles.distance(a, b, rack) + feeder.stretch
+  if lays(feeder, plan, last, a, b) { min(older, laid) } else { older }
+}
+
+pub spec fn strands_are_laid(
+  before: Beds,
+  after: Beds,
+  feeder: Feeder,
+  plan: [Task],
+  rack: Rack,
+) -> Bool {
+  every a: Needle, b: Needle {
+    if a != b {
+      after.reach(a, b) == reach_after(before.reach(a, b), feeder, plan, rack, a, b)
+    }
+  }
+}
+
+// The needle that has transferred to this one, or else this one.
+spec fn giver(needle: Needle, route: [Needle], rack: Rack) -> Needle {
+  if needle.facing(rack, needles.max_width) is some(other) and route.has(other) {
+    other
+  } else {
+    needle
+  }
+}
+
+// Two needles have just the yarn that they had or were given.
+pub spec fn strands_cross(before: Beds, after: Beds, route: [Needle], rack: Rack) -> Bool {
+  every a: Needle, b: Needle {
+    spec to_a = giver(a, route, rack)
+    spec to_b = giver(b, route, rack)
+    a == b
+      or after.reach(a, b)
+        == if route.has(a) or route.has(b) {
+          unlimited
+        } else {
+          min(
+            min(before.reach(a, b), before.reach(to_a, b)),
+            min(before.reach(a, to_b), before.reach(to_a, to_b)),
+          )
+        }
+  }
+}
+
+pub spec fn has_no_head_on(route: [Needle], rack: Rack) -> Bool {
+  every a in route {
+    every b in route { not faces(a, b, rack) }
+  }
+}
+
+pub proof fn transfers_loosen_nothing(before: Beds, after: Beds, route: [Needle], rack: Rack) {
+  require has_no_head_on(route, rack), strands_cross(before, after, route, rack)
+  claim every a: Needle, b: Needle, new_a: Needle, new_b: Needle {
+    if ends_up_on(new_a, a, route, rack) and ends_up_on(new_b, b, route, rack) and new_a != new_b {
+      after.reach(new_a, new_b) <= before.reach(a, b)
+    }
+  }
+
+  prove every was: Needle, now: Needle {
+    if ends_up_on(now, was, route, rack) {
+      not route.has(now) and (was == now or was == giver(now, route, rack))
+    }
+  }
+}
+
+pub spec fn strands_let_go(before: Beds, after: Beds, route: [Needle]) -> Bool {
+  every a: Needle, b: Needle {
+    after.reach(a, b) == if route.has(a) or route.has(b) { unlimited } else { before.reach(a, b) }
   }
 }
