@@ -34,18 +34,9 @@ pub fn Machine.after(self, step: Step) -> (Machine, Course?) {
   // Nothing is dropped unless the pattern asks for it.
   claim if succeeds and step is not :pass(_, :drop(_)) { result.0.beds.dropped == @beds.dropped }
 
-  // **Each loop is where the step put it,** and no needle changes that the step didn't involve.
-  claim if succeeds { places_loops(self, step, result.0, result.1) }
-  claim if succeeds {
-    result.0.beds.rack == @rack_for(step) and result.0.beds.width == @beds.width
-  }
-
-  // **The carriage and the feeders are followed,** and fetched by as few empty passes as will do.
-  claim if succeeds { moves_feeders(self, step, result.0) }
-  claim if succeeds { moves_carriage(self, step, result.0, result.1) }
-
-  // **All yarn is on record,** with the reach that it really has, until it's dropped.
-  claim if succeeds { tracks_strands(self, step, result.0) }
+  // **The step does just what it should** to each loop, strand and feeder, and a pass adds the
+  // fewest empty ones that will do.
+  claim if succeeds { outcomes.is_outcome(self, step, result.0, result.1) }
 
   var next = copy self
   match step {
@@ -65,101 +56,6 @@ pub fn Machine.after(self, step: Step) -> (Machine, Course?) {
   }
 
   (next, none)
-}
-
-pub spec fn Machine.rack_for(self, step: Step) -> Rack {
-  match step {
-    :shift(rack) | :pass(some(rack), _) => rack
-    else => @beds.rack
-  }
-}
-
-spec fn places_loops(before: Machine, step: Step, after: Machine, result: Course?) -> Bool {
-  :pass(_, work) = step else return result is none and after.beds.loops == before.beds.loops
-  course = result else return false
-  rack = before.rack_for(step)
-  match work {
-    :yarn(pass) => outcomes.marks_follow(course.marks, plan_for(pass, rack))
-      and outcomes.marks_explain(course.marks, before.beds, after.beds)
-    :transfer(chosen) => {
-      route = route_through(chosen.keys(), course.toward, rack)
-      outcomes.marks_transfer(course.marks, route, rack)
-        and outcomes.loops_cross(before.beds.loops, after.beds.loops, route, rack)
-    }
-    :drop(chosen) => outcomes.marks_drop(
-      course.marks,
-      route_through(chosen.keys(), course.toward, rack),
-    ) and outcomes.marks_explain(course.marks, before.beds, after.beds)
-  }
-}
-
-spec fn tracks_strands(before: Machine, step: Step, after: Machine) -> Bool {
-  :pass(_, work) = step else return after.beds.strands == before.beds.strands
-  rack = before.rack_for(step)
-  match work {
-    :yarn(pass) => before.feeders.get(pass.feeder) is some(feeder)
-      and outcomes.strands_are_laid(before.beds, after.beds, feeder, plan_for(pass, rack), rack)
-    :transfer(chosen) => {
-      route = route_through(chosen.keys(), after.carriage, rack)
-      outcomes.strands_cross(before.beds, after.beds, route, rack)
-        and outcomes.has_no_head_on(route, rack)
-    }
-    :drop(chosen) => outcomes.strands_let_go(
-      before.beds,
-      after.beds,
-      route_through(chosen.keys(), after.carriage, rack),
-    )
-  }
-}
-
-spec fn moves_feeders(before: Machine, step: Step, after: Machine) -> Bool {
-  rack = before.rack_for(step)
-  match step {
-    :thread(number, yarn, stretch) => outcomes.only_changes(number, before.feeders, after.feeders)
-      and after.feeders.get(number) == Feeder { yarn, stretch, after_column: 0, anchor: none }
-    :cut(number) =>
-      outcomes.only_changes(number, before.feeders, after.feeders) and not after.feeders.has(number)
-    :shift(_) => identical(after.feeders, before.feeders)
-    :pass(_, :yarn(pass)) => outcomes.only_changes(pass.feeder, before.feeders, after.feeders)
-      and before.feeders.get(pass.feeder) is some(was)
-      and after.feeders.get(pass.feeder) is some(now)
-      and outcomes.has_fed(was, now, plan_for(pass, rack), pass.toward, rack)
-    :pass(_, :transfer(chosen)) => outcomes.stay_parked(before.feeders, after.feeders)
-      and outcomes.anchors_cross(
-        before.feeders,
-        after.feeders,
-        route_through(chosen.keys(), after.carriage, rack),
-        rack,
-      )
-    :pass(_, :drop(chosen)) => outcomes.stay_parked(before.feeders, after.feeders)
-      and outcomes.anchors_let_go(
-        before.feeders,
-        after.feeders,
-        route_through(chosen.keys(), after.carriage, rack),
-      )
-  }
-}
-
-spec fn moves_carriage(before: Machine, step: Step, after: Machine, result: Course?) -> Bool {
-  :pass(_, work) = step else return after.carriage == before.carriage
-  course = result else return false
-  course.toward == after.carriage
-    and course.rack == after.beds.rack
-    and before.needs_empty_passes(step, course.empty_passes)
-    and if work is :yarn(pass) {
-      course.toward == pass.toward
-    } else {
-      course.toward != before.carriage
-    }
-}
-
-// Whether that's the least number of empty passes that lets the step begin.
-pub spec fn Machine.needs_empty_passes(self, step: Step, count: Int) -> Bool {
-  :pass(_, :yarn(pass)) = step else return count == 0
-  feeder = @feeders.get(pass.feeder) else return false
-  rack = @rack_for(step)
-  is_ready = meets_first(feeder, plan_for(pass, rack), pass.toward, rack)
-  carriage.is_fewest(count, @carriage, pass.toward, is_ready)
 }
 
 // A transfer or a drop needs no feeder, so it starts from wherever the carriage is.
@@ -188,27 +84,10 @@ fn Machine.lay_yarn(edit self, pass: YarnPass) -> Course {
   claim if succeeds { accounts_for(old @beds, @beds, released_by(result.marks)) }
   claim if succeeds { @beds.dropped == old @beds.dropped }
   claim if succeeds {
-    outcomes.marks_follow(result.marks, plan_for(pass, @beds.rack))
-  }
-
-  claim if succeeds { outcomes.marks_explain(result.marks, old @beds, @beds) }
-  claim if succeeds { result.toward == pass.toward and result.rack == @beds.rack }
-  claim outcomes.only_changes(pass.feeder, old @feeders, @feeders)
-  claim if succeeds {
-    (old @feeders).get(pass.feeder) is some(was)
-      and @feeders.get(pass.feeder) is some(now)
-      and outcomes.has_fed(was, now, plan_for(pass, @beds.rack), pass.toward, @beds.rack)
-      and carriage.is_fewest(
-        result.empty_passes,
-        @carriage,
-        pass.toward,
-        meets_first(was, plan_for(pass, @beds.rack), pass.toward, @beds.rack),
-      )
-  }
-
-  claim if succeeds {
-    (old @feeders).get(pass.feeder) is some(was)
-      and outcomes.strands_are_laid(old @beds, @beds, was, plan_for(pass, @beds.rack), @beds.rack)
+    result.toward == pass.toward
+      and result.rack == @beds.rack
+      and outcomes.needs_empty_passes(old self, :yarn(pass), @beds.rack, result.empty_passes)
+      and outcomes.has_worked(old self, self, pass, plan_for(pass, @beds.rack), result.marks)
   }
 
   YarnPass { toward, feeder: number, actions } = pass
@@ -300,30 +179,16 @@ fn Machine.transfer(edit self, chosen: Set<Needle>, toward: Side) -> Course {
   claim if succeeds { @beds.dropped == old @beds.dropped }
   spec route = route_through(chosen.keys(), toward, (old @beds).rack)
   claim if succeeds {
-    result.toward == toward and outcomes.marks_transfer(result.marks, route, @beds.rack)
+    result.toward == toward
+      and result.rack == @beds.rack
+      and result.empty_passes == 0
+      and outcomes.has_transferred(old self, self, route, result.marks)
   }
-
-  claim if succeeds { result.rack == @beds.rack and result.empty_passes == 0 }
-  claim if succeeds { outcomes.stay_parked(old @feeders, @feeders) }
-  claim if succeeds {
-    outcomes.anchors_cross(old @feeders, @feeders, route, @beds.rack)
-  }
-
-  claim if succeeds {
-    outcomes.loops_cross(old @beds.loops, @beds.loops, route, @beds.rack)
-  }
-
-  claim if succeeds { outcomes.strands_cross(old @beds, @beds, route, @beds.rack) }
-  claim if succeeds { outcomes.has_no_head_on(route, @beds.rack) }
 
   var marks = List<Mark>()
   prove every needle in route { chosen.has(needle) }
   for at, from in in_travel_order(chosen.keys(), toward, @beds.rack) {
-    invariant outcomes.stay_parked(old @feeders, @feeders)
-    invariant outcomes.anchors_cross(old @feeders, @feeders, route[..at], @beds.rack)
-    invariant outcomes.strands_cross(old @beds, @beds, route[..at], @beds.rack)
-    invariant outcomes.marks_transfer(marks, route[..at], @beds.rack)
-    invariant outcomes.loops_cross(old @beds.loops, @beds.loops, route[..at], @beds.rack)
+    invariant outcomes.has_transferred(old self, self, route[..at], marks)
     invariant every needle in route[..at] {
       every other in route { not outcomes.faces(needle, other, @beds.rack) }
     }
@@ -360,22 +225,14 @@ fn Machine.drop(edit self, chosen: Set<Needle>, toward: Side) -> Course {
   spec route = route_through(chosen.keys(), toward, (old @beds).rack)
   claim if succeeds {
     result.toward == toward
-      and outcomes.marks_drop(result.marks, route)
-      and outcomes.marks_explain(result.marks, old @beds, @beds)
+      and result.rack == @beds.rack
+      and result.empty_passes == 0
+      and outcomes.has_dropped(old self, self, route, result.marks)
   }
-
-  claim if succeeds { result.rack == @beds.rack and result.empty_passes == 0 }
-  claim if succeeds { outcomes.stay_parked(old @feeders, @feeders) }
-  claim if succeeds { outcomes.strands_let_go(old @beds, @beds, route) }
-  claim if succeeds { outcomes.anchors_let_go(old @feeders, @feeders, route) }
 
   var marks = List<Mark>()
   for at, needle in in_travel_order(chosen.keys(), toward, @beds.rack) {
-    invariant outcomes.stay_parked(old @feeders, @feeders)
-    invariant outcomes.anchors_let_go(old @feeders, @feeders, route[..at])
-    invariant outcomes.strands_let_go(old @beds, @beds, route[..at])
-    invariant outcomes.marks_drop(marks, route[..at])
-      and outcomes.marks_explain(marks, old @beds, @beds)
+    invariant outcomes.has_dropped(old self, self, route[..at], marks)
 
     dropped = @beds.drop(needle)
     @move_anchors(needle, none)

@@ -1,12 +1,111 @@
-// What an accepted pass has to leave behind. Only claims use this module.
+// What an accepted step has to leave behind. Only claims use this module.
 import ./beds { Beds, Loop, new_loop }
 import ./carriage { Side }
-import ./courses { Effect, Mark }
+import ./courses { Course, Effect, Mark }
 import ./feeders { Feeder, FeederNumber }
-import ./needles { Needle, Number, Rack }
-import ./plans { position, resting_position, Task, yarn_end }
-import ./steps { Action }
+import ./machine { Machine }
+import ./needles { Needle, Rack }
+import ./plans {
+  meets_first, plan_for, position, rack_for, resting_position, route_through, Task, yarn_end,
+}
+import ./steps { Action, Step, Work, YarnPass }
 import ./strands { unlimited }
+
+// ## Steps
+
+pub spec fn is_outcome(before: Machine, step: Step, after: Machine, course: Course?) -> Bool {
+  if after.beds.width != before.beds.width or after.beds.rack != rack_for(before, step) {
+    return false
+  }
+
+  if step is :pass(_, work) {
+    return course is some(it) and has_passed(before, work, after, it)
+  }
+
+  course is none
+    and after.carriage == before.carriage
+    and identical(after.beds.loops, before.beds.loops)
+    and identical(after.beds.strands, before.beds.strands)
+    and match step {
+      :thread(number, yarn, stretch) => only_changes(number, before.feeders, after.feeders)
+        and after.feeders.get(number) == Feeder { yarn, stretch, after_column: 0, anchor: none }
+      :cut(number) =>
+        only_changes(number, before.feeders, after.feeders) and not after.feeders.has(number)
+      else => identical(after.feeders, before.feeders)
+    }
+}
+
+spec fn has_passed(before: Machine, work: Work, after: Machine, course: Course) -> Bool {
+  rack = after.beds.rack
+  if course.rack != rack or course.toward != after.carriage { return false }
+  if not needs_empty_passes(before, work, rack, course.empty_passes) { return false }
+  match work {
+    :yarn(pass) => course.toward == pass.toward
+      and has_worked(before, after, pass, plan_for(pass, rack), course.marks)
+    :transfer(chosen) => course.toward != before.carriage
+      and has_transferred(
+        before,
+        after,
+        route_through(chosen.keys(), course.toward, rack),
+        course.marks,
+      )
+    :drop(chosen) => course.toward != before.carriage
+      and has_dropped(
+        before,
+        after,
+        route_through(chosen.keys(), course.toward, rack),
+        course.marks,
+      )
+  }
+}
+
+// Whether that's the least number of empty passes that lets the work begin.
+pub spec fn needs_empty_passes(before: Machine, work: Work, rack: Rack, count: Int) -> Bool {
+  :yarn(pass) = work else return count == 0
+  feeder = before.feeders.get(pass.feeder) else return false
+  is_ready = meets_first(feeder, plan_for(pass, rack), pass.toward, rack)
+  carriage.is_fewest(count, before.carriage, pass.toward, is_ready)
+}
+
+// The pass's feeder has worked just the tasks of this plan.
+pub spec fn has_worked(
+  before: Machine,
+  after: Machine,
+  pass: YarnPass,
+  plan: [Task],
+  marks: [Mark],
+) -> Bool {
+  was = before.feeders.get(pass.feeder) else return false
+  now = after.feeders.get(pass.feeder) else return false
+  marks_follow(marks, plan)
+    and marks_explain(marks, before.beds, after.beds)
+    and only_changes(pass.feeder, before.feeders, after.feeders)
+    and has_fed(was, now, plan, pass.toward, after.beds.rack)
+    and strands_are_laid(before.beds, after.beds, was, plan, after.beds.rack)
+}
+
+pub spec fn has_transferred(
+  before: Machine,
+  after: Machine,
+  route: [Needle],
+  marks: [Mark],
+) -> Bool {
+  rack = after.beds.rack
+  has_no_head_on(route, rack)
+    and marks_transfer(marks, route, rack)
+    and loops_cross(before.beds.loops, after.beds.loops, route, rack)
+    and stay_parked(before.feeders, after.feeders)
+    and anchors_cross(before.feeders, after.feeders, route, rack)
+    and strands_cross(before.beds, after.beds, route, rack)
+}
+
+pub spec fn has_dropped(before: Machine, after: Machine, route: [Needle], marks: [Mark]) -> Bool {
+  marks_drop(marks, route)
+    and marks_explain(marks, before.beds, after.beds)
+    and stay_parked(before.feeders, after.feeders)
+    and anchors_let_go(before.feeders, after.feeders, route)
+    and strands_let_go(before.beds, after.beds, route)
+}
 
 // ## Loops
 
@@ -45,7 +144,7 @@ pub spec fn marks_follow(marks: [Mark], plan: [Task]) -> Bool {
   }
 }
 
-pub spec fn marks_drop(marks: [Mark], route: [Needle]) -> Bool {
+spec fn marks_drop(marks: [Mark], route: [Needle]) -> Bool {
   marks.size == route.size
     and every at, needle in route { marks[at].needle == needle and marks[at].effect is :drop(_) }
 }
@@ -54,18 +153,18 @@ pub spec fn faces(a: Needle, b: Needle, rack: Rack) -> Bool {
   a.bed != b.bed and needles.distance(a, b, rack) == 0
 }
 
-pub spec fn marks_transfer(marks: [Mark], route: [Needle], rack: Rack) -> Bool {
+spec fn marks_transfer(marks: [Mark], route: [Needle], rack: Rack) -> Bool {
   marks.size == route.size and every at, needle in route {
     marks[at].needle == needle and marks[at].effect is :transfer(to) and faces(needle, to, rack)
   }
 }
 
 // Whether what hung from `was` hangs from `now`, once the route's needles have transferred.
-pub spec fn ends_up_on(now: Needle, was: Needle, route: [Needle], rack: Rack) -> Bool {
+spec fn ends_up_on(now: Needle, was: Needle, route: [Needle], rack: Rack) -> Bool {
   if route.has(was) { faces(was, now, rack) } else { now == was }
 }
 
-pub spec fn loops_cross(before: [Loop], after: [Loop], route: [Needle], rack: Rack) -> Bool {
+spec fn loops_cross(before: [Loop], after: [Loop], route: [Needle], rack: Rack) -> Bool {
   after.size == before.size and every at, was in before {
     after[at].id == was.id
       and after[at].formed_on == was.formed_on
@@ -101,7 +200,7 @@ pub spec fn stay_parked(before: Feeders, after: Feeders) -> Bool {
   }
 }
 
-pub spec fn anchors_cross(before: Feeders, after: Feeders, route: [Needle], rack: Rack) -> Bool {
+spec fn anchors_cross(before: Feeders, after: Feeders, route: [Needle], rack: Rack) -> Bool {
   every number: FeederNumber {
     match (before.get(number)?.anchor, after.get(number)?.anchor) {
       (some(was), some(now)) => ends_up_on(now, was, route, rack)
@@ -111,7 +210,7 @@ pub spec fn anchors_cross(before: Feeders, after: Feeders, route: [Needle], rack
   }
 }
 
-pub spec fn anchors_let_go(before: Feeders, after: Feeders, route: [Needle]) -> Bool {
+spec fn anchors_let_go(before: Feeders, after: Feeders, route: [Needle]) -> Bool {
   every number: FeederNumber {
     after.get(number)?.anchor
       == if before.get(number)?.anchor is some(was) and not route.has(was) { was } else { none }
@@ -134,7 +233,7 @@ spec fn stitches_on(plan: [Task], a: Needle, b: Needle) -> Int {
 }
 
 // The reach between two needles once the feeder has worked the plan, if it was `before`.
-pub spec fn reach_after(
+spec fn reach_after(
   before: Int,
   feeder: Feeder,
   plan: [Task],
@@ -184,7 +283,7 @@ spec fn giver(needle: Needle, route: [Needle], rack: Rack) -> Needle {
 }
 
 // Two needles have just the yarn that they had or were given.
-pub spec fn strands_cross(before: Beds, after: Beds, route: [Needle], rack: Rack) -> Bool {
+spec fn strands_cross(before: Beds, after: Beds, route: [Needle], rack: Rack) -> Bool {
   every a: Needle, b: Needle {
     spec to_a = giver(a, route, rack)
     spec to_b = giver(b, route, rack)
@@ -201,7 +300,7 @@ pub spec fn strands_cross(before: Beds, after: Beds, route: [Needle], rack: Rack
   }
 }
 
-pub spec fn has_no_head_on(route: [Needle], rack: Rack) -> Bool {
+spec fn has_no_head_on(route: [Needle], rack: Rack) -> Bool {
   every a in route {
     every b in route { not faces(a, b, rack) }
   }
@@ -222,7 +321,7 @@ pub proof fn transfers_loosen_nothing(before: Beds, after: Beds, route: [Needle]
   }
 }
 
-pub spec fn strands_let_go(before: Beds, after: Beds, route: [Needle]) -> Bool {
+spec fn strands_let_go(before: Beds, after: Beds, route: [Needle]) -> Bool {
   every a: Needle, b: Needle {
     after.reach(a, b) == if route.has(a) or route.has(b) { unlimited } else { before.reach(a, b) }
   }

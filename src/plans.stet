@@ -1,8 +1,16 @@
 // What a pass is asked to do, in the order that it's done. Only claims use this module.
 import ./carriage { Side }
 import ./feeders { Feeder }
+import ./machine { Machine }
 import ./needles { Needle, Rack }
-import ./steps { Action, YarnPass }
+import ./steps { Action, Step, YarnPass }
+
+pub spec fn rack_for(machine: Machine, step: Step) -> Rack {
+  match step {
+    :shift(rack) | :pass(some(rack), _) => rack
+    else => machine.beds.rack
+  }
+}
 
 // Positions are in half columns, so that a feeder's is odd and lies between two needles'.
 pub spec fn position(needle: Needle, rack: Rack) -> Int {
