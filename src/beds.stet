@@ -12,6 +12,10 @@ pub type LoopId = Size
 
 pub data Loop { id: LoopId, needle: Needle, formed_on: Number }
 
+fn Loop.after_transfer(self, from: Needle, to: Needle) -> Loop {
+  if @needle == from { Loop { ..self, needle: to } } else { self }
+}
+
 pub type Beds {
   pub readonly width: Number,
   pub readonly rack: Rack = 0,
@@ -179,10 +183,19 @@ pub fn Beds.drop(edit self, needle: Needle) -> List<Loop> {
 
 // Hands the needle's loops to the one that faces it, and returns that needle.
 pub fn Beds.transfer(edit self, from: Needle) -> Needle {
+  claim succeeds
+    == (from.number <= @width
+      and from.facing(@rack, @width) is some(to)
+      and (old self).on(from).size + (old self).on(to).size <= 4)
+  claim if succeeds {
+    every other: Needle {
+      other == from or other == result or @on(other) == (old self).on(other)
+    }
+  }
+
   claim if succeeds { result == from.facing(@rack, @width) }
   claim if succeeds {
-    @loops
-      == (old @loops).map(it => if it.needle == from { Loop { ..it, needle: result } } else { it })
+    @loops == (old @loops).map(it => it.after_transfer(from, result))
   }
 
   claim if succeeds {
@@ -201,9 +214,25 @@ pub fn Beds.transfer(edit self, from: Needle) -> Needle {
   @check_has(from)
   to = from.facing(@rack, @width) else fail Refusal.nothing_facing(from)
   if @count_on(from) + @count_on(to) > max_loops_per_needle { fail Refusal.overfull(to) }
-  @loops = @loops.map(it => if it.needle == from { Loop { ..it, needle: to } } else { it })
+  prove every other: Needle {
+    other == from
+      or other == to
+      or @loops.map(it => it.after_transfer(from, to)).filter(it => it.needle == other)
+        == @on(other)
+  } by {
+    moving_spares_others(@loops, from, to, other)
+  }
+
+  @loops = @loops.map(it => it.after_transfer(from, to))
   @strands = @strands.filter_map(it => it.after_transfer(from, to))
   to
+}
+
+proof fn moving_spares_others(loops: [Loop], from: Needle, to: Needle, other: Needle) {
+  spec moved = loops.map(it => it.after_transfer(from, to))
+  claim if other != from and other != to {
+    moved.filter(it => it.needle == other) == loops.filter(it => it.needle == other)
+  }
 }
 
 pub spec fn Beds.reach_after_transfer(self, a: Needle, b: Needle, from: Needle, to: Needle) -> Int {

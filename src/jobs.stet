@@ -2,8 +2,10 @@
 import server/store
 import ./courses { Course }
 import ./feeders { FeederNumber }
+import ./hazards
 import ./machine { Machine }
 import ./needles { Needle, Number, Rack }
+import ./plans
 import ./refusal { Refusal }
 import ./steps { Step, YarnPass }
 
@@ -34,6 +36,13 @@ spec fn Job.when_mended(self) -> Machine {
   if @stop is some(stop) and stop.pass is some(pass) { pass.finished } else { @machine }
 }
 
+pub spec fn Job.can_take(self, step: Step) -> Bool {
+  @stop is none
+    and hazards.is_safe(@machine, step)
+    and @steps < 20_000
+    and @marks + plans.needles_named(step) <= 1_000_000
+}
+
 fn Job.check_running(self) {
   if @stop is some(stop) { fail Refusal.stopped(stop.feeder) }
 }
@@ -54,6 +63,10 @@ pub fn Job.take_step(edit self, step: Step) -> Course? {
 
   // A broken yarn can't be knitted past.
   claim if old @stop is not none { fails }
+
+  // Otherwise any safe step is accepted, until the machine is full.
+  claim succeeds == (old self).can_take(step)
+  claim if succeeds { @marks == old @marks + plans.needles_named(step) }
 
   @check_running()
   (finished, course) = @machine.after(step)

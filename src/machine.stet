@@ -4,6 +4,7 @@ import ./beds { accounts_for, Beds, same_elsewhere }
 import ./carriage { Side }
 import ./courses { Course, Effect, Mark, released_by, Yarn }
 import ./feeders { Feeder, FeederNumber }
+import ./hazards
 import ./needles { Needle, Number, Rack }
 import ./outcomes
 import ./plans { has_no_repeats, meets_first, plan_for, route_through }
@@ -23,6 +24,9 @@ pub fn Machine.new(width: Number) -> Machine { Machine { beds: Beds(width) } }
 // Returns the machine as the step would leave it, and the course if the step is a pass. The work is
 // done on a copy, so a step that's refused partway leaves no trace.
 pub fn Machine.after(self, step: Step) -> (Machine, Course?) {
+  // **A step is refused if it isn't safe, and only then.**
+  claim succeeds == hazards.is_safe(self, step)
+
   // **No loop goes missing.** One that leaves the needles is in the course, as held or dropped.
   claim if succeeds {
     match result.1 {
@@ -81,6 +85,7 @@ fn in_travel_order(chosen: [Needle], toward: Side, rack: Rack) -> List<Needle> {
 // ## Passes with yarn
 
 fn Machine.lay_yarn(edit self, pass: YarnPass) -> Course {
+  claim succeeds == hazards.can_do(old self, :yarn(pass), @beds.rack)
   claim if succeeds { accounts_for(old @beds, @beds, released_by(result.marks)) }
   claim if succeeds { @beds.dropped == old @beds.dropped }
   claim if succeeds {
@@ -104,9 +109,11 @@ fn Machine.lay_yarn(edit self, pass: YarnPass) -> Course {
   for at, needle in route {
     invariant outcomes.has_fed(parked, feeder, plan[..at], toward, rack)
     invariant outcomes.strands_are_laid(old @beds, @beds, parked, plan[..at], rack)
+    invariant hazards.can_work(old @beds, parked.anchor, plan[..at], rack)
     invariant outcomes.marks_follow(marks, plan[..at])
     invariant outcomes.marks_explain(marks, old @beds, @beds)
 
+    prove @beds.on(needle) == (old @beds).on(needle)
     effect = work_needle(edit @beds, edit feeder, needle, actions[needle])
     feeder.move_past(toward, needle.column(rack))
     marks.push(Mark { needle, effect })
@@ -122,6 +129,8 @@ fn Machine.lay_yarn(edit self, pass: YarnPass) -> Course {
 }
 
 fn work_needle(edit beds: Beds, edit feeder: Feeder, needle: Needle, action: Action) -> Effect {
+  claim succeeds
+    == hazards.can_act(old beds, old feeder.anchor, plans.Task { needle, action }, beds.rack)
   claim if succeeds {
     accounts_for(old beds, beds, result.released()) and beds.dropped == old beds.dropped
   }
@@ -175,6 +184,7 @@ fn draw_yarn(edit beds: Beds, edit feeder: Feeder, needle: Needle) {
 // ## Passes without yarn
 
 fn Machine.transfer(edit self, chosen: Set<Needle>, toward: Side) -> Course {
+  claim succeeds == hazards.can_do(old self, :transfer(chosen), @beds.rack)
   claim if succeeds { accounts_for(old @beds, @beds, released_by(result.marks)) }
   claim if succeeds { @beds.dropped == old @beds.dropped }
   spec route = route_through(chosen.keys(), toward, (old @beds).rack)
@@ -188,9 +198,23 @@ fn Machine.transfer(edit self, chosen: Set<Needle>, toward: Side) -> Course {
   var marks = List<Mark>()
   prove every needle in route { chosen.has(needle) }
   for at, from in in_travel_order(chosen.keys(), toward, @beds.rack) {
+    invariant every needle in route[..at] {
+      hazards.can_transfer(old self, needle, chosen, @beds.rack)
+    }
+
+    invariant every needle: Needle {
+      route[..at].any(done => done == needle or outcomes.faces(done, needle, @beds.rack))
+        or @beds.on(needle) == (old @beds).on(needle)
+    }
+
     invariant outcomes.has_transferred(old self, self, route[..at], marks)
     invariant every needle in route[..at] {
       every other in route { not outcomes.faces(needle, other, @beds.rack) }
+    }
+
+    prove every number: FeederNumber {
+      hazards.is_in_the_way(@feeders.get(number), from, @beds.rack)
+        == hazards.is_in_the_way((old @feeders).get(number), from, @beds.rack)
     }
 
     @check_gap_is_clear(from, chosen)
@@ -206,7 +230,10 @@ fn Machine.transfer(edit self, chosen: Set<Needle>, toward: Side) -> Course {
 
 // A needle that transfers reaches across the gap between the beds, and would catch anything there.
 fn Machine.check_gap_is_clear(self, from: Needle, chosen: Set<Needle>) {
-  claim if succeeds and from.facing(@beds.rack, @beds.width) is some(to) { not chosen.has(to) }
+  claim succeeds
+    == (from.number <= @beds.width
+      and not (from.facing(@beds.rack, @beds.width) is some(to) and chosen.has(to))
+      and hazards.is_clear(self, from, @beds.rack))
 
   @beds.check_has(from)
   if from.facing(@beds.rack, @beds.width) is some(to) and chosen.has(to) {
@@ -221,6 +248,7 @@ fn Machine.check_gap_is_clear(self, from: Needle, chosen: Set<Needle>) {
 }
 
 fn Machine.drop(edit self, chosen: Set<Needle>, toward: Side) -> Course {
+  claim succeeds == hazards.can_do(old self, :drop(chosen), @beds.rack)
   claim if succeeds { accounts_for(old @beds, @beds, released_by(result.marks)) }
   spec route = route_through(chosen.keys(), toward, (old @beds).rack)
   claim if succeeds {
@@ -231,7 +259,9 @@ fn Machine.drop(edit self, chosen: Set<Needle>, toward: Side) -> Course {
   }
 
   var marks = List<Mark>()
+  prove every needle: Needle { route.has(needle) == chosen.has(needle) }
   for at, needle in in_travel_order(chosen.keys(), toward, @beds.rack) {
+    invariant every done in route[..at] { done.number <= @beds.width }
     invariant outcomes.has_dropped(old self, self, route[..at], marks)
 
     dropped = @beds.drop(needle)

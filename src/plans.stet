@@ -68,3 +68,11 @@ pub spec fn meets_first(feeder: Feeder, plan: [Task], toward: Side, rack: Rack) 
     (resting_position(feeder) < position(task.needle, rack)) == (toward is :right)
   }
 }
+
+pub spec fn needles_named(step: Step) -> Int {
+  match step {
+    :pass(_, :yarn(pass)) => pass.actions.size
+    :pass(_, :transfer(chosen) | :drop(chosen)) => chosen.size
+    else => 0
+  }
+}
