@@ -24,6 +24,18 @@ pub type Effect =
   | transfer(to: Needle)
   | drop(dropped: List<Loop>)
 
+pub fn Mark.loops_made(self) -> Size {
+  if @effect is :knit(_, _) | :tuck(_, _) { 1 } else { 0 }
+}
+
+pub fn Mark.loops_held(self) -> Size {
+  if @effect is :knit(_, held) { held.size } else { 0 }
+}
+
+pub fn Mark.loops_dropped(self) -> Size {
+  if @effect is :drop(lost) { lost.size } else { 0 }
+}
+
 // The loops that came off a needle for good, to be held by the new stitch or dropped.
 pub spec fn Effect.released(self) -> [Loop] {
   match self {

@@ -91,6 +91,7 @@ fn Machine.lay_yarn(edit self, pass: YarnPass) -> Course {
   claim if succeeds {
     result.toward == pass.toward
       and result.rack == @beds.rack
+      and result.yarn == outcomes.yarn_for(old self, :yarn(pass))
       and outcomes.needs_empty_passes(old self, :yarn(pass), @beds.rack, result.empty_passes)
       and outcomes.has_worked(old self, self, pass, plan_for(pass, @beds.rack), result.marks)
   }
@@ -110,7 +111,9 @@ fn Machine.lay_yarn(edit self, pass: YarnPass) -> Course {
     invariant outcomes.has_fed(parked, feeder, plan[..at], toward, rack)
     invariant outcomes.strands_are_laid(old @beds, @beds, parked, plan[..at], rack)
     invariant hazards.can_work(old @beds, parked.anchor, plan[..at], rack)
-    invariant outcomes.marks_follow(marks, plan[..at])
+    invariant outcomes.marks_follow(marks, plan[..at], old @beds.made)
+    invariant @beds.made == old @beds.made + plans.loops_in(plan[..at])
+    invariant outcomes.counts_add_up(marks, old @beds, @beds)
     invariant outcomes.marks_explain(marks, old @beds, @beds)
 
     prove @beds.on(needle) == (old @beds).on(needle)
@@ -136,7 +139,8 @@ fn work_needle(edit beds: Beds, edit feeder: Feeder, needle: Needle, action: Act
   }
 
   claim if succeeds {
-    outcomes.carries_out(result, action)
+    outcomes.carries_out(result, action, old beds.made + 1)
+      and outcomes.counts_add_up([Mark { needle, effect: result }], old beds, beds)
       and outcomes.explains(result, needle, (old beds).on(needle), beds.on(needle))
   }
 
@@ -192,6 +196,7 @@ fn Machine.transfer(edit self, chosen: Set<Needle>, toward: Side) -> Course {
     result.toward == toward
       and result.rack == @beds.rack
       and result.empty_passes == 0
+      and result.yarn is none
       and outcomes.has_transferred(old self, self, route, result.marks)
   }
 
@@ -255,6 +260,7 @@ fn Machine.drop(edit self, chosen: Set<Needle>, toward: Side) -> Course {
     result.toward == toward
       and result.rack == @beds.rack
       and result.empty_passes == 0
+      and result.yarn is none
       and outcomes.has_dropped(old self, self, route, result.marks)
   }
 

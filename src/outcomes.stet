@@ -1,12 +1,13 @@
 // What an accepted step has to leave behind. Only claims use this module.
 import ./beds { Beds, Loop, new_loop }
 import ./carriage { Side }
-import ./courses { Course, Effect, Mark }
+import ./courses { Course, Effect, Mark, Yarn }
 import ./feeders { Feeder, FeederNumber }
 import ./machine { Machine }
 import ./needles { Needle, Rack }
 import ./plans {
-  meets_first, plan_for, position, rack_for, resting_position, route_through, Task, yarn_end,
+  loops_in, meets_first, plan_for, position, rack_for, resting_position, route_through, Task,
+  yarn_end,
 }
 import ./steps { Action, Step, Work, YarnPass }
 import ./strands { unlimited }
@@ -24,6 +25,7 @@ pub spec fn is_outcome(before: Machine, step: Step, after: Machine, course: Cour
 
   course is none
     and after.carriage == before.carriage
+    and counts_add_up([], before.beds, after.beds)
     and identical(after.beds.loops, before.beds.loops)
     and identical(after.beds.strands, before.beds.strands)
     and match step {
@@ -38,6 +40,7 @@ pub spec fn is_outcome(before: Machine, step: Step, after: Machine, course: Cour
 spec fn has_passed(before: Machine, work: Work, after: Machine, course: Course) -> Bool {
   rack = after.beds.rack
   if course.rack != rack or course.toward != after.carriage { return false }
+  if course.yarn != yarn_for(before, work) { return false }
   if not needs_empty_passes(before, work, rack, course.empty_passes) { return false }
   match work {
     :yarn(pass) => course.toward == pass.toward
@@ -59,6 +62,11 @@ spec fn has_passed(before: Machine, work: Work, after: Machine, course: Course) 
   }
 }
 
+pub spec fn yarn_for(machine: Machine, work: Work) -> Yarn? {
+  :yarn(pass) = work else return none
+  Yarn { feeder: pass.feeder, name: (try machine.feeders.get(pass.feeder)).yarn }
+}
+
 // Whether that's the least number of empty passes that lets the work begin.
 pub spec fn needs_empty_passes(before: Machine, work: Work, rack: Rack, count: Int) -> Bool {
   :yarn(pass) = work else return count == 0
@@ -77,7 +85,9 @@ pub spec fn has_worked(
 ) -> Bool {
   was = before.feeders.get(pass.feeder) else return false
   now = after.feeders.get(pass.feeder) else return false
-  marks_follow(marks, plan)
+  marks_follow(marks, plan, before.beds.made)
+    and after.beds.made == before.beds.made + loops_in(plan)
+    and counts_add_up(marks, before.beds, after.beds)
     and marks_explain(marks, before.beds, after.beds)
     and only_changes(pass.feeder, before.feeders, after.feeders)
     and has_fed(was, now, plan, pass.toward, after.beds.rack)
@@ -93,6 +103,7 @@ pub spec fn has_transferred(
   rack = after.beds.rack
   has_no_head_on(route, rack)
     and marks_transfer(marks, route, rack)
+    and counts_add_up(marks, before.beds, after.beds)
     and loops_cross(before.beds.loops, after.beds.loops, route, rack)
     and stay_parked(before.feeders, after.feeders)
     and anchors_cross(before.feeders, after.feeders, route, rack)
@@ -101,6 +112,7 @@ pub spec fn has_transferred(
 
 pub spec fn has_dropped(before: Machine, after: Machine, route: [Needle], marks: [Mark]) -> Bool {
   marks_drop(marks, route)
+    and counts_add_up(marks, before.beds, after.beds)
     and marks_explain(marks, before.beds, after.beds)
     and stay_parked(before.feeders, after.feeders)
     and anchors_let_go(before.feeders, after.feeders, route)
@@ -109,10 +121,10 @@ pub spec fn has_dropped(before: Machine, after: Machine, route: [Needle], marks:
 
 // ## Loops
 
-pub spec fn carries_out(effect: Effect, action: Action) -> Bool {
+pub spec fn carries_out(effect: Effect, action: Action, new_id: Int) -> Bool {
   match action {
-    :knit => effect is :knit(_, _)
-    :tuck => effect is :tuck(_, _)
+    :knit => effect is :knit(made, _) and made == new_id
+    :tuck => effect is :tuck(made, _) and made == new_id
     :skip => effect is :skip
   }
 }
@@ -138,10 +150,18 @@ pub spec fn marks_explain(marks: [Mark], before: Beds, after: Beds) -> Bool {
     }
 }
 
-pub spec fn marks_follow(marks: [Mark], plan: [Task]) -> Bool {
+// The new loops are numbered in order, after the `made` that came before them.
+pub spec fn marks_follow(marks: [Mark], plan: [Task], made: Int) -> Bool {
   marks.size == plan.size and every at, task in plan {
-    marks[at].needle == task.needle and carries_out(marks[at].effect, task.action)
+    marks[at].needle == task.needle
+      and carries_out(marks[at].effect, task.action, made + loops_in(plan[..at]) + 1)
   }
+}
+
+pub spec fn counts_add_up(marks: [Mark], before: Beds, after: Beds) -> Bool {
+  after.made == before.made + marks.sum(mark => mark.loops_made())
+    and after.held == before.held + marks.sum(mark => mark.loops_held())
+    and after.dropped == before.dropped + marks.sum(mark => mark.loops_dropped())
 }
 
 spec fn marks_drop(marks: [Mark], route: [Needle]) -> Bool {

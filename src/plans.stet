@@ -56,6 +56,8 @@ pub spec fn plan_for(pass: YarnPass, rack: Rack) -> [Task] {
   route.map(needle => Task { needle, action: pass.actions.get(needle) else :skip })
 }
 
+pub spec fn loops_in(plan: [Task]) -> Int { plan.count(task => task.action is not :skip) }
+
 // The needle that a feeder's yarn hangs from once it has worked the plan.
 pub spec fn yarn_end(anchor: Needle?, plan: [Task]) -> Needle? {
   last = plan.last() else return anchor
