@@ -13,6 +13,11 @@ pub data Course {
   marks: List<Mark>,  // In the order that the carriage reached them.
 }
 
+pub fn Course.is_start_of(self, whole: Course) -> Bool {
+  @marks.size < whole.marks.size
+    and self == Course { ..whole, marks: copy whole.marks[..@marks.size] }
+}
+
 pub data Yarn { feeder: FeederNumber, name: Name }
 
 pub data Mark { needle: Needle, effect: Effect }

@@ -5,7 +5,8 @@ import ./feeders { FeederNumber }
 import ./hazards
 import ./machine { Machine }
 import ./needles { Needle, Number, Rack }
-import ./plans
+import ./outcomes
+import ./plans { loops_in, plan_for, rack_for }
 import ./refusal { Refusal }
 import ./steps { Step, YarnPass }
 
@@ -26,6 +27,7 @@ pub type Job {
   pub readonly loops_until_break: Map<FeederNumber, Size> = Map(),
   marks: Size = 0,
 }
+  claim every _, loops in @loops_until_break { loops > 0 }
 
 pub Job is store.Row
 
@@ -35,6 +37,9 @@ pub fn Job.new(width: Number) -> Job { Job { machine: Machine(width) } }
 spec fn Job.when_mended(self) -> Machine {
   if @stop is some(stop) and stop.pass is some(pass) { pass.finished } else { @machine }
 }
+
+// How many more loops the feeder will make, or 0 if no break is planned.
+spec fn Job.planned_for(self, feeder: FeederNumber) -> Int { @loops_until_break.get(feeder) else 0 }
 
 pub spec fn Job.can_take(self, step: Step) -> Bool {
   @stop is none
@@ -68,6 +73,12 @@ pub fn Job.take_step(edit self, step: Step) -> Course? {
   claim succeeds == (old self).can_take(step)
   claim if succeeds { @marks == old @marks + plans.needles_named(step) }
 
+  // **It keeps its place.** A yarn breaks after just as many loops as were planned, and the machine
+  // has then worked the needles up to that one, and no others.
+  claim if succeeds { counts_down(old self, step, self) }
+  claim if succeeds { keeps_place(old self, step, self, result) }
+  claim if succeeds { is_start_of(result, (old @machine).after(step).1, self) }
+
   @check_running()
   (finished, course) = @machine.after(step)
   marks = @marks + (course?.marks.size else 0)
@@ -88,11 +99,66 @@ pub fn Job.take_step(edit self, step: Step) -> Course? {
   course
 }
 
+// Only the loops that a feeder makes bring its break nearer, and a cut cancels that break.
+spec fn counts_down(before: Job, step: Step, after: Job) -> Bool {
+  every feeder: FeederNumber {
+    spec planned = before.planned_for(feeder)
+    after.planned_for(feeder) == match step {
+      :cut(number) if number == feeder => 0
+      :pass(_, :yarn(pass)) if pass.feeder == feeder =>
+        max(planned - loops_in(plan_for(pass, rack_for(before.machine, step))), 0)
+      else => planned
+    }
+  }
+}
+
+spec fn keeps_place(before: Job, step: Step, after: Job, result: Course?) -> Bool {
+  :pass(_, :yarn(pass)) = step else return after.stop is none
+  plan = plan_for(pass, rack_for(before.machine, step))
+  planned = before.loops_until_break.get(pass.feeder) else return after.stop is none
+  if planned > loops_in(plan) { return after.stop is none }
+
+  course = result else return false
+  marks = course.marks
+  done = marks.size
+  after.stop is some(stop)
+    and stop.feeder == pass.feeder
+    and 0 < done <= plan.size
+    and loops_in(plan[..done]) == planned
+    and plan[done - 1].action is not :skip
+    and stop.pass?.next_needle == plan.get(done)?.needle
+    and after.machine.beds.rack == rack_for(before.machine, step)
+    and after.machine.carriage == pass.toward
+    and outcomes.has_worked(before.machine, after.machine, pass, plan[..done], marks)
+}
+
+// The caller gets the whole course, unless the job keeps that for the mend and gives its start.
+spec fn is_start_of(given: Course?, whole: Course?, job: Job) -> Bool {
+  pass = job.stop?.pass else return given == whole
+  whole == pass.course and given is some(start) and start.is_start_of(pass.course)
+}
+
 // Counts the course's loops toward a planned break. If the yarn breaks, this returns how many of
 // the course's marks are made by then.
 fn Job.use_yarn(edit self, feeder: FeederNumber, course: Course) -> Size? {
+  proved require every mark in course.marks { mark.effect is :knit(_, _) | :tuck(_, _) | :skip }
+  spec planned = (old self).planned_for(feeder)
+  claim (result is not none) == (0 < planned <= course.marks.sum(mark => mark.loops_made()))
+  claim @planned_for(feeder) == max(planned - course.marks.sum(mark => mark.loops_made()), 0)
+  claim every other: FeederNumber {
+    other == feeder or @loops_until_break.get(other) == (old @loops_until_break).get(other)
+  }
+
+  claim if result is some(done) {
+    0 < done <= course.marks.size
+      and course.marks[..done].sum(mark => mark.loops_made()) == planned
+      and course.marks[done - 1].effect is not :skip
+  }
+
   var left = try @loops_until_break.get(feeder)
   for at, mark in course.marks {
+    invariant left > 0 and left == planned - course.marks[..at].sum(it => it.loops_made())
+
     if mark.effect is :skip { continue }
     if left == 1 {
       @loops_until_break.swap_remove(feeder)
@@ -115,12 +181,25 @@ fn Job.interrupt(
   take finished: Machine,
   course: Course,
 ) -> Course {
+  spec step = Step.pass(rack, :yarn(pass))
+  spec plan = plan_for(pass, rack_for(old @machine, step))
+  proved require hazards.is_safe(@machine, step) and done < plan.size
+  proved require outcomes.is_outcome(@machine, step, finished, course)
+
+  // So the panic below can't be reached.
+  claim Machine.after never failed
+
+  claim outcomes.has_worked(old @machine, @machine, pass, plan[..done], result.marks)
+  claim @machine.beds.rack == rack_for(old @machine, step) and @machine.carriage == pass.toward
+
   start = Course { ..course, marks: copy course.marks[..done] }
   actions = Map.of(start.marks, mark => (mark.needle, pass.actions[mark.needle]))
-  (halted, _) = @machine.after(:pass(rack, :yarn(YarnPass { ..pass, actions }))) catch _ {
+  proof plans.start_of_plan(pass, YarnPass { ..pass, actions }, rack_for(@machine, step), done)
+  (halted, redone) = @machine.after(:pass(rack, :yarn(YarnPass { ..pass, actions }))) catch _ {
     panic("the start of an accepted pass was refused")
   }
 
+  prove redone?.marks == start.marks
   @machine = halted
   @stop = Stop {
     feeder: pass.feeder,
@@ -133,6 +212,19 @@ fn Job.interrupt(
 // Breaks a feeder's yarn once it has made that many more loops, or at once if that's 0.
 pub fn Job.break_yarn(edit self, feeder: FeederNumber, after_loops: Size) {
   claim identical(@when_mended(), (old self).when_mended()) and @steps == old @steps
+  claim succeeds == (old @stop is none and @machine.feeders.has(feeder))
+  claim identical(@machine, old @machine)
+  claim if fails { identical(self, old self) }
+  claim if succeeds {
+    @stop == if after_loops == 0 { Stop { feeder } } else { none }
+  }
+
+  claim if succeeds {
+    every other: FeederNumber {
+      @planned_for(other)
+        == if other == feeder { after_loops } else { (old self).planned_for(other) }
+    }
+  }
 
   @check_running()
   if not @machine.feeders.has(feeder) { fail Refusal.unthreaded(feeder) }
@@ -150,6 +242,8 @@ pub fn Job.mend(edit self) -> Course? {
   claim succeeds == (old @stop is not none)
   claim @stop is none
   claim identical(@machine, (old self).when_mended()) and @steps == old @steps
+  claim identical(@loops_until_break, old @loops_until_break)
+  claim if succeeds { result == (old @stop)?.pass?.course }
 
   stop = @stop.take() else fail Refusal.not_stopped
   pass = try stop.pass

@@ -56,6 +56,27 @@ pub spec fn plan_for(pass: YarnPass, rack: Rack) -> [Task] {
   route.map(needle => Task { needle, action: pass.actions.get(needle) else :skip })
 }
 
+// A pass on just the first needles of another works them in the same order.
+pub proof fn start_of_plan(pass: YarnPass, part: YarnPass, rack: Rack, done: Size) {
+  spec plan = plan_for(pass, rack)
+
+  require done <= plan.size, part.toward == pass.toward
+  require every task in plan[..done] { part.actions.get(task.needle) == task.action }
+  require every needle, _ in part.actions { plan[..done].any(task => task.needle == needle) }
+
+  claim plan_for(part, rack) == plan[..done]
+
+  spec whole = route_through(pass.actions.keys(), pass.toward, rack)
+  spec start = route_through(part.actions.keys(), pass.toward, rack)
+  prove every needle: Needle { start.has(needle) == part.actions.has(needle) }
+  prove every needle: Needle { whole[..done].has(needle) == part.actions.has(needle) }
+  same_members_sorted(
+    start,
+    whole[..done],
+    (a, b) => place(a, pass.toward, rack) < place(b, pass.toward, rack),
+  )
+}
+
 pub spec fn loops_in(plan: [Task]) -> Int { plan.count(task => task.action is not :skip) }
 
 // The needle that a feeder's yarn hangs from once it has worked the plan.
