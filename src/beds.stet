@@ -39,6 +39,16 @@ pub Beds is Bytes
 
 pub fn Beds.new(width: Number) -> Beds { Beds { width } }
 
+pub type Tally = made | held | dropped
+
+pub fn Beds.tally(self, kind: Tally) -> Size {
+  match kind {
+    :made => @made
+    :held => @held
+    :dropped => @dropped
+  }
+}
+
 pub spec fn copies(loops: [Loop], id: Int) -> Int { loops.count(it => it.id == id) }
 
 // Each loop that was on the beds before, or has been made since, is now in exactly one place.

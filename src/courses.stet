@@ -1,5 +1,5 @@
 // The record of what a pass did. A machine's courses, in order, describe all of its fabric.
-import ./beds { Loop, LoopId }
+import ./beds { Loop, LoopId, Tally }
 import ./carriage { Side }
 import ./feeders { FeederNumber }
 import ./names { Name }
@@ -29,16 +29,17 @@ pub type Effect =
   | transfer(to: Needle)
   | drop(dropped: List<Loop>)
 
-pub fn Mark.loops_made(self) -> Size {
-  if @effect is :knit(_, _) | :tuck(_, _) { 1 } else { 0 }
+// How many loops the needle made, held or dropped.
+pub fn Mark.tally(self, kind: Tally) -> Size {
+  match (kind, @effect) {
+    (:made, :knit(_, _) | :tuck(_, _)) => 1
+    (:held, :knit(_, loops)) | (:dropped, :drop(loops)) => loops.size
+    else => 0
+  }
 }
 
-pub fn Mark.loops_held(self) -> Size {
-  if @effect is :knit(_, held) { held.size } else { 0 }
-}
-
-pub fn Mark.loops_dropped(self) -> Size {
-  if @effect is :drop(lost) { lost.size } else { 0 }
+pub spec fn tally_of(course: Course?, kind: Tally) -> Int {
+  if course is some(it) { it.marks.sum(mark => mark.tally(kind)) } else { 0 }
 }
 
 // The loops that came off a needle for good, to be held by the new stitch or dropped.

@@ -1,6 +1,7 @@
 // A machine, and its place in the pattern that it's knitting, which it keeps through a yarn break.
 import server/store
-import ./courses { Course }
+import ./beds { Tally }
+import ./courses { Course, tally_of }
 import ./feeders { FeederNumber }
 import ./hazards
 import ./machine { Machine }
@@ -79,6 +80,23 @@ pub fn Job.take_step(edit self, step: Step) -> Course? {
   claim if succeeds { keeps_place(old self, step, self, result) }
   claim if succeeds { is_start_of(result, (old @machine).after(step).1, self) }
 
+  // The course accounts for all that changes, both now and at the mend.
+  claim if succeeds {
+    every kind: Tally {
+      spec before = (old @machine).beds.tally(kind)
+      @machine.beds.tally(kind) == before + tally_of(result, kind)
+        and if @stop?.pass is some(pass) {
+          pass.finished.beds.tally(kind) == before + tally_of(pass.course, kind)
+        } else {
+          true
+        }
+    }
+  }
+
+  claim if succeeds and result is none {
+    @machine.beds.loops == old @machine.beds.loops and @machine.carriage == old @machine.carriage
+  }
+
   @check_running()
   (finished, course) = @machine.after(step)
   marks = @marks + (course?.marks.size else 0)
@@ -143,21 +161,21 @@ spec fn is_start_of(given: Course?, whole: Course?, job: Job) -> Bool {
 fn Job.use_yarn(edit self, feeder: FeederNumber, course: Course) -> Size? {
   proved require every mark in course.marks { mark.effect is :knit(_, _) | :tuck(_, _) | :skip }
   spec planned = (old self).planned_for(feeder)
-  claim (result is not none) == (0 < planned <= course.marks.sum(mark => mark.loops_made()))
-  claim @planned_for(feeder) == max(planned - course.marks.sum(mark => mark.loops_made()), 0)
+  claim (result is not none) == (0 < planned <= course.marks.sum(mark => mark.tally(:made)))
+  claim @planned_for(feeder) == max(planned - course.marks.sum(mark => mark.tally(:made)), 0)
   claim every other: FeederNumber {
     other == feeder or @loops_until_break.get(other) == (old @loops_until_break).get(other)
   }
 
   claim if result is some(done) {
     0 < done <= course.marks.size
-      and course.marks[..done].sum(mark => mark.loops_made()) == planned
+      and course.marks[..done].sum(mark => mark.tally(:made)) == planned
       and course.marks[done - 1].effect is not :skip
   }
 
   var left = try @loops_until_break.get(feeder)
   for at, mark in course.marks {
-    invariant left > 0 and left == planned - course.marks[..at].sum(it => it.loops_made())
+    invariant left > 0 and left == planned - course.marks[..at].sum(it => it.tally(:made))
 
     if mark.effect is :skip { continue }
     if left == 1 {

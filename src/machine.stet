@@ -223,9 +223,11 @@ fn Machine.transfer(edit self, chosen: Set<Needle>, toward: Side) -> Course {
     }
 
     @check_gap_is_clear(from, chosen)
+    spec was = @beds
     to = @beds.transfer(from)
     prove not chosen.has(to)
     prove every other: Needle { outcomes.faces(from, other, @beds.rack) == (other == to) }
+    proof outcomes.one_more_transfer(old @beds, was, @beds, route, at, to, @beds.rack)
     @move_anchors(from, to)
     marks.push(Mark { needle: from, effect: :transfer(to) })
   }

@@ -1,0 +1,94 @@
+// These tests break each rule on purpose. No command does, so nothing else would notice if one
+// were weakened.
+import ./helpers { send, state_after }
+
+// Step 2 casts on, and step 3 knits.
+fn swatch() -> State {
+  state_after(["NEW s 10", "THREAD s 1 red", "PASS s right 1 tuck f1-3", "PASS s left 1 knit f1-3"])
+}
+
+fn after(before: State, lines: [Str]) -> State {
+  var state = copy before
+  for line in lines { expect not send(edit state, line).starts_with("ERR") }
+  state
+}
+
+// Step 4 has stopped before f2.
+fn stopped(rest: Str = "knit f2-3") -> State {
+  after(swatch(), ["BREAK s 1 1", "PASS s right 1 knit f1 {rest}"])
+}
+
+// Runs the commands and then the slip, all as one change, and returns the rule that it breaks.
+fn broken_rule(before: State, lines: [Str], slip: fn(edit State)) -> Text? {
+  var state = after(before, lines), tx = saved_state.fake_tx("", Moment.epoch())
+  slip(edit state)
+  saved_state.run_rules(before, state, edit tx)
+  tx.broken_rule.map(name => "{name}")
+}
+
+const in_step = "a course is saved with its step, and only a mend or a delete changes it"
+const no_fabric = "a new or deleted machine has no courses"
+const on_record = "a machine's loops change only as its latest course says"
+
+test "no command breaks a rule" {
+  line = each("NEW t 5", "DELETE s", "RACK s 1", "DROP s f1", "TRANSFER s f1", "BREAK s 1")
+  expect broken_rule(swatch(), [line], _ => {}) is none
+  expect broken_rule(stopped(), [each("MEND s", "DELETE s")], _ => {}) is none
+}
+
+test "a course can't be removed, rewritten or saved without its step" {
+  before = swatch()
+  cast_on = before.course("s", 2)
+  expect broken_rule(before, [], state => state.courses.remove(("s", 2))) == in_step
+  key = each(("s", 1), ("s", 3), ("s", 4), ("t", 1))
+  expect broken_rule(before, [], state => state.courses.put(key, cast_on)) == in_step
+}
+
+test "a deleted machine leaves no course for the next of its name" {
+  before = swatch()
+  expect broken_rule(before, [], state => state.jobs.remove("s")) == no_fabric
+
+  var orphaned = copy before
+  orphaned.jobs.remove("s")
+  expect broken_rule(orphaned, ["NEW s 10"], _ => {}) == no_fabric
+  expect broken_rule(before, [], state => state.jobs.put("s", Job(10))) == on_record
+}
+
+test "a machine can't start with loops, or skip a step" {
+  before = swatch()
+  expect broken_rule(before, [], state => state.jobs.put("t", before.job("s"))) == on_record
+  expect broken_rule(before, ["RACK s 1", "RACK s 0"], _ => {}) == on_record
+}
+
+test "a pass can't be saved without its course" {
+  line = each("PASS s right 1 knit f1", "PASS s right 1 skip f1", "TRANSFER s f1", "DROP s f1")
+  expect broken_rule(swatch(), [line], state => state.courses.remove(("s", 4))) == on_record
+}
+
+test "a course has to count the loops that were made, held and dropped" {
+  (line, other) = each(
+    ("PASS s right 1 tuck f1", "PASS s right 1 tuck f1-2"),
+    ("PASS s right 1 tuck f1", "PASS s right 1 knit f1"),
+    ("DROP s f1", "DROP s f1-2"),
+  )
+  wrong = after(swatch(), [other]).course("s", 4)
+  expect broken_rule(swatch(), [line], state => state.courses.put(("s", 4), wrong)) == on_record
+}
+
+test "a break saves the start of its course, and the mend saves the rest" {
+  // Only skips are left, so the counts of loops wouldn't show either slip.
+  halted = stopped("skip f2-3")
+  start = halted.course("s", 4)
+  whole = after(halted, ["MEND s"]).course("s", 4)
+  expect broken_rule(halted, ["MEND s"], state => state.courses.put(("s", 4), start)) == on_record
+
+  before = after(swatch(), ["BREAK s 1 1"])
+  pass = "PASS s right 1 knit f1 skip f2-3"
+  expect broken_rule(before, [pass], state => state.courses.put(("s", 4), whole)) == on_record
+}
+
+test "a machine that's deleted in mid-pass leaves nothing behind" {
+  var state = after(stopped(), ["DELETE s", "NEW s 10"])
+  expect send(edit state, "MEND s") == "ERR running no yarn is broken"
+  expect send(edit state, "CHART s") == "OK 0"
+}
