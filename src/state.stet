@@ -52,6 +52,7 @@ pub State is saved_state.Stored {
 
     if not tx.skips_proof {
       proved require if before.is_valid() { after.is_valid() }
+      proved require if before.is_valid() and before.adds_up() { after.adds_up() }
       proved require if before.is_valid() { courses_are_in_step }
       proved require if before.is_valid() { leaves_no_fabric }
       proved require if before.is_valid() { jobs_are_on_record }
@@ -129,7 +130,86 @@ spec fn can_be_mended(job: Job, saved: Course?) -> Bool {
   }
 }
 
-pub proof fn new_state_is_valid() { claim State.new().is_valid() }
+// A machine's counts of loops are the sums of those in all of its saved courses.
+pub spec fn State.adds_up(self) -> Bool {
+  every name: Name { @job_adds_up(name) }
+}
+
+spec fn State.job_adds_up(self, name: Name) -> Bool {
+  job = @jobs.row(name) else return true
+  every kind: Tally {
+    job.machine.beds.tally(kind) == @tally_through(name, job.steps, kind)
+  }
+}
+
+spec fn State.tally_through(self, name: Name, last_step: Size, kind: Tally) -> Int {
+  if last_step == 0 { return 0 }
+  @tally_through(name, last_step - 1, kind) + tally_of(@courses.row((name, last_step)), kind)
+}
+
+proof fn same_courses_same_tally(
+  before: State,
+  after: State,
+  name: Name,
+  last_step: Size,
+  kind: Tally,
+) {
+  claim if every step in 1..=last_step {
+    identical(after.courses.row((name, step)), before.courses.row((name, step)))
+  } {
+    after.tally_through(name, last_step, kind) == before.tally_through(name, last_step, kind)
+  }
+}
+
+// Nothing has changed but this machine and its courses.
+pub spec fn only_touches(name: Name, before: State, after: State) -> Bool {
+  (every other: Name {
+    other == name or identical(after.jobs.row(other), before.jobs.row(other))
+  })
+    and every other: Name, step: Int {
+      other == name
+        or identical(after.courses.row((other, step)), before.courses.row((other, step)))
+    }
+}
+
+pub spec fn keeps_to(name: Name, before: State, after: State) -> Bool {
+  only_touches(name, before, after)
+    and if before.is_valid() and before.adds_up() { after.adds_up() } else { true }
+}
+
+proof fn still_adds_up(name: Name, before: State, after: State) {
+  require only_touches(name, before, after)
+  claim if before.adds_up() and after.job_adds_up(name) { after.adds_up() }
+
+  prove every other: Name, kind: Tally, last_step: Size {
+    other == name
+      or after.tally_through(other, last_step, kind) == before.tally_through(other, last_step, kind)
+  } by {
+    same_courses_same_tally(before, after, other, last_step, kind)
+  }
+}
+
+// A change to a machine's latest course leaves the sum of its earlier ones as it was.
+proof fn latest_adds_up(name: Name, before: State, after: State) {
+  spec earlier = max((after.jobs.row(name)?.steps else 0) - 1, 0)
+
+  require only_touches(name, before, after)
+  require every step in 1..=earlier {
+    identical(after.courses.row((name, step)), before.courses.row((name, step)))
+  }
+
+  claim every kind: Tally {
+    after.tally_through(name, earlier, kind) == before.tally_through(name, earlier, kind)
+  } by {
+    same_courses_same_tally(before, after, name, earlier, kind)
+  }
+
+  claim if before.adds_up() and after.job_adds_up(name) { after.adds_up() } by {
+    still_adds_up(name, before, after)
+  }
+}
+
+pub proof fn new_state_is_valid() { claim State.new().is_valid() and State.new().adds_up() }
 
 pub fn State.job(self, name: Name) -> Job { @jobs.get(name) else fail Refusal.no_machine }
 
@@ -152,34 +232,49 @@ pub fn State.courses_between(
 }
 
 pub fn State.create(edit self, name: Name, width: Number) {
+  claim if succeeds { keeps_to(name, old self, self) }
+
   if @jobs.has(name) { fail Refusal.name_taken }
   if @jobs.size() >= max_machines { fail Refusal.too_many_machines }
   @jobs.insert(name, Job(width))
+  proof still_adds_up(name, old self, self)
 }
 
 pub fn State.delete(edit self, name: Name) {
+  claim if succeeds { keeps_to(name, old self, self) }
+
   if not @jobs.has(name) { fail Refusal.no_machine }
   @jobs.remove(name)
   _ = @courses.remove_range(:under(name))
+  proof still_adds_up(name, old self, self)
 }
 
 // Returns the course if the step is a pass.
 pub fn State.take_step(edit self, name: Name, step: Step) -> Course? {
+  claim if succeeds { keeps_to(name, old self, self) }
+
   var job = @job(name)
   course = job.take_step(step)
   if course is some(done) { @courses.insert((name, job.steps), done) }
   @jobs.put(name, job)
+  proof latest_adds_up(name, old self, self)
   course
 }
 
 pub fn State.break_yarn(edit self, name: Name, feeder: FeederNumber, after_loops: Size) {
+  claim if succeeds { keeps_to(name, old self, self) }
+
   var job = @job(name)
   job.break_yarn(feeder, after_loops)
   @jobs.put(name, job)
+  proof latest_adds_up(name, old self, self)
 }
 
 pub fn State.mend(edit self, name: Name) {
+  claim if succeeds { keeps_to(name, old self, self) }
+
   var job = @job(name)
   if job.mend() is some(whole) { @courses.put((name, job.steps), whole) }
   @jobs.put(name, job)
+  proof latest_adds_up(name, old self, self)
 }
