@@ -1,12 +1,38 @@
 // The commands that write. Each edits a draft of the State, which is discarded if it's refused.
 import ./courses { Course }
-import ./jobs { Job }
+import ./jobs { Job, Stop }
 import ./names { Name }
+import ./outcomes
+import ./plans { rack_for }
 import ./protocol { Command }
-import ./state { State }
+import ./state { only_touches, State }
 
 // Returns the reply.
 pub fn run(edit state: State, name: Name, command: Command) -> Text {
+  spec was = (old state).saved_job(name)
+
+  // **No good step is refused,** if it's the next one.
+  claim if command is :step(step, number) {
+    succeeds
+      == (was is some(job) and job.can_take(step) and (number is none or number == job.steps + 1))
+  }
+
+  // The reply to a pass gives its number, and the fewest empty passes that it could have had.
+  claim if succeeds and command is :step(step, _) and step is :pass(_, work) {
+    was is some(job)
+      and state.saved_course(name, job.steps + 1) is some(course)
+      and outcomes.needs_empty_passes(
+        job.machine,
+        work,
+        rack_for(job.machine, step),
+        course.empty_passes,
+      )
+      and state.saved_job(name) is some(now)
+      and is_reply_to_pass(result, job.steps + 1, course.empty_passes, now.stop)
+  }
+
+  claim if succeeds { only_touches(name, old state, state) }
+
   match command {
     :create(width) => {
       state.create(name, width)
@@ -37,4 +63,10 @@ fn describe_place(job: Job, course: Course?) -> Text {
   stop = job.stop else return "OK step {job.steps}{added}"
   needle = if stop.pass is some(pass) { " before {pass.next_needle}" } else { "" }
   "BROKE step {job.steps}{added} feeder {stop.feeder}{needle}"
+}
+
+spec fn is_reply_to_pass(reply: Str, step: Int, empty_passes: Int, stopped: Stop?) -> Bool {
+  stop = stopped else return reply == "OK step {step} empty-passes {empty_passes}"
+  broke = "BROKE step {step} empty-passes {empty_passes} feeder {stop.feeder}"
+  reply == if stop.pass is some(pass) { "{broke} before {pass.next_needle}" } else { broke }
 }

@@ -35,7 +35,7 @@ pub Job is store.Row
 pub fn Job.new(width: Number) -> Job { Job { machine: Machine(width) } }
 
 // The machine as it will be once any broken yarn is mended.
-spec fn Job.when_mended(self) -> Machine {
+pub spec fn Job.when_mended(self) -> Machine {
   if @stop is some(stop) and stop.pass is some(pass) { pass.finished } else { @machine }
 }
 
@@ -78,6 +78,17 @@ pub fn Job.take_step(edit self, step: Step) -> Course? {
   // has then worked the needles up to that one, and no others.
   claim if succeeds { counts_down(old self, step, self) }
   claim if succeeds { keeps_place(old self, step, self, result) }
+  claim if succeeds and step is :pass(_, work) {
+    result is some(course)
+      and outcomes.needs_empty_passes(
+        old @machine,
+        work,
+        rack_for(old @machine, step),
+        course.empty_passes,
+      )
+  }
+
+  claim if succeeds and step is not :pass(_, _) { result is none }
   claim if succeeds { is_start_of(result, (old @machine).after(step).1, self) }
 
   // The course accounts for all that changes, both now and at the mend.

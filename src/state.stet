@@ -7,6 +7,8 @@ import ./feeders { FeederNumber }
 import ./jobs { Job }
 import ./names { Name }
 import ./needles { Number }
+import ./outcomes
+import ./plans
 import ./refusal { Refusal }
 import ./steps { Step }
 
@@ -211,6 +213,12 @@ proof fn latest_adds_up(name: Name, before: State, after: State) {
 
 pub proof fn new_state_is_valid() { claim State.new().is_valid() and State.new().adds_up() }
 
+pub spec fn State.saved_job(self, name: Name) -> Job? { @jobs.row(name) }
+
+pub spec fn State.saved_course(self, name: Name, step: Int) -> Course? {
+  @courses.row((name, step))
+}
+
 pub fn State.job(self, name: Name) -> Job { @jobs.get(name) else fail Refusal.no_machine }
 
 pub fn State.machine_names(self) -> List<Name> { @jobs.all().keys() }
@@ -251,6 +259,25 @@ pub fn State.delete(edit self, name: Name) {
 
 // Returns the course if the step is a pass.
 pub fn State.take_step(edit self, name: Name, step: Step) -> Course? {
+  claim succeeds == ((old self).saved_job(name) is some(job) and job.can_take(step))
+  claim if succeeds {
+    (old self).saved_job(name) is some(was)
+      and @saved_job(name) is some(now)
+      and now.steps == was.steps + 1
+      and identical(now.when_mended(), was.machine.after(step).0)
+      and match (step, result) {
+        (:pass(_, work), some(course)) => @saved_course(name, now.steps) == course
+          and outcomes.needs_empty_passes(
+            was.machine,
+            work,
+            plans.rack_for(was.machine, step),
+            course.empty_passes,
+          )
+        (:pass(_, _), none) => false
+        else => result is none
+      }
+  }
+
   claim if succeeds { keeps_to(name, old self, self) }
 
   var job = @job(name)
@@ -262,6 +289,10 @@ pub fn State.take_step(edit self, name: Name, step: Step) -> Course? {
 }
 
 pub fn State.break_yarn(edit self, name: Name, feeder: FeederNumber, after_loops: Size) {
+  claim if succeeds and (old self).saved_job(name) is some(was) {
+    @saved_job(name) is some(now) and identical(now.when_mended(), was.when_mended())
+  }
+
   claim if succeeds { keeps_to(name, old self, self) }
 
   var job = @job(name)
@@ -271,6 +302,12 @@ pub fn State.break_yarn(edit self, name: Name, feeder: FeederNumber, after_loops
 }
 
 pub fn State.mend(edit self, name: Name) {
+  spec saved = (old self).saved_job(name)
+  claim succeeds == (saved?.stop is not none)
+  claim if succeeds and saved is some(was) {
+    @saved_job(name) is some(now) and now.stop is none and identical(now.machine, was.when_mended())
+  }
+
   claim if succeeds { keeps_to(name, old self, self) }
 
   var job = @job(name)
