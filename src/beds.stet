@@ -35,9 +35,24 @@ pub type Beds {
   // The beds are never farther apart than the yarn between them can stretch.
   claim every strand in @strands { strand.span(@rack) <= strand.reach }
 
+  // No loop ever hangs off the end of a bed, or overfills a hook.
+  claim every method except [add_loop] {
+    if (old self).holds_its_loops() { @holds_its_loops() }
+  }
+
 pub Beds is Bytes
 
-pub fn Beds.new(width: Number) -> Beds { Beds { width } }
+pub fn Beds.new(width: Number) -> Beds {
+  claim result.holds_its_loops()
+
+  Beds { width }
+}
+
+pub spec fn Beds.holds_its_loops(self) -> Bool {
+  every needle: Needle {
+    @on(needle).size <= if needle.number <= @width { 4 } else { 0 }
+  }
+}
 
 pub type Tally = made | held | dropped
 
@@ -230,19 +245,26 @@ pub fn Beds.transfer(edit self, from: Needle) -> Needle {
       or @loops.map(it => it.after_transfer(from, to)).filter(it => it.needle == other)
         == @on(other)
   } by {
-    moving_spares_others(@loops, from, to, other)
+    moving_loops(@loops, from, to, other)
   }
 
+  proof moving_loops(@loops, from, to, to)
   @loops = @loops.map(it => it.after_transfer(from, to))
   @strands = @strands.filter_map(it => it.after_transfer(from, to))
   to
 }
 
-proof fn moving_spares_others(loops: [Loop], from: Needle, to: Needle, other: Needle) {
+proof fn moving_loops(loops: [Loop], from: Needle, to: Needle, other: Needle) {
+  require from != to
+
   spec moved = loops.map(it => it.after_transfer(from, to))
   claim if other != from and other != to {
     moved.filter(it => it.needle == other) == loops.filter(it => it.needle == other)
   }
+
+  claim moved.count(it => it.needle == from) == 0
+  claim moved.count(it => it.needle == to)
+    == loops.count(it => it.needle == to) + loops.count(it => it.needle == from)
 }
 
 pub spec fn Beds.reach_after_transfer(self, a: Needle, b: Needle, from: Needle, to: Needle) -> Int {
@@ -275,6 +297,8 @@ pub fn Beds.join(edit self, from: Needle, to: Needle, stretch: Stretch) {
 pub spec fn Beds.can_shift_to(self, rack: Rack) -> Bool {
   every a: Needle, b: Needle { needles.distance(a, b, rack) <= @reach(a, b) }
 }
+
+pub proof fn no_yarn_is_overstretched(beds: Beds) { claim beds.can_shift_to(beds.rack) }
 
 // Slides the back bed.
 pub fn Beds.shift(edit self, rack: Rack) {
