@@ -137,3 +137,39 @@ test "whatever fails, a pass happens whole or not at all, and a confirmed one is
     expect send("reader", "NEEDLES s") == knitted_needles
   })
 }
+
+// Step 3 has knitted f3, and stopped before f2.
+fn stop_in_mid_pass() {
+  cast_on()
+  expect send("setup", "BREAK s 1 1") == "OK"
+  expect send("setup", next_pass) == "BROKE step 3 empty-passes 0 feeder 1 before f2"
+}
+
+test "whatever fails, a mend finishes both the needles and the course, or neither" {
+  with_server(() => {
+    stop_in_mid_pass()
+    reply = simulate(() => send("writer", "MEND s"))
+
+    needles = send("reader", "NEEDLES s")
+    course = send("reader", "COURSE s 3")
+    was_saved = needles == knitted_needles and course.starts_with("OK 4")
+    was_dropped = needles == "OK 3\nf1 1\nf2 2\nf3 4" and course.starts_with("OK 2")
+    expect was_saved or (was_dropped and not reply.starts_with("OK"))
+  })
+}
+
+test "a mend that races a DELETE and a NEW gives the new machine none of the old one's fabric" {
+  with_server(() => {
+    stop_in_mid_pass()
+    requests: List<List<Text>> = [["MEND s"], ["DELETE s", "NEW s 10"]]
+    replies = simulate(only: [], () => tasks.map_index(2, i => {
+      requests[i].map(request => send("client-{i}", request))
+    }))
+
+    expect replies[0][0] is "OK step 3" | "ERR missing there's no such machine"
+      | "ERR running no yarn is broken"
+    expect replies[1] == ["OK", "OK"]
+    expect send("reader", "NEEDLES s") == "OK 0"
+    expect send("reader", "CHART s") == "OK 0"
+  })
+}
