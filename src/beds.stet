@@ -1,5 +1,7 @@
 // The two needle beds, the loops that hang on them and the strands between those loops. Other
 // modules can't write these fields.
+part proofs/beds
+
 import bytes { Bytes }
 import ./needles { Needle, Number, Rack }
 import ./refusal { Refusal }
@@ -252,19 +254,6 @@ pub fn Beds.transfer(edit self, from: Needle) -> Needle {
   @loops = @loops.map(it => it.after_transfer(from, to))
   @strands = @strands.filter_map(it => it.after_transfer(from, to))
   to
-}
-
-proof fn moving_loops(loops: [Loop], from: Needle, to: Needle, other: Needle) {
-  require from != to
-
-  spec moved = loops.map(it => it.after_transfer(from, to))
-  claim if other != from and other != to {
-    moved.filter(it => it.needle == other) == loops.filter(it => it.needle == other)
-  }
-
-  claim moved.count(it => it.needle == from) == 0
-  claim moved.count(it => it.needle == to)
-    == loops.count(it => it.needle == to) + loops.count(it => it.needle == from)
 }
 
 pub spec fn Beds.reach_after_transfer(self, a: Needle, b: Needle, from: Needle, to: Needle) -> Int {

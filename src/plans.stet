@@ -1,4 +1,6 @@
 // What a pass is asked to do, in the order that it's done. Only claims use this module.
+part proofs/plans
+
 import ./carriage { Side }
 import ./feeders { Feeder }
 import ./machine { Machine }
@@ -54,27 +56,6 @@ pub data Task { needle: Needle, action: Action }
 pub spec fn plan_for(pass: YarnPass, rack: Rack) -> [Task] {
   route = route_through(pass.actions.keys(), pass.toward, rack)
   route.map(needle => Task { needle, action: pass.actions.get(needle) else :skip })
-}
-
-// A pass on just the first needles of another works them in the same order.
-pub proof fn start_of_plan(pass: YarnPass, part: YarnPass, rack: Rack, done: Size) {
-  spec plan = plan_for(pass, rack)
-
-  require done <= plan.size, part.toward == pass.toward
-  require every task in plan[..done] { part.actions.get(task.needle) == task.action }
-  require every needle, _ in part.actions { plan[..done].any(task => task.needle == needle) }
-
-  claim plan_for(part, rack) == plan[..done]
-
-  spec whole = route_through(pass.actions.keys(), pass.toward, rack)
-  spec start = route_through(part.actions.keys(), pass.toward, rack)
-  prove every needle: Needle { start.has(needle) == part.actions.has(needle) }
-  prove every needle: Needle { whole[..done].has(needle) == part.actions.has(needle) }
-  same_members_sorted(
-    start,
-    whole[..done],
-    (a, b) => place(a, pass.toward, rack) < place(b, pass.toward, rack),
-  )
 }
 
 pub spec fn loops_in(plan: [Task]) -> Int { plan.count(task => task.action is not :skip) }

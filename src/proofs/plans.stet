@@ -1,0 +1,23 @@
+// Why a break can work the start of a pass as a pass of its own.
+part of plans
+
+// A pass on just the first needles of another works them in the same order.
+pub proof fn start_of_plan(pass: YarnPass, part: YarnPass, rack: Rack, done: Size) {
+  spec plan = plan_for(pass, rack)
+
+  require done <= plan.size, part.toward == pass.toward
+  require every task in plan[..done] { part.actions.get(task.needle) == task.action }
+  require every needle, _ in part.actions { plan[..done].any(task => task.needle == needle) }
+
+  claim plan_for(part, rack) == plan[..done]
+
+  spec whole = route_through(pass.actions.keys(), pass.toward, rack)
+  spec start = route_through(part.actions.keys(), pass.toward, rack)
+  prove every needle: Needle { start.has(needle) == part.actions.has(needle) }
+  prove every needle: Needle { whole[..done].has(needle) == part.actions.has(needle) }
+  same_members_sorted(
+    start,
+    whole[..done],
+    (a, b) => place(a, pass.toward, rack) < place(b, pass.toward, rack),
+  )
+}
