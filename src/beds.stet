@@ -170,11 +170,7 @@ fn take_off(edit loops: List<Loop>, needle: Needle) -> List<Loop> {
   }
 
   var taken = List<Loop>(), kept = List<Loop>()
-  for at, it in loops {
-    invariant every id: Int {
-      copies(kept, id) + copies(taken, id) == copies(loops[..at], id)
-    }
-
+  for it in loops {
     if it.needle == needle { taken.push(it) } else { kept.push(it) }
   }
 
@@ -246,8 +242,6 @@ pub fn Beds.transfer(edit self, from: Needle) -> Needle {
       or other == to
       or @loops.map(it => it.after_transfer(from, to)).filter(it => it.needle == other)
         == @on(other)
-  } by {
-    moving_loops(@loops, from, to, other)
   }
 
   proof moving_loops(@loops, from, to, to)

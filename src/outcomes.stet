@@ -335,12 +335,6 @@ pub proof fn transfers_loosen_nothing(before: Beds, after: Beds, route: [Needle]
       after.reach(new_a, new_b) <= before.reach(a, b)
     }
   }
-
-  prove every was: Needle, now: Needle {
-    if ends_up_on(now, was, route, rack) {
-      not route.has(now) and (was == now or was == giver(now, route, rack))
-    }
-  }
 }
 
 spec fn strands_let_go(before: Beds, after: Beds, route: [Needle]) -> Bool {

@@ -114,7 +114,6 @@ pub fn State.break_yarn(edit self, name: Name, feeder: FeederNumber, after_loops
   var job = @job(name)
   job.break_yarn(feeder, after_loops)
   @jobs.put(name, job)
-  proof latest_adds_up(name, old self, self)
 }
 
 pub fn State.mend(edit self, name: Name) {

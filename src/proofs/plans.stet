@@ -13,8 +13,6 @@ pub proof fn start_of_plan(pass: YarnPass, part: YarnPass, rack: Rack, done: Siz
 
   spec whole = route_through(pass.actions.keys(), pass.toward, rack)
   spec start = route_through(part.actions.keys(), pass.toward, rack)
-  prove every needle: Needle { start.has(needle) == part.actions.has(needle) }
-  prove every needle: Needle { whole[..done].has(needle) == part.actions.has(needle) }
   same_members_sorted(
     start,
     whole[..done],

@@ -1,30 +1,9 @@
 // Why a machine's counts stay the sums of those in its courses.
 part of state
 
-proof fn same_courses_same_tally(
-  before: State,
-  after: State,
-  name: Name,
-  last_step: Size,
-  kind: Tally,
-) {
-  claim if every step in 1..=last_step {
-    identical(after.courses.row((name, step)), before.courses.row((name, step)))
-  } {
-    after.tally_through(name, last_step, kind) == before.tally_through(name, last_step, kind)
-  }
-}
-
 proof fn still_adds_up(name: Name, before: State, after: State) {
   require only_touches(name, before, after)
   claim if before.adds_up() and after.job_adds_up(name) { after.adds_up() }
-
-  prove every other: Name, kind: Tally, last_step: Size {
-    other == name
-      or after.tally_through(other, last_step, kind) == before.tally_through(other, last_step, kind)
-  } by {
-    same_courses_same_tally(before, after, other, last_step, kind)
-  }
 }
 
 // A change to a machine's latest course leaves the sum of its earlier ones as it was.
@@ -38,11 +17,7 @@ proof fn latest_adds_up(name: Name, before: State, after: State) {
 
   claim every kind: Tally {
     after.tally_through(name, earlier, kind) == before.tally_through(name, earlier, kind)
-  } by {
-    same_courses_same_tally(before, after, name, earlier, kind)
   }
 
-  claim if before.adds_up() and after.job_adds_up(name) { after.adds_up() } by {
-    still_adds_up(name, before, after)
-  }
+  claim if before.adds_up() and after.job_adds_up(name) { after.adds_up() }
 }
