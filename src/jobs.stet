@@ -113,6 +113,14 @@ pub fn Job.take_step(edit self, step: Step) -> Course? {
   marks = @marks + (course?.marks.size else 0)
   if @steps >= max_steps or marks > max_marks { fail Refusal.pattern_too_long }
 
+  // A break is counted in the course's marks, and they have the same loops as the plan.
+  prove if step is :pass(_, :yarn(pass)) and course is some(whole) {
+    spec plan = plan_for(pass, rack_for(@machine, step))
+    every done in 0..=plan.size {
+      whole.marks[..done].sum(mark => mark.tally(:made)) == loops_in(plan[..done])
+    }
+  }
+
   @steps += 1
   @marks = marks
   if step is :cut(feeder) { @loops_until_break.swap_remove(feeder) }

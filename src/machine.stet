@@ -79,7 +79,12 @@ fn in_travel_order(chosen: [Needle], toward: Side, rack: Rack) -> List<Needle> {
   claim if has_no_repeats(chosen) { result == route_through(chosen, toward, rack) }
 
   rightward = chosen.sorted_by(needle => (needle.column(rack), Int(needle.bed)))
-  if toward is :right { rightward } else { rightward.reversed() }
+  route = if toward is :right { rightward } else { rightward.reversed() }
+
+  // No two needles tie, so they have only one order.
+  prove if has_no_repeats(chosen) { plans.is_in_order(route, toward, rack) }
+  proof plans.only_one_route(route, chosen, toward, rack)
+  route
 }
 
 // ## Passes with yarn

@@ -1,5 +1,20 @@
-// Why a break can work the start of a pass as a pass of its own.
+// Why the needles of a pass have just one order.
 part of plans
+
+pub proof fn only_one_route(route: [Needle], chosen: [Needle], toward: Side, rack: Rack) {
+  require is_permutation(route, chosen)
+  claim if has_no_repeats(chosen) and is_in_order(route, toward, rack) {
+    route == route_through(chosen, toward, rack)
+  }
+
+  if has_no_repeats(chosen) and is_in_order(route, toward, rack) {
+    permutation_sorted(
+      route,
+      route_through(chosen, toward, rack),
+      (a, b) => place(a, toward, rack) < place(b, toward, rack),
+    )
+  }
+}
 
 // A pass on just the first needles of another works them in the same order.
 pub proof fn start_of_plan(pass: YarnPass, part: YarnPass, rack: Rack, done: Size) {
