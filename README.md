@@ -83,17 +83,45 @@ The server closes the connection after `ERR unknown` (not a command), `ERR long`
 `ERR busy` and `ERR down`. After `ERR down`, or no reply, the change may or may not have been saved.
 
 ## What's proved
-- After each step, a loop that was on a needle or has just been made is in exactly one place: on a
-  needle, or in that pass's record as held or dropped. The count of dropped loops rises only in a DROP.
-- A refused step leaves the machine and its place as they were.
-- Every strand of yarn that the machine has on record can reach as far as the beds are shifted, and a
-  shift is refused only if one couldn't. Keeping that record of strands is only tested.
-- The empty passes before a pass are enough, and no fewer would do, given which side the carriage is
-  on and whether the feeder has to be fetched. Following those two is only tested.
-- Once a yarn is mended, the needles, feeders and carriage are as if it hadn't broken. A machine that
-  has stopped for a break accepts no step. That it stops, and where, is only tested.
+The proofs begin with a command that has been parsed, and end with what's handed to the store.
+[hazards.stet](src/hazards.stet) says when a step is refused, and [outcomes.stet](src/outcomes.stet)
+says what an accepted one does.
 
-The rest is only tested. Random patterns, with and without yarn breaks, are compared with a separate
-model that keeps every loop, which covers the refusals, the strands and the empty passes. Simulated
-crashes, full disks and racing callers check that a confirmed pass is kept, whole and once. Parsing,
-replies and charts have example tests, and a script knits a million stitches.
+- **Refusals.** A step is accepted unless it meets one of the hazards above (`drop`, `snag`,
+  `stretch`, `needle` or `yarn`), has the wrong number after `AT`, or is for a machine that's missing,
+  stopped or full. If any of those holds, it's refused, and the machine and its place stay as they
+  were. Which reason the reply gives is only tested.
+- **Loops.** After each step, a loop that was on a needle or has just been made is in exactly one
+  place: on one needle, or in that pass's course as held or dropped. A knit, a tuck or a drop changes
+  just its own needle, and a transfer puts the loops on the needle that faces it. No needle has more
+  than four loops, and none is past the end of the bed.
+- **Stretch.** Every strand that a feeder lays between two needles limits how far they may be parted.
+  It gains one needle width for each later stitch on either end, and follows its loops through a
+  transfer. It's let go only when an end is dropped, or when it could never be the first to tear. The
+  beds are always within every such limit, and a shift is refused for stretch only if one would be
+  passed.
+- **Empty passes.** The carriage and the feeders are followed through every step. The number of empty
+  passes in a pass's reply, and in its saved course, is enough, and no fewer would do.
+- **Breaks.** A yarn breaks after just as many loops as were asked for. The stopped machine has worked
+  the needles up to that one and no others, its course says just that, and it accepts no step. Stopping
+  an accepted pass is never refused partway. Once the yarn is mended, the needles, strands, feeders and
+  carriage are as if it hadn't broken, and the whole course is saved.
+- **Saved courses.** Each accepted pass has a course under its step's number, which only a mend or a
+  DELETE changes. A machine's counts of loops made, held and dropped are the sums over its courses. A
+  new or deleted machine has no courses, and a command changes no machine but the one that it names.
+
+The proofs about saved courses start from an empty store, and take the store library's word for its
+tables. The rules in [state_rules.stet](src/state_rules.stet) are also checked on every write, and a
+write that broke one would be discarded. They look only at what a write changes, so nothing adds up
+the courses in an existing data folder. The proofs don't rule out a panic in general, or running out
+of memory.
+
+## What's only tested
+- Parsing, the other replies, and the text of the queries and charts have example tests.
+- Random patterns are compared with a separate model that keeps every loop, and that really stops at
+  a break. They use racks, `AT` and needles past the end. After each request, even on a stopped
+  machine, the reply, `STATUS`, `NEEDLES`, `COURSE` and `CHART` have to agree with the model. Of a
+  refusal, just the word is compared.
+- Simulated crashes, full disks and racing callers check that a confirmed pass or mend is kept, whole
+  and once.
+- A script knits a million stitches on the built server, kills it and reads them back.
