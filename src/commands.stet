@@ -31,6 +31,21 @@ pub fn run(edit state: State, name: Name, command: Command) -> Text {
       and is_reply_to_pass(result, job.steps + 1, course.empty_passes, now.stop)
   }
 
+  // What's saved is what the job does with this very command.
+  claim if succeeds and was is some(job) and command is not :delete {
+    state.saved_job(name) is some(now) and match command {
+      :step(step, _) => identical(now.when_mended(), job.machine.after(step).0)
+        and jobs.counts_down(job, step, now)
+        and jobs.keeps_place(job, step, now, state.saved_course(name, now.steps))
+      :break_yarn(feeder, after_loops) => identical(now.when_mended(), job.when_mended())
+        and jobs.plans_break(job, feeder, after_loops, now)
+      :mend => now.stop is none and identical(now.machine, job.when_mended())
+      :create(_) | :delete => false
+    }
+  }
+
+  claim if command is :mend { succeeds == (was?.stop is not none) }
+  claim if fails { identical(state, old state) }
   claim if succeeds { only_touches(name, old state, state) }
 
   match command {

@@ -137,7 +137,7 @@ pub fn Job.take_step(edit self, step: Step) -> Course? {
 }
 
 // Only the loops that a feeder makes bring its break nearer, and a cut cancels that break.
-spec fn counts_down(before: Job, step: Step, after: Job) -> Bool {
+pub spec fn counts_down(before: Job, step: Step, after: Job) -> Bool {
   every feeder: FeederNumber {
     spec planned = before.planned_for(feeder)
     after.planned_for(feeder) == match step {
@@ -149,7 +149,7 @@ spec fn counts_down(before: Job, step: Step, after: Job) -> Bool {
   }
 }
 
-spec fn keeps_place(before: Job, step: Step, after: Job, result: Course?) -> Bool {
+pub spec fn keeps_place(before: Job, step: Step, after: Job, result: Course?) -> Bool {
   :pass(_, :yarn(pass)) = step else return after.stop is none
   plan = plan_for(pass, rack_for(before.machine, step))
   planned = before.loops_until_break.get(pass.feeder) else return after.stop is none
@@ -252,16 +252,7 @@ pub fn Job.break_yarn(edit self, feeder: FeederNumber, after_loops: Size) {
   claim succeeds == (old @stop is none and @machine.feeders.has(feeder))
   claim identical(@machine, old @machine)
   claim if fails { identical(self, old self) }
-  claim if succeeds {
-    @stop == if after_loops == 0 { Stop { feeder } } else { none }
-  }
-
-  claim if succeeds {
-    every other: FeederNumber {
-      @planned_for(other)
-        == if other == feeder { after_loops } else { (old self).planned_for(other) }
-    }
-  }
+  claim if succeeds { plans_break(old self, feeder, after_loops, self) }
 
   @check_running()
   if not @machine.feeders.has(feeder) { fail Refusal.unthreaded(feeder) }
@@ -271,6 +262,14 @@ pub fn Job.break_yarn(edit self, feeder: FeederNumber, after_loops: Size) {
   } else {
     @loops_until_break[feeder] = after_loops
   }
+}
+
+pub spec fn plans_break(before: Job, feeder: FeederNumber, after_loops: Size, after: Job) -> Bool {
+  after.stop == (if after_loops == 0 { Stop { feeder } } else { none })
+    and every other: FeederNumber {
+      after.planned_for(other)
+        == if other == feeder { after_loops } else { before.planned_for(other) }
+    }
 }
 
 // Ties the yarn together again. If the break interrupted a pass, this finishes it and returns its

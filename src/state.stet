@@ -81,6 +81,8 @@ pub fn State.take_step(edit self, name: Name, step: Step) -> Course? {
       and @saved_job(name) is some(now)
       and now.steps == was.steps + 1
       and identical(now.when_mended(), was.machine.after(step).0)
+      and jobs.counts_down(was, step, now)
+      and jobs.keeps_place(was, step, now, result)
       and match (step, result) {
         (:pass(_, work), some(course)) => @saved_course(name, now.steps) == course
           and outcomes.needs_empty_passes(
@@ -106,7 +108,9 @@ pub fn State.take_step(edit self, name: Name, step: Step) -> Course? {
 
 pub fn State.break_yarn(edit self, name: Name, feeder: FeederNumber, after_loops: Size) {
   claim if succeeds and (old self).saved_job(name) is some(was) {
-    @saved_job(name) is some(now) and identical(now.when_mended(), was.when_mended())
+    @saved_job(name) is some(now)
+      and identical(now.when_mended(), was.when_mended())
+      and jobs.plans_break(was, feeder, after_loops, now)
   }
 
   claim if succeeds { keeps_to(name, old self, self) }
