@@ -52,6 +52,15 @@ test "a refused pass says why, and changes nothing" {
   expect state.job("s") == before
 }
 
+test "a new feeder is at the left of a back bed that has slid left" {
+  var state = state_after(["NEW s 12", "THREAD s 1 red"])
+  expect send(edit state, "PASS s rack -1 right 1 tuck b1-2 f1-2") == "OK step 2 empty-passes 0"
+
+  // The carriage is at the right, so it has to go and fetch this one.
+  _ = send(edit state, "THREAD s 2 blue")
+  expect send(edit state, "PASS s left 2 knit b1") == "OK step 4 empty-passes 2"
+}
+
 // ## Yarn breaks
 
 test "a break stops the pass at its needle, and the mend finishes it" {
