@@ -32,7 +32,9 @@ pub spec fn is_outcome(before: Machine, step: Step, after: Machine, course: Cour
     and identical(after.beds.strands, before.beds.strands)
     and match step {
       :thread(number, yarn, stretch) => only_changes(number, before.feeders, after.feeders)
-        and after.feeders.get(number) == Feeder { yarn, stretch, after_column: 0, anchor: none }
+        and after.feeders.get(number) is some(feeder)
+        and feeder == Feeder { yarn, stretch, after_column: feeder.after_column, anchor: none }
+        and is_at_the_left(feeder)
       :cut(number) =>
         only_changes(number, before.feeders, after.feeders) and not after.feeders.has(number)
       else => identical(after.feeders, before.feeders)
@@ -200,6 +202,11 @@ pub type Feeders = Map<FeederNumber, Feeder>
 
 pub spec fn only_changes(number: FeederNumber, before: Feeders, after: Feeders) -> Bool {
   every other: FeederNumber { other == number or after.get(other) == before.get(other) }
+}
+
+// No needle is to the left of the feeder, however the beds shift.
+spec fn is_at_the_left(feeder: Feeder) -> Bool {
+  every needle: Needle, rack: Rack { resting_position(feeder) < position(needle, rack) }
 }
 
 // The feeder rests just past the plan's last needle, and its yarn hangs from its latest loop.
