@@ -21,8 +21,9 @@
 6. Once I'm told that a pass is done, it stays done, even if the server crashes.
 
 ## Other rules
-- The carriage crosses the whole machine on every pass. It starts at the left, as a newly threaded
-  feeder does. A transfer or a drop goes from whichever side the carriage is on.
+- The carriage crosses the whole machine on every pass. It starts at the left. So does a newly
+  threaded feeder, after column -8, which is left of every needle at any rack. A transfer or a drop
+  goes from whichever side the carriage is on.
 - Needles work in the order that the carriage reaches them, however they were listed. Of two that
   face each other, the front one counts as a little to the left.
 - A feeder rests just past the last needle that it was given, even a skipped one. So a pass of skips

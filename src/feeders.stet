@@ -18,6 +18,11 @@ pub data Feeder {
   anchor: Needle? = none,  // The needle that its latest loop hangs from, unless that was dropped.
 }
 
+// It waits left of every needle, even with the back bed slid all the way there.
+pub fn Feeder.new(yarn: Name, stretch: Stretch) -> Feeder {
+  Feeder { yarn, stretch, after_column: -needles.max_rack }
+}
+
 // Whether a pass toward that side would reach the feeder before it reaches the column.
 pub fn Feeder.is_ready_for(self, toward: Side, column: Column) -> Bool {
   match toward {

@@ -46,7 +46,7 @@ pub fn Machine.after(self, step: Step) -> (Machine, Course?) {
   match step {
     :thread(number, yarn, stretch) => {
       if @feeders.has(number) { fail Refusal.threaded(number) }
-      next.feeders[number] = Feeder { yarn, stretch }
+      next.feeders[number] = Feeder(yarn, stretch)
     }
     :cut(number) => {
       if next.feeders.swap_remove(number) is none { fail Refusal.unthreaded(number) }

@@ -17,7 +17,7 @@ data Link { first: Int, second: Int, length: Int }
 data Spool {
   yarn: Text,
   stretch: Int,
-  position: Int = 1,
+  position: Int = -15,  // At rack -8, b1 is at -14.
   last_loop: Int? = none,
   breaks_after: Int? = none,
 }

@@ -21,7 +21,7 @@ test "STATUS accounts for every loop and feeder" {
     rack 1
     carriage right
     loops 5 on-needles 2 held 1 dropped 2
-    feeder 1 blue stretch 4 after-column 0
+    feeder 1 blue stretch 4 after-column -8
     feeder 2 red stretch 2 after-column 1 from b1
     """
 }
