@@ -38,6 +38,23 @@ test "moved loops show as leaning stitches and decreases" {
   expect chart_of(pattern)[0] == `\/|o^|  6 < red`
 }
 
+test "knitting the stitches of both beds together is a decrease" {
+  pattern = ["PASS s right 1 tuck f1-3 b1-2", "TRANSFER s b1-2", "PASS s left 1 knit f1-3"]
+  expect chart_of(pattern, each("", "4 4"))[0] == "^^|  4 < red"
+}
+
+test "a tuck on a stitch that has moved doesn't make a decrease" {
+  pattern = [
+    "PASS s right 1 tuck f1-2",
+    "TRANSFER s f1-2",
+    "TRANSFER s rack 1 b1-2",
+    "PASS s left 1 tuck f2 skip f3",
+    "PASS s right 1 knit f2-3",
+  ]
+  expect chart_of(pattern)[0] == ".//  6 > red"
+  expect chart_of(pattern, "6 6")[0] == "//  6 > red"
+}
+
 test "a pass on both needles of one number takes a row for each bed" {
   expect chart_of(["PASS s right 1 tuck f1-2 b2"])
     == ["oo  2 > red front", ".o  2 > red back", "12  needles 1-2"]
