@@ -13,6 +13,10 @@ type Fate = on(Hook) | held_by(Int) | dropped
 // `length` is how far it could reach if both loops were on needles.
 data Link { first: Int, second: Int, length: Int }
 
+// A column of stitches. It begins on an empty needle, and a decrease joins two or more into one.
+// `top` is its latest stitch, and `number` is that of the needle that made it.
+data Wale { top: Int, number: Int }
+
 // Its position is in half columns, so it's always odd.
 data Spool {
   yarn: Text,
@@ -35,7 +39,7 @@ data Record {
 
 data Model {
   fates: List<Fate> = [],
-  birthplaces: List<Int> = [],  // The number of the needle that made each loop.
+  wales: List<Wale> = [],
   records: Map<Int, Record> = Map(),
   links: List<Link> = [],
   spools: Map<Int, Spool> = Map(),
@@ -163,7 +167,7 @@ fn Model.entry_for(self, hook: Hook, action: Str) -> Entry {
     }
   }
 
-  symbol = match Set.of(old_loops.map(i => hook.number - @birthplaces[i])).keys() {
+  symbol = match @wales.filter(it => old_loops.has(it.top)).map(it => hook.number - it.number) {
     [0] => if hook.is_back { "-" } else { "|" }
     [moved] => if moved > 0 { "/" } else { `\` }
     else => "^"
@@ -177,10 +181,12 @@ fn Model.make_loop(edit self, edit spool: Spool, hook: Hook, is_knit: Bool) {
   if old_loops.size == (if is_knit { 0 } else { 4 }) { fail Refused { word: "drop" } }
   made = @fates.size
   @fates.push(:on(hook))
-  @birthplaces.push(hook.number)
   if is_knit {
     for index in old_loops { @fates[index] = :held_by(made) }
+    @wales.retain(it => not old_loops.has(it.top))
   }
+
+  if is_knit or old_loops.is_empty() { @wales.push(Wale { top: made, number: hook.number }) }
 
   if spool.last_loop is some(last) and @hangs_at(last) is some((column, depth)) {
     span = (column - @column(hook)).abs()
