@@ -37,5 +37,7 @@
   planned break at most, which a later BREAK replaces and a CUT cancels. BREAK and MEND aren't steps.
 - A chart has a row for each pass that has yarn or drops a loop, or two if the pass uses both needles
   of one number. Its columns are needle numbers, whatever the rack was.
+- A decrease is a stitch that's knitted through two or more others, from either bed. A tuck counts as
+  a stitch only if it was made on an empty needle.
 - A name has up to 32 of a-z, 0-9 and -. Only the commands themselves may be in either case.
 - A connection that's silent for ten minutes is closed.

@@ -1,6 +1,6 @@
 // Draws fabric as a stitch chart, seen from the front. It has a column for each needle number, and
 // the newest row is on top, as it hangs on the machine.
-import ./beds { Loop }
+import ./beds { Loop, LoopId }
 import ./courses { Course, Mark }
 import ./needles { Bed, Needle, Number }
 
@@ -9,9 +9,9 @@ const not_worked: u8 = '.'
 data Cell { number: Number, symbol: u8 }
 data Row { cells: List<Cell>, label: Text }
 
-pub type Chart { rows: List<Row> = [] }
+pub type Chart { decrease_ids: Set<LoopId>, rows: List<Row> = [] }
 
-pub fn Chart.new() -> Chart { Chart {} }
+pub fn Chart.new(take decrease_ids: Set<LoopId>) -> Chart { Chart { decrease_ids } }
 
 // Allows for a row's cells, its line and that line's copies in the reply.
 pub fn memory_per_course(width: Number) -> Int { 8 * width + 512 }
@@ -20,8 +20,8 @@ pub fn memory_per_course(width: Number) -> Int { 8 * width + 512 }
 pub fn Chart.add(edit self, step: Int, course: Course) {
   yarn = if course.yarn is some(it) { " {it.name}" } else { "" }
   label = "{step} {if course.toward is :right { ">" } else { "<" }}{yarn}"
-  front = cells_on(:front, course.marks)
-  back = cells_on(:back, course.marks)
+  front = @cells_on(:front, course.marks)
+  back = @cells_on(:back, course.marks)
   front_numbers = Set.of(front.map(cell => cell.number))
   if back.any(cell => front_numbers.has(cell.number)) {
     @rows.push(Row { cells: back, label: "{label} back" })
@@ -31,17 +31,21 @@ pub fn Chart.add(edit self, step: Int, course: Course) {
   }
 }
 
-fn cells_on(bed: Bed, marks: [Mark]) -> List<Cell> {
+fn Chart.cells_on(self, bed: Bed, marks: [Mark]) -> List<Cell> {
   marks.filter_map(mark => {
     if mark.needle.bed != bed { return none }
-    Cell { number: mark.needle.number, symbol: try symbol_for(mark) }
+    Cell { number: mark.needle.number, symbol: try @symbol_for(mark) }
   })
 }
 
 // A transfer leaves no mark of its own. It shows in the stitch that's knitted through the loop.
-fn symbol_for(mark: Mark) -> u8? {
+fn Chart.symbol_for(self, mark: Mark) -> u8? {
   match mark.effect {
-    :knit(_, held) => stitch_symbol(mark.needle, held)
+    :knit(made, held) => if @decrease_ids.has(made) {
+      '^'
+    } else {
+      stitch_symbol(mark.needle, held[0])
+    }
     :tuck(_, was_empty) => if was_empty { 'o' } else { 'u' }
     :skip => '='
     :drop(dropped) => if dropped.is_empty() { none } else { 'x' }
@@ -49,11 +53,9 @@ fn symbol_for(mark: Mark) -> u8? {
   }
 }
 
-fn stitch_symbol(needle: Needle, held: [Loop]) -> u8 {
-  origin = held[0].formed_on
-  if held.any(it => it.formed_on != origin) { return '^' }
-  if origin < needle.number { return '/' }
-  if origin > needle.number { return '\\' }
+fn stitch_symbol(needle: Needle, below: Loop) -> u8 {
+  if below.formed_on < needle.number { return '/' }
+  if below.formed_on > needle.number { return '\\' }
   if needle.bed is :front { '|' } else { '-' }
 }
 

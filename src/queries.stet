@@ -6,6 +6,7 @@ import ./feeders { Feeder, FeederNumber }
 import ./jobs { Job }
 import ./needles { Bed, Needle }
 import ./protocol { Query }
+import ./shaping
 import ./state { State }
 
 pub fn run(state: State, query: Query) -> Text {
@@ -15,7 +16,7 @@ pub fn run(state: State, query: Query) -> Text {
     :needles(name) => needle_lines(state.job(name).machine.beds)
     :course(name, step) => course_lines(state.course(name, step))
     :chart(name, first, last) => {
-      var drawing = Chart()
+      var drawing = Chart(shaping.decreases_between(state, name, first, last))
       for row in state.courses_between(name, first, last) { drawing.add(row.key().1, row.value()) }
       drawing.lines()
     }
