@@ -1,0 +1,32 @@
+#!/usr/bin/env python3
+"""Sends the built server all of a very long pattern before reading a reply, as the README does."""
+import os
+import socket
+import subprocess
+
+PORT = int(os.environ["PORT"])
+
+# It names a million needles, one at a time, and asks what each pass did.
+needles = [f"{bed}{number}" for bed in "fb" for number in range(1, 501)]
+pattern = ["NEW wide 500", "AT 1 THREAD wide 1 red"]
+for step in range(2, 1002):
+    action = "tuck" if step == 2 else "knit"
+    work = " ".join(f"{action} {needle}" for needle in needles)
+    pattern += [f"AT {step} PASS wide {'left' if step % 2 else 'right'} 1 {work}", f"COURSE wide {step}"]
+pattern += ["QUIT", ""]
+
+command = [os.environ["PROGRAM"], "--listen", f"127.0.0.1:{PORT}"]
+server = subprocess.Popen(command, stdout=subprocess.PIPE)
+try:
+    assert server.stdout.readline().startswith(b"listening")
+    client = socket.create_connection(("127.0.0.1", PORT), timeout=45)
+    client.sendall("\n".join(pattern).encode())
+    replies = client.makefile().read().splitlines()
+finally:
+    server.kill()
+
+expected = ["OK", "OK step 1"]
+for step in range(2, 1002):
+    expected += [f"OK step {step} empty-passes 0", "OK 1001"]
+assert [line for line in replies if line.startswith(("OK", "ERR"))] == expected
+assert len(replies) == len(expected) + 1000 * 1001
