@@ -13,6 +13,10 @@ import ./state { database }
 // This leaves room to name every needle of both beds, each with an action of its own.
 const max_line_size = 16_384
 
+// A client may send this much before it reads a reply. A million needles, each with an action of
+// its own, take about 10 MB.
+const max_sent_ahead = 16 << 20
+
 pub const options: listener.Options = listener.Options {
   idle_timeout: 10m,
   request_read_timeout: 30s,
@@ -30,18 +34,22 @@ pub fn handle_connection(edit connection: listener.Connection) {
       match e {
         // The client may be speaking another protocol, so its later lines mustn't run as commands.
         Refusal(:unknown_command) =>
-          return connection.send("ERR {Refusal.unknown_command.describe()}\n")
+          return send_reply(edit connection, "ERR {Refusal.unknown_command.describe()}")
         Refusal(refusal) => "ERR {refusal.describe()}"
         listener.EndReason(reason) => fail reason
         error.Error(failure) => {
           Log.line("can't save a change: {failure}")
-          return connection.send("ERR down the change may not have been saved\n")
+          return send_reply(edit connection, "ERR down the change may not have been saved")
         }
       }
     }
 
-    connection.send("{reply}\n")
+    send_reply(edit connection, reply)
   }
+}
+
+fn send_reply(edit connection: listener.Connection, reply: Str) {
+  connection.send_while_reading("{reply}\n", max_sent_ahead)
 }
 
 fn respond(edit connection: listener.Connection, line: [u8]) -> Text {
