@@ -61,6 +61,24 @@ test "a new feeder is at the left of a back bed that has slid left" {
   expect send(edit state, "PASS s left 2 knit b1") == "OK step 4 empty-passes 2"
 }
 
+// Every step goes through all of a machine's strands for each needle, and saves them all.
+test "lace takes no more strands as it gets longer" {
+  var state = state_after(["NEW s 9", "THREAD s 1 red", "PASS s right 1 tuck f1-9"])
+  repeat = [
+    "PASS s left 1 knit f1-9",
+    "TRANSFER s f2-8/2",
+    "TRANSFER s rack 1 b2-8/2",
+    "PASS s rack 0 right 1 knit f1-9/2 tuck f2-8/2",
+  ]
+  var counts = List<Int>()
+  for _ in 0..40 {
+    for line in repeat { expect send(edit state, line).starts_with("OK") }
+    counts.push(state.job("s").machine.beds.strands.size)
+  }
+
+  expect counts[39] == counts[1]
+}
+
 // ## Yarn breaks
 
 test "a break stops the pass at its needle, and the mend finishes it" {
