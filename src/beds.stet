@@ -5,7 +5,7 @@ part proofs/beds
 import bytes { Bytes }
 import ./needles { Needle, Number, Rack }
 import ./refusal { Refusal }
-import ./strands { Strand, Stretch, tightest, unlimited }
+import ./strands { has_one_per_pair, Strand, Stretch, tightest, unlimited }
 
 pub const max_loops_per_needle = 4
 
@@ -42,10 +42,15 @@ pub type Beds {
     if (old self).holds_its_loops() { @holds_its_loops() }
   }
 
+  // Strands don't pile up between two needles, however long the fabric gets.
+  claim every method {
+    if has_one_per_pair((old self).strands) { has_one_per_pair(@strands) }
+  }
+
 pub Beds is Bytes
 
 pub fn Beds.new(width: Number) -> Beds {
-  claim result.holds_its_loops()
+  claim result.holds_its_loops() and has_one_per_pair(result.strands)
 
   Beds { width }
 }

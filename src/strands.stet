@@ -48,6 +48,10 @@ pub spec fn Strand.joins(self, a: Needle, b: Needle) -> Bool {
   (@from == a and @to == b) or (@from == b and @to == a)
 }
 
+pub spec fn has_one_per_pair(strands: [Strand]) -> Bool {
+  every a: Needle, b: Needle { strands.count(it => it.joins(a, b)) <= 1 }
+}
+
 // How far apart two needles may be pulled, which is the reach of the tightest strand between them.
 pub spec fn tightest(strands: [Strand], a: Needle, b: Needle) -> Int {
   opaque
