@@ -155,6 +155,7 @@ pub fn Beds.knit(edit self, needle: Needle) -> List<Loop> {
   if @count_on(needle) == 0 { fail Refusal.empty_needle(needle) }
   held = take_off(edit @loops, needle)
   @held += held.size
+  proof strands.knitting_adds_none(@strands, needle)
   @strands = @strands.filter_map(it => it.after_knit(needle))
   @add_loop(needle)
   held
@@ -234,7 +235,7 @@ pub fn Beds.transfer(edit self, from: Needle) -> Needle {
   claim if succeeds {
     every a: Needle, b: Needle {
       if a != b {
-        @reach(a, b) == (old self).reach_after_transfer(a, b, from, result)
+        @reach(a, b) == strands.tightest_after_transfer(old @strands, a, b, from, result)
       }
     }
   }
@@ -251,15 +252,8 @@ pub fn Beds.transfer(edit self, from: Needle) -> Needle {
 
   proof moving_loops(@loops, from, to, to)
   @loops = @loops.map(it => it.after_transfer(from, to))
-  @strands = @strands.filter_map(it => it.after_transfer(from, to))
+  strands.transfer(edit @strands, from, to)
   to
-}
-
-pub spec fn Beds.reach_after_transfer(self, a: Needle, b: Needle, from: Needle, to: Needle) -> Int {
-  if a == from or b == from { return unlimited }
-  if a == to { return min(@reach(a, b), @reach(from, b)) }
-  if b == to { return min(@reach(a, b), @reach(a, from)) }
-  @reach(a, b)
 }
 
 // Records the yarn that a feeder has just laid from one needle's loop to another's.
@@ -276,10 +270,7 @@ pub fn Beds.join(edit self, from: Needle, to: Needle, stretch: Stretch) {
 
   if from == to { return }
   laid = Strand { from, to, reach: needles.distance(from, to, @rack) + stretch }
-
-  // An older, looser strand between the same needles could never be the first to tear.
-  @strands.retain(it => not (it.ends_at(from) and it.ends_at(to) and it.reach >= laid.reach))
-  @strands.push(laid)
+  strands.add(edit @strands, laid)
 }
 
 pub spec fn Beds.can_shift_to(self, rack: Rack) -> Bool {

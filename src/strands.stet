@@ -36,6 +36,67 @@ pub fn Strand.after_transfer(self, from: Needle, to: Needle) -> Strand? {
   if moved.from == moved.to { none } else { moved }
 }
 
+// Of two strands between the same needles, the looser could never be the first to tear, so only the
+// tighter is kept.
+pub fn add(edit strands: List<Strand>, strand: Strand) {
+  proved require strand.from != strand.to
+  claim every a: Needle, b: Needle {
+    tightest(strands, a, b)
+      == min(tightest(old strands, a, b), if strand.joins(a, b) { strand.reach } else { unlimited })
+  }
+
+  claim every it in strands { it == strand or (old strands).has(it) }
+  claim if has_one_per_pair(old strands) { has_one_per_pair(strands) }
+
+  match strands.find_where(it => it.ends_at(strand.from) and it.ends_at(strand.to)) {
+    some(at) => if strand.reach < strands[at].reach { strands[at] = strand }
+    none => strands.push(strand)
+  }
+}
+
+// Moves the ends that hang from one needle to another, which may already have strands like them.
+pub fn transfer(edit strands: List<Strand>, from: Needle, to: Needle) {
+  claim every a: Needle, b: Needle {
+    if a != b and from != to {
+      tightest(strands, a, b) == tightest_after_transfer(old strands, a, b, from, to)
+    }
+  }
+
+  claim every it in strands {
+    (old strands).has(it) or (old strands).any(was => was.after_transfer(from, to) == it)
+  }
+
+  claim if has_one_per_pair(old strands) { has_one_per_pair(strands) }
+
+  moving = strands.filter(it => it.ends_at(from) or it.ends_at(to))
+  strands.retain(it => not it.ends_at(from) and not it.ends_at(to))
+  var arrived = List<Strand>()
+  for at, it in moving {
+    invariant has_one_per_pair(arrived)
+    invariant every moved in arrived {
+      moved.ends_at(to) and (old strands).any(was => was.after_transfer(from, to) == moved)
+    }
+
+    invariant every was in moving[..at] {
+      if was.after_transfer(from, to) is some(moved) {
+        tightest(arrived, moved.from, moved.to) <= moved.reach
+      }
+    }
+
+    if it.after_transfer(from, to) is some(moved) { add(edit arrived, moved) }
+  }
+
+  prove every a: Needle, b: Needle {
+    strands.count(it => it.joins(a, b)) <= (old strands).count(it => it.joins(a, b))
+  }
+
+  prove every a: Needle, b: Needle {
+    strands.count(it => it.joins(a, b)) == 0 or arrived.count(it => it.joins(a, b)) == 0
+  }
+
+  strands.append(arrived)
+}
+
 // ## For claims
 
 // The reach between needles that no strand joins.
@@ -66,4 +127,30 @@ pub spec fn tightest(strands: [Strand], a: Needle, b: Needle) -> Int {
   last = strands.last() else return unlimited
   others = tightest(strands[..strands.size - 1], a, b)
   if last.joins(a, b) { min(others, last.reach) } else { others }
+}
+
+pub spec fn tightest_after_transfer(
+  strands: [Strand],
+  a: Needle,
+  b: Needle,
+  from: Needle,
+  to: Needle,
+) -> Int {
+  if a == from or b == from { return unlimited }
+  if a == to {
+    return min(tightest(strands, a, b), tightest(strands, from, b))
+  }
+
+  if b == to {
+    return min(tightest(strands, a, b), tightest(strands, a, from))
+  }
+
+  tightest(strands, a, b)
+}
+
+pub proof fn knitting_adds_none(strands: [Strand], needle: Needle) {
+  claim every a: Needle, b: Needle {
+    strands.filter_map(it => it.after_knit(needle)).count(it => it.joins(a, b))
+      <= strands.count(it => it.joins(a, b))
+  }
 }

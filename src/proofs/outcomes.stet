@@ -16,7 +16,7 @@ pub proof fn one_more_transfer(
     not route[..at].has(route[at])
   require strands_cross(before, was, route[..at], rack)
   require every a: Needle, b: Needle {
-    a == b or now.reach(a, b) == was.reach_after_transfer(a, b, route[at], to)
+    a == b or now.reach(a, b) == strands.tightest_after_transfer(was.strands, a, b, route[at], to)
   }
 
   claim strands_cross(before, now, route[..at + 1], rack)
