@@ -37,6 +37,8 @@ pub fn run(edit state: State, name: Name, command: Command) -> Text {
       :step(step, _) => identical(now.when_mended(), job.machine.after(step).0)
         and jobs.counts_down(job, step, now)
         and jobs.keeps_place(job, step, now, state.saved_course(name, now.steps))
+        and (step is not :pass(_, _)
+          or jobs.is_start_of(state.saved_course(name, now.steps), job.machine.after(step).1, now))
       :break_yarn(feeder, after_loops) => identical(now.when_mended(), job.when_mended())
         and jobs.plans_break(job, feeder, after_loops, now)
       :mend => now.stop is none and identical(now.machine, job.when_mended())

@@ -170,7 +170,7 @@ pub spec fn keeps_place(before: Job, step: Step, after: Job, result: Course?) ->
 }
 
 // The caller gets the whole course, unless the job keeps that for the mend and gives its start.
-spec fn is_start_of(given: Course?, whole: Course?, job: Job) -> Bool {
+pub spec fn is_start_of(given: Course?, whole: Course?, job: Job) -> Bool {
   pass = job.stop?.pass else return given == whole
   whole == pass.course and given is some(start) and start.is_start_of(pass.course)
 }
