@@ -11,6 +11,10 @@
 - **What would drop stitches?** Knitting on an empty needle, a transfer past the end of the other
   bed, and a fifth loop on one needle.
 - **Who may use a machine?** The spec has no accounts, so anyone who can reach the port may.
+- **Should a pattern be tied to its machine?** It isn't. `AT` checks only the step's number, so a
+  pattern whose `NEW` is refused carries on with whatever fabric has that name.
+- **How much should one server hold?** A full machine takes about 80 MB of memory, so that runs out
+  long before 1,000 are full. Steps then get `ERR down` until a machine is deleted.
 
 ## Rules that must always hold
 1. No loop goes missing. Each is on one needle, held by a later stitch, or dropped because I asked.
@@ -40,4 +44,5 @@
 - A decrease is a stitch that's knitted through two or more others, from either bed. A tuck counts as
   a stitch only if it was made on an empty needle.
 - A name has up to 32 of a-z, 0-9 and -. Only the commands themselves may be in either case.
+- A last line with no line ending isn't run and gets no reply, since it may have been cut short.
 - A connection that's silent for ten minutes is closed.

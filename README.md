@@ -48,7 +48,9 @@ These are the **steps** of a pattern. Each that's accepted gets the next number,
 | `DROP machine [rack position] needles ...` | Drops their loops on purpose. |
 
 Put `AT n` before a step, and it's refused unless it would be step n. A numbered pattern halts at its
-first refusal or yarn break, and is safe to send again from the top.
+first refused step or yarn break, and can be sent again from the top without repeating a step. The
+commands below take no number, so they do run again. A refused `NEW` halts nothing, so give each
+pattern a machine name of its own, or its later steps may be added to another's fabric.
 
 | Command | What it does |
 |-|-|
@@ -101,15 +103,17 @@ says what an accepted one does.
   transfer. It's let go only when an end is dropped, or when it could never be the first to tear. The
   beds are always within every such limit, and a shift is refused for stretch only if one would be
   passed.
-- **Empty passes.** The carriage and the feeders are followed through every step. The number of empty
-  passes in a pass's reply, and in its saved course, is enough, and no fewer would do.
+- **Empty passes.** A new feeder is left of every needle, at any rack. The carriage and the feeders
+  are followed through every step. The number of empty passes in a pass's reply, and in its saved
+  course, is enough, and no fewer would do.
 - **Breaks.** A yarn breaks after just as many loops as were asked for. The stopped machine has worked
   the needles up to that one and no others, its course says just that, and it accepts no step. Stopping
   an accepted pass is never refused partway. Once the yarn is mended, the needles, strands, feeders and
   carriage are as if it hadn't broken, and the whole course is saved.
-- **Saved courses.** Each accepted pass has a course under its step's number, which only a mend or a
-  DELETE changes. A machine's counts of loops made, held and dropped are the sums over its courses. A
-  new or deleted machine has no courses, and a command changes no machine but the one that it names.
+- **Saved courses.** Each accepted pass has a course under its step's number. It says just what the
+  pass did, and only a mend or a DELETE changes it. A machine's counts of loops made, held and dropped
+  are the sums over its courses. A new or deleted machine has no courses, and a command changes no
+  machine but the one that it names.
 
 The proofs about saved courses start from an empty store, and take the store library's word for its
 tables. The rules in [state_rules.stet](src/state_rules.stet) are also checked on every write, and a
@@ -118,11 +122,13 @@ the courses in an existing data folder. The proofs don't rule out a panic in gen
 of memory.
 
 ## What's only tested
-- Parsing, the other replies, and the text of the queries and charts have example tests.
+- Parsing, the other replies, and the text of the queries and charts have example tests. So do when
+  `NEW`, `DELETE` and `BREAK` are accepted, and the width and carriage of a new machine.
 - Random patterns are compared with a separate model that keeps every loop, and that really stops at
   a break. They use racks, `AT` and needles past the end. After each request, even on a stopped
   machine, the reply, `STATUS`, `NEEDLES`, `COURSE` and `CHART` have to agree with the model. Of a
   refusal, just the word is compared.
 - Simulated crashes, full disks and racing callers check that a confirmed pass or mend is kept, whole
   and once.
-- A script knits a million stitches on the built server, kills it and reads them back.
+- A script knits a million stitches on the built server, kills it and reads them back. Another sends
+  as long a pattern before it reads any reply.
