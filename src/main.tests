@@ -1,6 +1,6 @@
 // These tests run the real main on a simulated network, disk and clock.
 import tasks
-import server/scenarios { power_loss, set_disk_fault, start, write_bytes }
+import server/scenarios { kill, power_loss, set_disk_fault, start, write_bytes }
 
 with scenarios
 
@@ -171,5 +171,76 @@ test "a mend that races a DELETE and a NEW gives the new machine none of the old
     expect replies[1] == ["OK", "OK"]
     expect send("reader", "NEEDLES s") == "OK 0"
     expect send("reader", "CHART s") == "OK 0"
+  })
+}
+
+// ## Patterns that are sent again
+
+// Semicolons separate the lines, and their replies.
+fn send_lines(connection: Str, lines: Str) -> Text {
+  send(connection, lines.replace("; ", "\n")).replace("\n", "; ")
+}
+
+fn start_for(name: Str) -> Text {
+  "NEW {name} 20; AT 1 THREAD {name} 1 moss; AT 2 PASS {name} right 1 tuck f1-4"
+}
+
+const started = "OK; OK step 1; OK step 2 empty-passes 0"
+const exists = "ERR exists a machine already has that name"
+const other_width = "ERR other this pattern wouldn't have made a machine of width 20"
+
+fn place(next_step: Int) -> Text { "ERR place the next step is {next_step}" }
+
+fn other_at(step: Int) -> Text {
+  "ERR other this pattern didn't repeat the machine's step {step}"
+}
+
+fn times(count: Size, reply: Text) -> Text { List.filled(count, reply).join("; ") }
+fn latest_step(name: Str) -> Text { send("reader", "STATUS {name}").lines()[1] }
+
+test "an edited pattern is shut out at the step that changed, and the first one still carries on" {
+  with_server(() => {
+    first = "{start_for("e")}; AT 3 PASS e left 1 knit f1-4"
+    expect send_lines("before", first) == "{started}; OK step 3 empty-passes 0"
+    kill()
+    start([])
+
+    edited = "{start_for("e")}; AT 3 PASS e left 1 knit f1-5; AT 4 PASS e right 1 knit f1-4"
+    expect send_lines("after", edited) == "{exists}; {times(2, place(4))}; {times(2, other_at(3))}"
+    expect send_lines("after", "STATUS e").starts_with("OK 6; step 3; ")
+
+    expect send_lines("after", first) == "{exists}; {times(3, place(4))}"
+    expect send_lines("after", "AT 4 PASS e right 1 knit f1-4; PASS e left 1 knit f1-4")
+      == "OK step 4 empty-passes 0; OK step 5 empty-passes 0"
+  })
+}
+
+test "another pattern of the same name can't drop my loops or delete my machine" {
+  with_server(() => {
+    expect send_lines("ann", start_for("s")) == started
+    other = "NEW s 20; AT 1 THREAD s 1 red; AT 2 PASS s right 1 tuck f1-4; AT 3 DROP s f1-2"
+    expect send_lines("bo", "{other}; BREAK s 1; DELETE s; NEW t 5")
+      == "{exists}; {times(5, other_at(1))}; OK"
+    expect send("cy", "PASS s left 1 knit f1-4") == "OK step 3 empty-passes 0"
+  })
+}
+
+test "a wrong width or a missing step shuts a pattern out" {
+  with_server(() => {
+    expect send_lines("ann", start_for("w")) == started
+    expect send_lines("bo", "NEW w 30; AT 1 THREAD w 1 moss") == "{exists}; {other_width}"
+    expect send_lines("cy", "NEW w 600; PASS w left 1 knit f1-4")
+      == "ERR syntax expected a needle number from 1 to 500; {other_width}"
+    expect send_lines("di", "NEW w 20; AT 3 PASS w left 1 knit f1-4") == "{exists}; {other_at(1)}"
+    expect latest_step("w") == "step 2"
+  })
+}
+
+test "an unnumbered pattern doesn't knit on top of itself, but can start over" {
+  with_server(() => {
+    pattern = "NEW p 20; THREAD p 1 moss; PASS p right 1 tuck f1-4"
+    expect send_lines("first", pattern) == started
+    expect send_lines("second", pattern) == "{exists}; {times(2, other_at(1))}"
+    expect send_lines("third", "DELETE p; {pattern}") == "OK; {started}"
   })
 }
