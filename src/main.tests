@@ -1,6 +1,7 @@
 // These tests run the real main on a simulated network, disk and clock.
 import tasks
 import server/scenarios { kill, power_loss, set_disk_fault, start, write_bytes }
+import ./callers { random_traffic }
 
 with scenarios
 
@@ -243,4 +244,26 @@ test "an unnumbered pattern doesn't knit on top of itself, but can start over" {
     expect send_lines("second", pattern) == "{exists}; {times(2, other_at(1))}"
     expect send_lines("third", "DELETE p; {pattern}") == "OK; {started}"
   })
+}
+
+test "a pattern whose NEW is refused only changes fabric that it would have made" (seed: u64) {
+  set_time_limit(120s)
+  with_server(() => callers.expect_own_fabric(random_traffic(seed), send))
+}
+
+test "callers who share machines get the replies that the model of catching up gives" (seed: u64) {
+  set_time_limit(120s)
+  with_server(() => _ = callers.expect_model_replies(random_traffic(seed), send))
+}
+
+test "the random callers are shut out in every way" {
+  set_time_limit(120s)
+  var replies = Set<Text>()
+  for seed in 0..10 {
+    with_server(
+      () => replies.add_all(callers.expect_model_replies(random_traffic(u64(seed)), send))
+    )
+  }
+
+  expect replies.has_all(Set.of([other_width, other_at(1), other_at(3), callers.other_machine]))
 }

@@ -1,0 +1,193 @@
+// Several callers send random patterns, which are much alike and share their machines' names.
+// main.tests runs them against the server.
+import random
+import ./helpers { send }
+import ./state { State }
+
+// A NEW has no width if it's malformed. A step's `words` are those after its AT.
+type Kind = new(width: Int?) | step(at: Int?, words: Text) | break_yarn | mend | delete
+
+data Line { name: Text, kind: Kind, text: Text }
+
+// ## Random patterns
+
+// The first of each row is the usual one. Some of the others are refused.
+const step_choices: List<List<Text>> = [
+  ["THREAD * 1 moss", "THREAD * 1 red"],
+  ["PASS * right 1 tuck f1-4", "PASS * right 1 tuck f1-3"],
+  ["PASS * left 1 knit f1-3", "PASS * left 1 knit f1-5", "RACK * 1"],
+  ["DROP * f1", "TRANSFER * f1", "CUT * 1"],
+]
+
+fn random_new(edit rng: random.Rng, name: Text) -> Line {
+  (width, text): (Int?, Text) = match rng.below(24) {
+    0 | 1 => (30, "NEW {name} 30")
+    2 => (none, "NEW {name} 600")
+    3 => (none, "NEW {name}")
+    4 => (none, "new {name} 20 wide")
+    5 => (none, "AT 1 NEW {name} 20")
+    else => (20, "NEW {name} 20")
+  }
+
+  Line { name, kind: :new(width), text }
+}
+
+fn random_step(edit rng: random.Rng, name: Text, number: Int) -> Line {
+  choices = step_choices[number - 1]
+  words = choices[if rng.below(4) == 0 { rng.below(choices.size) } else { 0 }].replace("*", name)
+  at: Int? = match rng.below(16) {
+    0 | 1 => none
+    2 => rng.below(5)
+    else => number
+  }
+
+  text = if at is some(it) { "AT {it} {words}" } else { "{words}" }
+  Line { name, kind: :step(at, words), text: text.replace(" ", [" ", "  ", "\t"][rng.below(3)]) }
+}
+
+fn random_pattern(edit rng: random.Rng) -> List<Line> {
+  name: Text = if rng.below(6) == 0 { "n" } else { "m" }
+  delete = Line { name, kind: :delete, text: "DELETE {name}" }
+  mend = Line { name, kind: :mend, text: "MEND {name}" }
+  var lines = List<Line>()
+  if rng.below(5) == 0 { lines.push(delete) }
+  if rng.below(8) > 0 { lines.push(random_new(edit rng, name)) }
+  for number in 1..=rng.below(step_choices.size) + 1 {
+    lines.push(random_step(edit rng, name, number))
+    match rng.below(12) {
+      0 => lines.push(Line { name, kind: :break_yarn, text: "BREAK {name} 1 {rng.below(4)}" })
+      1 | 2 => lines.push(mend)
+      3 => lines.push(delete)
+      else => {}
+    }
+  }
+
+  lines
+}
+
+// Returns lines in the order that they're sent, each with the name of its connection.
+pub fn random_traffic(seed: u64) -> List<(Text, Line)> {
+  var rng = random.new(seed), traffic = List<(Text, Line)>()
+  var unsent = List.filled(3, List<Line>()), connections = List.filled(3, 0), caller = 0
+  for _ in 0..150 {
+    if rng.below(4) == 0 { caller = rng.below(3) }
+    if unsent[caller].is_empty() {
+      unsent[caller] = random_pattern(edit rng)
+      connections[caller] += rng.below(2)
+    }
+
+    traffic.push(("caller-{caller}-{connections[caller]}", unsent[caller].remove(0)))
+  }
+
+  traffic
+}
+
+// ## Whose fabric it is
+
+// All that decides what's on a machine.
+data Fabric { width: Int, steps: List<Text> = [] }
+
+fn note_reply(edit fabrics: Map<Text, Fabric>, line: Line, reply: Str) {
+  if reply.starts_with("ERR") { return }
+  match line.kind {
+    :new(width) => fabrics[line.name] = Fabric { width: width else panic("a bad NEW was accepted") }
+    :step(_, words) => fabrics[line.name].steps.push(words)
+    :delete => _ = fabrics.swap_remove(line.name)
+    :break_yarn | :mend => {}
+  }
+}
+
+// A server that has had just one pattern's lines.
+data Alone { state: State = State.new(), fabrics: Map<Text, Fabric> = Map() }
+
+// This knows nothing of catching up. It tries each pattern whose NEW is refused on a server of its
+// own as well, and the real one may only let it change the same fabric as it has there.
+pub fn expect_own_fabric(traffic: [(Text, Line)], ask: fn(Str, Str) -> Text) {
+  var fabrics = Map<Text, Fabric>(), refused = Map<(Text, Text), Alone>()
+  for (connection, line) in traffic {
+    reply = ask(connection, line.text)
+    key = (connection, line.name)
+    if line.kind is :new(_) {
+      if reply == "OK" { refused.swap_remove(key) } else { refused[key] = Alone {} }
+    }
+
+    if edit refused.get(key) is some(alone) {
+      if not reply.starts_with("ERR") {
+        expect fabrics.get(line.name) == alone.fabrics.get(line.name)
+      }
+
+      // Breaks don't change the fabric, and a step that had no machine to run on didn't happen.
+      had_no_machine = reply.starts_with("ERR missing") or reply.starts_with("ERR stopped")
+      if line.kind is not :break_yarn and not had_no_machine {
+        note_reply(edit alone.fabrics, line, send(edit alone.state, line.text))
+      }
+    }
+
+    note_reply(edit fabrics, line, reply)
+  }
+}
+
+// ## A model of catching up
+
+// What a connection has sent since its NEW was refused.
+data Sent { width: Int?, steps: List<Text> = [], shut_out: Text? = none }
+
+pub const other_width = "ERR other this pattern wouldn't have made a machine of width"
+pub const other_step = "ERR other this pattern didn't repeat the machine's step"
+
+pub const other_machine =
+  "ERR other the machine was replaced, and this pattern didn't repeat it from step 1"
+
+fn Sent.mismatch(self, fabric: Fabric, kind: Kind) -> Text? {
+  if @width != fabric.width { return "{other_width} {fabric.width}" }
+  if fabric.steps.first_items(@steps.size) != @steps { return other_machine }
+
+  next = try fabric.steps.get(@steps.size)
+  number = @steps.size + 1
+  if kind is :break_yarn | :mend or kind == :step(number, next) { return none }
+  "{other_step} {number}"
+}
+
+// Returns none if the line is to be run as usual.
+fn Sent.refusal(edit self, found: Fabric?, kind: Kind) -> Text? {
+  if @shut_out is none { @shut_out = @mismatch(try found, kind) }
+  if @shut_out is some(reply) { return reply }
+
+  fabric = try found
+  if fabric.steps == @steps { return none }
+  :step(_, words) = kind else return none
+  @steps.push(words)
+  "ERR place the next step is {fabric.steps.size + 1}"
+}
+
+// Returns the replies, which are each what the model says.
+pub fn expect_model_replies(traffic: [(Text, Line)], ask: fn(Str, Str) -> Text) -> Set<Text> {
+  var usual = Alone {}, refused = Map<(Text, Text), Sent>(), replies = Set<Text>()
+  for (connection, line) in traffic {
+    key = (connection, line.name)
+    if line.kind is :new(_) { refused.swap_remove(key) }
+
+    found = usual.fabrics.get(line.name)
+    var refusal: Text? = none
+    if edit refused.get(key) is some(sent) { refusal = sent.refusal(found, line.kind) }
+    reply = refusal else send(edit usual.state, line.text)
+    expect ask(connection, line.text) == reply
+
+    if reply.starts_with("ERR") {
+      if line.kind is :new(width) {
+        refused[key] = Sent { width }
+        if found is some(it) and it.width != width {
+          refused[key].shut_out = "{other_width} {it.width}"
+        }
+      }
+    } else if edit refused.get(key) is some(sent) {
+      if line.kind is :step(_, words) { sent.steps.push(words) }
+      if line.kind is :delete { sent.width = none }
+    }
+
+    note_reply(edit usual.fabrics, line, reply)
+    replies.add(reply)
+  }
+
+  replies
+}
