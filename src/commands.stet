@@ -12,13 +12,13 @@ pub fn run(edit state: State, name: Name, command: Command) -> Text {
   spec was = (old state).saved_job(name)
 
   // **No good step is refused,** if it's the next one.
-  claim if command is :step(step, number) {
+  claim if command is :step(step, number, _) {
     succeeds
       == (was is some(job) and job.can_take(step) and (number is none or number == job.steps + 1))
   }
 
   // The reply to a pass gives its number, and the fewest empty passes that it could have had.
-  claim if succeeds and command is :step(step, _) and step is :pass(_, work) {
+  claim if succeeds and command is :step(step, _, _) and step is :pass(_, work) {
     was is some(job)
       and state.saved_course(name, job.steps + 1) is some(course)
       and outcomes.needs_empty_passes(
@@ -34,7 +34,7 @@ pub fn run(edit state: State, name: Name, command: Command) -> Text {
   // What's saved is what the job does with this very command.
   claim if succeeds and was is some(job) and command is not :delete {
     state.saved_job(name) is some(now) and match command {
-      :step(step, _) => identical(now.when_mended(), job.machine.after(step).0)
+      :step(step, _, _) => identical(now.when_mended(), job.machine.after(step).0)
         and jobs.counts_down(job, step, now)
         and jobs.keeps_place(job, step, now, state.saved_course(name, now.steps))
         and (step is not :pass(_, _)
@@ -59,9 +59,9 @@ pub fn run(edit state: State, name: Name, command: Command) -> Text {
       state.delete(name)
       "OK"
     }
-    :step(step, number) => {
+    :step(step, number, wording) => {
       if number is some(expected) { state.job(name).check_next_step(expected) }
-      course = state.take_step(name, step)
+      course = state.take_step(name, step, wording)
       describe_place(state.job(name), course)
     }
     :break_yarn(feeder, after_loops) => {

@@ -21,7 +21,7 @@ pub type Query =
 pub type Command =
   | create(width: Number)
   | delete
-  | step(Step, number: Int?)
+  | step(Step, number: Int?, wording: Text)
   | break_yarn(FeederNumber, after_loops: Size)
   | mend
 
@@ -49,9 +49,9 @@ pub fn parse(line: [u8]) -> Request {
   if parse_verb(all) is not :at { return parse_request(all) }
 
   if all.size < 3 { fail Refusal.malformed(Verb.at.usage) }
-  :command(name, :step(step, _)) =
+  :command(name, :step(step, _, wording)) =
     parse_request(all[2..]) else fail Refusal.malformed(Verb.at.usage)
-  :command(name, :step(step, words.step_number(all[1])))
+  :command(name, :step(step, words.step_number(all[1]), wording))
 }
 
 fn parse_verb(all: [Str]) -> Verb {
@@ -76,7 +76,7 @@ fn parse_request(all: [Str]) -> Request {
     (:course, [step]) => :query(:course(name, words.step_number(step)))
     (:chart, []) => :query(:chart(name, 1, Int.max_value()))
     (:chart, [from, to]) => :query(:chart(name, words.step_number(from), words.step_number(to)))
-    else => :command(name, :step(parse_step(verb, all[2..]), none))
+    else => :command(name, :step(parse_step(verb, all[2..]), none, all.join(" ")))
   }
 }
 

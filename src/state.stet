@@ -6,6 +6,7 @@ import server/store
 import ./beds { Tally }
 import ./courses { Course, tally_of }
 import ./feeders { FeederNumber }
+import ./fingerprints { Fingerprint }
 import ./jobs { Job }
 import ./names { Name }
 import ./needles { Number }
@@ -16,11 +17,12 @@ import ./steps { Step }
 
 const max_machines = 1_000
 
-// A course's key has the number of its step. Courses are apart from their job so that a pass
-// doesn't have to save the whole fabric again.
+// The key of a course or a fingerprint has the number of its step. They're apart from their job so
+// that a step doesn't have to save the whole fabric again.
 pub type State {
   jobs: store.Table<Name, Job> = store.Table(max_rows: max_machines),
   courses: store.Table<(Name, Int), Course> = store.Table(),
+  fingerprints: store.Table<(Name, Int), Fingerprint> = store.Table(),
 }
 
 pub State is store.Tables
@@ -42,6 +44,12 @@ pub fn State.machine_names(self) -> List<Name> { @jobs.all().keys() }
 pub fn State.course(self, name: Name, step: Int) -> Course {
   if not @jobs.has(name) { fail Refusal.no_machine }
   @courses.get((name, step)) else fail Refusal.no_course
+}
+
+// Stands for the machine's steps from 1 through this one. It's none if the machine doesn't have
+// that many, or if any of them was saved before fingerprints were.
+pub fn State.fingerprint(self, name: Name, step: Int) -> Fingerprint? {
+  if step == 0 { fingerprints.of_no_steps } else { @fingerprints.get((name, step)) }
 }
 
 // Both steps are included.
@@ -70,11 +78,12 @@ pub fn State.delete(edit self, name: Name) {
   if not @jobs.has(name) { fail Refusal.no_machine }
   @jobs.remove(name)
   _ = @courses.remove_range(:under(name))
+  _ = @fingerprints.remove_range(:under(name))
   proof still_adds_up(name, old self, self)
 }
 
 // Returns the course if the step is a pass.
-pub fn State.take_step(edit self, name: Name, step: Step) -> Course? {
+pub fn State.take_step(edit self, name: Name, step: Step, wording: Str) -> Course? {
   claim succeeds == ((old self).saved_job(name) is some(job) and job.can_take(step))
   claim if succeeds {
     (old self).saved_job(name) is some(was)
@@ -102,6 +111,10 @@ pub fn State.take_step(edit self, name: Name, step: Step) -> Course? {
   var job = @job(name)
   course = job.take_step(step)
   if course is some(done) { @courses.insert((name, job.steps), done) }
+  if @fingerprint(name, job.steps - 1) is some(earlier) {
+    @fingerprints.insert((name, job.steps), earlier.then(wording))
+  }
+
   @jobs.put(name, job)
   proof latest_adds_up(name, old self, self)
   course

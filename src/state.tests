@@ -27,7 +27,8 @@ fn broken_rule(before: State, lines: [Str], slip: fn(edit State)) -> Text? {
 }
 
 const in_step = "a course is saved with its step, and only a mend or a delete changes it"
-const no_fabric = "a new or deleted machine has no courses"
+const no_fabric = "a new or deleted machine has no courses or fingerprints"
+const prints_in_step = "a fingerprint is saved with its step, and only a delete changes it"
 const on_record = "a machine's loops change only as its latest course says"
 
 test "no command breaks a rule" {
@@ -52,6 +53,24 @@ test "a deleted machine leaves no course for the next of its name" {
   orphaned.jobs.remove("s")
   expect broken_rule(orphaned, ["NEW s 10"], _ => {}) == no_fabric
   expect broken_rule(before, [], state => state.jobs.put("s", Job(10))) == on_record
+}
+
+test "a fingerprint can't be removed, rewritten, saved without its step or left behind" {
+  before = swatch()
+  wrong = fingerprints.of_no_steps
+  expect broken_rule(before, [], state => state.fingerprints.remove(("s", 2))) == prints_in_step
+  key = each(("s", 3), ("s", 4), ("t", 1))
+  expect broken_rule(before, [], state => state.fingerprints.put(key, wrong)) == prints_in_step
+  expect broken_rule(before, ["DELETE s"], state => state.fingerprints.put(("s", 1), wrong))
+    == no_fabric
+}
+
+test "a fingerprint stands for the words of every step so far, without their spacing or AT" {
+  prefix = ["NEW s 10", "THREAD s 1 red"]
+  usual = state_after(prefix + ["RACK s 1", "CUT s 1"]).fingerprint("s", 3)
+  expect usual is not none
+  expect state_after(prefix + ["AT 2 RACK s 1", "CUT \t s  1"]).fingerprint("s", 3) == usual
+  expect state_after(prefix + ["RACK s 2", "CUT s 1"]).fingerprint("s", 3) != usual
 }
 
 test "a machine can't start with loops, or skip a step" {

@@ -1,4 +1,4 @@
-// The rules that tie a machine to its saved courses. They guard every write.
+// The rules that tie a machine to its saved courses and fingerprints. They guard every write.
 part of state
 
 pub State is saved_state.Stored {
@@ -13,10 +13,11 @@ pub State is saved_state.Stored {
     )
 
     leaves_no_fabric = after.jobs.all_changes(before.jobs, (name, was, now) => {
-      (was is not none and now is not none) or after.courses.count_under(name) == 0
+      (was is not none and now is not none)
+        or (after.courses.count_under(name) == 0 and after.fingerprints.count_under(name) == 0)
     })
 
-    tx.guard_rule("a new or deleted machine has no courses", leaves_no_fabric)
+    tx.guard_rule("a new or deleted machine has no courses or fingerprints", leaves_no_fabric)
 
     jobs_are_on_record = after.jobs.all_changes(before.jobs, (name, was, now) => {
       job = now else return true
@@ -26,12 +27,25 @@ pub State is saved_state.Stored {
 
     tx.guard_rule("a machine's loops change only as its latest course says", jobs_are_on_record)
 
+    prints_are_in_step = after.fingerprints.all_changes(before.fingerprints, (key, was, now) => {
+      if now is none { return not after.jobs.has(key.0) }
+      was is none
+        and before.jobs.get(key.0)?.steps == key.1 - 1
+        and after.jobs.get(key.0)?.steps == key.1
+    })
+
+    tx.guard_rule(
+      "a fingerprint is saved with its step, and only a delete changes it",
+      prints_are_in_step,
+    )
+
     if not tx.skips_proof {
       proved require if before.is_valid() { after.is_valid() }
       proved require if before.is_valid() and before.adds_up() { after.adds_up() }
       proved require if before.is_valid() { courses_are_in_step }
       proved require if before.is_valid() { leaves_no_fabric }
       proved require if before.is_valid() { jobs_are_on_record }
+      proved require if before.is_valid() { prints_are_in_step }
     }
   }
 }
@@ -91,7 +105,7 @@ fn total(course: Course?, kind: Tally) -> Int {
 // What the rules' proofs rely on. Every change keeps it true, but nothing tests it at run time.
 pub spec fn State.is_valid(self) -> Bool {
   (every name: Name, step: Int {
-    if @courses.row((name, step)) is not none {
+    if @courses.row((name, step)) is not none or @fingerprints.row((name, step)) is not none {
       @jobs.row(name) is some(job) and 1 <= step <= job.steps
     }
   })
@@ -125,14 +139,15 @@ spec fn State.tally_through(self, name: Name, last_step: Size, kind: Tally) -> I
   @tally_through(name, last_step - 1, kind) + tally_of(@courses.row((name, last_step)), kind)
 }
 
-// Nothing has changed but this machine and its courses.
+// Nothing has changed but this machine, its courses and its fingerprints.
 pub spec fn only_touches(name: Name, before: State, after: State) -> Bool {
   (every other: Name {
     other == name or identical(after.jobs.row(other), before.jobs.row(other))
   })
     and every other: Name, step: Int {
       other == name
-        or identical(after.courses.row((other, step)), before.courses.row((other, step)))
+        or (identical(after.courses.row((other, step)), before.courses.row((other, step)))
+          and after.fingerprints.row((other, step)) == before.fingerprints.row((other, step)))
     }
 }
 
