@@ -11,8 +11,6 @@
 - **What would drop stitches?** Knitting on an empty needle, a transfer past the end of the other
   bed, and a fifth loop on one needle.
 - **Who may use a machine?** The spec has no accounts, so anyone who can reach the port may.
-- **Should a pattern be tied to its machine?** It isn't. `AT` checks only the step's number, so a
-  pattern whose `NEW` is refused carries on with whatever fabric has that name.
 - **How much should one server hold?** A full machine takes about 80 MB of memory, so that runs out
   long before 1,000 are full. Steps then get `ERR down` until a machine is deleted.
 
@@ -23,6 +21,8 @@
 4. I never have to fetch the carriage or a feeder myself, and no empty pass is wasted.
 5. A yarn break doesn't change my fabric. Once it's mended, no needle is missed or worked twice.
 6. Once I'm told that a pass is done, it stays done, even if the server crashes.
+7. A pattern whose `NEW` is refused only ever changes fabric that its own earlier lines would have made.
+8. I can send an unchanged numbered pattern again after a crash, and no step is missed or done twice.
 
 ## Other rules
 - The carriage crosses the whole machine on every pass. It starts at the left. So does a newly
@@ -44,5 +44,13 @@
 - A decrease is a stitch that's knitted through two or more others, from either bed. A tuck counts as
   a stitch only if it was made on an empty needle.
 - A name has up to 32 of a-z, 0-9 and -. Only the commands themselves may be in either case.
+- A resent step that's only reworded differs, even in the case of its command. One that was first sent
+  with no `AT` can be repeated with one. A malformed one gets `ERR syntax`, and shuts nothing out.
+- A malformed `NEW` gives no width, even if it has the right number in it.
+- A refused `NEW` counts even if no machine has its name yet. Its connection gets `ERR missing` until
+  another caller makes one, and is then compared with that. After its own `DELETE`, it's shut out of
+  any machine that another caller makes. One that's shut out stays so, even if the machine is deleted.
+- If another caller replaces the machine, a connection whose `NEW` was refused carries on only if the
+  new one has the same width, and begins with all of its steps. Otherwise it's shut out at step 1.
 - A last line with no line ending isn't run and gets no reply, since it may have been cut short.
 - A connection that's silent for ten minutes is closed.

@@ -48,9 +48,8 @@ These are the **steps** of a pattern. Each that's accepted gets the next number,
 | `DROP machine [rack position] needles ...` | Drops their loops on purpose. |
 
 Put `AT n` before a step, and it's refused unless it would be step n. A numbered pattern halts at its
-first refused step or yarn break, and can be sent again from the top without repeating a step. The
-commands below take no number, so they do run again. A refused `NEW` halts nothing, so give each
-pattern a machine name of its own, or its later steps may be added to another's fabric.
+first refused step or yarn break, and can be [sent again](#sending-a-pattern-again) from the top. The
+commands below take no number.
 
 | Command | What it does |
 |-|-|
@@ -78,12 +77,28 @@ A refusal is `ERR`, a word and an explanation, and changes nothing.
 | `stretch` | The shift would pull some yarn too far. |
 | `stopped`, `running` | A yarn has to be mended first, or there's none to mend. |
 | `place` | The number after `AT` isn't the next step's. |
+| `other` | The connection's `NEW` was refused, and the machine isn't the one that its pattern makes. |
 | `needle`, `yarn` | The bed has no such needle, or the feeder has no yarn, or has some already. |
 | `syntax`, `missing`, `exists` | The request is malformed, names no machine or pass, or takes a name in use. |
 | `full` | The limits are 1,000 machines, and for each, 20,000 steps that name a million needles in all. |
 
 The server closes the connection after `ERR unknown` (not a command), `ERR long` (a line over 16 KB),
 `ERR busy` and `ERR down`. After `ERR down`, or no reply, the change may or may not have been saved.
+
+## Sending a pattern again
+If a `NEW` is refused, for any reason, its connection has to catch up before it may change that machine.
+- The `NEW` must give the machine's width, and the machine's steps must follow in order from 1, each
+  with its `AT` number. Each that has the same words, however they're spaced, gets `ERR place`.
+- The connection is caught up while it has sent every one of the machine's steps, and then works as
+  usual. It's behind again if another caller adds a step.
+- A wrong width shuts it out. While it's behind, so does a `DELETE`, or a step that differs, is out of
+  order or has no number. That line gets `ERR other`, and so does each later step, `BREAK`, `MEND` and
+  `DELETE` for that machine. The explanation names the width, or the first step that wasn't repeated.
+- Another `NEW` of that name starts the comparison afresh.
+
+Queries, other machines and connections with no refused `NEW` aren't affected. So to start over, or to
+send an unnumbered pattern such as the sampler again, begin with `DELETE`. A step that was saved by a
+version without these rules matches nothing. To carry on from one, leave out the `NEW`.
 
 ## What's proved
 The proofs begin with a command that has been parsed, and end with what's handed to the store.

@@ -246,6 +246,57 @@ test "an unnumbered pattern doesn't knit on top of itself, but can start over" {
   })
 }
 
+// Each pass makes four loops, so the needles would show one that was missed or done twice.
+fn numbered_pattern() -> Text {
+  "{start_for("s")}; AT 3 PASS s left 1 knit f1-4; AT 4 PASS s right 1 knit f1-4"
+}
+
+const finished_needles = "OK 4; f1 9; f2 10; f3 11; f4 12"
+
+test "whatever fails, a numbered pattern can be sent again, and no step is missed or done twice" {
+  with_server(() => {
+    _ = simulate(() => send_lines("first", numbered_pattern()))
+    expect not send_lines("again", numbered_pattern()).contains("ERR other")
+    expect latest_step("s") == "step 4"
+    expect send_lines("reader", "NEEDLES s") == finished_needles
+  })
+}
+
+test "when several callers send one numbered pattern at once, none is shut out" {
+  with_server(() => {
+    replies = simulate(only: [], () => tasks.map_index(3, i => {
+      numbered_pattern().split_text("; ").map(line => send("client-{i}", line))
+    }))
+
+    all = replies.flat_map(it => it)
+    expect all.count(reply => reply.starts_with("OK step")) == 4
+    expect all.count(reply => reply.starts_with("ERR place")) == 8
+    expect send_lines("reader", "NEEDLES s") == finished_needles
+  })
+}
+
+test "when two resent patterns race to differ, the loser is shut out" {
+  with_server(() => {
+    expect send_lines("setup", start_for("s")) == started
+    for i in 0..2 { _ = send_lines("client-{i}", start_for("s")) }
+    replies = simulate(only: [], () => tasks.map_index(2, i => {
+      send_lines("client-{i}", "AT 3 RACK s {i}; AT 4 CUT s 1")
+    }))
+
+    expect replies.sorted() == [times(2, other_at(3)), "OK step 3; OK step 4"]
+  })
+}
+
+test "a pattern can catch up while the disk is full" {
+  with_server(() => {
+    expect send_lines("before", start_for("s")) == started
+    set_disk_fault(:full)
+    expect send_lines("after", "NEW s; {start_for("s")}")
+      == "ERR syntax expected NEW machine needles; {exists}; {times(2, place(3))}"
+    expect send("after", "AT 3 CUT s 1") == "ERR down the change may not have been saved"
+  })
+}
+
 test "a pattern whose NEW is refused only changes fabric that it would have made" (seed: u64) {
   set_time_limit(120s)
   with_server(() => callers.expect_own_fabric(random_traffic(seed), send))

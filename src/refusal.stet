@@ -1,6 +1,6 @@
 // Why a request was refused. A refused request changes nothing.
 import ./feeders { FeederNumber }
-import ./needles { Needle }
+import ./needles { Needle, Number }
 
 pub type Refusal =
   | unknown_command
@@ -24,6 +24,10 @@ pub type Refusal =
   | stopped(FeederNumber)
   | not_stopped
   | wrong_place(next_step: Int)
+  | shut_out(Mismatch)
+
+// Why a machine isn't the one that a pattern would have made.
+pub type Mismatch = width(Number) | step(Int) | replaced
 
 // Returns a word for programs to match, followed by an explanation for people.
 pub fn Refusal.describe(self) -> Text {
@@ -51,5 +55,9 @@ pub fn Refusal.describe(self) -> Text {
     :stopped(feeder) => "stopped the yarn from feeder {feeder} has to be mended first"
     :not_stopped => "running no yarn is broken"
     :wrong_place(next_step) => "place the next step is {next_step}"
+    :shut_out(:width(width)) => "other this pattern wouldn't have made a machine of width {width}"
+    :shut_out(:step(step)) => "other this pattern didn't repeat the machine's step {step}"
+    :shut_out(:replaced) =>
+      "other the machine was replaced, and this pattern didn't repeat it from step 1"
   }
 }

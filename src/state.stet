@@ -37,6 +37,8 @@ pub spec fn State.saved_course(self, name: Name, step: Int) -> Course? {
   @courses.row((name, step))
 }
 
+pub fn State.find_job(self, name: Name) -> Job? { @jobs.get(name) }
+
 pub fn State.job(self, name: Name) -> Job { @jobs.get(name) else fail Refusal.no_machine }
 
 pub fn State.machine_names(self) -> List<Name> { @jobs.all().keys() }

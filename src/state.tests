@@ -1,6 +1,8 @@
 // These tests break each rule on purpose. No command does, so nothing else would notice if one
 // were weakened.
 import ./helpers { send, state_after }
+import ./protocol
+import ./resends { Resend }
 
 // Step 2 casts on, and step 3 knits.
 fn swatch() -> State {
@@ -71,6 +73,16 @@ test "a fingerprint stands for the words of every step so far, without their spa
   expect usual is not none
   expect state_after(prefix + ["AT 2 RACK s 1", "CUT \t s  1"]).fingerprint("s", 3) == usual
   expect state_after(prefix + ["RACK s 2", "CUT s 1"]).fingerprint("s", 3) != usual
+}
+
+test "a step that was saved before fingerprints were matches nothing, but can be knitted on" {
+  var state = swatch(), resend: Resend? = none
+  _ = state.fingerprints.remove_range(:under("s"))
+  expect broken_rule(state, [each("RACK s 1", "DELETE s")], _ => {}) is none
+
+  :command(_, first) = protocol.parse("AT 1 THREAD s 1 red") else panic("not a command")
+  expect resends.run(edit state, edit resend, "s", :create(10)) fails :name_taken
+  expect resends.run(edit state, edit resend, "s", first) fails :shut_out(:step(1))
 }
 
 test "a machine can't start with loops, or skip a step" {

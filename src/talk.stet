@@ -4,10 +4,11 @@ import error
 import net
 import server/listener
 import server/rules
-import ./commands
-import ./protocol { Query }
+import ./names { Name }
+import ./protocol { Command, Query }
 import ./queries
 import ./refusal { Refusal }
+import ./resends { Resend }
 import ./state { database }
 
 // This leaves room to name every needle of both beds, each with an action of its own.
@@ -24,13 +25,14 @@ pub const options: listener.Options = listener.Options {
 }
 
 pub fn handle_connection(edit connection: listener.Connection) {
+  var resent = Map<Name, Resend>()
   loop {
     connection.mark_idle()  // A shutdown doesn't wait for a connection that is between requests.
     line = connection.read_line(max_line_size).trim()
     if line.is_empty() or line.starts_with("#") { continue }
     if line.equals_no_case_ascii("QUIT") { return }
 
-    reply = respond(edit connection, line) catch e {
+    reply = respond(edit connection, edit resent, line) catch e {
       match e {
         // The client may be speaking another protocol, so its later lines mustn't run as commands.
         Refusal(:unknown_command) =>
@@ -52,12 +54,31 @@ fn send_reply(edit connection: listener.Connection, reply: Str) {
   connection.send_while_reading("{reply}\n", max_sent_ahead)
 }
 
-fn respond(edit connection: listener.Connection, line: [u8]) -> Text {
+fn respond(
+  edit connection: listener.Connection,
+  edit resent: Map<Name, Resend>,
+  line: [u8],
+) -> Text {
   match protocol.parse(line) {
     :query(query) => answer(edit connection, query)
-    :command(name, command) =>
-      database.change(rules.no_caller(), (state, _) => commands.run(edit state, name, command))
+    :command(name, command) => carry_out(edit resent, name, command)
   }
+}
+
+// The pattern is compared with the machine inside the change, so no other caller can come between.
+fn carry_out(edit resent: Map<Name, Resend>, name: Name, command: Command) -> Text {
+  (reply, after) = database.change(rules.no_caller(), (state, tx) => {
+    var resend: Resend? = resent.get(name)
+    text = resends.run(edit state, edit resend, name, command) catch refusal {
+      tx.rollback()
+      "ERR {refusal.describe()}"
+    }
+
+    (text, resend)
+  })
+
+  if after is some(resend) { resent[name] = resend } else { resent.swap_remove(name) }
+  reply
 }
 
 // A chart of a whole garment is slow to draw and large, so it mustn't hold up other callers.

@@ -1,0 +1,78 @@
+// Keeps a pattern whose NEW was refused off fabric that isn't its own.
+import ./commands
+import ./fingerprints { Fingerprint }
+import ./jobs { Job }
+import ./names { Name }
+import ./needles { Number }
+import ./protocol { Command }
+import ./refusal { Mismatch, Refusal }
+import ./state { State }
+
+// The machine that a connection's lines would have made, starting from a NEW that was refused.
+// Other callers may add steps to the real one, or replace it, so they're compared at each command.
+pub type Resend {
+  width: Number?,  // It's none if the NEW was malformed, or after a DELETE.
+  steps: Size = 0,
+  fingerprint: Fingerprint = fingerprints.of_no_steps,
+  shut_out: Mismatch? = none,
+}
+
+// Runs a command for a connection, and returns the reply. `resend` is what that connection keeps
+// for this machine's name, and it may change even if the command is refused.
+pub fn run(edit state: State, edit resend: Resend?, name: Name, command: Command) -> Text {
+  if command is :create(_) | :malformed_create(_) {
+    resend = Resend(state, name, command)
+    reply = commands.run(edit state, name, command)
+    resend = none
+    return reply
+  }
+
+  edit sent = resend else return commands.run(edit state, name, command)
+  sent.check(state, name, command)
+  reply = commands.run(edit state, name, command)
+  if command is :step(_, _, wording) { sent.add_step(wording) }
+  if command is :delete { sent.width = none }
+  reply
+}
+
+fn Resend.new(state: State, name: Name, command: Command) -> Resend {
+  var resend = Resend { width: if command is :create(width) { width } else { none } }
+  if state.find_job(name) is some(job) { resend.shut_out = resend.mismatch(state, name, job) }
+  resend
+}
+
+// Fails unless the command is to be run as usual.
+fn Resend.check(edit self, state: State, name: Name, command: Command) {
+  if @shut_out is some(mismatch) { fail Refusal.shut_out(mismatch) }
+  job = state.job(name)
+  if @mismatch(state, name, job) is some(mismatch) { fail @shut(mismatch) }
+  if @steps == job.steps { return }
+
+  next = @steps + 1
+  match command {
+    :step(_, number, wording)
+        if number == next and state.fingerprint(name, next) == @fingerprint.then(wording) => {
+      @add_step(wording)
+      fail Refusal.wrong_place(job.steps + 1)
+    }
+    :break_yarn(_, _) | :mend => {}
+    else => fail @shut(:step(next))
+  }
+}
+
+// Returns none if the machine began just as this pattern has so far.
+fn Resend.mismatch(self, state: State, name: Name, job: Job) -> Mismatch? {
+  width = job.machine.beds.width
+  if @width != width { return :width(width) }
+  if state.fingerprint(name, @steps) != @fingerprint { :replaced } else { none }
+}
+
+fn Resend.add_step(edit self, wording: Str) {
+  @steps += 1
+  @fingerprint = @fingerprint.then(wording)
+}
+
+fn Resend.shut(edit self, mismatch: Mismatch) -> Refusal {
+  @shut_out = mismatch
+  :shut_out(mismatch)
+}
