@@ -318,3 +318,15 @@ test "the random callers are shut out in every way" {
 
   expect replies.has_all(Set.of([other_width, other_at(1), other_at(3), callers.other_machine]))
 }
+
+// ## Breaks in patterns that are sent again
+
+test "a resent pattern doesn't break its yarn again" {
+  with_server(() => {
+    pattern = "{start_for("k")}; BREAK k 1 2; AT 3 PASS k left 1 knit f1-4; MEND k"
+    expect send_lines("first", pattern)
+      == "{started}; OK; BROKE step 3 empty-passes 0 feeder 1 before f2; OK step 3"
+    expect send_lines("second", "{pattern}; AT 4 PASS k right 1 knit f1-4")
+      == "{exists}; {times(4, place(4))}; ERR running no yarn is broken; OK step 4 empty-passes 0"
+  })
+}
