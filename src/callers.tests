@@ -155,8 +155,7 @@ fn Sent.refusal(edit self, found: Fabric?, kind: Kind) -> Text? {
 
   fabric = try found
   if fabric.steps == @steps { return none }
-  :step(_, words) = kind else return none
-  @steps.push(words)
+  if kind is :step(_, words) { @steps.push(words) }
   "ERR place the next step is {fabric.steps.size + 1}"
 }
 

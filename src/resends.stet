@@ -20,6 +20,12 @@ pub type Resend {
 // Runs a command for a connection, and returns the reply. `resend` is what that connection keeps
 // for this machine's name, and it may change even if the command is refused.
 pub fn run(edit state: State, edit resend: Resend?, name: Name, command: Command) -> Text {
+  spec is_new = command is :create(_) | :malformed_create(_)
+
+  // **Only its own fabric.** Nothing is run unless the machine is just what the pattern has sent.
+  claim if succeeds and not is_new and old resend is some(was) { was.is_caught_up(old state, name) }
+  claim if fails { identical(state, old state) }
+
   if command is :create(_) | :malformed_create(_) {
     resend = Resend(state, name, command)
     reply = commands.run(edit state, name, command)
@@ -33,6 +39,14 @@ pub fn run(edit state: State, edit resend: Resend?, name: Name, command: Command
   if command is :step(_, _, wording) { sent.add_step(wording) }
   if command is :delete { sent.width = none }
   reply
+}
+
+spec fn Resend.is_caught_up(self, state: State, name: Name) -> Bool {
+  @shut_out is none
+    and state.saved_job(name) is some(job)
+    and @width == job.machine.beds.width
+    and @steps == job.steps
+    and state.fingerprint(name, job.steps) == @fingerprint
 }
 
 fn Resend.new(state: State, name: Name, command: Command) -> Resend {
