@@ -76,7 +76,7 @@ A refusal is `ERR`, a word and an explanation, and changes nothing.
 | `snag` | A float past more than 8 needles, a transfer across a feeder's yarn, or two transfers head on. |
 | `stretch` | The shift would pull some yarn too far. |
 | `stopped`, `running` | A yarn has to be mended first, or there's none to mend. |
-| `place` | The number after `AT` isn't the next step's. |
+| `place` | The number after `AT` isn't the next step's, or a resent pattern is still catching up. |
 | `other` | The connection's `NEW` was refused, and the machine isn't the one that its pattern makes. |
 | `needle`, `yarn` | The bed has no such needle, or the feeder has no yarn, or has some already. |
 | `syntax`, `missing`, `exists` | The request is malformed, names no machine or pass, or takes a name in use. |
@@ -94,6 +94,8 @@ If a `NEW` is refused, for any reason, its connection has to catch up before it 
 - A wrong width shuts it out. While it's behind, so does a `DELETE`, or a step that differs, is out of
   order or has no number. That line gets `ERR other`, and so does each later step, `BREAK`, `MEND` and
   `DELETE` for that machine. The explanation names the width, or the first step that wasn't repeated.
+- While it's behind, and not shut out, a `BREAK` or `MEND` gets `ERR place` and isn't run. One that
+  follows the machine's latest step does run.
 - Another `NEW` of that name starts the comparison afresh.
 
 Queries, other machines and connections with no refused `NEW` aren't affected. So to start over, or to
