@@ -26,6 +26,48 @@ pub fn run(edit state: State, edit resend: Resend?, name: Name, command: Command
   claim if succeeds and not is_new and old resend is some(was) { was.is_caught_up(old state, name) }
   claim if fails { identical(state, old state) }
 
+  // What it's compared by starts at a refused NEW, and then has just the steps that it sends.
+  claim (resend is none) == if is_new { succeeds } else { old resend is none }
+  claim if is_new and resend is some(now) {
+    now.steps == 0
+      and now.fingerprint == fingerprints.of_no_steps
+      and (if command is :create(width) { now.width == width } else { now.width is none })
+  }
+
+  claim if not is_new and old resend is some(was) and resend is some(now) {
+    spec counts = succeeds or was.is_repeated_by(old state, name, command)
+    now.width == (if succeeds and command is :delete { none } else { was.width })
+      and if counts and command is :step(_, _, wording) {
+        now.steps == was.steps + 1 and now.fingerprint == was.fingerprint.then(wording)
+      } else {
+        now.steps == was.steps and now.fingerprint == was.fingerprint
+      }
+  }
+
+  // **It can carry on.** The right width and the machine's own steps never shut it out.
+  claim if command is :create(width) and (old state).saved_job(name) is some(job) {
+    resend is some(now) and (now.shut_out is none) == (width == job.machine.beds.width)
+  }
+
+  claim if not is_new and old resend is some(was) and was.began(old state, name) {
+    spec may_go_on = was.is_caught_up(old state, name)
+      or was.is_repeated_by(old state, name, command)
+      or command is :break_yarn(_, _) | :mend
+    resend is some(now) and (now.shut_out is none) == may_go_on
+  }
+
+  claim if not is_new and old resend is some(was) and was.shut_out is not none { resend == was }
+
+  // Once it has caught up, it's like any other connection, and its own steps keep it caught up.
+  claim if command is :step(step, number, _) and (old state).saved_job(name) is some(job) {
+    spec may_run = if old resend is some(was) { was.is_caught_up(old state, name) } else { true }
+    succeeds == (may_run and job.can_take(step) and (number is none or number == job.steps + 1))
+  }
+
+  claim if succeeds and command is :step(_, _, _) and resend is some(now) {
+    now.is_caught_up(state, name)
+  }
+
   if command is :create(_) | :malformed_create(_) {
     resend = Resend(state, name, command)
     reply = commands.run(edit state, name, command)
@@ -39,14 +81,6 @@ pub fn run(edit state: State, edit resend: Resend?, name: Name, command: Command
   if command is :step(_, _, wording) { sent.add_step(wording) }
   if command is :delete { sent.width = none }
   reply
-}
-
-spec fn Resend.is_caught_up(self, state: State, name: Name) -> Bool {
-  @shut_out is none
-    and state.saved_job(name) is some(job)
-    and @width == job.machine.beds.width
-    and @steps == job.steps
-    and state.fingerprint(name, job.steps) == @fingerprint
 }
 
 fn Resend.new(state: State, name: Name, command: Command) -> Resend {
@@ -89,4 +123,26 @@ fn Resend.add_step(edit self, wording: Str) {
 fn Resend.shut(edit self, mismatch: Mismatch) -> Refusal {
   @shut_out = mismatch
   :shut_out(mismatch)
+}
+
+// ## For claims
+
+// The machine began as this pattern did, though it may have gone further.
+spec fn Resend.began(self, state: State, name: Name) -> Bool {
+  @shut_out is none
+    and state.saved_job(name) is some(job)
+    and @width == job.machine.beds.width
+    and state.fingerprint(name, @steps) == @fingerprint
+}
+
+spec fn Resend.is_caught_up(self, state: State, name: Name) -> Bool {
+  @began(state, name) and state.saved_job(name)?.steps == @steps
+}
+
+spec fn Resend.is_repeated_by(self, state: State, name: Name, command: Command) -> Bool {
+  @began(state, name)
+    and not @is_caught_up(state, name)
+    and command is :step(_, number, wording)
+    and number == @steps + 1
+    and state.fingerprint(name, @steps + 1) == @fingerprint.then(wording)
 }

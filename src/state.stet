@@ -108,6 +108,12 @@ pub fn State.take_step(edit self, name: Name, step: Step, wording: Str) -> Cours
       }
   }
 
+  claim if succeeds and (old self).saved_job(name) is some(was) {
+    if (old self).fingerprint(name, was.steps) is some(earlier) {
+      @fingerprint(name, was.steps + 1) == earlier.then(wording)
+    }
+  }
+
   claim if succeeds { keeps_to(name, old self, self) }
 
   var job = @job(name)
