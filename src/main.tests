@@ -330,3 +330,15 @@ test "a resent pattern doesn't break its yarn again" {
       == "{exists}; {times(4, place(4))}; ERR running no yarn is broken; OK step 4 empty-passes 0"
   })
 }
+
+// ## Files as editors save them
+
+const mark: [u8] = [0xEF, 0xBB, 0xBF]
+
+test "a byte order mark is skipped at the start of a connection, and nowhere else" {
+  with_server(() => {
+    expect write_bytes("ann", concat([mark, "# A hat\nNEW hat 20\n"]), 1s).bytes() == "OK\n"
+    expect write_bytes("ann", concat([mark, "LIST\n"]), 1s).bytes()
+      == "ERR unknown there's no such command\n"
+  })
+}
