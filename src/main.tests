@@ -342,3 +342,11 @@ test "a byte order mark is skipped at the start of a connection, and nowhere els
       == "ERR unknown there's no such command\n"
   })
 }
+
+test "a byte order mark may arrive in pieces" {
+  with_server(() => {
+    at = each(1..=3)
+    expect write_bytes("ann", mark[..at], 1s).bytes() == ""
+    expect write_bytes("ann", concat([mark[at..], "LIST\n"]), 1s).bytes() == "OK 0\n"
+  })
+}

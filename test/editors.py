@@ -7,6 +7,13 @@ import subprocess
 PORT = int(os.environ["PORT"])
 UNENDED = "ERR syntax the last line had no line ending, and wasn't run"
 
+LINES = ["# A b\u00e9ret", "CUT x 1", "", " \t", "  NEW x", " # Done", "quit ", "LIST"]
+REPLIES = {
+    "CUT x 1": "ERR missing there's no such machine",
+    "NEW x": "ERR syntax expected NEW machine needles",
+    "LIST": "OK 0",
+}
+
 
 def send_file(contents):
     with socket.create_connection(("127.0.0.1", PORT), timeout=30) as client:
@@ -21,10 +28,41 @@ def check_last_pass():
     assert send_file(b"STATUS n\n")[1] == "step 1"
 
 
+def expected_replies(text):
+    *ended, last = [line.strip() for line in text.split("\n")]
+    ran = ended[:ended.index("quit")] if "quit" in ended else ended
+    replies = [REPLIES[line] for line in ran if line in REPLIES]
+    is_silent = "quit" in ended or last in ("", "quit") or last.startswith("#")
+    return replies if is_silent else replies + [UNENDED]
+
+
+def check_every_cut():
+    """However a file is saved, and wherever it ends, each request gets one reply."""
+    for encoding in ("utf-8", "utf-8-sig"):
+        for ending in ("\n", "\r\n"):
+            for first in range(len(LINES)):
+                whole = ending.join(LINES[first:] + [""])
+                for size in range(len(whole) + 1):
+                    contents = whole[:size].encode(encoding)
+                    replies = send_file(contents)
+                    assert replies == expected_replies(whole[:size]), (contents, replies)
+
+
+def check_odd_starts():
+    longest = b"CUT x 1".ljust(16384)
+    assert send_file(longest.decode().encode("utf-8-sig") + b"\n") == [REPLIES["CUT x 1"]]
+    assert send_file(b"\xef\xbb") == [UNENDED]
+
+    # A web page can make a browser send this, and it's closed without a word.
+    assert send_file(b"POST / HTTP/1.1\r\nHost: x\r\n\r\nNEW web 5\n") == []
+
+
 command = [os.environ["PROGRAM"], "--listen", f"127.0.0.1:{PORT}"]
 server = subprocess.Popen(command, stdout=subprocess.PIPE)
 try:
     assert server.stdout.readline().startswith(b"listening")
+    check_every_cut()
+    check_odd_starts()
     check_last_pass()
 finally:
     server.kill()
