@@ -52,5 +52,4 @@
   any machine that another caller makes. One that's shut out stays so, even if the machine is deleted.
 - If another caller replaces the machine, a connection whose `NEW` was refused carries on only if the
   new one has the same width, and begins with all of its steps. Otherwise it's shut out at step 1.
-- A last line with no line ending isn't run and gets no reply, since it may have been cut short.
 - A connection that's silent for ten minutes is closed.

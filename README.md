@@ -33,7 +33,9 @@ A chart is seen from the front, and each row is labeled with its step, its direc
 ## The protocol
 A request is one line of words. Blank lines, and lines that begin with `#`, get no reply. Needles are
 `f3` on the front bed and `b3` on the back. `f1-9` is a range, and `f1-9/2` is every other needle in it.
-You may send up to 16 MB of requests before you read any reply.
+You may send up to 16 MB of requests before you read any reply. A UTF-8 byte order mark is skipped at
+the very start of a connection. A last line with no line ending isn't run, since it may have been cut
+short. It gets `ERR syntax` when you close your sending side, unless it's blank, a comment or `QUIT`.
 
 These are the **steps** of a pattern. Each that's accepted gets the next number, as in
 `OK step 7 empty-passes 1`, which also says how many empty passes were added before a pass.

@@ -5,6 +5,7 @@ import ./needles { Needle, Number }
 pub type Refusal =
   | unknown_command
   | malformed(expected: Text)
+  | no_line_ending
   | named_twice(Needle)
   | no_machine
   | no_course
@@ -34,6 +35,7 @@ pub fn Refusal.describe(self) -> Text {
   match self {
     :unknown_command => "unknown there's no such command"
     :malformed(expected) => "syntax expected {expected}"
+    :no_line_ending => "syntax the last line had no line ending, and wasn't run"
     :named_twice(needle) => "syntax {needle} is named twice"
     :no_machine => "missing there's no such machine"
     :no_course => "missing there's no pass at that step"

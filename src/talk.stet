@@ -18,6 +18,9 @@ const max_line_size = 16_384
 // its own, take about 10 MB.
 const max_sent_ahead = 16 << 20
 
+// Some editors begin a file with this.
+const byte_order_mark: [u8] = [0xEF, 0xBB, 0xBF]
+
 pub const options: listener.Options = listener.Options {
   idle_timeout: 10m,
   request_read_timeout: 30s,
@@ -25,12 +28,39 @@ pub const options: listener.Options = listener.Options {
 }
 
 pub fn handle_connection(edit connection: listener.Connection) {
+  {
+    skip_byte_order_mark(edit connection)
+    serve_lines(edit connection)
+  } catch :closed {
+    // What's left has no line ending. It may have been cut short, so it isn't run.
+    rest = connection.buffered().trim()
+    if not is_ignored(rest) and not is_quit(rest) {
+      send_reply(edit connection, "ERR {Refusal.no_line_ending.describe()}")
+    }
+  }
+}
+
+// This only waits for more while what has arrived could be the start of the mark.
+fn skip_byte_order_mark(edit connection: listener.Connection) {
+  connection.mark_idle()
+  while not connection.buffered().starts_with(byte_order_mark) {
+    if not byte_order_mark.starts_with(connection.buffered()) { return }
+    connection.fill_buffer()
+  }
+
+  connection.skip(byte_order_mark.size)
+}
+
+fn is_ignored(line: [u8]) -> Bool { line.is_empty() or line.starts_with("#") }
+fn is_quit(line: [u8]) -> Bool { line.equals_no_case_ascii("QUIT") }
+
+fn serve_lines(edit connection: listener.Connection) {
   var resent = Map<Name, Resend>()
   loop {
     connection.mark_idle()  // A shutdown doesn't wait for a connection that is between requests.
     line = connection.read_line(max_line_size).trim()
-    if line.is_empty() or line.starts_with("#") { continue }
-    if line.equals_no_case_ascii("QUIT") { return }
+    if is_ignored(line) { continue }
+    if is_quit(line) { return }
 
     reply = respond(edit connection, edit resent, line) catch e {
       match e {
