@@ -1,18 +1,9 @@
 # Notes
 
 ## Open questions about the spec
-- **How does a pretend yarn break, and what's "its place"?** A caller breaks it, at once or after
-  some more loops. The machine stops at that very needle, and mending the yarn finishes the pass. A
-  pass is still accepted or refused as a whole, before its first needle moves.
-- **How far can loops stretch?** The caller says so for each yarn, in needle widths. A strand can
-  span that much more than when it was laid, and one more for each stitch since knitted on either end.
-- **What snags?** A float that jumps more than 8 needles, a transfer across the yarn that trails from
-  a feeder, and two needles that transfer into each other.
-- **What would drop stitches?** Knitting on an empty needle, a transfer past the end of the other
-  bed, and a fifth loop on one needle.
-- **Who may use a machine?** The spec has no accounts, so anyone who can reach the port may.
-- **How much should one server hold?** A full machine takes about 80 MB of memory, so that runs out
-  long before 1,000 are full. Steps then get `ERR down` until a machine is deleted.
+- **May a pattern try one step number twice?** If its first `AT 3` was refused and its second was
+  accepted, sending it again shuts it out at the first, since that step differs. Rule 8 holds for
+  patterns that number their steps in order, once each.
 
 ## Rules that must always hold
 1. No loop goes missing. Each is on one needle, held by a later stitch, or dropped because I asked.
@@ -25,6 +16,10 @@
 8. I can send an unchanged numbered pattern again after a crash, and no step is missed or done twice.
 
 ## Other rules
+- A yarn that breaks in a pass stops the machine at that very needle. The pass is still accepted or
+  refused as a whole, before its first needle moves.
+- A strand can span its yarn's stretch more than when it was laid, and one more needle width for each
+  stitch since knitted on either end. That's exact, however far down the fabric the strand is.
 - The carriage crosses the whole machine on every pass. It starts at the left. So does a newly
   threaded feeder, after column -8, which is left of every needle at any rack. A transfer or a drop
   goes from whichever side the carriage is on.
@@ -49,7 +44,8 @@
 - A malformed `NEW` gives no width, even if it has the right number in it.
 - A refused `NEW` counts even if no machine has its name yet. Its connection gets `ERR missing` until
   another caller makes one, and is then compared with that. After its own `DELETE`, it's shut out of
-  any machine that another caller makes. One that's shut out stays so, even if the machine is deleted.
+  any machine that another caller makes. One that's shut out stays so until its next `NEW`, even if
+  the machine is deleted.
 - If another caller replaces the machine, a connection whose `NEW` was refused carries on only if the
   new one has the same width, and begins with all of its steps. Otherwise it's shut out at step 1.
 - A connection that's silent for ten minutes is closed.

@@ -104,6 +104,13 @@ Queries, other machines and connections with no refused `NEW` aren't affected. S
 send an unnumbered pattern such as the sampler again, begin with `DELETE`. A step that was saved by a
 version without these rules matches nothing. To carry on from one, leave out the `NEW`.
 
+## Time and memory
+- **Cables that travel across a wide bed are slow,** because the stretch rule follows every strand
+  exactly. 600 rows of basket weave on 480 needles take about 50 s and write 1.4 GB to disk, and other
+  callers wait behind each step. As much lace takes about 2 s.
+- **A full machine needs about 80 to 120 MB of memory,** so that runs out long before 1,000 are full.
+  Steps then get `ERR down` until a machine is deleted, and a large chart may get `ERR busy`.
+
 ## What's proved
 The proofs begin with a command that has been parsed, and end with what's handed to the store.
 [hazards.stet](src/hazards.stet) says when a step is refused, and [outcomes.stet](src/outcomes.stet)
