@@ -1,5 +1,8 @@
 #!/usr/bin/env python3
-"""Sends the built server all of a very long pattern before reading a reply, as the README does."""
+"""Sends the built server all of a very long pattern before reading a reply, as the README does.
+
+Then kills the server, and sends the pattern again with one more step.
+"""
 import os
 import socket
 import subprocess
@@ -13,20 +16,29 @@ for step in range(2, 1002):
     action = "tuck" if step == 2 else "knit"
     work = " ".join(f"{action} {needle}" for needle in needles)
     pattern += [f"AT {step} PASS wide {'left' if step % 2 else 'right'} 1 {work}", f"COURSE wide {step}"]
-pattern += ["QUIT", ""]
 
-command = [os.environ["PROGRAM"], "--listen", f"127.0.0.1:{PORT}"]
-server = subprocess.Popen(command, stdout=subprocess.PIPE)
-try:
-    assert server.stdout.readline().startswith(b"listening")
-    client = socket.create_connection(("127.0.0.1", PORT), timeout=45)
-    client.sendall("\n".join(pattern).encode())
-    replies = client.makefile().read().splitlines()
-finally:
-    server.kill()
 
+def replies_to(lines):
+    command = [os.environ["PROGRAM"], "--listen", f"127.0.0.1:{PORT}"]
+    server = subprocess.Popen(command, stdout=subprocess.PIPE)
+    try:
+        assert server.stdout.readline().startswith(b"listening")
+        client = socket.create_connection(("127.0.0.1", PORT), timeout=45)
+        client.sendall("\n".join(lines + ["QUIT", ""]).encode())
+        return client.makefile().read().splitlines()
+    finally:
+        server.kill()
+        server.wait()
+
+
+replies = replies_to(pattern)
 expected = ["OK", "OK step 1"]
 for step in range(2, 1002):
     expected += [f"OK step {step} empty-passes 0", "OK 1001"]
 assert [line for line in replies if line.startswith(("OK", "ERR"))] == expected
 assert len(replies) == len(expected) + 1000 * 1001
+
+replies = replies_to(pattern + ["AT 1002 CUT wide 1"])
+refusals = [line for line in replies if line.startswith("ERR")]
+assert refusals == ["ERR exists a machine already has that name"] + ["ERR place the next step is 1002"] * 1001
+assert replies[-1] == "OK step 1002"
