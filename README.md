@@ -117,9 +117,9 @@ The proofs begin with a command that has been parsed, and end with what's handed
 says what an accepted one does.
 
 - **Refusals.** A step is accepted unless it meets one of the hazards above (`drop`, `snag`,
-  `stretch`, `needle` or `yarn`), has the wrong number after `AT`, or is for a machine that's missing,
-  stopped or full. If any of those holds, it's refused, and the machine and its place stay as they
-  were. Which reason the reply gives is only tested.
+  `stretch`, `needle` or `yarn`), has the wrong number after `AT`, is for a machine that's missing,
+  stopped or full, or comes from a connection that's behind or shut out. If any of those holds, it's
+  refused, and the machine and its place stay as they were. Which reason the reply gives is only tested.
 - **Loops.** After each step, a loop that was on a needle or has just been made is in exactly one
   place: on one needle, or in that pass's course as held or dropped. A knit, a tuck or a drop changes
   just its own needle, and a transfer puts the loops on the needle that faces it. No needle has more
@@ -140,6 +140,12 @@ says what an accepted one does.
   pass did, and only a mend or a DELETE changes it. A machine's counts of loops made, held and dropped
   are the sums over its courses. A new or deleted machine has no courses, and a command changes no
   machine but the one that it names.
+- **Resent patterns.** After a refused `NEW`, a step, `BREAK`, `MEND` or `DELETE` is run only if the
+  machine has the width that the `NEW` gave, and the same count and fingerprint of steps as the
+  connection has repeated or added since. The right width and the machine's own steps, numbered in
+  order, don't shut it out, and its own accepted steps keep it caught up. A fingerprint is a chain of
+  SHA-256 hashes, and it's assumed that different steps never share one. Finding the name in a
+  malformed `NEW`, and keeping each connection's place from one line to the next, are only tested.
 
 The proofs about saved courses start from an empty store, and take the store library's word for its
 tables. The rules in [state_rules.stet](src/state_rules.stet) are also checked on every write, and a
@@ -156,5 +162,9 @@ of memory.
   refusal, just the word is compared.
 - Simulated crashes, full disks and racing callers check that a confirmed pass or mend is kept, whole
   and once.
+- Random callers send patterns that share machines, and each reply is compared with a model of catching
+  up. Each pattern whose `NEW` is refused is also run alone, to check whose fabric it changes. Others
+  are sent again after a simulated crash, or by several callers at once.
+- A script sends files with and without a byte order mark, cut off at every character.
 - A script knits a million stitches on the built server, kills it and reads them back. Another sends
-  as long a pattern before it reads any reply.
+  as long a pattern before it reads any reply, and then again after a kill.
