@@ -142,10 +142,11 @@ says what an accepted one does.
   machine but the one that it names.
 - **Resent patterns.** After a refused `NEW`, a step, `BREAK`, `MEND` or `DELETE` is run only if the
   machine has the width that the `NEW` gave, and the same count and fingerprint of steps as the
-  connection has repeated or added since. The right width and the machine's own steps, numbered in
-  order, don't shut it out, and its own accepted steps keep it caught up. A fingerprint is a chain of
-  SHA-256 hashes, and it's assumed that different steps never share one. Finding the name in a
-  malformed `NEW`, and keeping each connection's place from one line to the next, are only tested.
+  connection has repeated or added since. The right width doesn't shut it out, nor do numbered steps
+  that match the saved fingerprints in order, and its own accepted steps keep it caught up. A
+  fingerprint is a chain of SHA-256 hashes. It's assumed that different steps never share one, and how
+  one is made is only tested. So are finding the name in a malformed `NEW`, and keeping each
+  connection's place from one line to the next.
 
 The proofs about saved courses start from an empty store, and take the store library's word for its
 tables. The rules in [state_rules.stet](src/state_rules.stet) are also checked on every write, and a
