@@ -1,6 +1,6 @@
 // These tests run the real main on a simulated network, disk and clock.
 import tasks
-import server/scenarios { kill, power_loss, set_disk_fault, start, write_bytes }
+import server/scenarios { kill, power_loss, set_disk_fault, start, wait, write_bytes }
 import ./callers { random_traffic }
 
 with scenarios
@@ -122,10 +122,14 @@ test "a pass that can't be saved isn't visible to later reads" {
   })
 }
 
+// A change that lost its caller may still be on its way to disk, and land between two queries.
+fn let_writes_finish() { wait(30s) }
+
 test "whatever fails, a pass happens whole or not at all, and a confirmed one is kept" {
   with_server(() => {
     cast_on()
     reply = simulate(() => send("writer", next_pass))
+    let_writes_finish()
 
     needles = send("reader", "NEEDLES s")
     has_course = send("reader", "COURSE s 3").starts_with("OK 4")
@@ -150,6 +154,7 @@ test "whatever fails, a mend finishes both the needles and the course, or neithe
   with_server(() => {
     stop_in_mid_pass()
     reply = simulate(() => send("writer", "MEND s"))
+    let_writes_finish()
 
     needles = send("reader", "NEEDLES s")
     course = send("reader", "COURSE s 3")
