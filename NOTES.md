@@ -1,12 +1,11 @@
 # Notes
 
 ## Open questions about the spec
-- **May a pattern try one step number twice?** If its first `AT 3` was refused and its second was
-  accepted, sending it again shuts it out at the first, since that step differs. Rule 8 holds for
-  patterns that number their steps in order, once each.
+None.
 
 ## Rules that must always hold
 1. No loop goes missing. Each is on one needle, held by a later stitch, or dropped because I asked.
+   The tail that fastens a loop off is a last stitch.
 2. A pass is accepted or refused as a whole. A refused one leaves my machine as it was.
 3. The beds never shift farther than the loops joining them can stretch.
 4. I never have to fetch the carriage or a feeder myself, and no empty pass is wasted.
@@ -14,6 +13,10 @@
 6. Once I'm told that a pass is done, it stays done, even if the server crashes.
 7. A pattern whose `NEW` is refused only ever changes fabric that its own earlier lines would have made.
 8. I can send an unchanged numbered pattern again after a crash, and no step is missed or done twice.
+   That's if it numbers its steps in order, once each. One that tries a number twice may be shut out.
+9. Every loop is just one of secure, live and undone. Once it's secure or undone, it stays so.
+10. What `INSPECT` says hangs from a needle is exactly what comes undone if I drop it, or is made
+    secure if I fasten it.
 
 ## Other rules
 - A yarn that breaks in a pass stops the machine at that very needle. The pass is still accepted or
@@ -29,13 +32,18 @@
   moves a feeder's yarn out of a transfer's way.
 - A float is measured from the needle that the feeder's latest loop hangs from, even in an earlier pass.
 - A transfer or a drop may name an empty needle. No pass may name a needle twice.
-- A dropped loop doesn't ladder: the loops that it held still count as held. All yarn that hung from
-  its needle goes slack, and no longer limits a shift or counts toward a float.
+- A dropped loop ladders, but only `CHART` and `INSPECT` show that. In `STATUS`, the loops that it held
+  still count as held.
+- All yarn that hung from a dropped or fastened needle goes slack, whichever feeder it came from, and
+  no longer limits a shift or counts toward a float.
+- A `FASTEN` may name needles on both beds, however far they are from its feeder. Each needs a loop.
 - A pass's rack stays in place after it.
 - A break stops the whole machine, and the mend ties the same yarn together again. A feeder has one
-  planned break at most, which a later BREAK replaces and a CUT cancels. BREAK and MEND aren't steps.
-- A chart has a row for each pass that has yarn or drops a loop, or two if the pass uses both needles
-  of one number. Its columns are needle numbers, whatever the rack was.
+  planned break at most, which a later BREAK replaces and a CUT or FASTEN cancels. BREAK and MEND
+  aren't steps.
+- A chart has a row for each `FASTEN`, and each pass that has yarn or drops a loop, or two if it uses
+  both needles of one number. Its columns are needle numbers, whatever the rack was.
+- An undone cast-on, purl or decrease is drawn as `:` too. A skip in a ladder is still `=`.
 - A decrease is a stitch that's knitted through two or more others, from either bed. A tuck counts as
   a stitch only if it was made on an empty needle.
 - A name has up to 32 of a-z, 0-9 and -. Only the commands themselves may be in either case.
