@@ -29,6 +29,7 @@ A chart is seen from the front, and each row is labeled with its step, its direc
 
     |  knit              -  purl (knit on the back bed)    ^  decrease     / \  stitch that has moved
     o  cast on, eyelet   u  tuck      =  skip              x  dropped      .    not worked
+    *  fastened off
 
 ## The protocol
 A request is one line of words. Blank lines, and lines that begin with `#`, get no reply. Needles are
@@ -48,6 +49,7 @@ These are the **steps** of a pattern. Each that's accepted gets the next number,
 | `PASS machine [rack position] left\|right feeder action needles ...` | Travels toward that side. The actions are `knit`, `tuck` and `skip`, each followed by its needles. Cast on with `tuck`. |
 | `TRANSFER machine [rack position] needles ...` | Moves those needles' loops to the ones that face them. |
 | `DROP machine [rack position] needles ...` | Drops their loops on purpose. |
+| `FASTEN machine feeder needles ...` | Cuts that feeder's yarn, draws its tail through their loops, and takes them off. It's done by hand, so nothing else moves. Any yarn will do, even one that has knitted nothing. |
 
 Put `AT n` before a step, and it's refused unless it would be step n. A numbered pattern halts at its
 first refused step or yarn break, and can be [sent again](#sending-a-pattern-again) from the top. The
@@ -67,14 +69,14 @@ These reply with `OK n`, and then n lines.
 | `LIST` | The machines. |
 | `STATUS machine` | The latest step, the rack, the carriage, the feeders and the count of loops. |
 | `NEEDLES machine` | Each needle that has loops, with their numbers. |
-| `COURSE machine step` | What that pass did at each needle, as in `f3 knit 12 holds 4 9`. |
+| `COURSE machine step` | What that pass or `FASTEN` did at each needle, as in `f3 knit 12 holds 4 9`. |
 | `CHART machine [first-step last-step]` | The stitch chart. |
 
 A refusal is `ERR`, a word and an explanation, and changes nothing.
 
 | Word | Why |
 |-|-|
-| `drop` | Knitting on an empty needle, a fifth loop on a needle, or a transfer with no needle facing. |
+| `drop` | Knitting or fastening an empty needle, a fifth loop on a needle, or a transfer with no needle facing. |
 | `snag` | A float past more than 8 needles, a transfer across a feeder's yarn, or two transfers head on. |
 | `stretch` | The shift would pull some yarn too far. |
 | `stopped`, `running` | A yarn has to be mended first, or there's none to mend. |

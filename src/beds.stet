@@ -210,6 +210,29 @@ pub fn Beds.drop(edit self, needle: Needle) -> List<Loop> {
   dropped
 }
 
+// Takes the needle's loops off on a yarn's tail, which holds them as a last stitch. Returns them.
+pub fn Beds.fasten(edit self, needle: Needle) -> List<Loop> {
+  claim succeeds == ((old self).on(needle).size > 0)
+  claim if succeeds { result == (old self).on(needle) and @on(needle) == [] }
+  claim same_elsewhere(old self, self, needle)
+  claim if succeeds {
+    accounts_for(old self, self, result) and @dropped == old @dropped
+  }
+
+  // The yarn that hung from this needle goes slack, and no other yarn changes.
+  claim if succeeds {
+    every a: Needle, b: Needle {
+      @reach(a, b) == if needle == a or needle == b { unlimited } else { (old self).reach(a, b) }
+    }
+  }
+
+  if @count_on(needle) == 0 { fail Refusal.nothing_to_fasten(needle) }
+  held = take_off(edit @loops, needle)
+  @held += held.size
+  @strands.retain(it => not it.ends_at(needle))
+  held
+}
+
 // Hands the needle's loops to the one that faces it, and returns that needle.
 pub fn Beds.transfer(edit self, from: Needle) -> Needle {
   claim succeeds

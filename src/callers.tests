@@ -16,7 +16,7 @@ const step_choices: List<List<Text>> = [
   ["THREAD * 1 moss", "THREAD * 1 red"],
   ["PASS * right 1 tuck f1-4", "PASS * right 1 tuck f1-3"],
   ["PASS * left 1 knit f1-3", "PASS * left 1 knit f1-5", "RACK * 1"],
-  ["DROP * f1", "TRANSFER * f1", "CUT * 1"],
+  ["DROP * f1", "TRANSFER * f1", "CUT * 1", "FASTEN * 1 f1-2"],
 ]
 
 fn random_new(edit rng: random.Rng, name: Text) -> Line {

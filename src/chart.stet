@@ -16,10 +16,16 @@ pub fn Chart.new(take decrease_ids: Set<LoopId>) -> Chart { Chart { decrease_ids
 // Allows for a row's cells, its line and that line's copies in the reply.
 pub fn memory_per_course(width: Number) -> Int { 8 * width + 512 }
 
-// A pass that uses both needles of the same number takes a row for each bed.
+// A course that uses both needles of the same number takes a row for each bed.
 pub fn Chart.add(edit self, step: Int, course: Course) {
   yarn = if course.yarn is some(it) { " {it.name}" } else { "" }
-  label = "{step} {if course.toward is :right { ">" } else { "<" }}{yarn}"
+  direction = match course.toward {
+    some(:right) => ">"
+    some(:left) => "<"
+    none => "fasten"
+  }
+
+  label = "{step} {direction}{yarn}"
   front = @cells_on(:front, course.marks)
   back = @cells_on(:back, course.marks)
   front_numbers = Set.of(front.map(cell => cell.number))
@@ -49,6 +55,7 @@ fn Chart.symbol_for(self, mark: Mark) -> u8? {
     :tuck(_, was_empty) => if was_empty { 'o' } else { 'u' }
     :skip => '='
     :drop(dropped) => if dropped.is_empty() { none } else { 'x' }
+    :fasten(_) => '*'
     :transfer(_) => none
   }
 }

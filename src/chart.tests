@@ -59,3 +59,10 @@ test "a pass on both needles of one number takes a row for each bed" {
   expect chart_of(["PASS s right 1 tuck f1-2 b2"])
     == ["oo  2 > red front", ".o  2 > red back", "12  needles 1-2"]
 }
+
+test "a fastening has a row, or two where a pass would" {
+  cast_on = "PASS s right 1 tuck f1-2 b2-3"
+  expect chart_of([cast_on, "FASTEN s 1 f1 b3"], "3 3") == ["*.*  3 fasten red", "123  needles 1-3"]
+  expect chart_of([cast_on, "FASTEN s 1 f1-2 b2"], "3 3")
+    == ["**  3 fasten red front", ".*  3 fasten red back", "12  needles 1-2"]
+}

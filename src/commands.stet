@@ -31,13 +31,17 @@ pub fn run(edit state: State, name: Name, command: Command) -> Text {
       and is_reply_to_pass(result, job.steps + 1, course.empty_passes, now.stop)
   }
 
+  claim if succeeds and command is :step(:fasten(_, _), _, _) {
+    was is some(job) and result == "OK step {job.steps + 1}"
+  }
+
   // What's saved is what the job does with this very command.
   claim if succeeds and was is some(job) and command is not :delete {
     state.saved_job(name) is some(now) and match command {
       :step(step, _, _) => identical(now.when_mended(), job.machine.after(step).0)
         and jobs.counts_down(job, step, now)
         and jobs.keeps_place(job, step, now, state.saved_course(name, now.steps))
-        and (step is not :pass(_, _)
+        and (step is not :pass(_, _) | :fasten(_, _)
           or jobs.is_start_of(state.saved_course(name, now.steps), job.machine.after(step).1, now))
       :break_yarn(feeder, after_loops) => identical(now.when_mended(), job.when_mended())
         and jobs.plans_break(job, feeder, after_loops, now)
@@ -77,7 +81,12 @@ pub fn run(edit state: State, name: Name, command: Command) -> Text {
 }
 
 fn describe_place(job: Job, course: Course?) -> Text {
-  added = if course is some(pass) { " empty-passes {pass.empty_passes}" } else { "" }
+  added = if course is some(pass) and pass.toward is not none {
+    " empty-passes {pass.empty_passes}"
+  } else {
+    ""
+  }
+
   stop = job.stop else return "OK step {job.steps}{added}"
   needle = if stop.pass is some(pass) { " before {pass.next_needle}" } else { "" }
   "BROKE step {job.steps}{added} feeder {stop.feeder}{needle}"

@@ -38,13 +38,20 @@ test "a refused pass says why, and changes nothing" {
     ("PASS s right 1 knit f1 tuck f1", "syntax f1 is named twice"),
     ("PASS s up 1 knit f1", "syntax expected left or right"),
     ("DROP s", "syntax expected at least one needle"),
+    ("FASTEN s 2 f5 f13", "yarn feeder 2 has no yarn"),
+    ("FASTEN s 1 f5 f13", "needle f13 is past the end of the bed"),
+    ("FASTEN s 1 f4-5", "drop f5 has no loop to fasten"),
+    ("FASTEN s 1 f1 f1", "syntax f1 is named twice"),
+    ("FASTEN s 1", "syntax expected at least one needle"),
+    ("FASTEN s rack 0 1 f1", "syntax expected a feeder from 1 to 8"),
+    ("FASTEN s", "syntax expected FASTEN machine feeder needles ..."),
     ("RACK s 9", "syntax expected a rack from -8 to 8"),
     ("CUT s", "syntax expected CUT machine feeder"),
     ("AT 3 RACK s 1", "place the next step is 4"),
     ("AT 5 RACK s 1", "place the next step is 4"),
     (
       "AT 4 DELETE s",
-      "syntax expected AT step, and then THREAD, CUT, RACK, PASS, TRANSFER or DROP",
+      "syntax expected AT step, and then THREAD, CUT, RACK, PASS, TRANSFER, DROP or FASTEN",
     ),
     ("RACK t 1", "missing there's no such machine"),
   )
@@ -102,7 +109,14 @@ test "a break stops the pass at its needle, and the mend finishes it" {
 test "nothing moves until a broken yarn is mended" {
   var state = swatch()
   expect send(edit state, "BREAK s 1") == "OK"
-  line = each("PASS s right 1 knit f1-4", "RACK s 1", "CUT s 1", "DROP s f1", "BREAK s 1 5")
+  line = each(
+    "PASS s right 1 knit f1-4",
+    "RACK s 1",
+    "CUT s 1",
+    "DROP s f1",
+    "FASTEN s 1 f1",
+    "BREAK s 1 5",
+  )
   expect send(edit state, line) == "ERR stopped the yarn from feeder 1 has to be mended first"
   expect send(edit state, "MEND s") == "OK step 3"
   expect send(edit state, "MEND s") == "ERR running no yarn is broken"
@@ -128,4 +142,27 @@ test "a planned break goes with the yarn when that's cut" {
   expect send(edit state, "BREAK s 1") == "ERR yarn feeder 1 has no yarn"
   _ = send(edit state, "THREAD s 1 blue")
   expect send(edit state, "PASS s right 1 knit f1-4") == "OK step 6 empty-passes 0"
+}
+
+// ## Fastening off
+
+test "a fastening takes the loops off, and empties its feeder as a cut does" {
+  var state = swatch()
+  expect send(edit state, "BREAK s 1 1") == "OK"
+  expect send(edit state, "FASTEN s 1 f4 f1-3") == "OK step 4"
+  expect send(edit state, "STATUS s")
+    == "OK 5\nstep 4\nneedles 12\nrack 0\ncarriage left\nloops 8 on-needles 0 held 8 dropped 0"
+  expect send(edit state, "THREAD s 1 blue") == "OK step 5"
+  expect send(edit state, "PASS s right 1 tuck f1-4") == "OK step 6 empty-passes 0"
+}
+
+test "scrap yarn fastens under another feeder's yarn, which goes slack" {
+  var state = swatch()
+  for line in ["PASS s right 1 skip f4", "THREAD s 2 scrap"] { _ = send(edit state, line) }
+  expect send(edit state, "TRANSFER s f2").starts_with("ERR snag")
+  expect send(edit state, "PASS s right 1 tuck f12").starts_with("ERR snag")
+
+  expect send(edit state, "FASTEN s 2 f1-2") == "OK step 6"
+  expect send(edit state, "STATUS s").ends_with("\nfeeder 1 red stretch 2 after-column 4")
+  expect send(edit state, "PASS s right 1 tuck f12") == "OK step 7 empty-passes 1"
 }

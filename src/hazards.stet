@@ -13,6 +13,13 @@ pub spec fn is_safe(machine: Machine, step: Step) -> Bool {
     :shift(rack) => machine.beds.can_shift_to(rack)
     :pass(rack, work) => (rack is none or machine.beds.can_shift_to(rack_for(machine, step)))
       and can_do(machine, work, rack_for(machine, step))
+    :fasten(number, chosen) => can_fasten(machine, number, chosen)
+  }
+}
+
+pub spec fn can_fasten(machine: Machine, number: FeederNumber, chosen: Set<Needle>) -> Bool {
+  machine.feeders.has(number) and every needle in chosen {
+    needle.number <= machine.beds.width and machine.beds.on(needle).size > 0
   }
 }
 

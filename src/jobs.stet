@@ -58,7 +58,7 @@ pub fn Job.check_next_step(self, number: Int) {
   if number != @steps + 1 { fail Refusal.wrong_place(@steps + 1) }
 }
 
-// If the step is a pass, this returns its course, or as much as was done before the yarn broke.
+// Returns the course of a pass or a fastening, or as much of it as was done before the yarn broke.
 pub fn Job.take_step(edit self, step: Step) -> Course? {
   // **All or nothing.** A refused step changes nothing.
   claim if fails { identical(self, old self) }
@@ -88,7 +88,10 @@ pub fn Job.take_step(edit self, step: Step) -> Course? {
       )
   }
 
-  claim if succeeds and step is not :pass(_, _) { result is none }
+  claim if succeeds {
+    (result is not none) == (step is :pass(_, _) | :fasten(_, _))
+  }
+
   claim if succeeds { is_start_of(result, (old @machine).after(step).1, self) }
 
   // The course accounts for all that changes, both now and at the mend.
@@ -123,7 +126,7 @@ pub fn Job.take_step(edit self, step: Step) -> Course? {
 
   @steps += 1
   @marks = marks
-  if step is :cut(feeder) { @loops_until_break.swap_remove(feeder) }
+  if step is :cut(feeder) | :fasten(feeder, _) { @loops_until_break.swap_remove(feeder) }
   if step is :pass(rack, :yarn(pass))
       and course is some(whole)
       and @use_yarn(pass.feeder, whole) is some(done) {
@@ -141,7 +144,7 @@ pub spec fn counts_down(before: Job, step: Step, after: Job) -> Bool {
   every feeder: FeederNumber {
     spec planned = before.planned_for(feeder)
     after.planned_for(feeder) == match step {
-      :cut(number) if number == feeder => 0
+      :cut(number) | :fasten(number, _) if number == feeder => 0
       :pass(_, :yarn(pass)) if pass.feeder == feeder =>
         max(planned - loops_in(plan_for(pass, rack_for(before.machine, step))), 0)
       else => planned

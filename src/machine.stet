@@ -21,8 +21,8 @@ pub Machine is Bytes
 
 pub fn Machine.new(width: Number) -> Machine { Machine { beds: Beds(width) } }
 
-// Returns the machine as the step would leave it, and the course if the step is a pass. The work is
-// done on a copy, so a step that's refused partway leaves no trace.
+// Returns the machine as the step would leave it, and the course of a pass or a fastening. The work
+// is done on a copy, so a step that's refused partway leaves no trace.
 pub fn Machine.after(self, step: Step) -> (Machine, Course?) {
   // **A step is refused if it isn't safe, and only then.**
   claim succeeds == hazards.is_safe(self, step)
@@ -57,6 +57,10 @@ pub fn Machine.after(self, step: Step) -> (Machine, Course?) {
       course = next.run_pass(work)
       return (next, course)
     }
+    :fasten(number, chosen) => {
+      course = next.fasten(number, chosen)
+      return (next, course)
+    }
   }
 
   (next, none)
@@ -64,13 +68,14 @@ pub fn Machine.after(self, step: Step) -> (Machine, Course?) {
 
 // A transfer or a drop needs no feeder, so it starts from wherever the carriage is.
 fn Machine.run_pass(edit self, work: Work) -> Course {
+  toward = if work is :yarn(pass) { pass.toward } else { @carriage.opposite() }
   course = match work {
     :yarn(pass) => @lay_yarn(pass)
-    :transfer(chosen) => @transfer(chosen, @carriage.opposite())
-    :drop(chosen) => @drop(chosen, @carriage.opposite())
+    :transfer(chosen) => @transfer(chosen, toward)
+    :drop(chosen) => @drop(chosen, toward)
   }
 
-  @carriage = course.toward
+  @carriage = toward
   course
 }
 
@@ -295,4 +300,31 @@ fn Machine.move_anchors(edit self, from: Needle, to: Needle?) {
   for _, edit feeder in @feeders {
     if feeder.anchor == from { feeder.anchor = to }
   }
+}
+
+// ## Fastening off
+
+// Cuts the feeder's yarn, and draws its tail through the loops on the chosen needles.
+fn Machine.fasten(edit self, number: FeederNumber, chosen: Set<Needle>) -> Course {
+  claim succeeds == hazards.can_fasten(old self, number, chosen)
+  claim if succeeds { accounts_for(old @beds, @beds, released_by(result.marks)) }
+  claim if succeeds { @beds.dropped == old @beds.dropped }
+  claim if succeeds {
+    outcomes.has_fastened(old self, number, chosen, self, result)
+  }
+
+  feeder = @feeders.swap_remove(number) else fail Refusal.unthreaded(number)
+  route = chosen.keys().sorted_by(needle => needle.listing_place())
+
+  // A needle past the end of the bed is reported before any that's empty.
+  for needle in route { @beds.check_has(needle) }
+
+  var marks = List<Mark>()
+  for needle in route {
+    held = @beds.fasten(needle)
+    @move_anchors(needle, none)
+    marks.push(Mark { needle, effect: :fasten(held) })
+  }
+
+  Course { toward: none, rack: @beds.rack, yarn: Yarn { feeder: number, name: feeder.yarn }, marks }
 }

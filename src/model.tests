@@ -8,7 +8,7 @@ const width = 12
 
 data Hook { is_back: Bool, number: Int }
 
-type Fate = on(Hook) | held_by(Int) | dropped
+type Fate = on(Hook) | held_by(Int) | dropped | fastened
 
 // `length` is how far it could reach if both loops were on needles.
 data Link { first: Int, second: Int, length: Int }
@@ -30,7 +30,8 @@ data Spool {
 data Entry { hook: Hook, words: Text, symbol: Text? = none }
 
 data Record {
-  is_rightward: Bool,
+  is_fastening: Bool = false,
+  is_rightward: Bool = false,
   rack: Int,
   empty_passes: Int = 0,
   yarn: (Int, Text)? = none,
@@ -75,7 +76,7 @@ fn Model.hangs_from(self, index: Int) -> (Hook, Int)? {
   match @fates[index] {
     :on(hook) => (hook, 0)
     :held_by(later) => @hangs_from(later).map(((hook, depth)) => (hook, depth + 1))
-    :dropped => none
+    :dropped | :fastened => none
   }
 }
 
@@ -231,6 +232,18 @@ fn Model.drop(edit self, hooks: [Hook]) {
   @is_at_left = not @is_at_left
 }
 
+fn Model.fasten(edit self, feeder: Int, hooks: [Hook]) {
+  spool = @spools.swap_remove(feeder) else fail Refused { word: "yarn" }
+  for hook in hooks { hook.check_exists() }
+  @records[@steps] = Record { is_fastening: true, rack: @rack, yarn: (feeder, spool.yarn) }
+  for hook in all_hooks().filter(it => hooks.has(it)) {
+    taken = @loops_on(hook)
+    if taken.is_empty() { fail Refused { word: "drop" } }
+    for index in taken { @fates[index] = :fastened }
+    @note(Entry { hook, words: "fasten{id_words(taken)}", symbol: "*" })
+  }
+}
+
 // ## Queries
 
 fn listing(lines: [Text]) -> Text { "OK {lines.size}{lines.map(line => "\n{line}").join("")}" }
@@ -244,7 +257,7 @@ fn Model.needles_reply(self) -> Text {
 
 fn Model.status_reply(self) -> Text {
   hanging = @fates.count(fate => fate is :on(_))
-  held = @fates.count(fate => fate is :held_by(_))
+  held = @fates.count(fate => fate is :held_by(_) | :fastened)
   dropped = @fates.count(fate => fate is :dropped)
   place = if @waiting.first() is some((hook, _)) { "before {hook.word()} toward " } else { "" }
   lines: List<Text> = [
@@ -274,6 +287,7 @@ fn Model.course_reply(self, step: Int) -> Text {
   record = @records.get(step) else return "ERR missing there's no pass at that step"
   var heading = "toward {side_word(record.is_rightward)} rack {record.rack}"
   heading.add(" empty-passes {record.empty_passes}")
+  if record.is_fastening { heading = "fasten" }
   if record.yarn is some((feeder, yarn)) { heading.add(" feeder {feeder} {yarn}") }
   listing([heading] + record.entries.map(entry => "{entry.hook.word()} {entry.words}"))
 }
@@ -282,6 +296,7 @@ fn Model.course_reply(self, step: Int) -> Text {
 fn Record.rows(self, step: Int) -> List<(List<Entry>, Text)> {
   drawn = @entries.filter(entry => entry.symbol is not none)
   var label = "{step} {if @is_rightward { ">" } else { "<" }}"
+  if @is_fastening { label = "{step} fasten" }
   if @yarn is some((_, yarn)) { label.add(" {yarn}") }
   if drawn.is_empty() { return [] }
   if Set.of(drawn.map(entry => entry.hook.number)).size == drawn.size { return [(drawn, label)] }
@@ -315,6 +330,7 @@ type Move =
   | pass(rack: Int?, is_rightward: Bool, feeder: Int, actions: Map<Hook, Text>)
   | transfer(rack: Int?, hooks: List<Hook>)
   | drop(rack: Int?, hooks: List<Hook>)
+  | fasten(feeder: Int, hooks: List<Hook>)
 
 // `at` is the number that follows AT, if the line has one.
 type Request = step(at: Int?, move: Move) | break_yarn(feeder: Int, after_loops: Int) | mend
@@ -340,6 +356,7 @@ fn Move.line(self) -> Text {
     }
     :transfer(rack, hooks) => "TRANSFER m{rack_words(rack)} {hook_words(hooks)}"
     :drop(rack, hooks) => "DROP m{rack_words(rack)} {hook_words(hooks)}"
+    :fasten(feeder, hooks) => "FASTEN m {feeder} {hook_words(hooks)}"
   }
 }
 
@@ -378,6 +395,7 @@ fn Model.take_step(edit self, at: Int?, move: Move) -> Text {
   @check_running()
   @make(move)
   record = @records.get(@steps) else return "OK step {@steps}"
+  if record.is_fastening { return "OK step {@steps}" }
   done = "step {@steps} empty-passes {record.empty_passes}"
   feeder = @broken else return "OK {done}"
 
@@ -408,6 +426,7 @@ fn Model.make(edit self, move: Move) {
       @shift(rack else @rack)
       @drop(hooks)
     }
+    :fasten(feeder, hooks) => @fasten(feeder, hooks)
   }
 }
 
@@ -426,12 +445,17 @@ fn Model.random_move(self, edit rng: random.Rng) -> Move {
     else => none
   }
 
-  match rng.below(20) {
+  match rng.below(22) {
     0..=2 => :thread(feeder, "wool-{rng.below(9)}", rng.below(4))
     3 => :cut(feeder)
     4..=6 => :shift(rng.below(17) - 8)
     7 => :drop(rack, copy hooks[..=rng.below(6)])
     8..=12 => :transfer(rack, copy hooks[..=rng.below(3)])
+    13 => :fasten(feeder, copy hooks[..=rng.below(3)])
+    14 => {
+      filled_first = hooks.sorted_by(hook => @loops_on(hook).is_empty())
+      :fasten(feeder, copy filled_first[..=rng.below(5)])
+    }
     else => {
       var actions = Map<Hook, Text>()
       for hook in hooks[..=rng.below(8)] {
@@ -551,6 +575,7 @@ test "the random patterns reach every kind of reply to every kind of request" {
     ("PASS", "stopped place stretch needle drop snag yarn"),
     ("TRANSFER", "stopped place stretch needle drop snag"),
     ("DROP", "stopped place stretch needle"),
+    ("FASTEN", "stopped place yarn needle drop"),
     ("BREAK", "stopped yarn"),
     ("MEND", "running"),
   ]

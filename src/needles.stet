@@ -26,6 +26,9 @@ pub Needle is Shown {
   fn text(self) -> Text { "{@bed.letter}{@number}" }
 }
 
+// Listings go along the front bed from the left, and then along the back bed.
+pub fn Needle.listing_place(self) -> Int { Int(@bed) * max_width + @number }
+
 pub fn Needle.column(self, rack: Rack) -> Column {
   match @bed {
     :front => @number

@@ -25,6 +25,10 @@ pub spec fn is_outcome(before: Machine, step: Step, after: Machine, course: Cour
     return course is some(it) and has_passed(before, work, after, it)
   }
 
+  if step is :fasten(number, chosen) {
+    return course is some(it) and has_fastened(before, number, chosen, after, it)
+  }
+
   course is none
     and after.carriage == before.carriage
     and counts_add_up([], before.beds, after.beds)
@@ -53,14 +57,14 @@ spec fn has_passed(before: Machine, work: Work, after: Machine, course: Course) 
       and has_transferred(
         before,
         after,
-        route_through(chosen.keys(), course.toward, rack),
+        route_through(chosen.keys(), after.carriage, rack),
         course.marks,
       )
     :drop(chosen) => course.toward != before.carriage
       and has_dropped(
         before,
         after,
-        route_through(chosen.keys(), course.toward, rack),
+        route_through(chosen.keys(), after.carriage, rack),
         course.marks,
       )
   }
@@ -123,6 +127,45 @@ pub spec fn has_dropped(before: Machine, after: Machine, route: [Needle], marks:
     and strands_let_go(before.beds, after.beds, route)
 }
 
+// It's done by hand, so nothing moves. The feeder is left empty, and the others only lose their
+// hold on the fastened loops.
+pub spec fn has_fastened(
+  before: Machine,
+  number: FeederNumber,
+  chosen: Set<Needle>,
+  after: Machine,
+  course: Course,
+) -> Bool {
+  feeder = before.feeders.get(number) else return false
+  route = course.marks.map(mark => mark.needle)
+  course.toward is none
+    and course.rack == before.beds.rack
+    and course.empty_passes == 0
+    and course.yarn == Yarn { feeder: number, name: feeder.yarn }
+    and after.carriage == before.carriage
+    and lists_in_order(route, chosen)
+    and course.marks.all(mark => mark.effect is :fasten(_))
+    and counts_add_up(course.marks, before.beds, after.beds)
+    and marks_explain(course.marks, before.beds, after.beds)
+    and strands_let_go(before.beds, after.beds, route)
+    and cuts_one(number, before.feeders, after.feeders, route)
+}
+
+// The route has just the chosen needles, from left to right on the front bed and then on the back.
+pub spec fn lists_in_order(route: [Needle], chosen: Set<Needle>) -> Bool {
+  route.size == chosen.size
+    and (every needle: Needle { route.has(needle) == chosen.has(needle) })
+    and every later in 0..route.size {
+      every earlier in 0..later {
+        if route[earlier].bed == route[later].bed {
+          route[earlier].number < route[later].number
+        } else {
+          route[earlier].bed is :front
+        }
+      }
+    }
+}
+
 // ## Loops
 
 pub spec fn carries_out(effect: Effect, action: Action, new_id: Int) -> Bool {
@@ -139,7 +182,7 @@ pub spec fn explains(effect: Effect, needle: Needle, was: [Loop], now: [Loop]) -
     :knit(made, held) => held == was and now == [new_loop(made, needle)]
     :tuck(made, was_empty) => was_empty == (was.size == 0) and now == was + [new_loop(made, needle)]
     :skip => now == was
-    :drop(dropped) => dropped == was and now == []
+    :drop(loops) | :fasten(loops) => loops == was and now == []
     :transfer(_) => false
   }
 }
@@ -243,6 +286,19 @@ spec fn anchors_let_go(before: Feeders, after: Feeders, route: [Needle]) -> Bool
   every number: FeederNumber {
     after.get(number)?.anchor
       == if before.get(number)?.anchor is some(was) and not route.has(was) { was } else { none }
+  }
+}
+
+pub spec fn cuts_one(cut: FeederNumber, before: Feeders, after: Feeders, route: [Needle]) -> Bool {
+  every number: FeederNumber {
+    after.get(number) == match before.get(number) {
+      some(was) if number != cut => if was.anchor is some(needle) and route.has(needle) {
+        Feeder { ..was, anchor: none }
+      } else {
+        was
+      }
+      else => none
+    }
   }
 }
 

@@ -76,7 +76,7 @@ pub spec fn meets_first(feeder: Feeder, plan: [Task], toward: Side, rack: Rack) 
 pub spec fn needles_named(step: Step) -> Int {
   match step {
     :pass(_, :yarn(pass)) => pass.actions.size
-    :pass(_, :transfer(chosen) | :drop(chosen)) => chosen.size
+    :pass(_, :transfer(chosen) | :drop(chosen)) | :fasten(_, chosen) => chosen.size
     else => 0
   }
 }

@@ -40,7 +40,8 @@ table Verb | usage: Str {
   pass     | "PASS machine [rack position] left|right feeder action needles ..."
   transfer | "TRANSFER machine [rack position] needles ..."
   drop     | "DROP machine [rack position] needles ..."
-  at       | "AT step, and then THREAD, CUT, RACK, PASS, TRANSFER or DROP"
+  fasten   | "FASTEN machine feeder needles ..."
+  at       | "AT step, and then THREAD, CUT, RACK, PASS, TRANSFER, DROP or FASTEN"
   break    | "BREAK machine feeder [after-loops]"
   mend     | "MEND machine"
 }
@@ -100,6 +101,7 @@ fn parse_step(verb: Verb, args: [Str]) -> Step {
       :thread(words.feeder(feeder), words.name(yarn), words.stretch(stretch))
     (:cut, [feeder]) => :cut(words.feeder(feeder))
     (:rack, [position]) => :shift(words.rack(position))
+    (:fasten, [feeder, ..]) => :fasten(words.feeder(feeder), words.needle_set(args[1..]))
     (:pass | :transfer | :drop, ["rack", position, ..]) =>
       :pass(words.rack(position), parse_work(verb, args[2..]))
     else => :pass(none, parse_work(verb, args))

@@ -82,7 +82,10 @@ fn needle_lines(beds: Beds) -> List<Text> {
 fn course_lines(course: Course) -> List<Text> {
   yarn = if course.yarn is some(it) { " feeder {it.feeder} {it.name}" } else { "" }
   var lines: List<Text> = [
-    "toward {course.toward.name} rack {course.rack} empty-passes {course.empty_passes}{yarn}",
+    match course.toward {
+      some(side) => "toward {side.name} rack {course.rack} empty-passes {course.empty_passes}{yarn}"
+      none => "fasten{yarn}"
+    },
   ]
   lines.append(course.marks.map(mark => describe_mark(mark)))
   lines
@@ -95,6 +98,7 @@ fn describe_mark(mark: Mark) -> Text {
     :skip => "{mark.needle} skip"
     :transfer(to) => "{mark.needle} transfer {to}"
     :drop(dropped) => "{mark.needle} drop{ids(dropped)}"
+    :fasten(held) => "{mark.needle} fasten{ids(held)}"
   }
 }
 

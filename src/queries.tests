@@ -58,3 +58,11 @@ test "DELETE removes a machine with its fabric, and leaves the others" {
   expect send(edit state, "NEW s 5") == "OK"
   expect send(edit state, "COURSE s 3") == "ERR missing there's no pass at that step"
 }
+
+test "COURSE lists a fastening's needles as NEEDLES does" {
+  var state = swatch()
+  _ = send(edit state, "PASS s left 2 tuck f2 f4")
+  expect send(edit state, "FASTEN s 1 b1 f4 f2") == "OK step 8"
+  expect send(edit state, "COURSE s 8")
+    == "OK 4\nfasten feeder 1 blue\nf2 fasten 2 7\nf4 fasten 6\nb1 fasten 5"
+}

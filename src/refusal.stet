@@ -14,6 +14,7 @@ pub type Refusal =
   | pattern_too_long
   | no_needle(Needle)
   | empty_needle(Needle)
+  | nothing_to_fasten(Needle)
   | overfull(Needle)
   | nothing_facing(Needle)
   | overstretched(from: Needle, to: Needle, span: Int, reach: Int)
@@ -44,6 +45,7 @@ pub fn Refusal.describe(self) -> Text {
     :pattern_too_long => "full this machine has no room for more of its pattern"
     :no_needle(needle) => "needle {needle} is past the end of the bed"
     :empty_needle(needle) => "drop {needle} has no loop to knit through, so tuck on it first"
+    :nothing_to_fasten(needle) => "drop {needle} has no loop to fasten"
     :overfull(needle) => "drop {needle} would have more loops than its hook can hold"
     :nothing_facing(needle) => "drop no needle faces {needle}"
     :overstretched(from, to, span, reach) =>

@@ -20,7 +20,7 @@ pub fn decreases_between(state: State, name: Name, first: Int, last: Int) -> Set
         :tuck(made, true) | :knit(made, _) => {
           if undecided.swap_remove(made) is some(holder) { found.add(holder) }
         }
-        :skip | :transfer(_) | :drop(_) => {}
+        :skip | :transfer(_) | :drop(_) | :fasten(_) => {}
       }
 
       if is_wanted and mark.effect is :knit(made, held) {

@@ -84,7 +84,7 @@ pub fn State.delete(edit self, name: Name) {
   proof still_adds_up(name, old self, self)
 }
 
-// Returns the course if the step is a pass.
+// Returns the course if the step is a pass or a fastening.
 pub fn State.take_step(edit self, name: Name, step: Step, wording: Str) -> Course? {
   claim succeeds == ((old self).saved_job(name) is some(job) and job.can_take(step))
   claim if succeeds {
@@ -103,7 +103,8 @@ pub fn State.take_step(edit self, name: Name, step: Step, wording: Str) -> Cours
             plans.rack_for(was.machine, step),
             course.empty_passes,
           )
-        (:pass(_, _), none) => false
+        (:fasten(_, _), some(course)) => @saved_course(name, now.steps) == course
+        (:pass(_, _) | :fasten(_, _), none) => false
         else => result is none
       }
   }

@@ -34,7 +34,15 @@ const prints_in_step = "a fingerprint is saved with its step, and only a delete 
 const on_record = "a machine's loops change only as its latest course says"
 
 test "no command breaks a rule" {
-  line = each("NEW t 5", "DELETE s", "RACK s 1", "DROP s f1", "TRANSFER s f1", "BREAK s 1")
+  line = each(
+    "NEW t 5",
+    "DELETE s",
+    "RACK s 1",
+    "DROP s f1",
+    "TRANSFER s f1",
+    "FASTEN s 1 f1",
+    "BREAK s 1",
+  )
   expect broken_rule(swatch(), [line], _ => {}) is none
   expect broken_rule(stopped(), [each("MEND s", "DELETE s")], _ => {}) is none
 }
@@ -101,6 +109,7 @@ test "a course has to count the loops that were made, held and dropped" {
     ("PASS s right 1 tuck f1", "PASS s right 1 tuck f1-2"),
     ("PASS s right 1 tuck f1", "PASS s right 1 knit f1"),
     ("DROP s f1", "DROP s f1-2"),
+    ("FASTEN s 1 f1", "DROP s f1"),
   )
   wrong = after(swatch(), [other]).course("s", 4)
   expect broken_rule(swatch(), [line], state => state.courses.put(("s", 4), wrong)) == on_record

@@ -11,6 +11,7 @@ pub type Step =
   | cut(feeder: FeederNumber)
   | shift(rack: Rack)
   | pass(rack: Rack?, work: Work)
+  | fasten(feeder: FeederNumber, chosen: Set<Needle>)
 
 pub type Work = yarn(YarnPass) | transfer(Set<Needle>) | drop(Set<Needle>)
 
