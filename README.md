@@ -29,7 +29,7 @@ A chart is seen from the front, and each row is labeled with its step, its direc
 
     |  knit              -  purl (knit on the back bed)    ^  decrease     / \  stitch that has moved
     o  cast on, eyelet   u  tuck      =  skip              x  dropped      .    not worked
-    *  fastened off
+    *  fastened off      :  undone knit or tuck
 
 ## The protocol
 A request is one line of words. Blank lines, and lines that begin with `#`, get no reply. Needles are
@@ -88,6 +88,12 @@ A refusal is `ERR`, a word and an explanation, and changes nothing.
 
 The server closes the connection after `ERR unknown` (not a command), `ERR long` (a line over 16 KB),
 `ERR busy` and `ERR down`. After `ERR down`, or no reply, the change may or may not have been saved.
+
+## Ladders
+A loop is *undone* if it was dropped, *secure* if it was fastened, and *live* if it's on a needle. A
+loop that a stitch holds is whatever that stitch is. So a ladder follows transfers, takes in tucks and
+every branch of a decrease, and ends at a cast-on or an eyelet. A chart shows it even if the drop came
+after the steps asked for.
 
 ## Sending a pattern again
 If a `NEW` is refused, for any reason, its connection has to catch up before it may change that machine.

@@ -9,9 +9,15 @@ const not_worked: u8 = '.'
 data Cell { number: Number, symbol: u8 }
 data Row { cells: List<Cell>, label: Text }
 
-pub type Chart { decrease_ids: Set<LoopId>, rows: List<Row> = [] }
+pub type Chart {
+  decrease_ids: Set<LoopId>,
+  is_undone: List<Bool>,  // By a loop's id.
+  rows: List<Row> = [],
+}
 
-pub fn Chart.new(take decrease_ids: Set<LoopId>) -> Chart { Chart { decrease_ids } }
+pub fn Chart.new(take decrease_ids: Set<LoopId>, take is_undone: List<Bool>) -> Chart {
+  Chart { decrease_ids, is_undone }
+}
 
 // Allows for a row's cells, its line and that line's copies in the reply.
 pub fn memory_per_course(width: Number) -> Int { 8 * width + 512 }
@@ -47,6 +53,7 @@ fn Chart.cells_on(self, bed: Bed, marks: [Mark]) -> List<Cell> {
 // A transfer leaves no mark of its own. It shows in the stitch that's knitted through the loop.
 fn Chart.symbol_for(self, mark: Mark) -> u8? {
   match mark.effect {
+    :knit(made, _) | :tuck(made, _) if @is_undone[made] => ':'
     :knit(made, held) => if @decrease_ids.has(made) {
       '^'
     } else {

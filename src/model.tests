@@ -26,8 +26,9 @@ data Spool {
   breaks_after: Int? = none,
 }
 
-// What a pass did at one needle, as COURSE words it and as CHART draws it.
-data Entry { hook: Hook, words: Text, symbol: Text? = none }
+// What a pass did at one needle, as COURSE words it and as CHART draws it. `made` is the
+// index of its new loop.
+data Entry { hook: Hook, words: Text, symbol: Text? = none, made: Int? = none }
 
 data Record {
   is_fastening: Bool = false,
@@ -80,7 +81,12 @@ fn Model.hangs_from(self, index: Int) -> (Hook, Int)? {
   }
 }
 
-// The same, with the needle's column.
+// Returns the loop that's at the top of this one's fabric, which no stitch holds.
+fn Model.top_of(self, index: Int) -> Int {
+  if @fates[index] is :held_by(later) { @top_of(later) } else { index }
+}
+
+// As hangs_from, with the needle's column.
 fn Model.hangs_at(self, index: Int) -> (Int, Int)? {
   @hangs_from(index).map(((hook, depth)) => (@column(hook), depth))
 }
@@ -165,6 +171,7 @@ fn Model.entry_for(self, hook: Hook, action: Str) -> Entry {
       hook,
       words: "tuck {made}",
       symbol: if old_loops.is_empty() { "o" } else { "u" },
+      made: made - 1,
     }
   }
 
@@ -174,7 +181,7 @@ fn Model.entry_for(self, hook: Hook, action: Str) -> Entry {
     else => "^"
   }
 
-  Entry { hook, words: "knit {made} holds{id_words(old_loops)}", symbol }
+  Entry { hook, words: "knit {made} holds{id_words(old_loops)}", symbol, made: made - 1 }
 }
 
 fn Model.make_loop(edit self, edit spool: Spool, hook: Hook, is_knit: Bool) {
@@ -306,6 +313,10 @@ fn Record.rows(self, step: Int) -> List<(List<Entry>, Text)> {
   ]
 }
 
+fn Model.symbol_of(self, entry: Entry) -> Text? {
+  if entry.made is some(index) and @fates[@top_of(index)] is :dropped { ":" } else { entry.symbol }
+}
+
 fn Model.chart_reply(self, first_step: Int, last_step: Int) -> Text {
   steps = @records.keys().filter(step => first_step <= step <= last_step).sorted().reversed()
   rows = steps.flat_map(step => @records[step].rows(step))
@@ -314,7 +325,11 @@ fn Model.chart_reply(self, first_step: Int, last_step: Int) -> Text {
   last = used.max() else first
   numbers = List.filled_by(last - first + 1, i => first + i)
   lines = rows.map(((entries, label)) => {
-    symbols = numbers.map(n => copy entries.first_where(it => it.hook.number == n)?.symbol else ".")
+    symbols = numbers.map(n => {
+      entry = entries.first_where(it => it.hook.number == n) else return "."
+      @symbol_of(entry) else "."
+    })
+
     "{symbols.join("")}  {label}"
   })
 

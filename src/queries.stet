@@ -4,6 +4,7 @@ import ./chart { Chart }
 import ./courses { Course, Mark }
 import ./feeders { Feeder, FeederNumber }
 import ./jobs { Job }
+import ./ladders
 import ./needles { Bed, Needle }
 import ./protocol { Query }
 import ./shaping
@@ -16,7 +17,10 @@ pub fn run(state: State, query: Query) -> Text {
     :needles(name) => needle_lines(state.job(name).machine.beds)
     :course(name, step) => course_lines(state.course(name, step))
     :chart(name, first, last) => {
-      var drawing = Chart(shaping.decreases_between(state, name, first, last))
+      var drawing = Chart(
+        shaping.decreases_between(state, name, first, last),
+        ladders.undone_since(state, name, first),
+      )
       for row in state.courses_between(name, first, last) { drawing.add(row.key().1, row.value()) }
       drawing.lines()
     }
@@ -31,7 +35,7 @@ pub fn run(state: State, query: Query) -> Text {
 pub fn memory_needed(state: State, query: Query) -> Int {
   :chart(name, _, _) = query else return 0
   job = state.job(name)
-  job.steps * chart.memory_per_course(job.machine.beds.width)
+  job.steps * chart.memory_per_course(job.machine.beds.width) + job.machine.beds.made
 }
 
 fn status_lines(job: Job) -> List<Text> {
