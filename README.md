@@ -71,6 +71,7 @@ These reply with `OK n`, and then n lines.
 | `NEEDLES machine` | Each needle that has loops, with their numbers. |
 | `COURSE machine step` | What that pass or `FASTEN` did at each needle, as in `f3 knit 12 holds 4 9`. |
 | `CHART machine [first-step last-step]` | The stitch chart. |
+| `INSPECT machine` | What's secure, what has [laddered](#ladders), and what hangs from each needle. |
 
 A refusal is `ERR`, a word and an explanation, and changes nothing.
 
@@ -94,6 +95,17 @@ A loop is *undone* if it was dropped, *secure* if it was fastened, and *live* if
 loop that a stitch holds is whatever that stitch is. So a ladder follows transfers, takes in tucks and
 every branch of a decrease, and ends at a cast-on or an eyelet. A chart shows it even if the drop came
 after the steps asked for.
+
+`INSPECT` counts every loop made. It then has a line for each needle that a `DROP` let loops go from, in
+order of step, and one for each needle that has loops:
+
+    loops 6 secure 0 live 4 undone 2
+    ladder step 4 f2 loops 2 down-to-step 2
+    live f1 loops 2 down-to-step 2
+    live f3 loops 2 down-to-step 2
+
+On those lines, `loops` counts the needle's own loops and all that they hold, and `down-to-step` is the
+earliest step that made one of them. A stopped machine shows what has been worked so far.
 
 ## Sending a pattern again
 If a `NEW` is refused, for any reason, its connection has to catch up before it may change that machine.

@@ -355,3 +355,25 @@ test "a byte order mark may arrive in pieces" {
     expect write_bytes("ann", concat([mark[at..], "LIST\n"]), 1s).bytes() == "OK 0\n"
   })
 }
+
+// ## Fastening off
+
+test "stitches on scrap yarn free the beds, and a resent pattern carries on after them" {
+  with_server(() => {
+    pattern = "NEW h 20; AT 1 THREAD h 1 moss; AT 2 PASS h right 1 tuck f1-2; AT 3 PASS h left 1 tuck b1-2; AT 4 THREAD h 2 scrap"
+    expect send_lines("before", pattern) == "{started}; OK step 3 empty-passes 0; OK step 4"
+    expect send("before", "RACK h 3").starts_with("ERR stretch ")
+    expect send("before", "AT 5 FASTEN h 2 b1-2") == "OK step 5"
+    kill()
+    start([])
+
+    expect send_lines("after", "{pattern}; AT 5 FASTEN h 2 b1-2; AT 6 RACK h 3")
+      == "{exists}; {times(5, place(6))}; OK step 6"
+    expect send("after", "INSPECT h").lines() == [
+      "OK 3",
+      "loops 4 secure 2 live 2 undone 0",
+      "live f1 loops 1 down-to-step 2",
+      "live f2 loops 1 down-to-step 2",
+    ]
+  })
+}

@@ -27,8 +27,14 @@ data Spool {
 }
 
 // What a pass did at one needle, as COURSE words it and as CHART draws it. `made` is the
-// index of its new loop.
-data Entry { hook: Hook, words: Text, symbol: Text? = none, made: Int? = none }
+// index of its new loop, and `lost` has those of any that it dropped.
+data Entry {
+  hook: Hook,
+  words: Text,
+  symbol: Text? = none,
+  made: Int? = none,
+  lost: List<Int> = [],
+}
 
 data Record {
   is_fastening: Bool = false,
@@ -233,7 +239,7 @@ fn Model.drop(edit self, hooks: [Hook]) {
     lost = @loops_on(hook)
     for index in lost { @fates[index] = :dropped }
     symbol: Text? = if lost.is_empty() { none } else { "x" }
-    @note(Entry { hook, words: "drop{id_words(lost)}", symbol })
+    @note(Entry { hook, words: "drop{id_words(lost)}", symbol, lost })
   }
 
   @is_at_left = not @is_at_left
@@ -275,6 +281,40 @@ fn Model.status_reply(self) -> Text {
     "loops {@fates.size} on-needles {hanging} held {held} dropped {dropped}",
   ]
   listing(lines + @spools.keys().sorted().map(feeder => @feeder_line(feeder)))
+}
+
+// Describes these loops and all that they hold. `steps` has the step that made each loop.
+fn Model.strip_words(self, tops: [Int], steps: Map<Int, Int>) -> Text {
+  made_in = steps.filter_map((index, step) => if tops.has(@top_of(index)) { step } else { none })
+  "loops {made_in.size} down-to-step {made_in.min() else 0}"
+}
+
+fn Model.inspect_reply(self) -> Text {
+  var steps = Map<Int, Int>()
+  for step, record in @records {
+    for entry in record.entries {
+      if entry.made is some(index) { steps[index] = step }
+    }
+  }
+
+  ends = List.filled_by(@fates.size, index => @fates[@top_of(index)])
+  secure = ends.count(fate => fate is :fastened)
+  live = ends.count(fate => fate is :on(_))
+  undone = ends.count(fate => fate is :dropped)
+  var lines: List<Text> = ["loops {@fates.size} secure {secure} live {live} undone {undone}"]
+  for step in @records.keys().sorted() {
+    for hook in all_hooks() {
+      entry = @records[step].entries.first_where(it => it.hook == hook and not it.lost.is_empty())
+        else continue
+      lines.push("ladder step {step} {hook.word()} {@strip_words(entry.lost, steps)}")
+    }
+  }
+
+  for hook in all_hooks().filter(it => not @loops_on(it).is_empty()) {
+    lines.push("live {hook.word()} {@strip_words(@loops_on(hook), steps)}")
+  }
+
+  listing(lines)
 }
 
 fn Model.feeder_line(self, feeder: Int) -> Text {
@@ -503,6 +543,7 @@ fn random_break(edit rng: random.Rng) -> Request { :break_yarn(rng.below(2) + 1,
 fn Model.compare_queries(self, edit state: State) {
   expect send(edit state, "NEEDLES m") == @needles_reply()
   expect send(edit state, "STATUS m") == @status_reply()
+  expect send(edit state, "INSPECT m") == @inspect_reply()
   expect send(edit state, "COURSE m {@steps}") == @course_reply(@steps)
   first = max(@steps - 3, 0)
   expect send(edit state, "CHART m {first} {@steps}") == @chart_reply(first, @steps)

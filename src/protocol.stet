@@ -17,6 +17,7 @@ pub type Query =
   | needles(Name)
   | course(Name, step: Int)
   | chart(Name, first_step: Int, last_step: Int)
+  | inspect(Name)
 
 pub type Command =
   | create(width: Number)
@@ -34,6 +35,7 @@ table Verb | usage: Str {
   needles  | "NEEDLES machine"
   course   | "COURSE machine step"
   chart    | "CHART machine [first-step last-step]"
+  inspect  | "INSPECT machine"
   thread   | "THREAD machine feeder yarn [stretch]"
   cut      | "CUT machine feeder"
   rack     | "RACK machine position"
@@ -90,6 +92,7 @@ fn parse_request(all: [Str]) -> Request {
     (:course, [step]) => :query(:course(name, words.step_number(step)))
     (:chart, []) => :query(:chart(name, 1, Int.max_value()))
     (:chart, [from, to]) => :query(:chart(name, words.step_number(from), words.step_number(to)))
+    (:inspect, []) => :query(:inspect(name))
     else => :command(name, :step(parse_step(verb, all[2..]), none, all.join(" ")))
   }
 }

@@ -9,6 +9,10 @@ import ./needles { Bed, Needle }
 import ./protocol { Query }
 import ./shaping
 import ./state { State }
+import ./surveys { Strip, Survey }
+
+// Allows for a ladder's record, its line and that line's copies in the reply.
+const memory_per_ladder = 320
 
 pub fn run(state: State, query: Query) -> Text {
   lines = match query {
@@ -24,6 +28,7 @@ pub fn run(state: State, query: Query) -> Text {
       for row in state.courses_between(name, first, last) { drawing.add(row.key().1, row.value()) }
       drawing.lines()
     }
+    :inspect(name) => survey_lines(Survey(state, name))
   }
 
   var reply = "OK {lines.size}"
@@ -31,11 +36,16 @@ pub fn run(state: State, query: Query) -> Text {
   reply
 }
 
-// Roughly the most memory that `run` takes. Only a chart can be large.
+// Roughly the most memory that `run` takes. Only a chart or a list of ladders can be large.
 pub fn memory_needed(state: State, query: Query) -> Int {
-  :chart(name, _, _) = query else return 0
-  job = state.job(name)
-  job.steps * chart.memory_per_course(job.machine.beds.width) + job.machine.beds.made
+  match query {
+    :chart(name, _, _) => {
+      job = state.job(name)
+      job.steps * chart.memory_per_course(job.machine.beds.width) + job.machine.beds.made
+    }
+    :inspect(name) => state.job(name).machine.beds.dropped * memory_per_ladder
+    :list | :status(_) | :needles(_) | :course(_, _) => 0
+  }
 }
 
 fn status_lines(job: Job) -> List<Text> {
@@ -105,6 +115,23 @@ fn describe_mark(mark: Mark) -> Text {
     :fasten(held) => "{mark.needle} fasten{ids(held)}"
   }
 }
+
+fn survey_lines(survey: Survey) -> List<Text> {
+  var lines: List<Text> = [
+    "loops {survey.made} secure {survey.secure} live {survey.live()} undone {survey.undone}",
+  ]
+  for ladder in survey.ladders.sorted_by(it => (it.step, it.needle.listing_place())) {
+    lines.push("ladder step {ladder.step} {ladder.needle} {describe_strip(ladder.strip)}")
+  }
+
+  for needle in survey.hanging.keys().sorted_by(it => it.listing_place()) {
+    lines.push("live {needle} {describe_strip(survey.hanging[needle])}")
+  }
+
+  lines
+}
+
+fn describe_strip(strip: Strip) -> Text { "loops {strip.loops} down-to-step {strip.down_to_step}" }
 
 // Each id has a space before it.
 fn ids(loops: [Loop]) -> Text { loops.map(it => " {it.id}").join("") }
