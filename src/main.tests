@@ -377,3 +377,29 @@ test "stitches on scrap yarn free the beds, and a resent pattern carries on afte
     ]
   })
 }
+
+test "whatever fails, a fastening takes the loops and the yarn together, and a confirmed one is kept" {
+  with_server(() => {
+    cast_on()
+    reply = simulate(() => send("writer", "AT 3 FASTEN s 1 f1-3"))
+    let_writes_finish()
+
+    counts = send("reader", "INSPECT s").lines()[1]
+    has_yarn = send("reader", "STATUS s").contains("feeder 1")
+    was_saved = counts == "loops 3 secure 3 live 0 undone 0" and not has_yarn
+    was_dropped = counts == "loops 3 secure 0 live 3 undone 0" and has_yarn
+    expect was_saved or (was_dropped and not reply.starts_with("OK"))
+  })
+}
+
+test "when a drop and a fastening race for a loop, only one gets it" {
+  with_server(() => {
+    cast_on()
+    requests: List<Text> = ["FASTEN s 1 f1-3", "DROP s f3"]
+    replies = simulate(only: [], () => tasks.map_index(2, i => send("client-{i}", requests[i])))
+    expect (replies[0], send("reader", "INSPECT s").lines()[1]) is (
+      "OK step 3",
+      "loops 3 secure 3 live 0 undone 0",
+    ) | ("ERR drop f3 has no loop to fasten", "loops 3 secure 0 live 2 undone 1")
+  })
+}

@@ -12,7 +12,7 @@ import ./state { State }
 import ./surveys { Strip, Survey }
 
 // Allows for a ladder's record, its line and that line's copies in the reply.
-const memory_per_ladder = 320
+const memory_per_ladder = 256
 
 pub fn run(state: State, query: Query) -> Text {
   lines = match query {
@@ -43,7 +43,11 @@ pub fn memory_needed(state: State, query: Query) -> Int {
       job = state.job(name)
       job.steps * chart.memory_per_course(job.machine.beds.width) + job.machine.beds.made
     }
-    :inspect(name) => state.job(name).machine.beds.dropped * memory_per_ladder
+    :inspect(name) => {
+      // Each ladder has a dropped loop, and a mark that made no loop.
+      beds = state.job(name).machine.beds
+      min(beds.dropped, jobs.max_marks - beds.made) * memory_per_ladder
+    }
     :list | :status(_) | :needles(_) | :course(_, _) => 0
   }
 }
