@@ -316,15 +316,23 @@ fn Machine.fasten(edit self, number: FeederNumber, chosen: Set<Needle>) -> Cours
   feeder = @feeders.swap_remove(number) else fail Refusal.unthreaded(number)
   route = chosen.keys().sorted_by(needle => needle.listing_place())
 
+  prove outcomes.lists_in_order(route, chosen)
+
   // A needle past the end of the bed is reported before any that's empty.
   for needle in route { @beds.check_has(needle) }
 
   var marks = List<Mark>()
-  for needle in route {
+  for at, needle in route {
+    invariant every done in route[..at] { (old @beds).on(done).size > 0 }
+    invariant outcomes.has_taken_off(old @beds, @beds, route[..at], marks)
+    invariant outcomes.cuts_one(number, old @feeders, @feeders, route[..at])
+
+    prove @beds.on(needle) == (old @beds).on(needle)
     held = @beds.fasten(needle)
     @move_anchors(needle, none)
     marks.push(Mark { needle, effect: :fasten(held) })
   }
 
+  prove marks.map(mark => mark.needle) == route
   Course { toward: none, rack: @beds.rack, yarn: Yarn { feeder: number, name: feeder.yarn }, marks }
 }

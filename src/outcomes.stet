@@ -144,11 +144,18 @@ pub spec fn has_fastened(
     and course.yarn == Yarn { feeder: number, name: feeder.yarn }
     and after.carriage == before.carriage
     and lists_in_order(route, chosen)
-    and course.marks.all(mark => mark.effect is :fasten(_))
-    and counts_add_up(course.marks, before.beds, after.beds)
-    and marks_explain(course.marks, before.beds, after.beds)
-    and strands_let_go(before.beds, after.beds, route)
+    and has_taken_off(before.beds, after.beds, route, course.marks)
     and cuts_one(number, before.feeders, after.feeders, route)
+}
+
+pub spec fn has_taken_off(before: Beds, after: Beds, route: [Needle], marks: [Mark]) -> Bool {
+  marks.size == route.size
+    and (every at, needle in route {
+      marks[at].needle == needle and marks[at].effect is :fasten(_)
+    })
+    and counts_add_up(marks, before, after)
+    and marks_explain(marks, before, after)
+    and strands_let_go(before, after, route)
 }
 
 // The route has just the chosen needles, from left to right on the front bed and then on the back.

@@ -18,6 +18,9 @@ pub type Survey {
   pub readonly hanging: Map<Needle, Strip> = Map(),
   pub readonly ladders: List<Ladder> = [],  // In the order that they were dropped.
 }
+  // Each loop is counted just once, and each undone one is in just one ladder.
+  claim @made == @secure + @undone + @hanging.values().sum(strip => strip.loops)
+  claim @undone == @ladders.sum(ladder => ladder.strip.loops)
 
 pub fn Survey.new(state: State, name: Name) -> Survey {
   var survey = Survey {}
@@ -28,9 +31,31 @@ pub fn Survey.new(state: State, name: Name) -> Survey {
   survey
 }
 
-pub fn Survey.live(self) -> Int { @hanging.values().sum(strip => strip.loops) }
+pub fn Survey.live(self) -> Int {
+  claim @made == @secure + result + @undone
+
+  @hanging.values().sum(strip => strip.loops)
+}
 
 fn Survey.add(edit self, step: Int, mark: Mark) {
+  spec was = (old @hanging).get(mark.needle)
+  claim @made == old @made + mark.tally(:made)
+
+  // **What's secure or undone stays so.** Only a drop adds a ladder, and only a fastening makes
+  // loops secure. Each takes just what hung from its needle.
+  claim if mark.effect is :drop(_) and was is some(strip) {
+    @ladders == old @ladders + [Ladder { step, needle: mark.needle, strip }]
+  } else {
+    @ladders == old @ladders
+  }
+
+  claim @secure == old @secure + if mark.effect is :fasten(_) { was?.loops else 0 } else { 0 }
+  claim if mark.effect is :drop(_) | :fasten(_) {
+    every other: Needle {
+      @hanging.get(other) == if other == mark.needle { none } else { (old @hanging).get(other) }
+    }
+  }
+
   needle = mark.needle
   match mark.effect {
     :knit(_, _) | :tuck(_, _) => {
