@@ -129,7 +129,10 @@ version without these rules matches nothing. To carry on from one, leave out the
   exactly. 600 rows of basket weave on 480 needles take about 50 s and write 1.4 GB to disk, and other
   callers wait behind each step. As much lace takes about 2 s.
 - **A full machine needs about 80 to 120 MB of memory,** so that runs out long before 1,000 are full.
-  Steps then get `ERR down` until a machine is deleted, and a large chart may get `ERR busy`.
+  Steps then get `ERR down` until a machine is deleted, and a large chart or `INSPECT` may get
+  `ERR busy`.
+- **`CHART` and `INSPECT` take under a second on a full machine,** and other callers are served
+  meanwhile. The longest `INSPECT`, of half a million ladders, needs about 85 MB more.
 
 ## What's proved
 The proofs begin with a command that has been parsed, and end with what's handed to the store.
@@ -141,14 +144,22 @@ says what an accepted one does.
   stopped or full, or comes from a connection that's behind or shut out. If any of those holds, it's
   refused, and the machine and its place stay as they were. Which reason the reply gives is only tested.
 - **Loops.** After each step, a loop that was on a needle or has just been made is in exactly one
-  place: on one needle, or in that pass's course as held or dropped. A knit, a tuck or a drop changes
-  just its own needle, and a transfer puts the loops on the needle that faces it. No needle has more
-  than four loops, and none is past the end of the bed.
+  place: on one needle, or in that step's course as held or dropped. A knit, a tuck, a drop or a
+  fastening changes just its own needle, and a transfer puts the loops on the needle that faces it. No
+  needle has more than four loops, and none is past the end of the bed.
+- **Fastening off.** A `FASTEN` takes all the loops off just its needles, and they count as held. Its
+  course names them, in the order of `NEEDLES`. Its feeder is left empty, with no planned break, and
+  the yarn that hung from those needles goes slack. The carriage, the rack and the other feeders stay
+  where they were, and the reply is `OK step n`.
+- **`INSPECT`'s counts.** Its secure, live and undone loops add up to those made, and its ladders add up
+  to those undone. As it goes through the courses, a drop makes a ladder of just what it had hanging
+  from that needle, a fastening makes just that secure, and nothing else changes either. Which loops
+  hang from a needle, their `down-to-step`, and the loops that a chart draws as undone are only tested.
 - **Stretch.** Every strand that a feeder lays between two needles limits how far they may be parted.
   It gains one needle width for each later stitch on either end, and follows its loops through a
-  transfer. It's let go only when an end is dropped, or when it could never be the first to tear. The
-  beds are always within every such limit, and a shift is refused for stretch only if one would be
-  passed.
+  transfer. It's let go only when an end is dropped or fastened, or when it could never be the first
+  to tear. The beds are always within every such limit, and a shift is refused for stretch only if one
+  would be passed.
 - **Empty passes.** A new feeder is left of every needle, at any rack. The carriage and the feeders
   are followed through every step. The number of empty passes in a pass's reply, and in its saved
   course, is enough, and no fewer would do.
@@ -156,10 +167,10 @@ says what an accepted one does.
   the needles up to that one and no others, its course says just that, and it accepts no step. Stopping
   an accepted pass is never refused partway. Once the yarn is mended, the needles, strands, feeders and
   carriage are as if it hadn't broken, and the whole course is saved.
-- **Saved courses.** Each accepted pass has a course under its step's number. It says just what the
-  pass did, and only a mend or a DELETE changes it. A machine's counts of loops made, held and dropped
-  are the sums over its courses. A new or deleted machine has no courses, and a command changes no
-  machine but the one that it names.
+- **Saved courses.** Each accepted pass or `FASTEN` has a course under its step's number. It says just
+  what the step did, and only a mend or a DELETE changes it. A machine's counts of loops made, held and
+  dropped are the sums over its courses. A new or deleted machine has no courses, and a command changes
+  no machine but the one that it names.
 - **Resent patterns.** After a refused `NEW`, a step, `BREAK`, `MEND` or `DELETE` is run only if the
   machine has the width that the `NEW` gave, and the same count and fingerprint of steps as the
   connection has repeated or added since. The right width doesn't shut it out, nor do numbered steps
@@ -179,13 +190,17 @@ of memory.
   `NEW`, `DELETE` and `BREAK` are accepted, and the width and carriage of a new machine.
 - Random patterns are compared with a separate model that keeps every loop, and that really stops at
   a break. They use racks, `AT` and needles past the end. After each request, even on a stopped
-  machine, the reply, `STATUS`, `NEEDLES`, `COURSE` and `CHART` have to agree with the model. Of a
-  refusal, just the word is compared.
-- Simulated crashes, full disks and racing callers check that a confirmed pass or mend is kept, whole
-  and once.
+  machine, the reply, `STATUS`, `NEEDLES`, `COURSE`, `CHART` and `INSPECT` have to agree with the
+  model. Of a refusal, just the word is compared.
+- After each step of other random patterns, every needle that has loops is dropped on one copy of the
+  machine and fastened on another. Just what `INSPECT` said hung from it has to come undone or be
+  secure. The chart has to show as many undone loops as `INSPECT` counts, and each has to stay undone.
+- Simulated crashes, full disks and racing callers check that a confirmed pass, fastening or mend is
+  kept, whole and once.
 - Random callers send patterns that share machines, and each reply is compared with a model of catching
   up. Each pattern whose `NEW` is refused is also run alone, to check whose fabric it changes. Others
   are sent again after a simulated crash, or by several callers at once.
 - A script sends files with and without a byte order mark, cut off at every character.
 - A script knits a million stitches on the built server, kills it and reads them back. Another sends
-  as long a pattern before it reads any reply, and then again after a kill.
+  as long a pattern before it reads any reply, and then again after a kill. A third inspects and
+  charts the deepest ladders and the most, while another caller is served.
