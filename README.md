@@ -25,7 +25,8 @@ The replies end with its chart:
     oooooooooooooo  2 > moss
     12345678901234  needles 1-14
 
-A chart is seen from the front, and each row is labeled with its step, its direction and its yarn.
+A chart is seen from the front, and each row is labeled with its step, its direction and its yarn. A
+`FASTEN` has no direction, so its label is like `9 fasten moss`.
 
     |  knit              -  purl (knit on the back bed)    ^  decrease     / \  stitch that has moved
     o  cast on, eyelet   u  tuck      =  skip              x  dropped      .    not worked
