@@ -17,6 +17,9 @@ None.
 9. Every loop is just one of secure, live and undone. Once it's secure or undone, it stays so.
 10. What `INSPECT` says hangs from a needle is exactly what comes undone if I drop it, or is made
     secure if I fasten it.
+11. Widening changes none of my fabric. `NEEDLES`, `COURSE`, `CHART` and `INSPECT` list just what they
+    did before it.
+12. A machine never gets narrower.
 
 ## Other rules
 - A yarn that breaks in a pass stops the machine at that very needle. The pass is still accepted or
@@ -37,6 +40,8 @@ None.
 - All yarn that hung from a dropped or fastened needle goes slack, whichever feeder it came from, and
   no longer limits a shift or counts toward a float.
 - A `FASTEN` may name needles on both beds, however far they are from its feeder. Each needs a loop.
+- A `WIDEN` leaves the carriage at its side, and each feeder at its column. So a feeder that was past
+  the last needle may then be left of the new ones.
 - A pass's rack stays in place after it.
 - A break stops the whole machine, and the mend ties the same yarn together again. A feeder has one
   planned break at most, which a later BREAK replaces and a CUT or FASTEN cancels. BREAK and MEND
@@ -49,11 +54,15 @@ None.
 - A name has up to 32 of a-z, 0-9 and -. Only the commands themselves may be in either case.
 - A resent step that's only reworded differs, even in the case of its command. One that was first sent
   with no `AT` can be repeated with one. A malformed one gets `ERR syntax`, and shuts nothing out.
+- A resent `NEW` has to give the width that the machine was made with, however it has been widened
+  since. That's the width that `ERR other` names. A `WIDEN` is repeated like any other step, even one
+  that was sent by hand.
 - A malformed `NEW` gives no width, even if it has the right number in it.
 - A refused `NEW` counts even if no machine has its name yet. Its connection gets `ERR missing` until
   another caller makes one, and is then compared with that. After its own `DELETE`, it's shut out of
   any machine that another caller makes. One that's shut out stays so until its next `NEW`, even if
   the machine is deleted.
 - If another caller replaces the machine, a connection whose `NEW` was refused carries on only if the
-  new one has the same width, and begins with all of its steps. Otherwise it's shut out at step 1.
+  new one was made with the same width, and begins with all of its steps. Otherwise it's shut out at
+  step 1.
 - A connection that's silent for ten minutes is closed.
