@@ -51,6 +51,7 @@ These are the **steps** of a pattern. Each that's accepted gets the next number,
 | `TRANSFER machine [rack position] needles ...` | Moves those needles' loops to the ones that face them. |
 | `DROP machine [rack position] needles ...` | Drops their loops on purpose. |
 | `FASTEN machine feeder needles ...` | Cuts that feeder's yarn, draws its tail through their loops, and takes them off. It's done by hand, so nothing else moves. Any yarn will do, even one that has knitted nothing. |
+| `WIDEN machine needles` | Gives each bed that many needles in all, up to 500. The new ones are empty, and go on the right. It's done by hand, so nothing else moves, and it has no course or chart row. |
 
 Put `AT n` before a step, and it's refused unless it would be step n. A numbered pattern halts at its
 first refused step or yarn break, and can be [sent again](#sending-a-pattern-again) from the top. The
@@ -68,7 +69,7 @@ These reply with `OK n`, and then n lines.
 | Query | What it lists |
 |-|-|
 | `LIST` | The machines. |
-| `STATUS machine` | The latest step, the rack, the carriage, the feeders and the count of loops. |
+| `STATUS machine` | The latest step, the width, the rack, the carriage, the feeders and the count of loops. |
 | `NEEDLES machine` | Each needle that has loops, with their numbers. |
 | `COURSE machine step` | What that pass or `FASTEN` did at each needle, as in `f3 knit 12 holds 4 9`. |
 | `CHART machine [first-step last-step]` | The stitch chart. |
@@ -84,7 +85,7 @@ A refusal is `ERR`, a word and an explanation, and changes nothing.
 | `stopped`, `running` | A yarn has to be mended first, or there's none to mend. |
 | `place` | The number after `AT` isn't the next step's, or a resent pattern is still catching up. |
 | `other` | The connection's `NEW` was refused, and the machine isn't the one that its pattern makes. |
-| `needle`, `yarn` | The bed has no such needle, or the feeder has no yarn, or has some already. |
+| `needle`, `yarn` | The bed has no such needle, or a `WIDEN` would add none. The feeder has no yarn, or has some already. |
 | `syntax`, `missing`, `exists` | The request is malformed, names no machine or pass, or takes a name in use. |
 | `full` | The limits are 1,000 machines, and for each, 20,000 steps that name a million needles in all. |
 

@@ -315,3 +315,9 @@ pub fn Beds.shift(edit self, rack: Rack) {
 
   @rack = rack
 }
+
+// Adds empty needles at the right-hand end of both beds.
+pub fn Beds.widen(edit self, width: Number) {
+  if width <= @width { fail Refusal.not_wider(@width) }
+  @width = width
+}

@@ -31,7 +31,7 @@ pub fn run(edit state: State, name: Name, command: Command) -> Text {
       and is_reply_to_pass(result, job.steps + 1, course.empty_passes, now.stop)
   }
 
-  claim if succeeds and command is :step(:fasten(_, _), _, _) {
+  claim if succeeds and command is :step(:fasten(_, _) | :widen(_), _, _) {
     was is some(job) and result == "OK step {job.steps + 1}"
   }
 

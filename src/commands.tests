@@ -45,13 +45,16 @@ test "a refused pass says why, and changes nothing" {
     ("FASTEN s 1", "syntax expected at least one needle"),
     ("FASTEN s rack 0 1 f1", "syntax expected a feeder from 1 to 8"),
     ("FASTEN s", "syntax expected FASTEN machine feeder needles ..."),
+    ("WIDEN s 12", "needle the machine's width is already 12"),
+    ("WIDEN s 501", "syntax expected a needle number from 1 to 500"),
+    ("WIDEN s 13 14", "syntax expected WIDEN machine needles"),
     ("RACK s 9", "syntax expected a rack from -8 to 8"),
     ("CUT s", "syntax expected CUT machine feeder"),
     ("AT 3 RACK s 1", "place the next step is 4"),
     ("AT 5 RACK s 1", "place the next step is 4"),
     (
       "AT 4 DELETE s",
-      "syntax expected AT step, and then THREAD, CUT, RACK, PASS, TRANSFER, DROP or FASTEN",
+      "syntax expected AT step, and then THREAD, CUT, RACK, PASS, TRANSFER, DROP, FASTEN or WIDEN",
     ),
     ("RACK t 1", "missing there's no such machine"),
   )
@@ -115,6 +118,7 @@ test "nothing moves until a broken yarn is mended" {
     "CUT s 1",
     "DROP s f1",
     "FASTEN s 1 f1",
+    "WIDEN s 13",
     "BREAK s 1 5",
   )
   expect send(edit state, line) == "ERR stopped the yarn from feeder 1 has to be mended first"
@@ -165,4 +169,85 @@ test "scrap yarn fastens under another feeder's yarn, which goes slack" {
   expect send(edit state, "FASTEN s 2 f1-2") == "OK step 6"
   expect send(edit state, "STATUS s").ends_with("\nfeeder 1 red stretch 2 after-column 4")
   expect send(edit state, "PASS s right 1 tuck f12") == "OK step 7 empty-passes 1"
+}
+
+// ## Widening
+
+// As a swatch, but it has three stitches, and they fill the bed.
+fn narrow_swatch() -> State {
+  state_after(["NEW s 3", "THREAD s 1 moss", "PASS s right 1 tuck f1-3", "PASS s left 1 knit f1-3"])
+}
+
+test "a widened machine has room for an increase at the edge" {
+  var state = narrow_swatch()
+  increase = "PASS s right 1 knit f1-3 tuck f4"
+  expect send(edit state, increase).starts_with("ERR needle ")
+  expect send(edit state, "WIDEN s 5") == "OK step 4"
+  expect send(edit state, increase) == "OK step 5 empty-passes 0"
+  expect send(edit state, "PASS s left 1 tuck f6").starts_with("ERR needle ")
+  expect send(edit state, "COURSE s 4").starts_with("ERR missing ")
+  expect send(edit state, "CHART s") == """
+    OK 4
+    |||o  5 > moss
+    |||.  3 < moss
+    ooo.  2 > moss
+    1234  needles 1-4
+    """
+}
+
+test "widening leaves the carriage, the rack, the feeders and a planned break as they were" {
+  var state = narrow_swatch()
+  expect send(edit state, "RACK s 2") == "OK step 4"
+  expect send(edit state, "BREAK s 1 2") == "OK"
+  expect send(edit state, "WIDEN s 500") == "OK step 5"
+  expect send(edit state, "STATUS s") == """
+    OK 6
+    step 5
+    needles 500
+    rack 2
+    carriage left
+    loops 6 on-needles 3 held 3 dropped 0
+    feeder 1 moss stretch 2 after-column 0 from f1 breaks-after 2
+    """
+  expect send(edit state, "NEEDLES s") == "OK 3\nf1 6\nf2 5\nf3 4"
+  expect send(edit state, "PASS s right 1 knit f1-3")
+    == "BROKE step 6 empty-passes 0 feeder 1 before f3"
+}
+
+test "the back bed grows too" {
+  var state = narrow_swatch()
+  expect send(edit state, "TRANSFER s rack -1 f3").starts_with("ERR drop ")
+  expect send(edit state, "WIDEN s 4") == "OK step 4"
+  expect send(edit state, "TRANSFER s rack -1 f3") == "OK step 5 empty-passes 0"
+  expect send(edit state, "NEEDLES s") == "OK 3\nf1 6\nf2 5\nb4 4"
+}
+
+test "a machine can be widened again, but only by a step that adds needles" {
+  var state = narrow_swatch()
+  for (line, word) in [
+    ("WIDEN s 3", "needle"),
+    ("WIDEN s 2", "needle"),
+    ("WIDEN s 501", "syntax"),
+    ("WIDEN s 0", "syntax"),
+    ("WIDEN s", "syntax"),
+    ("WIDEN nobody 4", "missing"),
+    ("AT 5 WIDEN s 4", "place"),
+  ] {
+    expect send(edit state, line).starts_with("ERR {word} ")
+  }
+
+  expect send(edit state, "AT 4 WIDEN s 4") == "OK step 4"
+  expect send(edit state, "AT 5 WIDEN s 6") == "OK step 5"
+  expect send(edit state, "WIDEN s 5").starts_with("ERR needle ")
+}
+
+test "a pass has to be mended before its machine is widened" {
+  var state = narrow_swatch()
+  expect send(edit state, "BREAK s 1 1") == "OK"
+  expect send(edit state, "PASS s right 1 knit f1-3")
+    == "BROKE step 4 empty-passes 0 feeder 1 before f2"
+  expect send(edit state, "WIDEN s 6").starts_with("ERR stopped ")
+  expect send(edit state, "MEND s") == "OK step 4"
+  expect send(edit state, "WIDEN s 6") == "OK step 5"
+  expect send(edit state, "PASS s left 1 tuck f4 knit f1-3") == "OK step 6 empty-passes 2"
 }

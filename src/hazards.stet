@@ -14,6 +14,7 @@ pub spec fn is_safe(machine: Machine, step: Step) -> Bool {
     :pass(rack, work) => (rack is none or machine.beds.can_shift_to(rack_for(machine, step)))
       and can_do(machine, work, rack_for(machine, step))
     :fasten(number, chosen) => can_fasten(machine, number, chosen)
+    :widen(width) => width > machine.beds.width
   }
 }
 

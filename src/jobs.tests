@@ -17,3 +17,9 @@ test "a fastening's needles count toward the quota" {
   _ = job.take_step(:fasten(1, Set.of([front(1), front(2)])))
   expect job.marks == max_marks
 }
+
+test "a widening counts toward the quota of steps, but not that of needles" {
+  var job = Job { machine: Machine(5), steps: max_steps - 1, marks: max_marks }
+  _ = job.take_step(:widen(6))
+  expect job.take_step(:widen(7)) fails :pattern_too_long
+}

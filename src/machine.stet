@@ -61,6 +61,7 @@ pub fn Machine.after(self, step: Step) -> (Machine, Course?) {
       course = next.fasten(number, chosen)
       return (next, course)
     }
+    :widen(width) => next.beds.widen(width)
   }
 
   (next, none)

@@ -17,9 +17,8 @@ import ./strands { unlimited }
 // ## Steps
 
 pub spec fn is_outcome(before: Machine, step: Step, after: Machine, course: Course?) -> Bool {
-  if after.beds.width != before.beds.width or after.beds.rack != rack_for(before, step) {
-    return false
-  }
+  width = if step is :widen(wider) { wider } else { before.beds.width }
+  if after.beds.width != width or after.beds.rack != rack_for(before, step) { return false }
 
   if step is :pass(_, work) {
     return course is some(it) and has_passed(before, work, after, it)

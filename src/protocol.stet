@@ -43,7 +43,8 @@ table Verb | usage: Str {
   transfer | "TRANSFER machine [rack position] needles ..."
   drop     | "DROP machine [rack position] needles ..."
   fasten   | "FASTEN machine feeder needles ..."
-  at       | "AT step, and then THREAD, CUT, RACK, PASS, TRANSFER, DROP or FASTEN"
+  widen    | "WIDEN machine needles"
+  at       | "AT step, and then THREAD, CUT, RACK, PASS, TRANSFER, DROP, FASTEN or WIDEN"
   break    | "BREAK machine feeder [after-loops]"
   mend     | "MEND machine"
 }
@@ -105,6 +106,7 @@ fn parse_step(verb: Verb, args: [Str]) -> Step {
     (:cut, [feeder]) => :cut(words.feeder(feeder))
     (:rack, [position]) => :shift(words.rack(position))
     (:fasten, [feeder, ..]) => :fasten(words.feeder(feeder), words.needle_set(args[1..]))
+    (:widen, [width]) => :widen(words.number(width))
     (:pass | :transfer | :drop, ["rack", position, ..]) =>
       :pass(words.rack(position), parse_work(verb, args[2..]))
     else => :pass(none, parse_work(verb, args))

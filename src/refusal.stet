@@ -13,6 +13,7 @@ pub type Refusal =
   | too_many_machines
   | pattern_too_long
   | no_needle(Needle)
+  | not_wider(width: Number)
   | empty_needle(Needle)
   | nothing_to_fasten(Needle)
   | overfull(Needle)
@@ -44,6 +45,7 @@ pub fn Refusal.describe(self) -> Text {
     :too_many_machines => "full the server has no room for another machine"
     :pattern_too_long => "full this machine has no room for more of its pattern"
     :no_needle(needle) => "needle {needle} is past the end of the bed"
+    :not_wider(width) => "needle the machine's width is already {width}"
     :empty_needle(needle) => "drop {needle} has no loop to knit through, so tuck on it first"
     :nothing_to_fasten(needle) => "drop {needle} has no loop to fasten"
     :overfull(needle) => "drop {needle} would have more loops than its hook can hold"

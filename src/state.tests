@@ -41,6 +41,7 @@ test "no command breaks a rule" {
     "DROP s f1",
     "TRANSFER s f1",
     "FASTEN s 1 f1",
+    "WIDEN s 11",
     "BREAK s 1",
   )
   expect broken_rule(swatch(), [line], _ => {}) is none

@@ -2,7 +2,7 @@
 import ./carriage { Side }
 import ./feeders { FeederNumber }
 import ./names { Name }
-import ./needles { Needle, Rack }
+import ./needles { Needle, Number, Rack }
 import ./strands { Stretch }
 
 // A pass that has a rack shifts the beds before it starts.
@@ -12,6 +12,7 @@ pub type Step =
   | shift(rack: Rack)
   | pass(rack: Rack?, work: Work)
   | fasten(feeder: FeederNumber, chosen: Set<Needle>)
+  | widen(width: Number)
 
 pub type Work = yarn(YarnPass) | transfer(Set<Needle>) | drop(Set<Needle>)
 
