@@ -111,8 +111,9 @@ earliest step that made one of them. A stopped machine shows what has been worke
 
 ## Sending a pattern again
 If a `NEW` is refused, for any reason, its connection has to catch up before it may change that machine.
-- The `NEW` must give the machine's width, and the machine's steps must follow in order from 1, each
-  with its `AT` number. Each that has the same words, however they're spaced, gets `ERR place`.
+- The `NEW` must give the width that the machine was made with, even if it has been widened since. The
+  machine's steps must follow in order from 1, each with its `AT` number. Each that has the same words,
+  however they're spaced, gets `ERR place`.
 - The connection is caught up while it has sent every one of the machine's steps, and then works as
   usual. It's behind again if another caller adds a step.
 - A wrong width shuts it out. While it's behind, so does a `DELETE`, or a step that differs, is out of

@@ -13,10 +13,10 @@ data Line { name: Text, kind: Kind, text: Text }
 
 // The first of each row is the usual one. Some of the others are refused.
 const step_choices: List<List<Text>> = [
-  ["THREAD * 1 moss", "THREAD * 1 red"],
+  ["THREAD * 1 moss", "THREAD * 1 red", "WIDEN * 30"],
   ["PASS * right 1 tuck f1-4", "PASS * right 1 tuck f1-3"],
-  ["PASS * left 1 knit f1-3", "PASS * left 1 knit f1-5", "RACK * 1"],
-  ["DROP * f1", "TRANSFER * f1", "CUT * 1", "FASTEN * 1 f1-2"],
+  ["PASS * left 1 knit f1-3", "PASS * left 1 knit f1-5", "RACK * 1", "WIDEN * 30"],
+  ["DROP * f1", "TRANSFER * f1", "CUT * 1", "FASTEN * 1 f1-2", "WIDEN * 40"],
 ]
 
 fn random_new(edit rng: random.Rng, name: Text) -> Line {
@@ -84,7 +84,7 @@ pub fn random_traffic(seed: u64) -> List<(Text, Line)> {
 
 // ## Whose fabric it is
 
-// All that decides what's on a machine.
+// All that decides what's on a machine. The width is the one that its NEW gave.
 data Fabric { width: Int, steps: List<Text> = [] }
 
 fn note_reply(edit fabrics: Map<Text, Fabric>, line: Line, reply: Str) {

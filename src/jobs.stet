@@ -27,12 +27,16 @@ pub type Job {
   pub readonly stop: Stop? = none,
   pub readonly loops_until_break: Map<FeederNumber, Size> = Map(),
   marks: Size = 0,
+  widened_from: Number? = none,  // The width that it had before its first widening.
 }
   claim every _, loops in @loops_until_break { loops > 0 }
 
 pub Job is store.Row
 
 pub fn Job.new(width: Number) -> Job { Job { machine: Machine(width) } }
+
+// The width that the machine was made with.
+pub fn Job.first_width(self) -> Number { @widened_from else @machine.beds.width }
 
 // The machine as it will be once any broken yarn is mended.
 pub spec fn Job.when_mended(self) -> Machine {
@@ -126,6 +130,7 @@ pub fn Job.take_step(edit self, step: Step) -> Course? {
 
   @steps += 1
   @marks = marks
+  if step is :widen(_) { @widened_from = @first_width() }
   if step is :cut(feeder) | :fasten(feeder, _) { @loops_until_break.swap_remove(feeder) }
   if step is :pass(rack, :yarn(pass))
       and course is some(whole)

@@ -403,3 +403,60 @@ test "when a drop and a fastening race for a loop, only one gets it" {
     ) | ("ERR drop f3 has no loop to fasten", "loops 3 secure 0 live 2 undone 1")
   })
 }
+
+// ## Widening
+
+test "a widening survives a kill" {
+  with_server(() => {
+    pattern = "NEW g 3; THREAD g 1 moss; PASS g right 1 tuck f1-3; PASS g left 1 knit f1-3"
+    expect send_lines("before", pattern) == "{started}; OK step 3 empty-passes 0"
+    expect send("before", "WIDEN g 8") == "OK step 4"
+    kill()
+    start([])
+    expect send_lines("after", "STATUS g").starts_with("OK 6; step 4; needles 8; ")
+    expect send("after", "PASS g right 1 knit f1-3 tuck f4-8") == "OK step 5 empty-passes 0"
+  })
+}
+
+// Each pass after the first needs the widening before it.
+fn widening_pattern() -> Text {
+  "{start_for("s")}; AT 3 WIDEN s 25; AT 4 PASS s right 1 skip f25; AT 5 WIDEN s 30; AT 6 DROP s f30"
+}
+
+test "whatever fails, a pattern that widens its machine can be sent again" {
+  with_server(() => {
+    _ = simulate(() => send_lines("first", widening_pattern()))
+    expect not send_lines("again", widening_pattern()).contains("ERR other")
+    expect send_lines("reader", "STATUS s").starts_with("OK 6; step 6; needles 30; ")
+  })
+}
+
+test "when several callers send a widening pattern at once, none is shut out" {
+  with_server(() => {
+    replies = simulate(only: [], () => tasks.map_index(3, i => {
+      widening_pattern().split_text("; ").map(line => send("client-{i}", line))
+    }))
+
+    all = replies.flat_map(it => it)
+    expect all.count(reply => reply.starts_with("OK step")) == 6
+    expect all.count(reply => reply.starts_with("ERR place")) == 12
+  })
+}
+
+test "a pattern whose NEW gives a width that the machine only grew to is shut out" {
+  with_server(() => {
+    expect not send_lines("ann", widening_pattern()).contains("ERR")
+    other = widening_pattern().replace("NEW s 20", each("NEW s 25", "NEW s 30"))
+    expect send_lines("bo", "{other}; AT 7 DROP s f1") == "{exists}; {times(7, other_width)}"
+  })
+}
+
+test "a resent pattern has to repeat a widening that was sent by hand" {
+  with_server(() => {
+    expect send_lines("ann", "{start_for("s")}; WIDEN s 30") == "{started}; OK step 3"
+    expect send_lines("bo", "{start_for("s")}; AT 3 DROP s f1")
+      == "{exists}; {times(2, place(4))}; {other_at(3)}"
+    expect send_lines("bo", "{start_for("s")}; AT 3 WIDEN s 30; AT 4 WIDEN s 40; AT 5 CUT s 1")
+      == "{exists}; {times(3, place(4))}; OK step 4; OK step 5"
+  })
+}

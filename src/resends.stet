@@ -46,7 +46,7 @@ pub fn run(edit state: State, edit resend: Resend?, name: Name, command: Command
 
   // **It can carry on.** The right width and the machine's own steps never shut it out.
   claim if command is :create(width) and (old state).saved_job(name) is some(job) {
-    resend is some(now) and (now.shut_out is none) == (width == job.machine.beds.width)
+    resend is some(now) and (now.shut_out is none) == (width == job.first_width())
   }
 
   claim if not is_new and old resend is some(was) and was.began(old state, name) {
@@ -110,7 +110,7 @@ fn Resend.check(edit self, state: State, name: Name, command: Command) {
 
 // Returns none if the machine began just as this pattern has so far.
 fn Resend.mismatch(self, state: State, name: Name, job: Job) -> Mismatch? {
-  width = job.machine.beds.width
+  width = job.first_width()
   if @width != width { return :width(width) }
   if state.fingerprint(name, @steps) != @fingerprint { :replaced } else { none }
 }
@@ -131,7 +131,7 @@ fn Resend.shut(edit self, mismatch: Mismatch) -> Refusal {
 spec fn Resend.began(self, state: State, name: Name) -> Bool {
   @shut_out is none
     and state.saved_job(name) is some(job)
-    and @width == job.machine.beds.width
+    and @width == job.first_width()
     and state.fingerprint(name, @steps) == @fingerprint
 }
 
