@@ -4,7 +4,7 @@ import random
 import ./helpers { send, state_after }
 import ./state { State }
 
-const width = 12
+const first_width = 12
 
 data Hook { is_back: Bool, number: Int }
 
@@ -46,6 +46,7 @@ data Record {
 }
 
 data Model {
+  width: Int = first_width,
   fates: List<Fate> = [],
   wales: List<Wale> = [],
   records: Map<Int, Record> = Map(),
@@ -62,12 +63,12 @@ data Refused { word: Text }
 
 fn Hook.word(self) -> Text { "{if @is_back { "b" } else { "f" }}{@number}" }
 
-fn Hook.check_exists(self) {
-  if @number > width { fail Refused { word: "needle" } }
+fn Model.check_exists(self, hook: Hook) {
+  if hook.number > @width { fail Refused { word: "needle" } }
 }
 
-fn all_hooks() -> List<Hook> {
-  List.filled_by(2 * width, i => Hook { is_back: i >= width, number: i % width + 1 })
+fn Model.all_hooks(self) -> List<Hook> {
+  List.filled_by(2 * @width, i => Hook { is_back: i >= @width, number: i % @width + 1 })
 }
 
 fn Model.column(self, hook: Hook) -> Int {
@@ -135,7 +136,7 @@ fn Model.carry_on(edit self, feeder: Int) {
   var spool = @spools[feeder]
   while @broken is none and not @waiting.is_empty() {
     (hook, action) = @waiting.remove(0)
-    hook.check_exists()
+    @check_exists(hook)
     @note(@entry_for(hook, action))
     spool.position = 2 * @column(hook) + if @is_at_left { -1 } else { 1 }
     if action == "skip" { continue }
@@ -214,14 +215,14 @@ fn Model.make_loop(edit self, edit spool: Spool, hook: Hook, is_knit: Bool) {
 fn Model.transfer(edit self, hooks: [Hook]) {
   @records[@steps] = Record { is_rightward: @is_at_left, rack: @rack }
   for hook in @route(hooks, @is_at_left) {
-    hook.check_exists()
+    @check_exists(hook)
     here = 2 * @column(hook)
     for _, spool in @spools {
       (column, _) = @hangs_at(spool.last_loop else continue) else continue
       if (here - 2 * column) * (here - spool.position) < 0 { fail Refused { word: "snag" } }
     }
 
-    target = all_hooks().first_where(it => it != hook and @column(it) == @column(hook))
+    target = @all_hooks().first_where(it => it != hook and @column(it) == @column(hook))
       else fail Refused { word: "drop" }
     if hooks.has(target) { fail Refused { word: "snag" } }
     for index in @loops_on(hook) { @fates[index] = :on(target) }
@@ -235,7 +236,7 @@ fn Model.transfer(edit self, hooks: [Hook]) {
 fn Model.drop(edit self, hooks: [Hook]) {
   @records[@steps] = Record { is_rightward: @is_at_left, rack: @rack }
   for hook in @route(hooks, @is_at_left) {
-    hook.check_exists()
+    @check_exists(hook)
     lost = @loops_on(hook)
     for index in lost { @fates[index] = :dropped }
     symbol: Text? = if lost.is_empty() { none } else { "x" }
@@ -247,9 +248,9 @@ fn Model.drop(edit self, hooks: [Hook]) {
 
 fn Model.fasten(edit self, feeder: Int, hooks: [Hook]) {
   spool = @spools.swap_remove(feeder) else fail Refused { word: "yarn" }
-  for hook in hooks { hook.check_exists() }
+  for hook in hooks { @check_exists(hook) }
   @records[@steps] = Record { is_fastening: true, rack: @rack, yarn: (feeder, spool.yarn) }
-  for hook in all_hooks().filter(it => hooks.has(it)) {
+  for hook in @all_hooks().filter(it => hooks.has(it)) {
     taken = @loops_on(hook)
     if taken.is_empty() { fail Refused { word: "drop" } }
     for index in taken { @fates[index] = :fastened }
@@ -264,7 +265,7 @@ fn listing(lines: [Text]) -> Text { "OK {lines.size}{lines.map(line => "\n{line}
 fn id_words(indexes: [Int]) -> Text { indexes.map(i => " {i + 1}").join("") }
 
 fn Model.needles_reply(self) -> Text {
-  used = all_hooks().filter(hook => not @loops_on(hook).is_empty())
+  used = @all_hooks().filter(hook => not @loops_on(hook).is_empty())
   listing(used.map(hook => "{hook.word()}{id_words(@loops_on(hook))}"))
 }
 
@@ -275,7 +276,7 @@ fn Model.status_reply(self) -> Text {
   place = if @waiting.first() is some((hook, _)) { "before {hook.word()} toward " } else { "" }
   lines: List<Text> = [
     "step {@steps}",
-    "needles {width}",
+    "needles {@width}",
     "rack {@rack}",
     "carriage {place}{side_word(not @is_at_left)}",
     "loops {@fates.size} on-needles {hanging} held {held} dropped {dropped}",
@@ -303,14 +304,14 @@ fn Model.inspect_reply(self) -> Text {
   undone = ends.count(fate => fate is :dropped)
   var lines: List<Text> = ["loops {@fates.size} secure {secure} live {live} undone {undone}"]
   for step in @records.keys().sorted() {
-    for hook in all_hooks() {
+    for hook in @all_hooks() {
       entry = @records[step].entries.first_where(it => it.hook == hook and not it.lost.is_empty())
         else continue
       lines.push("ladder step {step} {hook.word()} {@strip_words(entry.lost, steps)}")
     }
   }
 
-  for hook in all_hooks().filter(it => not @loops_on(it).is_empty()) {
+  for hook in @all_hooks().filter(it => not @loops_on(it).is_empty()) {
     lines.push("live {hook.word()} {@strip_words(@loops_on(hook), steps)}")
   }
 
@@ -386,6 +387,7 @@ type Move =
   | transfer(rack: Int?, hooks: List<Hook>)
   | drop(rack: Int?, hooks: List<Hook>)
   | fasten(feeder: Int, hooks: List<Hook>)
+  | widen(width: Int)
 
 // `at` is the number that follows AT, if the line has one.
 type Request = step(at: Int?, move: Move) | break_yarn(feeder: Int, after_loops: Int) | mend
@@ -412,6 +414,7 @@ fn Move.line(self) -> Text {
     :transfer(rack, hooks) => "TRANSFER m{rack_words(rack)} {hook_words(hooks)}"
     :drop(rack, hooks) => "DROP m{rack_words(rack)} {hook_words(hooks)}"
     :fasten(feeder, hooks) => "FASTEN m {feeder} {hook_words(hooks)}"
+    :widen(width) => "WIDEN m {width}"
   }
 }
 
@@ -482,15 +485,19 @@ fn Model.make(edit self, move: Move) {
       @drop(hooks)
     }
     :fasten(feeder, hooks) => @fasten(feeder, hooks)
+    :widen(width) => {
+      if @width >= width { fail Refused { word: "needle" } }
+      @width = width
+    }
   }
 }
 
 // Most of these moves make sense for the model as it stands, so that a pattern gets somewhere.
 fn Model.random_move(self, edit rng: random.Rng) -> Move {
-  var hooks = all_hooks()
+  var hooks = @all_hooks()
   rng.shuffle(edit hooks)
   if rng.below(15) == 0 {
-    hooks[rng.below(2)] = Hook { is_back: rng.below(2) == 0, number: width + 1 + rng.below(2) }
+    hooks[rng.below(2)] = Hook { is_back: rng.below(2) == 0, number: @width + 1 + rng.below(2) }
   }
 
   feeder = rng.below(2) + 1
@@ -500,7 +507,7 @@ fn Model.random_move(self, edit rng: random.Rng) -> Move {
     else => none
   }
 
-  match rng.below(22) {
+  match rng.below(23) {
     0..=2 => :thread(feeder, "wool-{rng.below(9)}", rng.below(4))
     3 => :cut(feeder)
     4..=6 => :shift(rng.below(17) - 8)
@@ -511,6 +518,7 @@ fn Model.random_move(self, edit rng: random.Rng) -> Move {
       filled_first = hooks.sorted_by(hook => @loops_on(hook).is_empty())
       :fasten(feeder, copy filled_first[..=rng.below(5)])
     }
+    15 => :widen(@width - 1 + rng.below(4))
     else => {
       var actions = Map<Hook, Text>()
       for hook in hooks[..=rng.below(8)] {
@@ -565,7 +573,7 @@ data Pair {
   outcomes: Set<Text> = Set(),  // The kinds of reply so far, such as "DROP OK" or "PASS ERR snag".
 }
 
-fn Pair.new() -> Pair { Pair { state: state_after(["NEW m {width}"]) } }
+fn Pair.new() -> Pair { Pair { state: state_after(["NEW m {first_width}"]) } }
 
 fn Pair.ask(edit self, request: Request) {
   reply = send(edit @state, request.line())
@@ -632,6 +640,7 @@ test "the random patterns reach every kind of reply to every kind of request" {
     ("TRANSFER", "stopped place stretch needle drop snag"),
     ("DROP", "stopped place stretch needle"),
     ("FASTEN", "stopped place yarn needle drop"),
+    ("WIDEN", "stopped place needle"),
     ("BREAK", "stopped yarn"),
     ("MEND", "running"),
   ]
@@ -746,5 +755,33 @@ test "what hangs from a needle is what a drop undoes, or a fastening secures" (s
       expect send(edit fastened, "FASTEN m 8 {needle}").starts_with("OK")
       expect inspect(edit fastened) == Inspection { ..rest, secure: before.secure + loops }
     }
+  })
+}
+
+// ## Widening, by the server's own replies
+
+fn fabric_listings(edit state: State, last_step: Int) -> List<Text> {
+  queries: List<Text> = ["NEEDLES m", "CHART m", "INSPECT m"]
+  courses = List.filled_by(last_step, i => "COURSE m {i + 1}")
+  (queries + courses).map(query => send(edit state, query))
+}
+
+test "widening changes none of the fabric, and nothing in STATUS but the step and width" (
+  seed: u64,
+) {
+  set_time_limit(120s)
+  after_random_steps(seed, state => {
+    step = state.job("m").steps + 1
+    status = send(edit state, "STATUS m")
+    width = [state.job("m").machine.beds.width + 1, 500][step % 2]
+
+    var widened = copy state
+    expect send(edit widened, "WIDEN m {width}") == "OK step {step}"
+    expect fabric_listings(edit widened, step) == fabric_listings(edit state, step)
+
+    var lines = status.lines().map(line => "{line}")
+    lines[1] = "step {step}"
+    lines[2] = "needles {width}"
+    expect send(edit widened, "STATUS m") == lines.join("\n")
   })
 }
