@@ -35,6 +35,17 @@ pub fn run(edit state: State, name: Name, command: Command) -> Text {
     was is some(job) and result == "OK step {job.steps + 1}"
   }
 
+  // **Widening changes none of the fabric.** It leaves every loop and every course as it was.
+  claim if succeeds and command is :step(:widen(width), _, _) {
+    was is some(job)
+      and state.saved_job(name) is some(now)
+      and now.machine.beds.width == width
+      and identical(now.machine.beds.loops, job.machine.beds.loops)
+      and every step: Int {
+        identical(state.saved_course(name, step), (old state).saved_course(name, step))
+      }
+  }
+
   // What's saved is what the job does with this very command.
   claim if succeeds and was is some(job) and command is not :delete {
     state.saved_job(name) is some(now) and match command {

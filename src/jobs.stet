@@ -71,6 +71,13 @@ pub fn Job.take_step(edit self, step: Step) -> Course? {
   claim if succeeds { identical(@when_mended(), (old @machine).after(step).0) }
   claim if succeeds { @steps == old @steps + 1 }
 
+  // It never gets narrower, even if it stops partway, and it remembers how wide it began.
+  claim if succeeds {
+    @machine.beds.width >= old @machine.beds.width
+      and @machine.beds.width == @when_mended().beds.width
+      and @first_width() == (old self).first_width()
+  }
+
   // A broken yarn can't be knitted past.
   claim if old @stop is not none { fails }
 
@@ -236,6 +243,7 @@ fn Job.interrupt(
 
   claim outcomes.has_worked(old @machine, @machine, pass, plan[..done], result.marks)
   claim @machine.beds.rack == rack_for(old @machine, step) and @machine.carriage == pass.toward
+  claim @machine.beds.width == old @machine.beds.width
 
   start = Course { ..course, marks: copy course.marks[..done] }
   actions = Map.of(start.marks, mark => (mark.needle, pass.actions[mark.needle]))

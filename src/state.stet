@@ -66,6 +66,10 @@ pub fn State.courses_between(
 }
 
 pub fn State.create(edit self, name: Name, width: Number) {
+  claim if succeeds {
+    @saved_job(name) is some(job) and job.machine.beds.width == width and job.first_width() == width
+  }
+
   claim if succeeds { keeps_to(name, old self, self) }
 
   if @jobs.has(name) { fail Refusal.name_taken }
@@ -91,6 +95,7 @@ pub fn State.take_step(edit self, name: Name, step: Step, wording: Str) -> Cours
     (old self).saved_job(name) is some(was)
       and @saved_job(name) is some(now)
       and now.steps == was.steps + 1
+      and now.first_width() == was.first_width()
       and identical(now.when_mended(), was.machine.after(step).0)
       and jobs.counts_down(was, step, now)
       and jobs.keeps_place(was, step, now, result)

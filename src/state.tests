@@ -32,6 +32,7 @@ const in_step = "a course is saved with its step, and only a mend or a delete ch
 const no_fabric = "a new or deleted machine has no courses or fingerprints"
 const prints_in_step = "a fingerprint is saved with its step, and only a delete changes it"
 const on_record = "a machine's loops change only as its latest course says"
+const keeps_width = "a machine never gets narrower, or forgets its first width"
 
 test "no command breaks a rule" {
   line = each(
@@ -98,6 +99,12 @@ test "a machine can't start with loops, or skip a step" {
   before = swatch()
   expect broken_rule(before, [], state => state.jobs.put("t", before.job("s"))) == on_record
   expect broken_rule(before, ["RACK s 1", "RACK s 0"], _ => {}) == on_record
+}
+
+test "a machine can't get narrower, or forget the width that it was made with" {
+  before = state_after(["NEW s 10", "WIDEN s 20"])
+  wrong = state_after(each(["NEW s 10", "WIDEN s 19"], ["NEW s 20", "RACK s 0"])).job("s")
+  expect broken_rule(before, [], state => state.jobs.put("s", wrong)) == keeps_width
 }
 
 test "a pass can't be saved without its course" {

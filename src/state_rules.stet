@@ -39,6 +39,15 @@ pub State is saved_state.Stored {
       prints_are_in_step,
     )
 
+    widths_are_kept = after.jobs.all_changes(before.jobs, (_, was, now) => {
+      old_job = was else return true
+      job = now else return true
+      job.machine.beds.width >= old_job.machine.beds.width
+        and job.first_width() == old_job.first_width()
+    })
+
+    tx.guard_rule("a machine never gets narrower, or forgets its first width", widths_are_kept)
+
     if not tx.skips_proof {
       proved require if before.is_valid() { after.is_valid() }
       proved require if before.is_valid() and before.adds_up() { after.adds_up() }
@@ -46,6 +55,7 @@ pub State is saved_state.Stored {
       proved require if before.is_valid() { leaves_no_fabric }
       proved require if before.is_valid() { jobs_are_on_record }
       proved require if before.is_valid() { prints_are_in_step }
+      proved require if before.is_valid() { widths_are_kept }
     }
   }
 }
@@ -116,6 +126,7 @@ pub spec fn State.is_valid(self) -> Bool {
 
 spec fn can_be_mended(job: Job, saved: Course?) -> Bool {
   pass = job.stop?.pass else return true
+  if pass.finished.beds.width != job.machine.beds.width { return false }
   saved is some(start) and start.is_start_of(pass.course) and every kind: Tally {
     pass.finished.beds.tally(kind) - job.machine.beds.tally(kind)
       == tally_of(pass.course, kind) - tally_of(start, kind)
