@@ -62,6 +62,24 @@ try:
     report("a restart")
 
     run("DELETE wide")
+
+    # This takes all 20,000 steps, and every widening that a machine can have.
+    run("NEW long 1")
+    run("THREAD long 1 red")
+    run("PASS long right 1 tuck f1")
+    for row in range(19_499):
+        run(f"PASS long {'right' if row % 2 else 'left'} 1 knit f1")
+    queries = ["NEEDLES long", "COURSE long 19501", "CHART long", "INSPECT long"]
+    fabric = [listing(query) for query in queries]
+    report("a long, narrow piece")
+
+    for width in range(2, 501):
+        run(f"WIDEN long {width}")
+    assert listing("STATUS long")[:2] == ["step 20000", "needles 500"]
+    assert [listing(query) for query in queries] == fabric
+    report("its widenings")
+
+    run("DELETE long")
     assert listing("LIST") == []
     server.terminate()
     assert server.wait(timeout=30) == 0
