@@ -5,7 +5,8 @@ import ./courses { Course, Mark }
 import ./feeders { Feeder, FeederNumber }
 import ./jobs { Job }
 import ./ladders
-import ./needles { Bed, Needle }
+import ./names { Name }
+import ./needles { Bed, Needle, Number }
 import ./protocol { Query }
 import ./shaping
 import ./state { State }
@@ -39,9 +40,10 @@ pub fn run(state: State, query: Query) -> Text {
 // Roughly the most memory that `run` takes. Only a chart or a list of ladders can be large.
 pub fn memory_needed(state: State, query: Query) -> Int {
   match query {
-    :chart(name, _, _) => {
+    :chart(name, first, last) => {
       job = state.job(name)
-      job.steps * chart.memory_per_course(job.machine.beds.width) + job.machine.beds.made
+      width = width_in_use(state, name, first, last)
+      job.steps * chart.memory_per_course(width) + job.machine.beds.made
     }
     :inspect(name) => {
       // Each ladder has a dropped loop, and a mark that made no loop.
@@ -50,6 +52,19 @@ pub fn memory_needed(state: State, query: Query) -> Int {
     }
     :list | :status(_) | :needles(_) | :course(_, _) => 0
   }
+}
+
+// Added needles only count if these steps used them, so a widening can't make a chart too large.
+fn width_in_use(state: State, name: Name, first: Int, last: Int) -> Number {
+  job = state.job(name)
+  var width = job.first_width()
+  if width == job.machine.beds.width { return width }
+
+  for row in state.courses_between(name, first, last) {
+    for mark in row.value().marks { width = max(width, mark.needle.number) }
+  }
+
+  width
 }
 
 fn status_lines(job: Job) -> List<Text> {

@@ -66,3 +66,11 @@ test "COURSE lists a fastening's needles as NEEDLES does" {
   expect send(edit state, "COURSE s 8")
     == "OK 4\nfasten feeder 1 blue\nf2 fasten 2 7\nf4 fasten 6\nb1 fasten 5"
 }
+
+test "a chart needs memory for a widening's needles only once they're used" {
+  query = Query.chart("s", 1, 9)
+  (new, drop) = each(("NEW s 12", "DROP s f1"), ("NEW s 300", "DROP s f300"))
+  widened = state_after(["NEW s 12", "WIDEN s 20", "WIDEN s 500", drop])
+  never_widened = state_after([new, "RACK s 0", "RACK s 0", drop])
+  expect memory_needed(widened, query) == memory_needed(never_widened, query)
+}
