@@ -154,6 +154,11 @@ says what an accepted one does.
   course names them, in the order of `NEEDLES`. Its feeder is left empty, with no planned break, and
   the yarn that hung from those needles goes slack. The carriage, the rack and the other feeders stay
   where they were, and the reply is `OK step n`.
+- **Widening.** A `WIDEN` gives the beds just the width asked for, which has to be more than they had.
+  The loops, their yarn, the saved courses, the carriage, the rack, the feeders and any planned break
+  stay as they were, and the reply is `OK step n`. It counts toward the steps, but not the million
+  needles. No command makes a machine narrower, or changes the width that it's recorded as made with.
+  That the queries then list just what they did before is only tested.
 - **`INSPECT`'s counts.** Its secure, live and undone loops add up to those made, and its ladders add up
   to those undone. As it goes through the courses, a drop makes a ladder of just what it had hanging
   from that needle, a fastening makes just that secure, and nothing else changes either. Which loops
@@ -175,9 +180,9 @@ says what an accepted one does.
   dropped are the sums over its courses. A new or deleted machine has no courses, and a command changes
   no machine but the one that it names.
 - **Resent patterns.** After a refused `NEW`, a step, `BREAK`, `MEND` or `DELETE` is run only if the
-  machine has the width that the `NEW` gave, and the same count and fingerprint of steps as the
-  connection has repeated or added since. The right width doesn't shut it out, nor do numbered steps
-  that match the saved fingerprints in order, and its own accepted steps keep it caught up. A
+  machine was made with the width that the `NEW` gave, and has the same count and fingerprint of steps
+  as the connection has repeated or added since. The right width doesn't shut it out, nor do numbered
+  steps that match the saved fingerprints in order, and its own accepted steps keep it caught up. A
   fingerprint is a chain of SHA-256 hashes. It's assumed that different steps never share one, and how
   one is made is only tested. So are finding the name in a malformed `NEW`, and keeping each
   connection's place from one line to the next.
@@ -192,18 +197,22 @@ of memory.
 - Parsing, the other replies, and the text of the queries and charts have example tests. So do when
   `NEW`, `DELETE` and `BREAK` are accepted, and the width and carriage of a new machine.
 - Random patterns are compared with a separate model that keeps every loop, and that really stops at
-  a break. They use racks, `AT` and needles past the end. After each request, even on a stopped
-  machine, the reply, `STATUS`, `NEEDLES`, `COURSE`, `CHART` and `INSPECT` have to agree with the
-  model. Of a refusal, just the word is compared.
+  a break. They use racks, `AT`, `WIDEN` and needles past the end. After each request, even on a
+  stopped machine, the reply, `STATUS`, `NEEDLES`, `COURSE`, `CHART` and `INSPECT` have to agree with
+  the model. Of a refusal, just the word is compared.
 - After each step of other random patterns, every needle that has loops is dropped on one copy of the
   machine and fastened on another. Just what `INSPECT` said hung from it has to come undone or be
   secure. The chart has to show as many undone loops as `INSPECT` counts, and each has to stay undone.
+- A copy is also widened after each step of a random pattern. `NEEDLES`, `CHART`, `INSPECT` and every
+  `COURSE` have to list what they did before, and only the step and the width may change in `STATUS`.
 - Simulated crashes, full disks and racing callers check that a confirmed pass, fastening or mend is
   kept, whole and once.
 - Random callers send patterns that share machines, and each reply is compared with a model of catching
   up. Each pattern whose `NEW` is refused is also run alone, to check whose fabric it changes. Others
   are sent again after a simulated crash, or by several callers at once.
 - A script sends files with and without a byte order mark, cut off at every character.
-- A script knits a million stitches on the built server, kills it and reads them back. Another sends
-  as long a pattern before it reads any reply, and then again after a kill. A third inspects and
-  charts the deepest ladders and the most, while another caller is served.
+- A script knits a million stitches on the built server, kills it and reads them back, and then
+  widens a long piece from 1 needle to 500. Another sends as long a pattern before it reads any reply,
+  and then again after a kill. A third inspects and charts the deepest ladders and the most, while
+  another caller is served.
+- A script widens the machines in a data folder that was written before there was a `WIDEN`.
