@@ -1,5 +1,59 @@
 # Reviews
 
+## 2027-01-09: a second review, after `FASTEN`, `INSPECT` and `WIDEN`
+I read all of the code and its claims, and tried the built server on these:
+- About 135,000 random steps, with breaks and kills, against a model of my own that keeps every loop
+  and strand. Each reply, `NEEDLES`, `CHART` and `INSPECT` agreed with it.
+- Odd numbers, text and step ranges, names that begin alike, HTTP, and 1,000 machines.
+- A pattern with breaks and widenings, sent by one to six callers through 40 kills and shutdowns.
+- Full-size colorwork, cables and a bind-off, two memory limits, a second server on one folder, a
+  folder behind a link, and a log that was cut short.
+
+### Bugs, not yet fixed
+Semicolons separate lines, and each sending has a new connection. "The start for s" is
+`NEW s 5; AT 1 THREAD s 1 moss; AT 2 PASS s right 1 tuck f1-5`.
+
+1. **A pattern with a slip in its `NEW` can drop someone else's loops.** Send the start for s. Then send
+   `NEW 5 s; AT 1 THREAD s 1 red; AT 2 PASS s right 1 tuck f1-2; AT 3 DROP s f1-2`.
+   - Right: the `DROP` is refused. This pattern's `NEW` was refused, and its lines didn't make that
+     fabric (NOTES.md, rule 7). With `NEW s five`, it is refused.
+   - Seen: `ERR syntax`, `ERR place` twice, and `OK step 3 empty-passes 0`. Two moss loops are undone.
+     `NEW S 5` and `NEW s5` do the same.
+2. **A pattern that has halted still runs its later `BREAK`, so the yarn breaks in the wrong step.** Send
+   the start for u, and `AT 3 PASS u left 1 knit f1-6; BREAK u 1 2; AT 4 PASS u right 1 knit f1-5;
+   MEND u; AT 5 PASS u left 1 knit f1-5`. Step 3 gets `ERR needle`. Correct `f1-6` to `f1-5`, and send
+   it all again.
+   - Right: the yarn breaks in step 4, and the pattern ends at step 5, as it does on a new machine.
+     README.md says that a numbered pattern halts at its first refused step, and can be sent again.
+   - Seen: the first sending's `BREAK` gets `OK`. The second gets `BROKE step 3`, where no break was
+     planned. Steps 4 and 5 are refused, and the machine ends at step 3.
+3. **A chart of four stitches gets `ERR busy` from a server with memory to spare.** Start it with
+   `STET_MEMORY=64M`. Send `NEW c 500; THREAD c 1 red; PASS c right 1 tuck f1-4`, 19,000 passes that
+   knit `f1-4` to and fro, and `CHART c 2 2`.
+   - Right: `oooo  2 > red` and its ruler, which come at once if the machine is made with `NEW c 4`.
+     README.md allows `ERR busy` only for a large chart, and the server was using 10 MB.
+   - Seen: 30 s of silence, `ERR busy` and a closed connection. Under 200 MB, once steps got `ERR down`,
+     a chart of one step of a full machine did the same, so it couldn't be fetched in pieces either.
+4. **An unchanged pattern can fail to finish after a crash, if one of its `BREAK`s was refused.** Take
+   the start for t, and `BREAK t 1 2; AT 3 PASS t left 1 knit f1-5; BREAK t 1 3; MEND t;
+   AT 4 PASS t right 1 knit f1-5; AT 5 PASS t left 1 knit f1-5`. Send it as far as the `MEND`, kill and
+   restart the server, and send all of it.
+   - Right: it ends at step 5 (rule 8). With no crash it does, and its second `BREAK` gets `ERR stopped`.
+   - Seen: that `BREAK` gets `OK`, step 4 gets `BROKE`, and step 5 gets `ERR stopped`, as it does when
+     the pattern is sent a third time.
+
+### For the owner to decide
+- **A pattern whose `NEW` was accepted can still land on someone else's machine.** One caller sends
+  `NEW w 5; AT 1 THREAD w 1 moss`, and another `DELETE w; NEW w 9; AT 1 THREAD w 1 red`. The first one's
+  `AT 2 PASS w right 1 tuck f1-3` gets `OK`, and knits in red. README.md allows that, but it also
+  advises beginning with `DELETE`, so two people who pick one name get no warning.
+- **Tight cables take five times as long as README.md's example.** Crossing one stitch over one on every
+  row, 600 rows on 480 needles took about 250 s and wrote 5.3 GB. Two over two on every other row took
+  85 s and wrote 1.4 GB. A million stitches of random two-color work took 21 s, or 37 s on both beds.
+- **A log that's cut short after a kill loses confirmed steps with little warning.** With half of it
+  gone, a machine went from step 102 to 50, and the server only logged that it had removed 28 bytes.
+  After a clean shutdown it refuses to start. That's the store library's way.
+
 ## 2027-01-09: an independent review
 I read all of the code and its claims, and tried the built server on these:
 - The edge of each rule, negative racks, odd numbers and text, cut-off lines and HTTP.
