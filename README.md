@@ -138,18 +138,21 @@ version without these rules matches nothing. To carry on from one, leave out the
   meanwhile. The longest `INSPECT`, of half a million ladders, needs about 85 MB more.
 
 ## What's proved
-The proofs begin with a command that has been parsed, and end with what's handed to the store.
+The proofs are about what a command does to a machine, and what's handed to the store.
 [hazards.stet](src/hazards.stet) says when a step is refused, and [outcomes.stet](src/outcomes.stet)
-says what an accepted one does.
+says what an accepted one does. For all of the rules below, three jobs are only tested: reading a
+line, passing its command and reply unchanged through the check for resent patterns, and writing what
+a query lists.
 
-- **Refusals.** A step is accepted unless it meets one of the hazards above (`drop`, `snag`,
-  `stretch`, `needle` or `yarn`), has the wrong number after `AT`, is for a machine that's missing,
-  stopped or full, or comes from a connection that's behind or shut out. If any of those holds, it's
-  refused, and the machine and its place stay as they were. Which reason the reply gives is only tested.
+- **Refusals.** A step is refused if it meets one of the hazards above (`drop`, `snag`, `stretch`,
+  `needle` or `yarn`), has the wrong number after `AT`, is for a machine that's missing, stopped or
+  full, or comes from a connection that's behind or shut out. Any other step is accepted. A refused one
+  leaves the machine as it was. Which reason the reply gives is only tested.
 - **Loops.** After each step, a loop that was on a needle or has just been made is in exactly one
-  place: on one needle, or in that step's course as held or dropped. A knit, a tuck, a drop or a
-  fastening changes just its own needle, and a transfer puts the loops on the needle that faces it. No
-  needle has more than four loops, and none is past the end of the bed.
+  place: on one needle, or in that step's course as held or dropped. (A *course* is the record that
+  `COURSE` lists.) A knit, a tuck, a drop or a fastening changes just its own needle, and a transfer
+  puts the loops on the needle that faces it. No needle has more than four loops, and no loop is past
+  the end of the bed.
 - **Fastening off.** A `FASTEN` takes all the loops off just its needles, and they count as held. Its
   course names them, in the order of `NEEDLES`. Its feeder is left empty, with no planned break, and
   the yarn that hung from those needles goes slack. The carriage, the rack and the other feeders stay
@@ -159,43 +162,48 @@ says what an accepted one does.
   stay as they were, and the reply is `OK step n`. It counts toward the steps, but not the million
   needles. No command makes a machine narrower, or changes the width that it's recorded as made with.
   That the queries then list just what they did before is only tested.
-- **`INSPECT`'s counts.** Its secure, live and undone loops add up to those made, and its ladders add up
-  to those undone. As it goes through the courses, a drop makes a ladder of just what it had hanging
-  from that needle, a fastening makes just that secure, and nothing else changes either. Which loops
-  hang from a needle, their `down-to-step`, and the loops that a chart draws as undone are only tested.
-- **Stretch.** Every strand that a feeder lays between two needles limits how far they may be parted.
-  It gains one needle width for each later stitch on either end, and follows its loops through a
-  transfer. It's let go only when an end is dropped or fastened, or when it could never be the first
-  to tear. The beds are always within every such limit, and a shift is refused for stretch only if one
-  would be passed.
+- **`INSPECT`'s counts.** They agree with each other: secure, live and undone add up to its total, and
+  its ladders add up to undone. Only a drop counts loops as undone, and only a fastening as secure.
+  That the counts are right for your fabric is only tested. That includes the total, what hangs from
+  each needle, `down-to-step`, and the loops that a chart draws as undone.
+- **Stretch.** A *strand* is the yarn that a feeder lays between two needles. It can span the distance
+  that it was laid across, plus its yarn's stretch, plus one needle width for each later stitch on
+  either end. It follows its loops through a transfer, and stops counting only when an end is dropped
+  or fastened, or when it could never be the first to tear. The beds never pull a strand farther than
+  it can span, and a shift is refused for stretch only if it would.
 - **Empty passes.** A new feeder is left of every needle, at any rack. The carriage and the feeders
   are followed through every step. The number of empty passes in a pass's reply, and in its saved
   course, is enough, and no fewer would do.
 - **Breaks.** A yarn breaks after just as many loops as were asked for. The stopped machine has worked
-  the needles up to that one and no others, its course says just that, and it accepts no step. Stopping
-  an accepted pass is never refused partway. Once the yarn is mended, the needles, strands, feeders and
-  carriage are as if it hadn't broken, and the whole course is saved.
+  the needles up to that one and no others, its course says just that, and it accepts no step. A `MEND`
+  always finishes the pass. The needles, strands, feeders and carriage are then as if the yarn hadn't
+  broken, and the whole course is saved.
 - **Saved courses.** Each accepted pass or `FASTEN` has a course under its step's number. It says just
-  what the step did, and only a mend or a DELETE changes it. A machine's counts of loops made, held and
-  dropped are the sums over its courses. A new or deleted machine has no courses, and a command changes
-  no machine but the one that it names.
-- **Resent patterns.** After a refused `NEW`, a step, `BREAK`, `MEND` or `DELETE` is run only if the
-  machine was made with the width that the `NEW` gave, and has the same count and fingerprint of steps
-  as the connection has repeated or added since. The right width doesn't shut it out, nor do numbered
-  steps that match the saved fingerprints in order, and its own accepted steps keep it caught up. A
-  fingerprint is a chain of SHA-256 hashes. It's assumed that different steps never share one, and how
-  one is made is only tested. So are finding the name in a malformed `NEW`, and keeping each
-  connection's place from one line to the next.
+  what the step did, and only a `MEND` or a `DELETE` changes it. A machine's counts of loops made, held
+  and dropped are the sums over its courses. A new or deleted machine has no courses, and a command
+  changes no machine but the one that it names.
+- **Resent patterns.** After a refused `NEW`, a connection can change the machine of that name only
+  while it's caught up: it gave the width that the machine was made with, and has sent just the
+  machine's steps. Giving that width and repeating those steps, numbered and in order, never shuts it
+  out, and its own accepted steps keep it caught up.
+  - Steps are compared by their *fingerprint*, a SHA-256 hash of the steps so far. It's assumed that
+    different steps never share one.
+  - Making a fingerprint, finding the name in a malformed `NEW`, and remembering a connection's place
+    from one line to the next are only tested.
+  - Only the name in the `NEW` is guarded, so a `NEW` with a mistyped name doesn't protect the machine
+    that was meant. Nor is it proved that a resent pattern finishes, or that its yarn breaks in the same
+    steps. [REVIEWS.md](REVIEWS.md) has cases where each of these goes wrong.
 
-The proofs about saved courses start from an empty store, and take the store library's word for its
-tables. The rules in [state_rules.stet](src/state_rules.stet) are also checked on every write, and a
-write that broke one would be discarded. They look only at what a write changes, so nothing adds up
-the courses in an existing data folder. The proofs don't rule out a panic in general, or running out
-of memory.
+The proofs about saved courses assume that the data folder began empty, and that the store library
+works. The rules in [state_rules.stet](src/state_rules.stet) are also checked on every write, and a
+write that broke one would be discarded. Those checks look only at what the write changes, so they
+wouldn't find a fault that's already in a data folder. The proofs don't rule out a panic in general,
+or running out of memory.
 
 ## What's only tested
 - Parsing, the other replies, and the text of the queries and charts have example tests. So do when
-  `NEW`, `DELETE` and `BREAK` are accepted, and the width and carriage of a new machine.
+  `NEW`, `DELETE` and `BREAK` are accepted, that a `DELETE` removes its machine, and the width and
+  carriage of a new one.
 - Random patterns are compared with a separate model that keeps every loop, and that really stops at
   a break. They use racks, `AT`, `WIDEN` and needles past the end. After each request, even on a
   stopped machine, the reply, `STATUS`, `NEEDLES`, `COURSE`, `CHART` and `INSPECT` have to agree with
