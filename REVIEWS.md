@@ -1,5 +1,55 @@
 # Reviews
 
+## 2027-01-09: a third review, where the second didn't look
+I read the code, and tried the built server on these:
+- Memory limits from 64 to 512 MB, filled with wide, narrow and cabled pieces, restarted and emptied.
+- Data folders from two older builds, with 60 random machines, some stopped. They carried on just as
+  new ones did. An older build refuses a folder whose fingerprints it would lose.
+- A write that fails at a file size limit, and 100 callers charting one full machine at once.
+- The longest line, other line endings and encodings, input after `QUIT`, and slow and silent callers.
+
+I saw no lost step and no wrong fabric. I didn't retry the second review's bugs, and the code hasn't
+changed since.
+
+### Bugs, not yet fixed
+"A piece of w by r" is `NEW m w; THREAD m 1 red; PASS m right 1 tuck f1-w`, and then passes that knit
+`f1-w` to and fro, until it has r rows. Each case begins with an empty data folder.
+
+1. **Under a memory limit, a long piece can't be deleted, so a full server can stay full.** Start it
+   with `STET_MEMORY=64M`. Send a piece of 200 by 4,999, which gets `ERR down` at about step 2,500. Then
+   send `DELETE m` on a new connection.
+   - Right: `OK`, and steps work again. README.md says that steps get `ERR down` "until a machine is
+     deleted", and gives no other way out.
+   - Seen: the connection is reset with no reply, and `m` is still there. It's the only machine, and
+     every new pattern gets `ERR down`. Restarting doesn't help, unless the limit is raised.
+   - The server needn't be full. With 128 MB, a piece of 50 by 19,999 uses 17 MB, and every step is
+     accepted. Its `DELETE` is reset each time, so its name can't be used to start over.
+   - With 200 MB filled by ten machines of 50 needles, none could be deleted. With 512 MB filled by
+     other pieces, one of 8 by 19,999 couldn't be. Plain pieces of up to 1,000 rows could, each
+     time that I tried.
+2. **When memory is short, a cabled machine's commands get no reply, even `MEND` and `STATUS`.** Start
+   it with `STET_MEMORY=128M`. On `c`, knit 600 rows of 480 needles with a stretch of 8. On every other
+   row cross two stitches over two, starting at f5 and f7 by turns. Send `BREAK c 1`, and knit both beds
+   of a 500-needle machine until it gets `ERR down`. Then send `MEND c`.
+   - Right: `OK step 1502`, as a small machine's `MEND` gets `OK` then, or else the `ERR down` that
+     README.md gives for a lack of memory.
+   - Seen: the connection is reset with no reply. It works once the other machine is deleted. In a run
+     where `c` had broken in a pass, and the server was restarted before it was filled, `STATUS c`,
+     `NEEDLES c`, `INSPECT c` and `DELETE c` were reset too. With 64 MB, the cables alone are reset at
+     about step 1,400, and never get `ERR down`.
+
+### For the owner to decide
+- **Sending ahead has a time limit, as well as README.md's 16 MB.** A caller sent a 1,000-needle pass and
+  its `COURSE` eight times a second, and read nothing. It was reset after 62 s and about 25 KB, with its
+  machine at step 19. That's the server library's way with a caller that leaves a reply waiting.
+- **A line that's unfinished for 30 s closes the connection, with no reply.** README.md's bash recipe
+  never closes its sending side, so a last line with no ending would go that way, with no `ERR syntax`.
+  NOTES.md gives only the ten minutes of silence, which did hold.
+- **A pattern that halts at a `BREAK` with no count can't be mended by hand and resent.** Send
+  `NEW s 5; AT 1 THREAD s 1 moss; AT 2 PASS s right 1 tuck f1-5; BREAK s 1; AT 3 PASS s left 1 knit f1-5`,
+  then `MEND s`, and then the pattern again. The yarn breaks again each time, and step 3 never runs.
+  README.md says that such a `BREAK` does run, but also that a halted pattern can be sent again.
+
 ## 2027-01-09: a second review, after `FASTEN`, `INSPECT` and `WIDEN`
 I read all of the code and its claims, and tried the built server on these:
 - About 135,000 random steps, with breaks and kills, against a model of my own that keeps every loop
