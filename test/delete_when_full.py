@@ -1,6 +1,9 @@
 #!/usr/bin/env python3
 """Deletes machines on the built server, under a memory limit."""
-from limited import Server, piece
+import random
+import time
+
+from limited import Server, fill, piece
 
 for is_restarted in (False, True):
     with Server("64M") as server:
@@ -16,3 +19,43 @@ with Server("128M") as server:
     assert replies == ["OK", "OK", [], "ERR missing there's no pass at that step"]
     server.restart()
     assert server.send("INSPECT m") == [["loops 0 secure 0 live 0 undone 0"]]
+
+
+def room_on(server):
+    """Returns how many steps of one piece there's memory for."""
+    steps = len(server.send(*piece("gauge", 200, 4_999)))
+    assert server.send("DELETE gauge") == ["OK"]
+    return steps
+
+
+def crash_while_deleting(server, name, delay):
+    """Returns whether the machine is gone. If it isn't, it has to be whole."""
+    queries = [f"COURSE {name} {step}" for step in range(2, 6_000, 37)]
+    courses = server.send(*queries)
+    with server.connect() as connection:
+        connection.sendall(f"DELETE {name}\n".encode())
+        time.sleep(delay)
+        server.restart()
+
+    if name not in server.send("LIST")[0]:
+        return True
+    assert server.send(*queries) == courses
+    return False
+
+
+# Any machine on a full server can be deleted, and leaves neither fabric nor memory behind.
+for seed in range(5):
+    rng = random.Random(seed)
+    with Server("20M") as server:
+        room = room_on(server)
+        names = fill(server, rng)
+
+        # Each has a turn at going first, while the server is still full.
+        for name in names[seed:] + names[:seed]:
+            print(f"seed {seed}: deleting {name}", flush=True)
+            is_gone = rng.random() < 0.5 and crash_while_deleting(server, name, rng.uniform(0, 0.01))
+            assert is_gone or server.send(f"DELETE {name}") == ["OK"]
+
+        assert server.send("LIST") == [[]] and room_on(server) > room * 0.9
+        for name in names:
+            assert server.send(f"NEW {name} 5", f"CHART {name}") == ["OK", []]
