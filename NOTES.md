@@ -20,6 +20,7 @@ None.
 11. Widening changes none of my fabric. `NEEDLES`, `COURSE`, `CHART` and `INSPECT` list just what they
     did before it.
 12. A machine never gets narrower.
+13. I can always delete a machine, and none of its fabric turns up in a later one of that name.
 
 ## Other rules
 - A yarn that breaks in a pass stops the machine at that very needle. The pass is still accepted or

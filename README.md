@@ -134,6 +134,9 @@ version without these rules matches nothing. To carry on from one, leave out the
 - **A full machine needs about 80 to 120 MB of memory,** so that runs out long before 1,000 are full.
   Steps then get `ERR down` until a machine is deleted, and a large chart or `INSPECT` may get
   `ERR busy`.
+- **`DELETE` works however long the piece or full the memory.** The machine goes at once, and the reply
+  comes when its fabric has been cleared away. If a crash or a failed write cuts that short, the server
+  finishes it later.
 - **`CHART` and `INSPECT` take under a second on a full machine,** and other callers are served
   meanwhile. The longest `INSPECT`, of half a million ladders, needs about 85 MB more.
 
@@ -180,8 +183,9 @@ a query lists.
   broken, and the whole course is saved.
 - **Saved courses.** Each accepted pass or `FASTEN` has a course under its step's number. It says just
   what the step did, and only a `MEND` or a `DELETE` changes it. A machine's counts of loops made, held
-  and dropped are the sums over its courses. A new or deleted machine has no courses, and a command
-  changes no machine but the one that it names.
+  and dropped are the sums over its courses. A new machine has no courses, even if its name has been
+  used before. A command changes no machine but the one that it names, and clearing away deleted fabric
+  changes none.
 - **Resent patterns.** After a refused `NEW`, a connection can change the machine of that name only
   while it's caught up: it gave the width that the machine was made with, and has sent just the
   machine's steps. Giving that width and repeating those steps, numbered and in order, never shuts it
@@ -196,13 +200,14 @@ a query lists.
 
 The proofs about saved courses assume that the data folder began empty, and that the store library
 works. The rules in [state_rules.stet](src/state_rules.stet) are also checked on every write, and a
-write that broke one would be discarded. Those checks look only at what the write changes, so they
+write that broke one would be discarded. (A `DELETE` skips those about the machine itself, so as not to
+copy it.) Those checks look only at what the write changes, so they
 wouldn't find a fault that's already in a data folder. The proofs don't rule out a panic in general,
 or running out of memory.
 
 ## What's only tested
 - Parsing, the other replies, and the text of the queries and charts have example tests. So do when
-  `NEW`, `DELETE` and `BREAK` are accepted, that a `DELETE` removes its machine, and the width and
+  `NEW`, `DELETE` and `BREAK` are accepted, that no query shows a deleted machine, and the width and
   carriage of a new one.
 - Random patterns are compared with a separate model that keeps every loop, and that really stops at
   a break. They use racks, `AT`, `WIDEN` and needles past the end. After each request, even on a
@@ -224,3 +229,5 @@ or running out of memory.
   and then again after a kill. A third inspects and charts the deepest ladders and the most, while
   another caller is served.
 - A script widens the machines in a data folder that was written before there was a `WIDEN`.
+- A script fills a server's memory with pieces of every shape, and deletes each of them, sometimes
+  with a kill. All of the memory has to come back.

@@ -16,7 +16,11 @@ pub fn send(edit state: State, line: Str) -> Text {
 fn respond(edit state: State, line: Str) -> Text {
   match protocol.parse(line) {
     :query(query) => queries.run(state, query)
-    :command(name, command) => commands.run(edit state, name, command)
+    :command(name, command) => {
+      reply = commands.run(edit state, name, command)
+      while state.has_leftovers(name) { state.clear_some_leftovers(name) }
+      reply
+    }
   }
 }
 

@@ -7,6 +7,7 @@ import system
 import tasks
 import server/listener
 import server/saved_state
+import ./leftovers
 import ./state { database }
 import ./talk
 
@@ -16,6 +17,7 @@ data Options is cli.Cli {
 }
 
 fn run_listener(address: net.Address) {
+  leftovers.clear_all()
   has_listened = listener.serve(
     address.host,
     address.port,
@@ -23,6 +25,7 @@ fn run_listener(address: net.Address) {
     port => Console.line("listening on {address.line_with_port(port)}"),
     connection => talk.handle_connection(edit connection),
     talk.send_goodbye,
+    background: leftovers.keep_clearing,
   )
   if not has_listened { tasks.quit(1) }
 }

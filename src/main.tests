@@ -460,3 +460,42 @@ test "a resent pattern has to repeat a widening that was sent by hand" {
       == "{exists}; {times(3, place(4))}; OK step 4; OK step 5"
   })
 }
+
+// ## Deleting
+
+const no_fabric = "OK 0; ERR missing there's no pass at that step"
+
+test "whatever fails, a deleted machine is whole or gone, and the next of its name has no fabric" {
+  with_server(() => {
+    cast_on()
+    reply = simulate(() => send("writer", "DELETE s"))
+    let_writes_finish()
+
+    if send("reader", "NEW s 10") == "OK" {
+      expect send_lines("reader", "CHART s; COURSE s 2") == no_fabric
+    } else {
+      expect reply != "OK"
+      expect send_lines("reader", "CHART s") == "OK 2; ooo  2 > red; 123  needles 1-3"
+    }
+  })
+}
+
+test "a NEW waits for a long piece to be cleared away, and loses none of its own fabric" {
+  with_server(() => {
+    cast_on()
+    _ = send_lines("setup", times(250, "PASS s left 1 knit f1-3"))
+    expect latest_step("s") == "step 252"
+
+    // Clearing takes three more changes after the one that removes the machine.
+    set_disk_fault(:slow(1s))
+    _ = write_bytes("ann", "DELETE s\n", each(500ms, 1500ms, 2500ms, 3500ms))
+    expect send("bo", "NEW s 20") == "OK"
+    set_disk_fault(:ok)
+    expect send_lines("bo", "CHART s; COURSE s 252") == no_fabric
+    _ = send_lines("bo", "THREAD s 1 moss; PASS s right 1 tuck f1-4")
+
+    let_writes_finish()
+    expect write_bytes("ann", "", 1s).bytes() == "OK\n"
+    expect send_lines("reader", "CHART s") == "OK 2; oooo  2 > moss; 1234  needles 1-4"
+  })
+}

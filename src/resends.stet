@@ -1,12 +1,11 @@
 // Keeps a pattern whose NEW was refused off fabric that isn't its own.
 import ./commands
 import ./fingerprints { Fingerprint }
-import ./jobs { Job }
 import ./names { Name }
 import ./needles { Number }
 import ./protocol { Command }
 import ./refusal { Mismatch, Refusal }
-import ./state { State }
+import ./state { Outline, State }
 
 // The machine that a connection's lines would have made, starting from a NEW that was refused.
 // Other callers may add steps to the real one, or replace it, so they're compared at each command.
@@ -85,14 +84,14 @@ pub fn run(edit state: State, edit resend: Resend?, name: Name, command: Command
 
 fn Resend.new(state: State, name: Name, command: Command) -> Resend {
   var resend = Resend { width: if command is :create(width) { width } else { none } }
-  if state.find_job(name) is some(job) { resend.shut_out = resend.mismatch(state, name, job) }
+  if state.outline(name) is some(job) { resend.shut_out = resend.mismatch(state, name, job) }
   resend
 }
 
 // Fails unless the command is to be run as usual.
 fn Resend.check(edit self, state: State, name: Name, command: Command) {
   if @shut_out is some(mismatch) { fail Refusal.shut_out(mismatch) }
-  job = state.job(name)
+  job = state.outline(name) else fail Refusal.no_machine
   if @mismatch(state, name, job) is some(mismatch) { fail @shut(mismatch) }
   if @steps == job.steps { return }
 
@@ -109,9 +108,8 @@ fn Resend.check(edit self, state: State, name: Name, command: Command) {
 }
 
 // Returns none if the machine began just as this pattern has so far.
-fn Resend.mismatch(self, state: State, name: Name, job: Job) -> Mismatch? {
-  width = job.first_width()
-  if @width != width { return :width(width) }
+fn Resend.mismatch(self, state: State, name: Name, job: Outline) -> Mismatch? {
+  if @width != job.first_width { return :width(job.first_width) }
   if state.fingerprint(name, @steps) != @fingerprint { :replaced } else { none }
 }
 

@@ -17,8 +17,12 @@ import ./steps { Step }
 
 const max_machines = 1_000
 
+// A change may need memory for each row that it removes.
+const steps_cleared_at_once = 100
+
 // The key of a course or a fingerprint has the number of its step. They're apart from their job so
-// that a step doesn't have to save the whole fabric again.
+// that a step doesn't have to save the whole fabric again. Those whose job has been deleted are
+// leftovers, which no command or query sees.
 pub type State {
   jobs: store.Table<Name, Job> = store.Table(max_rows: max_machines),
   courses: store.Table<(Name, Int), Course> = store.Table(),
@@ -37,7 +41,12 @@ pub spec fn State.saved_course(self, name: Name, step: Int) -> Course? {
   @courses.row((name, step))
 }
 
-pub fn State.find_job(self, name: Name) -> Job? { @jobs.get(name) }
+pub data Outline { steps: Size, first_width: Number }
+
+// Unlike `job`, this doesn't copy the machine, whose strands may take megabytes.
+pub fn State.outline(self, name: Name) -> Outline? {
+  @jobs.read(name, job => Outline { steps: job.steps, first_width: job.first_width() })
+}
 
 pub fn State.job(self, name: Name) -> Job { @jobs.get(name) else fail Refusal.no_machine }
 
@@ -66,6 +75,7 @@ pub fn State.courses_between(
 }
 
 pub fn State.create(edit self, name: Name, width: Number) {
+  require not @has_leftovers(name)
   claim if succeeds {
     @saved_job(name) is some(job) and job.machine.beds.width == width and job.first_width() == width
   }
@@ -79,12 +89,41 @@ pub fn State.create(edit self, name: Name, width: Number) {
 }
 
 pub fn State.delete(edit self, name: Name) {
+  claim succeeds == ((old self).saved_job(name) is not none)
+  claim @saved_job(name) is none
   claim if succeeds { keeps_to(name, old self, self) }
 
   if not @jobs.has(name) { fail Refusal.no_machine }
   @jobs.remove(name)
-  _ = @courses.remove_range(:under(name))
-  _ = @fingerprints.remove_range(:under(name))
+  proof still_adds_up(name, old self, self)
+}
+
+pub fn State.has_leftovers(self, name: Name) -> Bool {
+  not @jobs.has(name) and (@courses.count_under(name) > 0 or @fingerprints.count_under(name) > 0)
+}
+
+// A name may be listed twice.
+pub fn State.names_with_leftovers(self) -> List<Name> {
+  (names_in(@courses) + names_in(@fingerprints)).filter(name => not @jobs.has(name))
+}
+
+fn names_in<V: Copy + Owned>(table: store.Table<(Name, Int), V>) -> List<Name> {
+  var names = List<Name>(), keys = table.all().limit(1).keys()
+  while keys is [(name, _)] {
+    names.push(name)
+    keys = table.all().after(name).limit(1).keys()
+  }
+
+  names
+}
+
+pub fn State.clear_some_leftovers(edit self, name: Name) {
+  claim if (old self).saved_job(name) is not none { identical(self, old self) }
+  claim keeps_to(name, old self, self)
+
+  if @jobs.has(name) { return }
+  _ = @courses.remove_range(:under(name), steps_cleared_at_once)
+  _ = @fingerprints.remove_range(:under(name), steps_cleared_at_once)
   proof still_adds_up(name, old self, self)
 }
 

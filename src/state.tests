@@ -29,7 +29,7 @@ fn broken_rule(before: State, lines: [Str], slip: fn(edit State)) -> Text? {
 }
 
 const in_step = "a course is saved with its step, and only a mend or a delete changes it"
-const no_fabric = "a new or deleted machine has no courses or fingerprints"
+const no_fabric = "a new machine has no courses or fingerprints"
 const prints_in_step = "a fingerprint is saved with its step, and only a delete changes it"
 const on_record = "a machine's loops change only as its latest course says"
 const keeps_width = "a machine never gets narrower, or forgets its first width"
@@ -59,11 +59,16 @@ test "a course can't be removed, rewritten or saved without its step" {
 
 test "a deleted machine leaves no course for the next of its name" {
   before = swatch()
-  expect broken_rule(before, [], state => state.jobs.remove("s")) == no_fabric
+  var deleted = copy before
+  deleted.delete("s")
+  match each(0..3) {
+    0 => _ = deleted.courses.remove_range(:all)
+    1 => _ = deleted.fingerprints.remove_range(:all)
+    else => {}
+  }
 
-  var orphaned = copy before
-  orphaned.jobs.remove("s")
-  expect broken_rule(orphaned, ["NEW s 10"], _ => {}) == no_fabric
+  expect deleted.has_leftovers("s")
+  expect broken_rule(deleted, [], state => state.jobs.put("s", Job(10))) == no_fabric
   expect broken_rule(before, [], state => state.jobs.put("s", Job(10))) == on_record
 }
 
@@ -74,7 +79,7 @@ test "a fingerprint can't be removed, rewritten, saved without its step or left 
   key = each(("s", 3), ("s", 4), ("t", 1))
   expect broken_rule(before, [], state => state.fingerprints.put(key, wrong)) == prints_in_step
   expect broken_rule(before, ["DELETE s"], state => state.fingerprints.put(("s", 1), wrong))
-    == no_fabric
+    == prints_in_step
 }
 
 test "a fingerprint stands for the words of every step so far, without their spacing or AT" {
@@ -139,4 +144,16 @@ test "a machine that's deleted in mid-pass leaves nothing behind" {
   var state = after(stopped(), ["DELETE s", "NEW s 10"])
   expect send(edit state, "MEND s") == "ERR running no yarn is broken"
   expect send(edit state, "CHART s") == "OK 0"
+}
+
+test "leftovers are found in either table, and no query shows them" {
+  var state =
+    after(swatch(), ["NEW s2 5", "RACK s2 1", "NEW r 5", "RACK r 1", "NEW t 5", "DROP t f1"])
+  _ = state.fingerprints.remove_range(:under("t"))
+  for name in ["s", "s2", "t"] { state.delete(name) }
+  expect Set.of(state.names_with_leftovers()) == Set.of(["s", "s2", "t"])
+
+  expect send(edit state, "LIST") == "OK 1\nr"
+  query = each("STATUS s", "NEEDLES s", "COURSE s 2", "CHART s", "INSPECT s")
+  expect send(edit state, query) == "ERR missing there's no such machine"
 }

@@ -12,14 +12,18 @@ pub State is saved_state.Stored {
       courses_are_in_step,
     )
 
-    leaves_no_fabric = after.jobs.all_changes(before.jobs, (name, was, now) => {
-      (was is not none and now is not none)
+    // Checking a job copies it, which a DELETE may have no memory for. The rules about jobs say
+    // nothing of one that's removed, and it's proved below that such a change writes no other.
+    removes_job = after.jobs.size() < before.jobs.size()
+
+    starts_bare = removes_job or after.jobs.all_changes(before.jobs, (name, was, _) => {
+      was is not none
         or (after.courses.count_under(name) == 0 and after.fingerprints.count_under(name) == 0)
     })
 
-    tx.guard_rule("a new or deleted machine has no courses or fingerprints", leaves_no_fabric)
+    tx.guard_rule("a new machine has no courses or fingerprints", starts_bare)
 
-    jobs_are_on_record = after.jobs.all_changes(before.jobs, (name, was, now) => {
+    jobs_are_on_record = removes_job or after.jobs.all_changes(before.jobs, (name, was, now) => {
       job = now else return true
       key = (name, job.steps)
       is_on_record(was, job, before.courses.get(key), after.courses.get(key))
@@ -39,7 +43,7 @@ pub State is saved_state.Stored {
       prints_are_in_step,
     )
 
-    widths_are_kept = after.jobs.all_changes(before.jobs, (_, was, now) => {
+    widths_are_kept = removes_job or after.jobs.all_changes(before.jobs, (_, was, now) => {
       old_job = was else return true
       job = now else return true
       job.machine.beds.width >= old_job.machine.beds.width
@@ -52,10 +56,11 @@ pub State is saved_state.Stored {
       proved require if before.is_valid() { after.is_valid() }
       proved require if before.is_valid() and before.adds_up() { after.adds_up() }
       proved require if before.is_valid() { courses_are_in_step }
-      proved require if before.is_valid() { leaves_no_fabric }
+      proved require if before.is_valid() { starts_bare }
       proved require if before.is_valid() { jobs_are_on_record }
       proved require if before.is_valid() { prints_are_in_step }
       proved require if before.is_valid() { widths_are_kept }
+      proved require if removes_job { writes_no_job(before, after) }
     }
   }
 }
@@ -116,12 +121,18 @@ fn total(course: Course?, kind: Tally) -> Int {
 pub spec fn State.is_valid(self) -> Bool {
   (every name: Name, step: Int {
     if @courses.row((name, step)) is not none or @fingerprints.row((name, step)) is not none {
-      @jobs.row(name) is some(job) and 1 <= step <= job.steps
+      if @jobs.row(name) is some(job) { 1 <= step <= job.steps }
     }
   })
     and every name: Name {
       if @jobs.row(name) is some(job) { can_be_mended(job, @courses.row((name, job.steps))) }
     }
+}
+
+spec fn writes_no_job(before: State, after: State) -> Bool {
+  every name: Name {
+    after.jobs.row(name) is none or identical(after.jobs.row(name), before.jobs.row(name))
+  }
 }
 
 spec fn can_be_mended(job: Job, saved: Course?) -> Bool {

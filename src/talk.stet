@@ -4,6 +4,7 @@ import error
 import net
 import server/listener
 import server/rules
+import ./leftovers
 import ./names { Name }
 import ./protocol { Command, Query }
 import ./queries
@@ -97,18 +98,27 @@ fn respond(
 
 // The pattern is compared with the machine inside the change, so no other caller can come between.
 fn carry_out(edit resent: Map<Name, Resend>, name: Name, command: Command) -> Text {
-  (reply, after) = database.change(rules.no_caller(), (state, tx) => {
-    var resend: Resend? = resent.get(name)
-    text = resends.run(edit state, edit resend, name, command) catch refusal {
-      tx.rollback()
-      "ERR {refusal.describe()}"
+  loop {
+    outcome = database.change(rules.no_caller(), (state, tx) => {
+      if command is :create(_) and state.has_leftovers(name) { return none }
+      if command is :delete { tx.allow_when_full() }
+      var resend: Resend? = resent.get(name)
+      text = resends.run(edit state, edit resend, name, command) catch refusal {
+        tx.rollback()
+        "ERR {refusal.describe()}"
+      }
+
+      some((text, resend))
+    })
+
+    if outcome is some((reply, after)) {
+      if after is some(resend) { resent[name] = resend } else { resent.swap_remove(name) }
+      if command is :delete { leftovers.try_to_clear(name) }
+      return reply
     }
 
-    (text, resend)
-  })
-
-  if after is some(resend) { resent[name] = resend } else { resent.swap_remove(name) }
-  reply
+    leftovers.clear(name)
+  }
 }
 
 // A chart of a whole garment is slow to draw and large, so it mustn't hold up other callers.

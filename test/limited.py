@@ -89,13 +89,13 @@ def cables(name, width, rows):
 def fill(server, rng):
     """Knits pieces of every shape until memory is full. Returns their names, sorted."""
     pieces = [
-        cables("cabled", 480, 80),
         piece("narrow", rng.randint(1, 8), rng.randint(3_000, 6_000)),
         piece("middling", rng.randint(20, 80), rng.randint(500, 1_000)),
         piece("wide", 500, rng.randint(11, 30), "f1-500 b1-500"),
     ]
     rng.shuffle(pieces)
-    assert all(server.knit(lines) for lines in pieces)
-    pieces.append(piece("filler", rng.randint(150, 500), 2_000))
-    assert not server.knit(pieces[-1])
+
+    # Cables go first, since their steps need room to spare.
+    assert all(server.knit(lines) for lines in [cables("cabled", 480, 36), *pieces])
+    assert not server.knit(piece("filler", rng.randint(150, 500), 2_000))
     return server.send("LIST")[0]

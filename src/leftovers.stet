@@ -1,0 +1,33 @@
+// Clears away the courses and fingerprints of deleted machines. A long piece has too many for one
+// change, which gets little memory on a full server.
+import tasks
+import server/rules
+import ./names { Name }
+import ./state { database }
+
+const retry_after = 10s
+
+pub fn clear(name: Name) {
+  while database.state().has_leftovers(name) {
+    database.change(rules.no_caller(), (state, tx) => {
+      tx.allow_when_full()
+      state.clear_some_leftovers(name)
+    })
+  }
+}
+
+// The machine is gone whether or not this works.
+pub fn try_to_clear(name: Name) {
+  clear(name) catch failure {
+    Log.line("can't clear a deleted machine's fabric yet: {failure}")
+  }
+}
+
+// Finishes whatever a crash or a failed write cut short.
+pub fn clear_all() {
+  for name in database.state().names_with_leftovers() { try_to_clear(name) }
+}
+
+pub fn keep_clearing() {
+  while tasks.sleep(retry_after) is :woke { clear_all() }
+}
