@@ -499,3 +499,36 @@ test "a NEW waits for a long piece to be cleared away, and loses none of its own
     expect send_lines("reader", "CHART s") == "OK 2; oooo  2 > moss; 1234  needles 1-4"
   })
 }
+
+// ## A slip in a NEW
+
+fn narrow_start(name: Str) -> Text {
+  "NEW {name} 5; AT 1 THREAD {name} 1 moss; AT 2 PASS {name} right 1 tuck f1-5"
+}
+
+// Each refusal is cut down to its word.
+fn outcomes_of(connection: Str, lines: Str) -> Text {
+  send_lines(connection, lines)
+    .split_text("; ")
+    .map(reply => if reply.starts_with("ERR") { "{reply.words().list()[1]}" } else { "{reply}" })
+    .join("; ")
+}
+
+test "after a malformed NEW, a connection changes only the machines that it has since named" {
+  with_server(() => {
+    expect send_lines("ann", narrow_start("s")) == started
+    slip = each("NEW 5 s", "NEW S 5", "NEW s5", "NEW", "at 1 new 5 s")
+    steps = "AT 1 THREAD s 1 red; AT 2 PASS s right 1 tuck f1-2; AT 3 DROP s f1-2"
+    expect outcomes_of("bo", "{slip}; {steps}; DELETE s; RACK z 1")
+      == "syntax; {times(4, "other")}; missing"
+    expect outcomes_of("bo", "BREAK s 1; MEND s") == "other; other"
+    expect send_lines("bo", "NEEDLES s") == "OK 5; f1 1; f2 2; f3 3; f4 4; f5 5"
+
+    expect outcomes_of("bo", "NEW y 5; RACK y 1; RACK s 1") == "OK; OK step 1; other"
+    expect outcomes_of("bo", "{narrow_start("s")}; AT 3 RACK s 1")
+      == "exists; place; place; OK step 3"
+
+    // Another slip shuts it out of both again.
+    expect outcomes_of("bo", "{slip}; RACK y 0; RACK s 0") == "syntax; other; other"
+  })
+}
