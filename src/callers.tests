@@ -20,12 +20,15 @@ const step_choices: List<List<Text>> = [
 ]
 
 fn random_new(edit rng: random.Rng, name: Text) -> Line {
-  (width, text): (Int?, Text) = match rng.below(24) {
+  (width, text): (Int?, Text) = match rng.below(32) {
     0 | 1 => (30, "NEW {name} 30")
     2 => (none, "NEW {name} 600")
     3 => (none, "NEW {name}")
     4 => (none, "new {name} 20 wide")
     5 => (none, "AT 1 NEW {name} 20")
+    6 => (none, "NEW 20 {name}")
+    7 => (none, "NEW {name.upper_ascii()} 20")
+    8 => (none, ["NEW {name}20", "NEW"][rng.below(2)])
     else => (20, "NEW {name} 20")
   }
 
@@ -124,6 +127,20 @@ pub fn expect_own_fabric(traffic: [(Text, Line)], ask: fn(Str, Str) -> Text) {
     }
 
     note_reply(edit fabrics, line, reply)
+  }
+}
+
+// This doesn't look at what a malformed NEW says, since nobody can tell which machine it meant.
+pub fn expect_only_named_machines(traffic: [(Text, Line)], ask: fn(Str, Str) -> Text) {
+  var named_since_slip = Map<Text, Set<Text>>()
+  for (connection, line) in traffic {
+    reply = ask(connection, line.text)
+    if line.kind is :new(_) and reply.starts_with("ERR syntax") {
+      named_since_slip[connection] = Set()
+    } else if edit named_since_slip.get(connection) is some(named) {
+      if line.kind is :new(_) { named.add(line.name) }
+      expect reply.starts_with("ERR") or named.has(line.name)
+    }
   }
 }
 

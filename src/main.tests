@@ -307,6 +307,11 @@ test "a pattern whose NEW is refused only changes fabric that it would have made
   with_server(() => callers.expect_own_fabric(random_traffic(seed), send))
 }
 
+test "after any malformed NEW, a connection changes no machine that it hasn't named" (seed: u64) {
+  set_time_limit(120s)
+  with_server(() => callers.expect_only_named_machines(random_traffic(seed), send))
+}
+
 test "callers who share machines get the replies that the model of catching up gives" (seed: u64) {
   set_time_limit(120s)
   with_server(() => _ = callers.expect_model_replies(random_traffic(seed), send))
