@@ -21,6 +21,8 @@ None.
     did before it.
 12. A machine never gets narrower.
 13. I can always delete a machine, and none of its fabric turns up in a later one of that name.
+14. After a malformed `NEW`, my connection changes no machine that it hasn't since named in a
+    well-formed one.
 
 ## Other rules
 - A yarn that breaks in a pass stops the machine at that very needle. The pass is still accepted or
@@ -58,11 +60,12 @@ None.
 - A resent `NEW` has to give the width that the machine was made with, however it has been widened
   since. That's the width that `ERR other` names. A `WIDEN` is repeated like any other step, even one
   that was sent by hand.
-- A malformed `NEW` gives no width, even if it has the right number in it.
-- A refused `NEW` counts even if no machine has its name yet. Its connection gets `ERR missing` until
-  another caller makes one, and is then compared with that. After its own `DELETE`, it's shut out of
-  any machine that another caller makes. One that's shut out stays so until its next `NEW`, even if
-  the machine is deleted.
+- A `NEW` with an `AT` before it is malformed. After any malformed one, a machine that doesn't exist gets
+  `ERR missing`, even if the connection was shut out of it.
+- A well-formed `NEW` that's refused counts even if no machine has its name yet. Its connection gets
+  `ERR missing` until another caller makes one, and is then compared with that. After its own `DELETE`,
+  it's shut out of any machine that another caller makes. One that's shut out stays so until its next
+  `NEW`, even if the machine is deleted.
 - If another caller replaces the machine, a connection whose `NEW` was refused carries on only if the
   new one was made with the same width, and begins with all of its steps. Otherwise it's shut out at
   step 1.

@@ -84,7 +84,7 @@ A refusal is `ERR`, a word and an explanation, and changes nothing.
 | `stretch` | The shift would pull some yarn too far. |
 | `stopped`, `running` | A yarn has to be mended first, or there's none to mend. |
 | `place` | The number after `AT` isn't the next step's, or a resent pattern is still catching up. |
-| `other` | The connection's `NEW` was refused, and the machine isn't the one that its pattern makes. |
+| `other` | The connection's `NEW` was malformed, or was refused and the machine isn't the one that its pattern makes. |
 | `needle`, `yarn` | The bed has no such needle, or a `WIDEN` would add none. The feeder has no yarn, or has some already. |
 | `syntax`, `missing`, `exists` | The request is malformed, names no machine or pass, or takes a name in use. |
 | `full` | The limits are 1,000 machines, and for each, 20,000 steps that name a million needles in all. |
@@ -110,7 +110,7 @@ On those lines, `loops` counts the needle's own loops and all that they hold, an
 earliest step that made one of them. A stopped machine shows what has been worked so far.
 
 ## Sending a pattern again
-If a `NEW` is refused, for any reason, its connection has to catch up before it may change that machine.
+If a well-formed `NEW` is refused, its connection has to catch up before it may change that machine.
 - The `NEW` must give the width that the machine was made with, even if it has been widened since. The
   machine's steps must follow in order from 1, each with its `AT` number. Each that has the same words,
   however they're spaced, gets `ERR place`.
@@ -123,9 +123,14 @@ If a `NEW` is refused, for any reason, its connection has to catch up before it 
   follows the machine's latest step does run.
 - Another `NEW` of that name starts the comparison afresh.
 
-Queries, other machines and connections with no refused `NEW` aren't affected. So to start over, or to
-send an unnumbered pattern such as the sampler again, begin with `DELETE`. A step that was saved by a
-version without these rules matches nothing. To carry on from one, leave out the `NEW`.
+A well-formed `NEW` guards only the machine that it names, so one with the wrong name doesn't protect
+the machine that was meant. Queries and connections with no refused `NEW` aren't affected either. So to
+start over, or to send an unnumbered pattern such as the sampler again, begin with `DELETE`. A step that
+was saved by a version without these rules matches nothing. To carry on from one, leave out the `NEW`.
+
+**After any `NEW` gets `ERR syntax`,** its connection may change no machine until it sends a well-formed
+`NEW` for that machine. Meanwhile its steps, `BREAK`, `MEND` and `DELETE` get `ERR other`, or
+`ERR missing` if there's no such machine. Queries still work.
 
 ## Time and memory
 - **Cables that travel across a wide bed are slow,** because the stretch rule follows every strand
@@ -149,8 +154,9 @@ a query lists.
 
 - **Refusals.** A step is refused if it meets one of the hazards above (`drop`, `snag`, `stretch`,
   `needle` or `yarn`), has the wrong number after `AT`, is for a machine that's missing, stopped or
-  full, or comes from a connection that's behind or shut out. Any other step is accepted. A refused one
-  leaves the machine as it was. Which reason the reply gives is only tested.
+  full, or comes from a connection that's behind, shut out or barred by a malformed `NEW`. Any other
+  step is accepted. A refused one leaves the machine as it was. Which reason the reply gives is only
+  tested.
 - **Loops.** After each step, a loop that was on a needle or has just been made is in exactly one
   place: on one needle, or in that step's course as held or dropped. (A *course* is the record that
   `COURSE` lists.) A knit, a tuck, a drop or a fastening changes just its own needle, and a transfer
@@ -186,17 +192,17 @@ a query lists.
   and dropped are the sums over its courses. A new machine has no courses, even if its name has been
   used before. A command changes no machine but the one that it names, and clearing away deleted fabric
   changes none.
-- **Resent patterns.** After a refused `NEW`, a connection can change the machine of that name only
+- **Resent patterns.** After a well-formed `NEW` is refused, its connection can change that machine only
   while it's caught up: it gave the width that the machine was made with, and has sent just the
   machine's steps. Giving that width and repeating those steps, numbered and in order, never shuts it
   out, and its own accepted steps keep it caught up.
   - Steps are compared by their *fingerprint*, a SHA-256 hash of the steps so far. It's assumed that
     different steps never share one.
-  - Making a fingerprint, finding the name in a malformed `NEW`, and remembering a connection's place
-    from one line to the next are only tested.
-  - Only the name in the `NEW` is guarded, so a `NEW` with a mistyped name doesn't protect the machine
-    that was meant. Nor is it proved that a resent pattern finishes, or that its yarn breaks in the same
-    steps. [REVIEWS.md](REVIEWS.md) has cases where each of these goes wrong.
+  - Making a fingerprint, and remembering a connection's place from one line to the next, are only
+    tested. So is that a resent pattern finishes, and that its yarn breaks in the same steps.
+- **A malformed `NEW`** bars its connection from every machine, and only a well-formed `NEW` of a
+  machine's name lifts that. A barred connection's other commands are refused, and change nothing.
+  Recognizing such a line, and telling the connection's record of each line, are only tested.
 
 The proofs about saved courses assume that the data folder began empty, and that the store library
 works. The rules in [state_rules.stet](src/state_rules.stet) are also checked on every write, and a

@@ -11,6 +11,8 @@ data Line { name: Text, kind: Kind, text: Text }
 
 // ## Random patterns
 
+const machine_names: List<Text> = ["m", "n"]
+
 // The first of each row is the usual one. Some of the others are refused.
 const step_choices: List<List<Text>> = [
   ["THREAD * 1 moss", "THREAD * 1 red", "WIDEN * 30"],
@@ -20,15 +22,15 @@ const step_choices: List<List<Text>> = [
 ]
 
 fn random_new(edit rng: random.Rng, name: Text) -> Line {
-  (width, text): (Int?, Text) = match rng.below(32) {
-    0 | 1 => (30, "NEW {name} 30")
-    2 => (none, "NEW {name} 600")
-    3 => (none, "NEW {name}")
-    4 => (none, "new {name} 20 wide")
-    5 => (none, "AT 1 NEW {name} 20")
-    6 => (none, "NEW 20 {name}")
-    7 => (none, "NEW {name.upper_ascii()} 20")
-    8 => (none, ["NEW {name}20", "NEW"][rng.below(2)])
+  (width, text): (Int?, Text) = match rng.below(48) {
+    0..=3 => (30, "NEW {name} 30")
+    4 => (none, "NEW {name} 600")
+    5 => (none, "NEW {name}")
+    6 => (none, "new {name} 20 wide")
+    7 => (none, "AT 1 NEW {name} 20")
+    8 => (none, "NEW 20 {name}")
+    9 => (none, "NEW {name.upper_ascii()} 20")
+    10 => (none, ["NEW {name}20", "NEW"][rng.below(2)])
     else => (20, "NEW {name} 20")
   }
 
@@ -49,7 +51,7 @@ fn random_step(edit rng: random.Rng, name: Text, number: Int) -> Line {
 }
 
 fn random_pattern(edit rng: random.Rng) -> List<Line> {
-  name: Text = if rng.below(6) == 0 { "n" } else { "m" }
+  name = machine_names[if rng.below(6) == 0 { 1 } else { 0 }]
   delete = Line { name, kind: :delete, text: "DELETE {name}" }
   mend = Line { name, kind: :mend, text: "MEND {name}" }
   var lines = List<Line>()
@@ -152,6 +154,9 @@ data Sent { width: Int?, steps: List<Text> = [], shut_out: Text? = none }
 pub const other_width = "ERR other this pattern wouldn't have made a machine of width"
 pub const other_step = "ERR other this pattern didn't repeat the machine's step"
 
+pub const not_named =
+  "ERR other a NEW was malformed, and none since has named this machine of width"
+
 pub const other_machine =
   "ERR other the machine was replaced, and this pattern didn't repeat it from step 1"
 
@@ -179,18 +184,29 @@ fn Sent.refusal(edit self, found: Fabric?, kind: Kind) -> Text? {
 // Returns the replies, which are each what the model says.
 pub fn expect_model_replies(traffic: [(Text, Line)], ask: fn(Str, Str) -> Text) -> Set<Text> {
   var usual = Alone {}, refused = Map<(Text, Text), Sent>(), replies = Set<Text>()
+  var barred = Set<(Text, Text)>()
   for (connection, line) in traffic {
     key = (connection, line.name)
-    if line.kind is :new(_) { refused.swap_remove(key) }
+    if line.kind is :new(_) {
+      refused.swap_remove(key)
+      barred.swap_remove(key)
+    }
 
     found = usual.fabrics.get(line.name)
     var refusal: Text? = none
-    if edit refused.get(key) is some(sent) { refusal = sent.refusal(found, line.kind) }
+    if barred.has(key) {
+      if found is some(it) { refusal = "{not_named} {it.width}" }
+    } else if edit refused.get(key) is some(sent) {
+      refusal = sent.refusal(found, line.kind)
+    }
+
     reply = refusal else send(edit usual.state, line.text)
     expect ask(connection, line.text) == reply
 
     if reply.starts_with("ERR") {
-      if line.kind is :new(width) {
+      if line.kind is :new(none) {
+        for name in machine_names { barred.add((connection, name)) }
+      } else if line.kind is :new(width) {
         refused[key] = Sent { width }
         if found is some(it) and it.width != width {
           refused[key].shut_out = "{other_width} {it.width}"

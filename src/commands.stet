@@ -57,7 +57,7 @@ pub fn run(edit state: State, name: Name, command: Command) -> Text {
       :break_yarn(feeder, after_loops) => identical(now.when_mended(), job.when_mended())
         and jobs.plans_break(job, feeder, after_loops, now)
       :mend => now.stop is none and identical(now.machine, job.when_mended())
-      :create(_) | :malformed_create(_) | :delete => false
+      :create(_) | :delete => false
     }
   }
 
@@ -70,7 +70,6 @@ pub fn run(edit state: State, name: Name, command: Command) -> Text {
       state.create(name, width)
       "OK"
     }
-    :malformed_create(refusal) => fail refusal
     :delete => {
       state.delete(name)
       "OK"

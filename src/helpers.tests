@@ -3,6 +3,7 @@ import ./commands
 import ./needles { Needle, Number }
 import ./protocol
 import ./queries
+import ./sessions { Session }
 import ./state { State }
 
 pub fn front(number: Number) -> Needle { Needle { bed: :front, number } }
@@ -33,4 +34,23 @@ pub fn state_after(lines: [Str]) -> State {
   }
 
   state
+}
+
+// One connection, which sends no queries.
+pub data Caller { session: Session = Session() }
+
+pub fn Caller.send(edit self, edit state: State, line: Str) -> Text {
+  request = protocol.parse(line) catch refusal {
+    @session.record_malformed(protocol.is_new(line))
+    return "ERR {refusal.describe()}"
+  }
+
+  :command(name, command) = request else panic("{line}")
+  outcome = @session.run(edit state, name, command)
+  @session.record(name, command, outcome)
+  while state.has_leftovers(name) { state.clear_some_leftovers(name) }
+  match outcome.reply {
+    :accepted(text) => text
+    :refused(refusal) => "ERR {refusal.describe()}"
+  }
 }

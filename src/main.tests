@@ -236,7 +236,7 @@ test "a wrong width or a missing step shuts a pattern out" {
     expect send_lines("ann", start_for("w")) == started
     expect send_lines("bo", "NEW w 30; AT 1 THREAD w 1 moss") == "{exists}; {other_width}"
     expect send_lines("cy", "NEW w 600; PASS w left 1 knit f1-4")
-      == "ERR syntax expected a needle number from 1 to 500; {other_width}"
+      == "ERR syntax expected a needle number from 1 to 500; {callers.not_named} 20"
     expect send_lines("di", "NEW w 20; AT 3 PASS w left 1 knit f1-4") == "{exists}; {other_at(1)}"
     expect latest_step("w") == "step 2"
   })
@@ -320,13 +320,14 @@ test "callers who share machines get the replies that the model of catching up g
 test "the random callers are shut out in every way" {
   set_time_limit(120s)
   var replies = Set<Text>()
-  for seed in 0..10 {
+  for seed in 0..30 {
     with_server(
       () => replies.add_all(callers.expect_model_replies(random_traffic(u64(seed)), send))
     )
   }
 
   expect replies.has_all(Set.of([other_width, other_at(1), other_at(3), callers.other_machine]))
+  expect replies.has("{callers.not_named} 20")
 }
 
 // ## Breaks in patterns that are sent again

@@ -21,7 +21,6 @@ pub type Query =
 
 pub type Command =
   | create(width: Number)
-  | malformed_create(Refusal)  // It's always refused, but the connection needs the name.
   | delete
   | step(Step, number: Int?, wording: Text)
   | break_yarn(FeederNumber, after_loops: Size)
@@ -51,24 +50,21 @@ table Verb | usage: Str {
 
 pub fn parse(line: [u8]) -> Request {
   all = (line.utf8() else fail Refusal.unknown_command).words().list()
-  parse_words(all) catch refusal {
-    :command(name_after_new(all) else fail refusal, :malformed_create(refusal))
-  }
-}
-
-// Returns the machine that a NEW names, whatever else is wrong with its line.
-fn name_after_new(all: [Str]) -> Name? {
-  at = if (try all.first()).equals_no_case_ascii("AT") { 2 } else { 0 }
-  if (try all.get(at)).equals_no_case_ascii("NEW") { Name.of(try all.get(at + 1)) } else { none }
-}
-
-fn parse_words(all: [Str]) -> Request {
   if parse_verb(all) is not :at { return parse_request(all) }
 
   if all.size < 3 { fail Refusal.malformed(Verb.at.usage) }
   :command(name, :step(step, _, wording)) =
     parse_request(all[2..]) else fail Refusal.malformed(Verb.at.usage)
   :command(name, :step(step, words.step_number(all[1]), wording))
+}
+
+// Whether the line is a NEW, whatever else is wrong with it.
+pub fn is_new(line: [u8]) -> Bool {
+  has_verb_at(line, if has_verb_at(line, 0, :at) { 2 } else { 0 }, :new)
+}
+
+fn has_verb_at(line: [u8], at: Size, verb: Verb) -> Bool {
+  line.words().get(at) is some(word) and word.equals_no_case_ascii(verb.name)
 }
 
 fn parse_verb(all: [Str]) -> Verb {

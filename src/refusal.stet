@@ -28,6 +28,7 @@ pub type Refusal =
   | not_stopped
   | wrong_place(next_step: Int)
   | shut_out(Mismatch)
+  | not_named(width: Number)
 
 // Why a machine isn't the one that a pattern would have made.
 pub type Mismatch = width(Number) | step(Int) | replaced
@@ -65,5 +66,7 @@ pub fn Refusal.describe(self) -> Text {
     :shut_out(:step(step)) => "other this pattern didn't repeat the machine's step {step}"
     :shut_out(:replaced) =>
       "other the machine was replaced, and this pattern didn't repeat it from step 1"
+    :not_named(width) =>
+      "other a NEW was malformed, and none since has named this machine of width {width}"
   }
 }

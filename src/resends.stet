@@ -10,7 +10,7 @@ import ./state { Outline, State }
 // The machine that a connection's lines would have made, starting from a NEW that was refused.
 // Other callers may add steps to the real one, or replace it, so they're compared at each command.
 pub type Resend {
-  width: Number?,  // It's none if the NEW was malformed, or after a DELETE.
+  width: Number?,  // It's none after a DELETE.
   steps: Size = 0,
   fingerprint: Fingerprint = fingerprints.of_no_steps,
   shut_out: Mismatch? = none,
@@ -19,7 +19,7 @@ pub type Resend {
 // Runs a command for a connection, and returns the reply. `resend` is what that connection keeps
 // for this machine's name, and it may change even if the command is refused.
 pub fn run(edit state: State, edit resend: Resend?, name: Name, command: Command) -> Text {
-  spec is_new = command is :create(_) | :malformed_create(_)
+  spec is_new = command is :create(_)
 
   // **Only its own fabric.** Nothing is run unless the machine is just what the pattern has sent.
   claim if succeeds and not is_new and old resend is some(was) { was.is_caught_up(old state, name) }
@@ -27,10 +27,8 @@ pub fn run(edit state: State, edit resend: Resend?, name: Name, command: Command
 
   // What it's compared by starts at a refused NEW, and then has just the steps that it sends.
   claim (resend is none) == if is_new { succeeds } else { old resend is none }
-  claim if is_new and resend is some(now) {
-    now.steps == 0
-      and now.fingerprint == fingerprints.of_no_steps
-      and (if command is :create(width) { now.width == width } else { now.width is none })
+  claim if command is :create(width) and resend is some(now) {
+    now.steps == 0 and now.fingerprint == fingerprints.of_no_steps and now.width == width
   }
 
   claim if not is_new and old resend is some(was) and resend is some(now) {
@@ -67,8 +65,8 @@ pub fn run(edit state: State, edit resend: Resend?, name: Name, command: Command
     now.is_caught_up(state, name)
   }
 
-  if command is :create(_) | :malformed_create(_) {
-    resend = Resend(state, name, command)
+  if command is :create(width) {
+    resend = Resend(state, name, width)
     reply = commands.run(edit state, name, command)
     resend = none
     return reply
@@ -82,8 +80,8 @@ pub fn run(edit state: State, edit resend: Resend?, name: Name, command: Command
   reply
 }
 
-fn Resend.new(state: State, name: Name, command: Command) -> Resend {
-  var resend = Resend { width: if command is :create(width) { width } else { none } }
+fn Resend.new(state: State, name: Name, width: Number) -> Resend {
+  var resend = Resend { width }
   if state.outline(name) is some(job) { resend.shut_out = resend.mismatch(state, name, job) }
   resend
 }
@@ -133,7 +131,7 @@ spec fn Resend.began(self, state: State, name: Name) -> Bool {
     and state.fingerprint(name, @steps) == @fingerprint
 }
 
-spec fn Resend.is_caught_up(self, state: State, name: Name) -> Bool {
+pub spec fn Resend.is_caught_up(self, state: State, name: Name) -> Bool {
   @began(state, name) and state.saved_job(name)?.steps == @steps
 }
 

@@ -1,13 +1,4 @@
-import ./helpers { send, state_after }
-import ./protocol
-
-// One connection, whose lines all name one machine.
-data Caller { resend: Resend? = none }
-
-fn Caller.send(edit self, edit state: State, line: Str) -> Text {
-  :command(name, command) = protocol.parse(line) catch _ { panic("{line}") } else panic("{line}")
-  run(edit state, edit @resend, name, command) catch refusal { "ERR {refusal.describe()}" }
-}
+import ./helpers { Caller, send, state_after }
 
 const new = "NEW s 10"
 const thread = "AT 1 THREAD s 1 red"

@@ -9,7 +9,7 @@ import ./names { Name }
 import ./protocol { Command, Query }
 import ./queries
 import ./refusal { Refusal }
-import ./resends { Resend }
+import ./sessions { Outcome, Session }
 import ./state { database }
 
 // This leaves room to name every needle of both beds, each with an action of its own.
@@ -56,14 +56,14 @@ fn is_ignored(line: [u8]) -> Bool { line.is_empty() or line.starts_with("#") }
 fn is_quit(line: [u8]) -> Bool { line.equals_no_case_ascii("QUIT") }
 
 fn serve_lines(edit connection: listener.Connection) {
-  var resent = Map<Name, Resend>()
+  var session = Session()
   loop {
     connection.mark_idle()  // A shutdown doesn't wait for a connection that is between requests.
     line = connection.read_line(max_line_size).trim()
     if is_ignored(line) { continue }
     if is_quit(line) { return }
 
-    reply = respond(edit connection, edit resent, line) catch e {
+    reply = respond(edit connection, edit session, line) catch e {
       match e {
         // The client may be speaking another protocol, so its later lines mustn't run as commands.
         Refusal(:unknown_command) =>
@@ -85,36 +85,39 @@ fn send_reply(edit connection: listener.Connection, reply: Str) {
   connection.send_while_reading("{reply}\n", max_sent_ahead)
 }
 
-fn respond(
-  edit connection: listener.Connection,
-  edit resent: Map<Name, Resend>,
-  line: [u8],
-) -> Text {
-  match protocol.parse(line) {
+fn respond(edit connection: listener.Connection, edit session: Session, line: [u8]) -> Text {
+  request = protocol.parse(line) catch refusal {
+    session.record_malformed(protocol.is_new(line))
+    fail refusal
+  }
+
+  match request {
     :query(query) => answer(edit connection, query)
-    :command(name, command) => carry_out(edit resent, name, command)
+    :command(name, command) => {
+      outcome = carry_out(session, name, command)
+      session.record(name, command, outcome)
+      match outcome.reply {
+        :accepted(text) => text
+        :refused(refusal) => fail refusal
+      }
+    }
   }
 }
 
 // The pattern is compared with the machine inside the change, so no other caller can come between.
-fn carry_out(edit resent: Map<Name, Resend>, name: Name, command: Command) -> Text {
+fn carry_out(session: Session, name: Name, command: Command) -> Outcome {
   loop {
-    outcome = database.change(rules.no_caller(), (state, tx) => {
+    result = database.change(rules.no_caller(), (state, tx) => {
       if command is :create(_) and state.has_leftovers(name) { return none }
       if command is :delete { tx.allow_when_full() }
-      var resend: Resend? = resent.get(name)
-      text = resends.run(edit state, edit resend, name, command) catch refusal {
-        tx.rollback()
-        "ERR {refusal.describe()}"
-      }
-
-      some((text, resend))
+      outcome = session.run(edit state, name, command)
+      if outcome.reply is :refused(_) { tx.rollback() }
+      some(outcome)
     })
 
-    if outcome is some((reply, after)) {
-      if after is some(resend) { resent[name] = resend } else { resent.swap_remove(name) }
+    if result is some(outcome) {
       if command is :delete { leftovers.try_to_clear(name) }
-      return reply
+      return outcome
     }
 
     leftovers.clear(name)
