@@ -538,3 +538,60 @@ test "after a malformed NEW, a connection changes only the machines that it has 
     expect outcomes_of("bo", "{slip}; RACK y 0; RACK s 0") == "syntax; other; other"
   })
 }
+
+// ## Breaks in patterns that have halted
+
+test "a halted pattern doesn't run its later BREAK, and breaks in the right step once it's corrected" {
+  with_server(() => {
+    rest = "BREAK u 1 2; AT 4 PASS u right 1 knit f1-5; MEND u; AT 5 PASS u left 1 knit f1-5"
+    pattern = "{narrow_start("u")}; AT 3 PASS u left 1 knit *; {rest}"
+    (slip, word) = each(("f1-6", "needle"), ("f1-x", "syntax"))
+    expect outcomes_of("first", pattern.replace("*", slip))
+      == "{started}; {word}; place; place; running; place"
+
+    expect outcomes_of("second", pattern.replace("*", "f1-5")).split_text("; ") == [
+      "exists",
+      "place",
+      "place",
+      "OK step 3 empty-passes 0",
+      "OK",
+      "BROKE step 4 empty-passes 0 feeder 1 before f3",
+      "OK step 4",
+      "OK step 5 empty-passes 0",
+    ]
+  })
+}
+
+test "a halted pattern can be corrected by hand" {
+  with_server(() => {
+    expect send_lines("ann", narrow_start("h")) == started
+    expect outcomes_of("ann", "AT 3 PASS h left 1 knit f1-6; BREAK h 1 2") == "needle; place"
+    expect outcomes_of("ann", "AT 3 PASS h left 1 knit f1-5; BREAK h 1")
+      == "OK step 3 empty-passes 0; OK"
+    expect outcomes_of("ann", "AT 4 RACK h 1; MEND h; AT 4 RACK h 1")
+      == "stopped; OK step 3; OK step 4"
+  })
+}
+
+test "a halt holds back the BREAKs of every machine, until each has a step or a NEW" {
+  with_server(() => {
+    for name in ["a", "b", "c"] { expect send_lines("ann", narrow_start(name)) == started }
+    halt = each("AT 9 RACK a 1", "at 1 RACK z 1", "AT 3 STATUS a", "AT")
+    expect send("ann", halt).starts_with("ERR")
+    breaks = "BREAK a 1 9; BREAK b 1 9; BREAK c 1 9"
+    expect outcomes_of("ann", breaks) == "place; place; place"
+    expect outcomes_of("bo", breaks) == "OK; OK; OK"
+
+    // One that wouldn't have run gets its own reason.
+    expect outcomes_of("ann", "BREAK z 1; BREAK a 2") == "missing; yarn"
+    expect outcomes_of("bo", "BREAK a 1") == "OK"
+    expect outcomes_of("ann", "BREAK a 1; MEND a; BREAK a 1") == "stopped; OK step 2; place"
+
+    expect outcomes_of("ann", "RACK b 1; {breaks}") == "OK step 3; place; OK; place"
+    expect outcomes_of("ann", "{narrow_start("c")}; {breaks}")
+      == "exists; place; place; place; OK; OK"
+
+    // A refused step with no number halts nothing.
+    expect outcomes_of("ann", "CUT b 2; RACK b x; {breaks}") == "yarn; syntax; place; OK; OK"
+  })
+}
