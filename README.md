@@ -54,8 +54,12 @@ These are the **steps** of a pattern. Each that's accepted gets the next number,
 | `WIDEN machine needles` | Gives each bed that many needles in all, up to 500. The new ones are empty, and go on the right. It's done by hand, so nothing else moves, and it has no course or chart row. |
 
 Put `AT n` before a step, and it's refused unless it would be step n. A numbered pattern halts at its
-first refused step or yarn break, and can be [sent again](#sending-a-pattern-again) from the top. The
-commands below take no number.
+first refused step or yarn break, and can be [sent again](#sending-a-pattern-again) from the top.
+
+The commands below take no number. So once a line that begins with `AT` is refused, other than as a
+repeat while catching up, any `BREAK` on that connection that would have run gets `ERR place`, for every
+machine. That ends for a machine when the connection has a step of it accepted, or sends a well-formed
+`NEW` for it. `MEND` isn't affected.
 
 | Command | What it does |
 |-|-|
@@ -83,7 +87,7 @@ A refusal is `ERR`, a word and an explanation, and changes nothing.
 | `snag` | A float past more than 8 needles, a transfer across a feeder's yarn, or two transfers head on. |
 | `stretch` | The shift would pull some yarn too far. |
 | `stopped`, `running` | A yarn has to be mended first, or there's none to mend. |
-| `place` | The number after `AT` isn't the next step's, or a resent pattern is still catching up. |
+| `place` | The number after `AT` isn't the next step's, a resent pattern is still catching up, or a `BREAK` follows a refused step. |
 | `other` | The connection's `NEW` was malformed, or was refused and the machine isn't the one that its pattern makes. |
 | `needle`, `yarn` | The bed has no such needle, or a `WIDEN` would add none. The feeder has no yarn, or has some already. |
 | `syntax`, `missing`, `exists` | The request is malformed, names no machine or pass, or takes a name in use. |
@@ -202,7 +206,10 @@ a query lists.
     tested. So is that a resent pattern finishes, and that its yarn breaks in the same steps.
 - **A malformed `NEW`** bars its connection from every machine, and only a well-formed `NEW` of a
   machine's name lifts that. A barred connection's other commands are refused, and change nothing.
-  Recognizing such a line, and telling the connection's record of each line, are only tested.
+- **A halted pattern** has every `BREAK` refused, from a refused numbered line that isn't a repeat, until
+  that machine has a step accepted or a well-formed `NEW`. For this rule and the last, it's only tested
+  that such lines are recognized, that each line reaches the connection's record, and which reason the
+  reply gives.
 
 The proofs about saved courses assume that the data folder began empty, and that the store library
 works. The rules in [state_rules.stet](src/state_rules.stet) are also checked on every write, and a
@@ -229,6 +236,8 @@ or running out of memory.
 - Random callers send patterns that share machines, and each reply is compared with a model of catching
   up. Each pattern whose `NEW` is refused is also run alone, to check whose fabric it changes. Others
   are sent again after a simulated crash, or by several callers at once.
+- Random patterns with breaks and mends are halted at each step, corrected and sent again. They have to
+  end as they do on a new machine, with their yarn broken in the same passes.
 - A script sends files with and without a byte order mark, cut off at every character.
 - A script knits a million stitches on the built server, kills it and reads them back, and then
   widens a long piece from 1 needle to 500. Another sends as long a pattern before it reads any reply,

@@ -184,12 +184,13 @@ fn Sent.refusal(edit self, found: Fabric?, kind: Kind) -> Text? {
 // Returns the replies, which are each what the model says.
 pub fn expect_model_replies(traffic: [(Text, Line)], ask: fn(Str, Str) -> Text) -> Set<Text> {
   var usual = Alone {}, refused = Map<(Text, Text), Sent>(), replies = Set<Text>()
-  var barred = Set<(Text, Text)>()
+  var barred = Set<(Text, Text)>(), halted = Set<(Text, Text)>()
   for (connection, line) in traffic {
     key = (connection, line.name)
     if line.kind is :new(_) {
       refused.swap_remove(key)
       barred.swap_remove(key)
+      halted.swap_remove(key)
     }
 
     found = usual.fabrics.get(line.name)
@@ -200,8 +201,21 @@ pub fn expect_model_replies(traffic: [(Text, Line)], ask: fn(Str, Str) -> Text) 
       refusal = sent.refusal(found, line.kind)
     }
 
+    is_repeat = refusal is some(text) and text.starts_with("ERR place")
+    if refusal is none and line.kind is :break_yarn and halted.has(key) and found is some(it) {
+      var trial = copy usual.state
+      if send(edit trial, line.text) == "OK" {
+        refusal = "ERR place the next step is {it.steps.size + 1}"
+      }
+    }
+
     reply = refusal else send(edit usual.state, line.text)
     expect ask(connection, line.text) == reply
+
+    if line.kind is :step(_, _) and not reply.starts_with("ERR") { halted.swap_remove(key) }
+    if line.text.starts_with("AT") and reply.starts_with("ERR") and not is_repeat {
+      for name in machine_names { halted.add((connection, name)) }
+    }
 
     if reply.starts_with("ERR") {
       if line.kind is :new(none) {

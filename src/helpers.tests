@@ -41,7 +41,7 @@ pub data Caller { session: Session = Session() }
 
 pub fn Caller.send(edit self, edit state: State, line: Str) -> Text {
   request = protocol.parse(line) catch refusal {
-    @session.record_malformed(protocol.is_new(line))
+    @session.record_malformed(line)
     return "ERR {refusal.describe()}"
   }
 

@@ -58,9 +58,11 @@ pub fn parse(line: [u8]) -> Request {
   :command(name, :step(step, words.step_number(all[1]), wording))
 }
 
-// Whether the line is a NEW, whatever else is wrong with it.
+// These two don't mind what else is wrong with the line.
+pub fn is_numbered(line: [u8]) -> Bool { has_verb_at(line, 0, :at) }
+
 pub fn is_new(line: [u8]) -> Bool {
-  has_verb_at(line, if has_verb_at(line, 0, :at) { 2 } else { 0 }, :new)
+  has_verb_at(line, if is_numbered(line) { 2 } else { 0 }, :new)
 }
 
 fn has_verb_at(line: [u8], at: Size, verb: Verb) -> Bool {

@@ -27,6 +27,7 @@ pub type Refusal =
   | stopped(FeederNumber)
   | not_stopped
   | wrong_place(next_step: Int)
+  | repeated(next_step: Int)
   | shut_out(Mismatch)
   | not_named(width: Number)
 
@@ -61,7 +62,7 @@ pub fn Refusal.describe(self) -> Text {
     :unthreaded(feeder) => "yarn feeder {feeder} has no yarn"
     :stopped(feeder) => "stopped the yarn from feeder {feeder} has to be mended first"
     :not_stopped => "running no yarn is broken"
-    :wrong_place(next_step) => "place the next step is {next_step}"
+    :wrong_place(next_step) | :repeated(next_step) => "place the next step is {next_step}"
     :shut_out(:width(width)) => "other this pattern wouldn't have made a machine of width {width}"
     :shut_out(:step(step)) => "other this pattern didn't repeat the machine's step {step}"
     :shut_out(:replaced) =>

@@ -96,13 +96,15 @@ fn Resend.check(edit self, state: State, name: Name, command: Command) {
   next = @steps + 1
   match command {
     :step(_, number, wording)
-      if number == next and state.fingerprint(name, next) == @fingerprint.then(wording) =>
-        @add_step(wording)
-    :break_yarn(_, _) | :mend => {}  // The machine is past this point in the pattern.
+        if number == next and state.fingerprint(name, next) == @fingerprint.then(wording) => {
+      @add_step(wording)
+      fail Refusal.repeated(job.steps + 1)
+    }
+
+    // The machine is past this point in the pattern.
+    :break_yarn(_, _) | :mend => fail Refusal.wrong_place(job.steps + 1)
     else => fail @shut(:step(next))
   }
-
-  fail Refusal.wrong_place(job.steps + 1)
 }
 
 // Returns none if the machine began just as this pattern has so far.

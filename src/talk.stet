@@ -87,7 +87,7 @@ fn send_reply(edit connection: listener.Connection, reply: Str) {
 
 fn respond(edit connection: listener.Connection, edit session: Session, line: [u8]) -> Text {
   request = protocol.parse(line) catch refusal {
-    session.record_malformed(protocol.is_new(line))
+    session.record_malformed(line)
     fail refusal
   }
 
