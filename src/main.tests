@@ -595,3 +595,58 @@ test "a halt holds back the BREAKs of every machine, until each has a step or a 
     expect outcomes_of("ann", "CUT b 2; RACK b x; {breaks}") == "yarn; syntax; place; OK; OK"
   })
 }
+
+// ## Breaks that follow a broken pass
+
+const broken_pass = "BREAK t 1 2; AT 3 PASS t left 1 knit f1-5"
+const last_passes = "AT 4 PASS t right 1 knit f1-5; AT 5 PASS t left 1 knit f1-5"
+const broke_in_third = "OK; BROKE step 3 empty-passes 0 feeder 1 before f3"
+
+test "a BREAK that was refused is refused again after a crash" {
+  with_server(() => {
+    sent = "{narrow_start("t")}; {broken_pass}; BREAK t 1 3; MEND t"
+    expect outcomes_of("before", sent) == "{started}; {broke_in_third}; stopped; OK step 3"
+    kill()
+    start([])
+    expect outcomes_of("after", "{sent}; {last_passes}")
+      == "exists; {times(5, "place")}; running; OK step 4 empty-passes 0; OK step 5 empty-passes 0"
+  })
+}
+
+test "a BREAK that was still to come runs after a crash, and can be mended by hand" {
+  with_server(() => {
+    sent = "{narrow_start("t")}; {broken_pass}; MEND t"
+    expect outcomes_of("before", sent) == "{started}; {broke_in_third}; OK step 3"
+    kill()
+    start([])
+
+    pattern = "{sent}; BREAK t 1 3; {last_passes}"
+    broke = "BROKE step 4 empty-passes 0 feeder 1 before f4"
+    expect outcomes_of("after", pattern)
+      == "exists; {times(4, "place")}; running; OK; {broke}; stopped"
+    expect send("hand", "MEND t") == "OK step 4"
+    expect outcomes_of("again", pattern) == "exists; {times(7, "place")}; OK step 5 empty-passes 0"
+  })
+}
+
+test "a pattern that's mended by hand carries on without the BREAK that was refused" {
+  with_server(() => {
+    pattern = "{narrow_start("t")}; {broken_pass}; BREAK t 1 3; {last_passes}"
+    expect outcomes_of("first", pattern) == "{started}; {broke_in_third}; stopped; stopped; place"
+    expect send("hand", "MEND t") == "OK step 3"
+    expect outcomes_of("again", "{pattern}; BREAK t 1")
+      == "exists; {times(5, "place")}; OK step 4 empty-passes 0; OK step 5 empty-passes 0; OK"
+  })
+}
+
+test "a caught-up caller can break the yarn again once another has mended it" {
+  with_server(() => {
+    expect send_lines("ann", narrow_start("t")) == started
+    expect outcomes_of("bo", "{narrow_start("t")}; {broken_pass}")
+      == "exists; place; place; {broke_in_third}"
+    for _ in 0..2 {
+      expect send("ann", "MEND t") == "OK step 3"
+      expect send("bo", "BREAK t 1") == "OK"
+    }
+  })
+}
