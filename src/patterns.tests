@@ -28,13 +28,11 @@ fn random_pattern(seed: u64) -> List<Text> {
   var rng = random.new(seed), pattern: List<Text> = ["NEW s 2"], state = state_after(["NEW s 2"])
   for number in 1..=12 {
     for _ in 0..rng.below(4) {
-      line: Text = if rng.below(3) == 0 {
-        "MEND s"
-      } else {
-        "BREAK s {rng.below(2) + 1} {rng.below(4)}"
-      }
-
-      _ = try_line(edit pattern, edit state, line)
+      // These stay in the pattern even if they're refused.
+      break_yarn = "BREAK s {rng.below(2) + 1} {rng.below(4)}"
+      line: Text = if rng.below(3) == 0 { "MEND s" } else { break_yarn }
+      _ = send(edit state, line)
+      pattern.push(line)
     }
 
     _ = try_line(edit pattern, edit state, "MEND s")
@@ -77,5 +75,15 @@ test "a pattern ends the same way once the step that halted it is corrected" (se
       halting[at] = slip
       expect ending_of([halting, pattern]) == expected
     }
+  }
+}
+
+test "a pattern ends the same way after crashes at any of its lines" (seed: u64, second: u8) {
+  pattern = random_pattern(seed)
+  expected = ending_of([pattern])
+  for sent in 0..=pattern.size {
+    cut_short = copy pattern[..sent]
+    expect ending_of([cut_short, pattern]) == expected
+    expect ending_of([cut_short, copy pattern[..Int(second) % pattern.size], pattern]) == expected
   }
 }
