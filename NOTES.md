@@ -1,7 +1,13 @@
 # Notes
 
 ## Open questions about the spec
-None.
+- **Should a halt stop the steps of other machines too?** It holds back their `BREAK`s, but their steps
+  still run. So if a pattern drives two machines and one halts, the other can knit past a break that it
+  should have had, and a resend can't put that back. If the lost `BREAK` was to replace an earlier one, or
+  to get a later one refused, the yarn breaks in another step. So rule 15 is kept for one machine only.
+- **Should a `BREAK` run if it follows a broken pass that was mended by hand, and was never sent
+  before?** It doesn't, unless the resent pattern has a `MEND` before it. A new machine would refuse it,
+  and running it could break rule 15.
 
 ## Rules that must always hold
 1. No loop goes missing. Each is on one needle, held by a later stitch, or dropped because I asked.
@@ -23,6 +29,8 @@ None.
 13. I can always delete a machine, and none of its fabric turns up in a later one of that name.
 14. After a malformed `NEW`, my connection changes no machine that it hasn't since named in a
     well-formed one.
+15. If a pattern numbers each step once and finishes on a new machine, it also finishes when it's resent
+    after a crash, or after I correct the step that halted it. Its yarn breaks in no other steps.
 
 ## Other rules
 - A yarn that breaks in a pass stops the machine at that very needle. The pass is still accepted or

@@ -125,6 +125,8 @@ If a well-formed `NEW` is refused, its connection has to catch up before it may 
   `DELETE` for that machine. The explanation names the width, or the first step that wasn't repeated.
 - While it's behind, and not shut out, a `BREAK` or `MEND` gets `ERR place` and isn't run. One that
   follows the machine's latest step does run.
+- But if the pattern's own lines break the yarn in that step, a `BREAK` before its next `MEND` or step is
+  refused, as it is on a new machine. It gets `ERR place` if the yarn has already been mended.
 - Another `NEW` of that name starts the comparison afresh.
 
 A well-formed `NEW` guards only the machine that it names, so one with the wrong name doesn't protect
@@ -236,8 +238,9 @@ or running out of memory.
 - Random callers send patterns that share machines, and each reply is compared with a model of catching
   up. Each pattern whose `NEW` is refused is also run alone, to check whose fabric it changes. Others
   are sent again after a simulated crash, or by several callers at once.
-- Random patterns with breaks and mends are halted at each step, corrected and sent again. They have to
-  end as they do on a new machine, with their yarn broken in the same passes.
+- Random patterns with breaks and mends are cut short after each line, or halted at each step and
+  corrected, and are then sent again. They have to end as they do on a new machine, with their yarn
+  broken in the same passes.
 - A script sends files with and without a byte order mark, cut off at every character.
 - A script knits a million stitches on the built server, kills it and reads them back, and then
   widens a long piece from 1 needle to 500. Another sends as long a pattern before it reads any reply,

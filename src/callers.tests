@@ -1,7 +1,7 @@
 // Several callers send random patterns, which are much alike and share their machines' names.
 // main.tests runs them against the server.
 import random
-import ./helpers { send }
+import ./helpers { send, state_after }
 import ./state { State }
 
 // A NEW has no width if it's malformed. A step's `words` are those after its AT.
@@ -148,8 +148,21 @@ pub fn expect_only_named_machines(traffic: [(Text, Line)], ask: fn(Str, Str) -> 
 
 // ## A model of catching up
 
-// What a connection has sent since its NEW was refused.
-data Sent { width: Int?, steps: List<Text> = [], shut_out: Text? = none }
+// What a connection has sent since its NEW was refused. `alone` has had just those lines.
+data Sent {
+  width: Int?,
+  alone: State,
+  steps: List<Text> = [],
+  shut_out: Text? = none,
+  owes_mend: Bool = false,
+}
+
+// Returns whether the yarn breaks in this step.
+fn Sent.add_step(edit self, name: Str, words: Text) -> Bool {
+  @steps.push(words)
+  _ = send(edit @alone, "MEND {name}")
+  send(edit @alone, words).starts_with("BROKE")
+}
 
 pub const other_width = "ERR other this pattern wouldn't have made a machine of width"
 pub const other_step = "ERR other this pattern didn't repeat the machine's step"
@@ -171,13 +184,15 @@ fn Sent.mismatch(self, fabric: Fabric, kind: Kind) -> Text? {
 }
 
 // Returns none if the line is to be run as usual.
-fn Sent.refusal(edit self, found: Fabric?, kind: Kind) -> Text? {
-  if @shut_out is none { @shut_out = @mismatch(try found, kind) }
+fn Sent.refusal(edit self, found: Fabric?, line: Line) -> Text? {
+  if @shut_out is none { @shut_out = @mismatch(try found, line.kind) }
   if @shut_out is some(reply) { return reply }
 
   fabric = try found
+  if line.kind is :break_yarn | :mend { _ = send(edit @alone, line.text) }
+  if line.kind is :mend { @owes_mend = false }
   if fabric.steps == @steps { return none }
-  if kind is :step(_, words) { @steps.push(words) }
+  if line.kind is :step(_, words) { @owes_mend = @add_step(line.name, words) }
   "ERR place the next step is {fabric.steps.size + 1}"
 }
 
@@ -198,11 +213,12 @@ pub fn expect_model_replies(traffic: [(Text, Line)], ask: fn(Str, Str) -> Text) 
     if barred.has(key) {
       if found is some(it) { refusal = "{not_named} {it.width}" }
     } else if edit refused.get(key) is some(sent) {
-      refusal = sent.refusal(found, line.kind)
+      refusal = sent.refusal(found, line)
     }
 
     is_repeat = refusal is some(text) and text.starts_with("ERR place")
-    if refusal is none and line.kind is :break_yarn and halted.has(key) and found is some(it) {
+    is_held_back = halted.has(key) or refused.get(key)?.owes_mend == true
+    if refusal is none and line.kind is :break_yarn and is_held_back and found is some(it) {
       var trial = copy usual.state
       if send(edit trial, line.text) == "OK" {
         refusal = "ERR place the next step is {it.steps.size + 1}"
@@ -221,13 +237,17 @@ pub fn expect_model_replies(traffic: [(Text, Line)], ask: fn(Str, Str) -> Text) 
       if line.kind is :new(none) {
         for name in machine_names { barred.add((connection, name)) }
       } else if line.kind is :new(width) {
-        refused[key] = Sent { width }
+        refused[key] = Sent { width, alone: state_after([line.text]) }
         if found is some(it) and it.width != width {
           refused[key].shut_out = "{other_width} {it.width}"
         }
       }
     } else if edit refused.get(key) is some(sent) {
-      if line.kind is :step(_, words) { sent.steps.push(words) }
+      if line.kind is :step(_, words) {
+        _ = sent.add_step(line.name, words)
+        sent.owes_mend = false
+      }
+
       if line.kind is :delete { sent.width = none }
     }
 

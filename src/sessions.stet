@@ -42,16 +42,17 @@ pub fn Session.run(self, edit state: State, name: Name, command: Command) -> Out
         and (number is none or number == job.steps + 1))
   }
 
-  var resend: Resend? = @resent.get(name)
+  var resend: Resend? = copy @resent.get(name)
   reply = {
     if @is_barred_from(name) and command is not :create(_) {
       job = state.outline(name) else fail Refusal.no_machine
       fail Refusal.not_named(job.first_width)
     }
 
-    if command is :break_yarn(_, _) and @is_halted_on(name) {
-      // allow(lost-edit): it's only tried, so that one that wouldn't have run gets its own reason.
+    if command is :break_yarn(_, _) and (@is_halted_on(name) or resend?.owes_mend == true) {
       var trial = copy state
+
+      // allow(lost-edit): it's only tried, so that one that wouldn't have run gets its own reason.
       _ = resends.run(edit trial, edit resend, name, command)
       fail Refusal.wrong_place(state.job(name).steps + 1)
     }
