@@ -148,6 +148,8 @@ was saved by a version without these rules matches nothing. To carry on from one
 - **`DELETE` works however long the piece or full the memory.** The machine goes at once, and the reply
   comes when its fabric has been cleared away. If a crash or a failed write cuts that short, the server
   finishes it later.
+- **A chart of up to ten steps comes within a second or so,** with its ladders, however long the piece
+  or full the memory. So a large one can be fetched in parts.
 - **`CHART` and `INSPECT` take under a second on a full machine,** and other callers are served
   meanwhile. The longest `INSPECT`, of half a million ladders, needs about 85 MB more.
 
@@ -248,4 +250,5 @@ or running out of memory.
   another caller is served.
 - A script widens the machines in a data folder that was written before there was a `WIDEN`.
 - A script fills a server's memory with pieces of every shape, and deletes each of them, sometimes
-  with a kill. All of the memory has to come back.
+  with a kill. At least nine tenths of its room has to come back. Another charts up to ten steps of such
+  pieces on a full server, and compares them with charts from one that has memory to spare.

@@ -2,6 +2,7 @@
 // the newest row is on top, as it hangs on the machine.
 import ./beds { Loop, LoopId }
 import ./courses { Course, Mark }
+import ./ladders { Ladders }
 import ./needles { Bed, Needle, Number }
 
 const not_worked: u8 = '.'
@@ -11,19 +12,17 @@ data Row { cells: List<Cell>, label: Text }
 
 pub type Chart {
   decrease_ids: Set<LoopId>,
-  is_undone: List<Bool>,  // By a loop's id.
-  rows: List<Row> = [],
+  rows: List<Row> = [],  // From the top.
 }
 
-pub fn Chart.new(take decrease_ids: Set<LoopId>, take is_undone: List<Bool>) -> Chart {
-  Chart { decrease_ids, is_undone }
-}
+pub fn Chart.new(take decrease_ids: Set<LoopId>) -> Chart { Chart { decrease_ids } }
 
 // Allows for a row's cells, its line and that line's copies in the reply.
 pub fn memory_per_course(width: Number) -> Int { 8 * width + 512 }
 
-// A course that uses both needles of the same number takes a row for each bed.
-pub fn Chart.add(edit self, step: Int, course: Course) {
+// Adds a course below the others, given the ladders just after it. One that uses both needles of
+// the same number takes a row for each bed.
+pub fn Chart.add(edit self, step: Int, course: Course, ladders: Ladders) {
   yarn = if course.yarn is some(it) { " {it.name}" } else { "" }
   direction = match course.toward {
     some(:right) => ">"
@@ -32,28 +31,28 @@ pub fn Chart.add(edit self, step: Int, course: Course) {
   }
 
   label = "{step} {direction}{yarn}"
-  front = @cells_on(:front, course.marks)
-  back = @cells_on(:back, course.marks)
+  front = @cells_on(:front, course.marks, ladders)
+  back = @cells_on(:back, course.marks, ladders)
   front_numbers = Set.of(front.map(cell => cell.number))
   if back.any(cell => front_numbers.has(cell.number)) {
-    @rows.push(Row { cells: back, label: "{label} back" })
     @rows.push(Row { cells: front, label: "{label} front" })
+    @rows.push(Row { cells: back, label: "{label} back" })
   } else if front.size + back.size > 0 {
     @rows.push(Row { cells: front + back, label })
   }
 }
 
-fn Chart.cells_on(self, bed: Bed, marks: [Mark]) -> List<Cell> {
+fn Chart.cells_on(self, bed: Bed, marks: [Mark], ladders: Ladders) -> List<Cell> {
   marks.filter_map(mark => {
     if mark.needle.bed != bed { return none }
-    Cell { number: mark.needle.number, symbol: try @symbol_for(mark) }
+    Cell { number: mark.needle.number, symbol: try @symbol_for(mark, ladders) }
   })
 }
 
 // A transfer leaves no mark of its own. It shows in the stitch that's knitted through the loop.
-fn Chart.symbol_for(self, mark: Mark) -> u8? {
+fn Chart.symbol_for(self, mark: Mark, ladders: Ladders) -> u8? {
   match mark.effect {
-    :knit(made, _) | :tuck(made, _) if @is_undone[made] => ':'
+    :knit(_, _) | :tuck(_, _) if ladders.will_undo(mark.needle) => ':'
     :knit(made, held) => if @decrease_ids.has(made) {
       '^'
     } else {
@@ -85,7 +84,7 @@ pub fn Chart.lines(self) -> List<Text> {
   }
 
   var lines = List<Text>()
-  for row in reverse @rows {
+  for row in @rows {
     var symbols = List.filled(last - first + 1, not_worked)
     for cell in row.cells { symbols[cell.number - first] = cell.symbol }
     lines.push("{symbols.utf8_lossy()}  {row.label}")

@@ -67,6 +67,7 @@ pub fn run(edit state: State, name: Name, command: Command) -> Text {
 
   match command {
     :create(width) => {
+      // allow(slow-guard): it only looks the name up in each table.
       state.create(name, width)
       "OK"
     }

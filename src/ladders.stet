@@ -1,21 +1,25 @@
-// Finds the loops that are undone, by following each drop down through the stitches that it held.
-import ./names { Name }
-import ./state { State }
+// Finds the loops that are undone, by going back through a machine's courses from its latest. A
+// needle's loops are knitted, moved or let go together, so it's enough to follow the needles.
+import ./courses { Course }
+import ./needles { max_width, Needle }
 
-// The result is indexed by a loop's id, and covers the loops made in the first step or later. It
-// reads back from the machine's latest step, so a stitch is always decided before those it holds.
-pub fn undone_since(state: State, name: Name, first: Int) -> List<Bool> {
-  job = state.job(name)
-  var is_undone = List.filled(job.machine.beds.made + 1, false)
-  for row in state.courses_between(name, first, job.steps).reversed() {
-    for mark in row.value().marks {
-      match mark.effect {
-        :drop(dropped) => for it in dropped { is_undone[it.id] = true }
-        :knit(made, held) => for it in held { is_undone[it.id] = is_undone[made] }
-        :tuck(_, _) | :skip | :transfer(_) | :fasten(_) => {}
-      }
+// By listing place, whether the loops that a needle has at this point are dropped later, or held by
+// a stitch that's undone. It means nothing for a needle that's empty.
+pub type Ladders { is_undone: List<Bool> = List.filled(2 * max_width + 1, false) }
+
+pub fn Ladders.new() -> Ladders { Ladders {} }
+
+pub fn Ladders.will_undo(self, needle: Needle) -> Bool { @is_undone[needle.listing_place()] }
+
+// Moves from just after the course to just before it.
+pub fn Ladders.go_back_over(edit self, course: Course) {
+  for mark in course.marks {
+    place = mark.needle.listing_place()
+    match mark.effect {
+      :drop(_) => @is_undone[place] = true
+      :fasten(_) => @is_undone[place] = false
+      :transfer(to) => @is_undone[place] = @will_undo(to)
+      :knit(_, _) | :tuck(_, _) | :skip => {}
     }
   }
-
-  is_undone
 }

@@ -4,10 +4,11 @@ import ./chart { Chart }
 import ./courses { Course, Mark }
 import ./feeders { Feeder, FeederNumber }
 import ./jobs { Job }
-import ./ladders
+import ./ladders { Ladders }
 import ./names { Name }
 import ./needles { Bed, Needle, Number }
 import ./protocol { Query }
+import ./refusal { Refusal }
 import ./shaping
 import ./state { State }
 import ./surveys { Strip, Survey }
@@ -21,14 +22,7 @@ pub fn run(state: State, query: Query) -> Text {
     :status(name) => status_lines(state.job(name))
     :needles(name) => needle_lines(state.job(name).machine.beds)
     :course(name, step) => course_lines(state.course(name, step))
-    :chart(name, first, last) => {
-      var drawing = Chart(
-        shaping.decreases_between(state, name, first, last),
-        ladders.undone_since(state, name, first),
-      )
-      for row in state.courses_between(name, first, last) { drawing.add(row.key().1, row.value()) }
-      drawing.lines()
-    }
+    :chart(name, first, last) => chart_lines(state, name, first, last)
     :inspect(name) => survey_lines(Survey(state, name))
   }
 
@@ -41,9 +35,8 @@ pub fn run(state: State, query: Query) -> Text {
 pub fn memory_needed(state: State, query: Query) -> Int {
   match query {
     :chart(name, first, last) => {
-      job = state.job(name)
       width = width_in_use(state, name, first, last)
-      job.steps * chart.memory_per_course(width) + job.machine.beds.made
+      state.courses_between(name, first, last).count() * chart.memory_per_course(width)
     }
     :inspect(name) => {
       // Each ladder has a dropped loop, and a mark that made no loop.
@@ -56,15 +49,31 @@ pub fn memory_needed(state: State, query: Query) -> Int {
 
 // Added needles only count if these steps used them, so a widening can't make a chart too large.
 fn width_in_use(state: State, name: Name, first: Int, last: Int) -> Number {
-  job = state.job(name)
-  var width = job.first_width()
-  if width == job.machine.beds.width { return width }
+  job = state.outline(name) else fail Refusal.no_machine
+  var width = job.first_width
+  if width == job.width { return width }
 
   for row in state.courses_between(name, first, last) {
-    for mark in row.value().marks { width = max(width, mark.needle.number) }
+    row.read(course => {
+      for mark in course.marks { width = max(width, mark.needle.number) }
+    })
   }
 
   width
+}
+
+// Its memory depends only on the steps asked for, though it reads all of the later ones too.
+fn chart_lines(state: State, name: Name, first: Int, last: Int) -> List<Text> {
+  var drawing = Chart(shaping.decreases_between(state, name, first, last)), later = Ladders()
+  for row in state.courses_between(name, first, Int.max_value()).reversed() {
+    step = row.key().1
+    row.read(course => {
+      if step <= last { drawing.add(step, course, later) }
+      later.go_back_over(course)
+    })
+  }
+
+  drawing.lines()
 }
 
 fn status_lines(job: Job) -> List<Text> {

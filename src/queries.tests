@@ -74,3 +74,13 @@ test "a chart needs memory for a widening's needles only once they're used" {
   never_widened = state_after([new, "RACK s 0", "RACK s 0", drop])
   expect memory_needed(widened, query) == memory_needed(never_widened, query)
 }
+
+// The listener makes a reply wait for memory only if it needs more than this.
+const needs_no_room = 64 << 10
+
+test "a chart of ten steps never has to wait for memory" {
+  var state = state_after(["NEW s 500"] + List.filled(100, "DROP s f1-500 b1-500"))
+  expect memory_needed(state, :chart("s", 41, 50)) <= needs_no_room
+  expect memory_needed(state, :chart("s", 91, Int.max_value())) <= needs_no_room
+  expect memory_needed(state, :chart("s", 1, 100)) > needs_no_room
+}

@@ -14,19 +14,21 @@ pub fn decreases_between(state: State, name: Name, first: Int, last: Int) -> Set
     is_wanted = row.key().1 >= first
     if not is_wanted and undecided.is_empty() { break }
 
-    for mark in row.value().marks {
-      match mark.effect {
-        :tuck(made, false) => _ = undecided.swap_remove(made)
-        :tuck(made, true) | :knit(made, _) => {
-          if undecided.swap_remove(made) is some(holder) { found.add(holder) }
+    row.read(course => {
+      for mark in course.marks {
+        match mark.effect {
+          :tuck(made, false) => _ = undecided.swap_remove(made)
+          :tuck(made, true) | :knit(made, _) => {
+            if undecided.swap_remove(made) is some(holder) { found.add(holder) }
+          }
+          :skip | :transfer(_) | :drop(_) | :fasten(_) => {}
         }
-        :skip | :transfer(_) | :drop(_) | :fasten(_) => {}
-      }
 
-      if is_wanted and mark.effect is :knit(made, held) {
-        for it in held[1..] { undecided[it.id] = made }
+        if is_wanted and mark.effect is :knit(made, held) {
+          for it in held[1..] { undecided[it.id] = made }
+        }
       }
-    }
+    })
   }
 
   found

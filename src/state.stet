@@ -41,11 +41,15 @@ pub spec fn State.saved_course(self, name: Name, step: Int) -> Course? {
   @courses.row((name, step))
 }
 
-pub data Outline { steps: Size, first_width: Number }
+pub data Outline { steps: Size, width: Number, first_width: Number }
 
 // Unlike `job`, this doesn't copy the machine, whose strands may take megabytes.
 pub fn State.outline(self, name: Name) -> Outline? {
-  @jobs.read(name, job => Outline { steps: job.steps, first_width: job.first_width() })
+  @jobs.read(name, job => Outline {
+    steps: job.steps,
+    width: job.machine.beds.width,
+    first_width: job.first_width(),
+  })
 }
 
 pub fn State.job(self, name: Name) -> Job { @jobs.get(name) else fail Refusal.no_machine }

@@ -38,6 +38,12 @@ def crowded(name):
     return lines + [f"DROP {name} {both}"]
 
 
+# This is the lowest limit that there can be.
+with Server("16M") as server:
+    assert server.knit(crowded("crowded")) and not server.knit(piece("filler", 200, 2_000))
+    for start in range(1, 25):
+        assert chart(server, f"crowded {start} {start + 9}")
+
 longest = piece("longest", 50, 19_998) + ["DROP longest f1-25"]
 
 # Any ten steps of any machine on a full server are charted just as they are with memory to spare.
