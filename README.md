@@ -141,7 +141,8 @@ was saved by a version without these rules matches nothing. To carry on from one
 ## Time and memory
 - **Cables that travel across a wide bed are slow,** because the stretch rule follows every strand
   exactly. 600 rows of basket weave on 480 needles take about 50 s and write 1.4 GB to disk, and other
-  callers wait behind each step. As much lace takes about 2 s.
+  callers wait behind each step. Crossing one stitch over one on every row takes five times as long, and
+  writes 5 GB. As much lace takes about 2 s.
 - **A full machine needs about 80 to 120 MB of memory,** so that runs out long before 1,000 are full.
   Steps then get `ERR down` until a machine is deleted, and a large chart or `INSPECT` may get
   `ERR busy`.
@@ -152,6 +153,21 @@ was saved by a version without these rules matches nothing. To carry on from one
   or full the memory. So a large one can be fetched in parts.
 - **`CHART` and `INSPECT` take under a second on a full machine,** and other callers are served
   meanwhile. The longest `INSPECT`, of half a million ladders, needs about 85 MB more.
+
+## Other limits
+- One caller can use all of the server's memory.
+- When memory is short, a heavily cabled machine's steps, `BREAK`, `MEND`, `STATUS`, `NEEDLES` and
+  `INSPECT` may reset the connection with no reply, where other machines get an answer or `ERR down`.
+- A caller that leaves a reply unread for a minute is reset, even if it has sent far less than 16 MB.
+- A line that's unfinished for 30 s closes the connection with no reply.
+- A pattern that halts at a `BREAK` with no count, and has no `MEND` after it, breaks again each time
+  that it's resent, even after a `MEND` by hand.
+- If a pattern drives two machines and halts on one, the other's steps still run but may lose a `BREAK`,
+  so its yarn may not break where it would have.
+- A connection whose `NEW` was accepted isn't checked again, so if another caller deletes its machine and
+  makes one of the same name, its steps land on that one.
+- If the data folder's log is cut short after a kill, the server starts without the confirmed steps that
+  were in the lost part, and only logs that it removed a few bytes.
 
 ## What's proved
 The proofs are about what a command does to a machine, and what's handed to the store.

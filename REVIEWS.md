@@ -11,7 +11,9 @@ I read the code, and tried the built server on these:
 I saw no lost step and no wrong fabric. I didn't retry the second review's bugs, and the code hasn't
 changed since.
 
-### Bugs, not yet fixed
+### Bugs, of which the first is fixed
+The second is among README.md's limits, though such a machine can now be deleted.
+
 "A piece of w by r" is `NEW m w; THREAD m 1 red; PASS m right 1 tuck f1-w`, and then passes that knit
 `f1-w` to and fro, until it has r rows. Each case begins with an empty data folder.
 
@@ -59,7 +61,7 @@ I read all of the code and its claims, and tried the built server on these:
 - Full-size colorwork, cables and a bind-off, two memory limits, a second server on one folder, a
   folder behind a link, and a log that was cut short.
 
-### Bugs, not yet fixed
+### Bugs, all fixed
 Semicolons separate lines, and each sending has a new connection. "The start for s" is
 `NEW s 5; AT 1 THREAD s 1 moss; AT 2 PASS s right 1 tuck f1-5`.
 
