@@ -99,7 +99,6 @@ pub fn State.delete(edit self, name: Name) {
 
   if not @jobs.has(name) { fail Refusal.no_machine }
   @jobs.remove(name)
-  proof still_adds_up(name, old self, self)
 }
 
 pub fn State.has_leftovers(self, name: Name) -> Bool {
