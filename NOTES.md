@@ -5,6 +5,9 @@
   still run. So if a pattern drives two machines and one halts, the other can knit past a break that it
   should have had, and a resend can't put that back. If the lost `BREAK` was to replace an earlier one, or
   to get a later one refused, the yarn breaks in another step. So rule 15 is kept for one machine only.
+- **Should a repeat end a halt, as an accepted step does?** It doesn't. So if a pattern finishes despite a
+  refused line such as `AT 3 STATUS s`, a resend holds back its `BREAK`s until it has a new step accepted,
+  with the same risk to rule 15.
 - **Should a `BREAK` run if it follows a broken pass that was mended by hand, and was never sent
   before?** It doesn't, unless the resent pattern has a `MEND` before it. A new machine would refuse it,
   and running it could break rule 15.
