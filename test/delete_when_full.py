@@ -1,5 +1,6 @@
 #!/usr/bin/env python3
 """Deletes machines on the built server, under a memory limit."""
+import contextlib
 import random
 import time
 
@@ -19,6 +20,16 @@ with Server("128M") as server:
     assert replies == ["OK", "OK", [], "ERR missing there's no pass at that step"]
     server.restart()
     assert server.send("INSPECT m") == [["loops 0 secure 0 live 0 undone 0"]]
+
+# The store compacts its log a little in each change, and a full server has no room to do that to cables.
+with Server("20M") as server:
+    assert server.knit(piece("small", 300, 3))
+    names = fill(server, random.Random(0))
+    with contextlib.suppress(ConnectionResetError):
+        for _ in range(5_000):
+            server.send("BREAK small 1", "MEND small")
+
+    assert server.send(*(f"DELETE {name}" for name in names), "LIST") == ["OK"] * len(names) + [[]]
 
 
 def room_on(server):
