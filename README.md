@@ -158,6 +158,7 @@ was saved by a version without these rules matches nothing. To carry on from one
 - One caller can use all of the server's memory.
 - When memory is short, a heavily cabled machine's steps, `BREAK`, `MEND`, `STATUS`, `NEEDLES` and
   `INSPECT` may reset the connection with no reply, where other machines get an answer or `ERR down`.
+- While such a machine is on a full server, compacting the log may reset any other change but a `DELETE`.
 - A caller that leaves a reply unread for a minute is reset, even if it has sent far less than 16 MB.
 - A line that's unfinished for 30 s closes the connection with no reply.
 - A pattern that halts at a `BREAK` with no count, and has no `MEND` after it, breaks again each time

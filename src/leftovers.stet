@@ -1,5 +1,6 @@
 // Clears away the courses and fingerprints of deleted machines. A long piece has too many for one
 // change, which gets little memory on a full server.
+import error
 import tasks
 import server/rules
 import ./names { Name }
@@ -7,12 +8,24 @@ import ./state { database }
 
 const retry_after = 10s
 
+// Makes a change that frees memory. Before each change, the store may compact some of its log. If
+// it has no memory for that, it stops two changes before it gives up.
+pub fn insist<R: Copy + Owned>(change: concurrent fn() -> R fails error.Error) -> R {
+  for _ in 0..3 {
+    return tasks.isolated(change) catch tasks.StopReport(report) {
+      if report.reason is :memory { continue } else { break }
+    }
+  }
+
+  fail error.new(500, "a change that frees memory was stopped")
+}
+
 pub fn clear(name: Name) {
   while database.state().has_leftovers(name) {
-    database.change(rules.no_caller(), (state, tx) => {
+    insist(() => database.change(rules.no_caller(), (state, tx) => {
       tx.allow_when_full()
       state.clear_some_leftovers(name)
-    })
+    }))
   }
 }
 

@@ -104,16 +104,13 @@ fn respond(edit connection: listener.Connection, edit session: Session, line: [u
   }
 }
 
-// The pattern is compared with the machine inside the change, so no other caller can come between.
 fn carry_out(session: Session, name: Name, command: Command) -> Outcome {
   loop {
-    result = database.change(rules.no_caller(), (state, tx) => {
-      if command is :create(_) and state.has_leftovers(name) { return none }
-      if command is :delete { tx.allow_when_full() }
-      outcome = session.run(edit state, name, command)
-      if outcome.reply is :refused(_) { tx.rollback() }
-      some(outcome)
-    })
+    result = if command is :delete {
+      leftovers.insist(() => try_change(session, name, command))
+    } else {
+      try_change(session, name, command)
+    }
 
     if result is some(outcome) {
       if command is :delete { leftovers.try_to_clear(name) }
@@ -122,6 +119,18 @@ fn carry_out(session: Session, name: Name, command: Command) -> Outcome {
 
     leftovers.clear(name)
   }
+}
+
+// The pattern is compared with the machine inside the change, so no other caller can come between.
+// Returns none if a NEW has to wait for the last machine of its name to be cleared away.
+fn try_change(session: Session, name: Name, command: Command) -> Outcome? {
+  database.change(rules.no_caller(), (state, tx) => {
+    if command is :create(_) and state.has_leftovers(name) { return none }
+    if command is :delete { tx.allow_when_full() }
+    outcome = session.run(edit state, name, command)
+    if outcome.reply is :refused(_) { tx.rollback() }
+    some(outcome)
+  })
 }
 
 // A chart of a whole garment is slow to draw and large, so it mustn't hold up other callers.
