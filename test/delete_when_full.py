@@ -57,9 +57,9 @@ def crash_while_deleting(server, name, delay):
 # Any machine on a full server can be deleted, and leaves neither fabric nor memory behind.
 for seed in range(5):
     rng = random.Random(seed)
-    with Server("20M") as server:
+    with Server("40M") as server:
         room = room_on(server)
-        names = fill(server, rng)
+        names = fill(server, rng, cable_rows=72)
 
         # Each has a turn at going first, while the server is still full.
         for name in names[seed:] + names[:seed]:

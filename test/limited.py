@@ -86,7 +86,7 @@ def cables(name, width, rows):
     return lines + [f"BREAK {name} 1 7", f"PASS {name} rack 0 left 1 knit f1-{width}"]
 
 
-def fill(server, rng):
+def fill(server, rng, cable_rows=36):
     """Knits pieces of every shape until memory is full. Returns their names, sorted."""
     pieces = [
         piece("narrow", rng.randint(1, 8), rng.randint(3_000, 6_000)),
@@ -96,6 +96,6 @@ def fill(server, rng):
     rng.shuffle(pieces)
 
     # Cables go first, since their steps need room to spare.
-    assert all(server.knit(lines) for lines in [cables("cabled", 480, 36), *pieces])
-    assert not server.knit(piece("filler", rng.randint(150, 500), 2_000))
+    assert all(server.knit(lines) for lines in [cables("cabled", 480, cable_rows), *pieces])
+    assert not server.knit(piece("filler", rng.randint(150, 500), 6_000))
     return server.send("LIST")[0]
