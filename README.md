@@ -100,7 +100,7 @@ The server closes the connection after `ERR unknown` (not a command), `ERR long`
 A loop is *undone* if it was dropped, *secure* if it was fastened, and *live* if it's on a needle. A
 loop that a stitch holds is whatever that stitch is. So a ladder follows transfers, takes in tucks and
 every branch of a decrease, and ends at a cast-on or an eyelet. A chart shows it even if the drop came
-after the steps asked for.
+after the steps asked for. `STATUS` doesn't, and counts a loop as held even if it's undone.
 
 `INSPECT` counts every loop made. It then has a line for each needle that a `DROP` let loops go from, in
 order of step, and one for each needle that has loops:
@@ -164,7 +164,12 @@ was saved by a version without these rules matches nothing. To carry on from one
 - A pattern that halts at a `BREAK` with no count, and has no `MEND` after it, breaks again each time
   that it's resent, even after a `MEND` by hand.
 - If a pattern drives two machines and halts on one, the other's steps still run but may lose a `BREAK`,
-  so its yarn may not break where it would have.
+  so its yarn may not break where it would have. A resend can't put that back.
+- A repeat doesn't end a halt. So if a pattern finishes despite a refused line such as `AT 3 STATUS s`, a
+  resend has its `BREAK`s refused until it has a new step accepted, and its yarn may break in other steps.
+- A resent `BREAK` that follows a broken pass is refused until the pattern's own `MEND` or next step, even
+  if it was never sent before and the yarn was mended by hand.
+- A pattern that tries a step's number twice may be shut out when it's sent again.
 - A connection whose `NEW` was accepted isn't checked again, so if another caller deletes its machine and
   makes one of the same name, its steps land on that one.
 - If the data folder's log is cut short after a kill, the server starts without the confirmed steps that
