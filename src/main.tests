@@ -650,3 +650,81 @@ test "a caught-up caller can break the yarn again once another has mended it" {
     }
   })
 }
+
+// ## Limits of resending
+
+test "a halt doesn't stop another machine's steps" {
+  with_server(() => {
+    starts = "{narrow_start("a")}; {narrow_start("b")}"
+    pattern =
+      "{starts}; AT 3 PASS a left 1 knit *; BREAK b 1 2; AT 3 PASS b left 1 knit f1-5; MEND b"
+    expect outcomes_of("first", pattern.replace("*", "f1-6"))
+      == "{started}; {started}; needle; place; OK step 3 empty-passes 0; running"
+    expect outcomes_of("second", pattern.replace("*", "f1-5"))
+      == "{times(2, "exists; place; place")}; OK step 3 empty-passes 0; place; place; running"
+  })
+}
+
+test "a repeat doesn't end a halt" {
+  with_server(() => {
+    pattern = "{narrow_start("q")}; AT 3 STATUS q; AT 3 PASS q left 1 knit f1-5"
+    expect outcomes_of("first", pattern) == "{started}; syntax; OK step 3 empty-passes 0"
+    expect outcomes_of("second", pattern) == "exists; place; place; syntax; place"
+    expect outcomes_of("second", "BREAK q 1 2; AT 4 PASS q right 1 knit f1-5; BREAK q 1 2")
+      == "place; OK step 4 empty-passes 0; OK"
+  })
+}
+
+test "a resent BREAK waits for the pattern's own MEND, even after one by hand" {
+  with_server(() => {
+    pattern = "{narrow_start("w")}; BREAK w 1 2; AT 3 PASS w left 1 knit f1-5"
+    expect outcomes_of("first", pattern) == "{started}; {broke_in_third}"
+    expect send("hand", "MEND w") == "OK step 3"
+    expect outcomes_of("again", pattern) == "exists; {times(4, "place")}"
+    expect outcomes_of("again", "BREAK w 1 3; MEND w; BREAK w 1 3; AT 4 PASS w right 1 knit f1-5")
+      == "place; running; OK; BROKE step 4 empty-passes 0 feeder 1 before f4"
+  })
+}
+
+test "a BREAK with no count halts its pattern each time that it's sent" {
+  with_server(() => {
+    pattern = "{narrow_start("s")}; BREAK s 1; AT 3 PASS s left 1 knit f1-5"
+    expect outcomes_of("first", pattern) == "{started}; OK; stopped"
+    expect send("hand", "MEND s") == "OK step 2"
+    expect outcomes_of("again", pattern) == "exists; place; place; OK; stopped"
+  })
+}
+
+test "a resent BREAK's count spans passes, and leaves out skips" {
+  with_server(() => {
+    (loops, fourth, mend, last_break) = each(
+      (8, "BROKE step 4 empty-passes 0 feeder 1", "OK step 4", "place"),
+      (9, "OK step 4 empty-passes 0", "running", "OK"),
+    )
+    passes = "AT 3 PASS k left 1 knit f1-3 skip f4-5; AT 4 PASS k right 1 knit f1-5"
+    pattern = "{narrow_start("k")}; BREAK k 1 {loops}; {passes}"
+    expect outcomes_of("first", pattern) == "{started}; OK; OK step 3 empty-passes 0; {fourth}"
+    expect outcomes_of("hand", "MEND k") == mend
+    expect outcomes_of("again", "{pattern}; BREAK k 1 1")
+      == "exists; {times(5, "place")}; {last_break}"
+  })
+}
+
+test "a pattern whose NEW was accepted knits on a machine that replaces its own" {
+  with_server(() => {
+    expect send_lines("ann", "NEW r 5; AT 1 THREAD r 1 moss") == "OK; OK step 1"
+    expect send_lines("bo", "DELETE r; NEW r 9; AT 1 THREAD r 1 red") == "OK; OK; OK step 1"
+    expect send_lines("ann", "AT 2 PASS r right 1 tuck f1-3; CHART r")
+      == "OK step 2 empty-passes 0; OK 2; ooo  2 > red; 123  needles 1-3"
+  })
+}
+
+test "a NEW that's refused for lack of room is compared with a machine that's made later" {
+  with_server(() => {
+    news = List.filled_by(1_000, i => "NEW m{i + 1} 5")
+    expect send_lines("ann", news.join("; ")) == times(1_000, "OK")
+    expect outcomes_of("bo", "NEW x 5; RACK x 1; NEW m1 5") == "full; missing; exists"
+    expect send_lines("cy", "DELETE m2; NEW x 5; THREAD x 1 red") == "OK; OK; OK step 1"
+    expect send("bo", "AT 1 THREAD x 1 moss") == other_at(1)
+  })
+}
