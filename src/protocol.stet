@@ -61,7 +61,7 @@ pub fn parse(line: [u8]) -> Request {
 // These two don't mind what else is wrong with the line.
 pub fn is_numbered(line: [u8]) -> Bool { has_verb_at(line, 0, :at) }
 
-pub fn is_new(line: [u8]) -> Bool {
+pub fn looks_like_new(line: [u8]) -> Bool {
   has_verb_at(line, if is_numbered(line) { 2 } else { 0 }, :new)
 }
 

@@ -27,9 +27,11 @@ pub type Refusal =
   | stopped(FeederNumber)
   | not_stopped
   | wrong_place(next_step: Int)
+  // A resent step that the machine has taken already. Its reply is that of `wrong_place`, but it
+  // doesn't halt its pattern, and it counts toward catching up.
   | repeated(next_step: Int)
   | shut_out(Mismatch)
-  | not_named(width: Number)
+  | barred(width: Number)
 
 // Why a machine isn't the one that a pattern would have made.
 pub type Mismatch = width(Number) | step(Int) | replaced
@@ -67,7 +69,7 @@ pub fn Refusal.describe(self) -> Text {
     :shut_out(:step(step)) => "other this pattern didn't repeat the machine's step {step}"
     :shut_out(:replaced) =>
       "other the machine was replaced, and this pattern didn't repeat it from step 1"
-    :not_named(width) =>
+    :barred(width) =>
       "other a NEW was malformed, and none since has named this machine of width {width}"
   }
 }
