@@ -5,9 +5,7 @@ import ./names { Name }
 import ./needles { Number }
 import ./protocol { Command }
 import ./refusal { Mismatch, Refusal }
-import ./rehearsals { Rehearsal }
 import ./state { Outline, State }
-import ./steps { Step }
 
 // The machine that a connection's lines would have made, starting from a NEW that was refused.
 // Other callers may add steps to the real one, or replace it, so they're compared at each command.
@@ -16,11 +14,6 @@ pub type Resend {
   steps: Size = 0,
   fingerprint: Fingerprint = fingerprints.of_no_steps,
   shut_out: Mismatch? = none,
-  rehearsal: Rehearsal = Rehearsal(),
-
-  // Its latest step was a repeat of a pass that it breaks the yarn in, and it hasn't come to its
-  // MEND. A BREAK here is refused on a new machine, so it mustn't run on one that has been mended.
-  pub readonly owes_mend: Bool = false,
 }
 
 // Runs a command for a connection, and returns the reply. `resend` is what that connection keeps
@@ -82,7 +75,7 @@ pub fn run(edit state: State, edit resend: Resend?, name: Name, command: Command
   edit sent = resend else return commands.run(edit state, name, command)
   sent.check(state, name, command)
   reply = commands.run(edit state, name, command)
-  if command is :step(step, _, wording) { sent.add_step(step, wording, is_repeat: false) }
+  if command is :step(_, _, wording) { sent.add_step(wording) }
   if command is :delete { sent.width = none }
   reply
 }
@@ -98,19 +91,13 @@ fn Resend.check(edit self, state: State, name: Name, command: Command) {
   if @shut_out is some(mismatch) { fail Refusal.shut_out(mismatch) }
   job = state.outline(name) else fail Refusal.no_machine
   if @mismatch(state, name, job) is some(mismatch) { fail @shut(mismatch) }
-  if command is :break_yarn(feeder, after_loops) { @rehearsal.break_yarn(feeder, after_loops) }
-  if command is :mend {
-    @rehearsal.mend()
-    @owes_mend = false
-  }
-
   if @steps == job.steps { return }
 
   next = @steps + 1
   match command {
-    :step(step, number, wording)
+    :step(_, number, wording)
         if number == next and state.fingerprint(name, next) == @fingerprint.then(wording) => {
-      @add_step(step, wording, is_repeat: true)
+      @add_step(wording)
       fail Refusal.repeated(job.steps + 1)
     }
 
@@ -126,11 +113,9 @@ fn Resend.mismatch(self, state: State, name: Name, job: Outline) -> Mismatch? {
   if state.fingerprint(name, @steps) != @fingerprint { :replaced } else { none }
 }
 
-fn Resend.add_step(edit self, step: Step, wording: Str, is_repeat: Bool) {
+fn Resend.add_step(edit self, wording: Str) {
   @steps += 1
   @fingerprint = @fingerprint.then(wording)
-  @rehearsal.take_step(step)
-  @owes_mend = is_repeat and @rehearsal.is_stopped
 }
 
 fn Resend.shut(edit self, mismatch: Mismatch) -> Refusal {

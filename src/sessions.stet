@@ -2,11 +2,14 @@
 import ./names { Name }
 import ./protocol { Command }
 import ./refusal { Refusal }
+import ./rehearsals { Rehearsal }
 import ./resends { Resend }
 import ./state { only_touches, State }
 
 pub type Session {
-  resent: Map<Name, Resend> = Map(),
+  // A name is in both of these while its latest NEW is one that was refused.
+  resends: Map<Name, Resend> = Map(),
+  rehearsals: Map<Name, Rehearsal> = Map(),
 
   // Nobody can tell which machine a malformed NEW meant, so it bars the connection from them all.
   barred_from: Machines = :no_machine,
@@ -37,19 +40,19 @@ pub fn Session.run(self, edit state: State, name: Name, command: Command) -> Out
   claim if command is :step(step, number, _) and (old state).saved_job(name) is some(job) {
     (result.reply is :accepted(_))
       == (not @barred_from.has(name)
-        and (if @resent.get(name) is some(was) { was.is_caught_up(old state, name) } else { true })
+        and (if @resends.get(name) is some(was) { was.is_caught_up(old state, name) } else { true })
         and job.can_take(step)
         and (number is none or number == job.steps + 1))
   }
 
-  var resend: Resend? = copy @resent.get(name)
+  var resend: Resend? = copy @resends.get(name)
   reply = {
     if @barred_from.has(name) and command is not :create(_) {
       job = state.outline(name) else fail Refusal.no_machine
       fail Refusal.barred(job.first_width)
     }
 
-    if command is :break_yarn(_, _) and (@halted_on.has(name) or resend?.owes_mend == true) {
+    if command is :break_yarn(_, _) and @holds_back_breaks(name) {
       var trial = copy state
 
       // allow(lost-edit): it's only tried, so that one that wouldn't have run gets its own reason.
@@ -63,6 +66,12 @@ pub fn Session.run(self, edit state: State, name: Name, command: Command) -> Out
   }
 
   Outcome { reply, resend }
+}
+
+// A BREAK has no number to keep it in its place, so it could break the yarn in the wrong step. That
+// would happen after a halt, or where a new machine would have refused it for being stopped.
+fn Session.holds_back_breaks(self, name: Name) -> Bool {
+  @halted_on.has(name) or (@rehearsals.get(name) is some(rehearsal) and rehearsal.owes_mend())
 }
 
 pub fn Session.record(edit self, name: Name, command: Command, outcome: Outcome) {
@@ -79,7 +88,8 @@ pub fn Session.record(edit self, name: Name, command: Command, outcome: Outcome)
     }
   }
 
-  if outcome.resend is some(resend) { @resent[name] = resend } else { @resent.swap_remove(name) }
+  if outcome.resend is some(resend) { @resends[name] = resend } else { @resends.swap_remove(name) }
+  @rehearse(name, command, outcome.reply)
   match (command, outcome.reply) {
     (:create(_), _) => {
       @barred_from.remove(name)
@@ -88,6 +98,29 @@ pub fn Session.record(edit self, name: Name, command: Command, outcome: Outcome)
     (:step(_, _, _), :accepted(_)) => @halted_on.remove(name)
     (:step(_, _, _), :refused(:repeated(_))) => {}
     (:step(_, some(_), _), :refused(_)) => @halted_on = every_machine()
+    else => {}
+  }
+}
+
+fn Session.rehearse(edit self, name: Name, command: Command, reply: Reply) {
+  if command is :create(_) {
+    if reply is :refused(_) {
+      @rehearsals[name] = Rehearsal()
+    } else {
+      @rehearsals.swap_remove(name)
+    }
+
+    return
+  }
+
+  edit rehearsal = @rehearsals.get(name) else return
+  match (command, reply) {
+    // The line didn't reach the pattern's own machine.
+    (_, :refused(:no_machine | :barred(_) | :shut_out(_))) => {}
+    (:step(step, _, _), :accepted(_)) => rehearsal.take_step(step)
+    (:step(step, _, _), :refused(:repeated(_))) => rehearsal.repeat_step(step)
+    (:break_yarn(feeder, after_loops), _) => rehearsal.break_yarn(feeder, after_loops)
+    (:mend, _) => rehearsal.mend()
     else => {}
   }
 }
