@@ -262,6 +262,11 @@ fn Job.interrupt(
   start
 }
 
+pub fn Job.check_can_break(self, feeder: FeederNumber) {
+  @check_running()
+  if not @machine.feeders.has(feeder) { fail Refusal.unthreaded(feeder) }
+}
+
 // Breaks a feeder's yarn once it has made that many more loops, or at once if that's 0.
 pub fn Job.break_yarn(edit self, feeder: FeederNumber, after_loops: Size) {
   claim identical(@when_mended(), (old self).when_mended()) and @steps == old @steps
@@ -270,8 +275,7 @@ pub fn Job.break_yarn(edit self, feeder: FeederNumber, after_loops: Size) {
   claim if fails { identical(self, old self) }
   claim if succeeds { plans_break(old self, feeder, after_loops, self) }
 
-  @check_running()
-  if not @machine.feeders.has(feeder) { fail Refusal.unthreaded(feeder) }
+  @check_can_break(feeder)
   if after_loops == 0 {
     @loops_until_break.swap_remove(feeder)
     @stop = Stop { feeder }

@@ -1,5 +1,5 @@
-// Keeps a pattern whose NEW was refused off fabric that isn't its own.
-import ./commands
+// Compares a pattern whose NEW was refused with the machine of that name. sessions.stet decides
+// what its connection may then do.
 import ./fingerprints { Fingerprint }
 import ./names { Name }
 import ./needles { Number }
@@ -16,95 +16,21 @@ pub type Resend {
   shut_out: Mismatch? = none,
 }
 
-// Runs a command for a connection, and returns the reply. `resend` is what that connection keeps
-// for this machine's name, and it may change even if the command is refused.
-pub fn run(edit state: State, edit resend: Resend?, name: Name, command: Command) -> Text {
-  spec is_new = command is :create(_)
+// A pattern that's behind has to repeat the step that's due. `next_step` is the machine's.
+pub type Standing = caught_up | behind(due_step: Int, next_step: Int) | shut_out(Mismatch)
 
-  // **Only its own fabric.** Nothing is run unless the machine is just what the pattern has sent.
-  claim if succeeds and not is_new and old resend is some(was) { was.is_caught_up(old state, name) }
-  claim if fails { identical(state, old state) }
-
-  // What it's compared by starts at a refused NEW, and then has just the steps that it sends.
-  claim (resend is none) == if is_new { succeeds } else { old resend is none }
-  claim if command is :create(width) and resend is some(now) {
-    now.steps == 0 and now.fingerprint == fingerprints.of_no_steps and now.width == width
-  }
-
-  claim if not is_new and old resend is some(was) and resend is some(now) {
-    spec counts = succeeds or was.is_repeated_by(old state, name, command)
-    now.width == (if succeeds and command is :delete { none } else { was.width })
-      and if counts and command is :step(_, _, wording) {
-        now.steps == was.steps + 1 and now.fingerprint == was.fingerprint.then(wording)
-      } else {
-        now.steps == was.steps and now.fingerprint == was.fingerprint
-      }
-  }
-
-  // **It can carry on.** The right width and the machine's own steps never shut it out.
-  claim if command is :create(width) and (old state).saved_job(name) is some(job) {
-    resend is some(now) and (now.shut_out is none) == (width == job.first_width())
-  }
-
-  claim if not is_new and old resend is some(was) and was.began(old state, name) {
-    spec may_go_on = was.is_caught_up(old state, name)
-      or was.is_repeated_by(old state, name, command)
-      or command is :break_yarn(_, _) | :mend
-    resend is some(now) and (now.shut_out is none) == may_go_on
-  }
-
-  claim if not is_new and old resend is some(was) and was.shut_out is not none { resend == was }
-
-  // Once it has caught up, it's like any other connection, and its own steps keep it caught up.
-  claim if command is :step(step, number, _) and (old state).saved_job(name) is some(job) {
-    spec may_run = if old resend is some(was) { was.is_caught_up(old state, name) } else { true }
-    succeeds == (may_run and job.can_take(step) and (number is none or number == job.steps + 1))
-  }
-
-  claim if succeeds and command is :step(_, _, _) and resend is some(now) {
-    now.is_caught_up(state, name)
-  }
-
-  if command is :create(width) {
-    resend = Resend(state, name, width)
-    reply = commands.run(edit state, name, command)
-    resend = none
-    return reply
-  }
-
-  edit sent = resend else return commands.run(edit state, name, command)
-  sent.check(state, name, command)
-  reply = commands.run(edit state, name, command)
-  if command is :step(_, _, wording) { sent.add_step(wording) }
-  if command is :delete { sent.width = none }
-  reply
-}
-
-fn Resend.new(state: State, name: Name, width: Number) -> Resend {
+pub fn Resend.new(state: State, name: Name, width: Number) -> Resend {
   var resend = Resend { width }
   if state.outline(name) is some(job) { resend.shut_out = resend.mismatch(state, name, job) }
   resend
 }
 
-// Fails unless the command is to be run as usual.
-fn Resend.check(edit self, state: State, name: Name, command: Command) {
-  if @shut_out is some(mismatch) { fail Refusal.shut_out(mismatch) }
+// Fails if there's no machine to compare it with, unless it's shut out already.
+pub fn Resend.standing(self, state: State, name: Name) -> Standing {
+  if @shut_out is some(mismatch) { return :shut_out(mismatch) }
   job = state.outline(name) else fail Refusal.no_machine
-  if @mismatch(state, name, job) is some(mismatch) { fail @shut(mismatch) }
-  if @steps == job.steps { return }
-
-  next = @steps + 1
-  match command {
-    :step(_, number, wording)
-        if number == next and state.fingerprint(name, next) == @fingerprint.then(wording) => {
-      @add_step(wording)
-      fail Refusal.repeated(job.steps + 1)
-    }
-
-    // The machine is past this point in the pattern.
-    :break_yarn(_, _) | :mend => fail Refusal.wrong_place(job.steps + 1)
-    else => fail @shut(:step(next))
-  }
+  if @mismatch(state, name, job) is some(mismatch) { return :shut_out(mismatch) }
+  if @steps == job.steps { :caught_up } else { :behind(@steps + 1, job.steps + 1) }
 }
 
 // Returns none if the machine began just as this pattern has so far.
@@ -113,15 +39,21 @@ fn Resend.mismatch(self, state: State, name: Name, job: Outline) -> Mismatch? {
   if state.fingerprint(name, @steps) != @fingerprint { :replaced } else { none }
 }
 
-fn Resend.add_step(edit self, wording: Str) {
+// Whether the command has the number and the words of the step that's due.
+pub fn Resend.is_due(self, state: State, name: Name, command: Command) -> Bool {
+  :step(_, number, wording) = command else return false
+  number == @steps + 1 and state.fingerprint(name, @steps + 1) == @fingerprint.then(wording)
+}
+
+pub fn Resend.add_step(edit self, wording: Str) {
   @steps += 1
   @fingerprint = @fingerprint.then(wording)
 }
 
-fn Resend.shut(edit self, mismatch: Mismatch) -> Refusal {
-  @shut_out = mismatch
-  :shut_out(mismatch)
-}
+pub fn Resend.delete(edit self) { @width = none }
+
+// This lasts even if the machine is later replaced by one that the pattern would have made.
+pub fn Resend.keep_out(edit self, mismatch: Mismatch) { @shut_out = mismatch }
 
 // ## For claims
 
@@ -143,4 +75,46 @@ spec fn Resend.is_repeated_by(self, state: State, name: Name, command: Command) 
     and command is :step(_, number, wording)
     and number == @steps + 1
     and state.fingerprint(name, @steps + 1) == @fingerprint.then(wording)
+}
+
+// A NEW starts it with no steps, and the right width doesn't shut it out.
+pub spec fn Resend.starts_at(self, state: State, name: Name, width: Number) -> Bool {
+  @steps == 0
+    and @fingerprint == fingerprints.of_no_steps
+    and @width == width
+    and (state.saved_job(name) is not some(job)
+      or (@shut_out is none) == (width == job.first_width()))
+}
+
+// It gains just the steps that are accepted or repeated. `state` is the one before the command.
+pub spec fn keeps_count(
+  was: Resend,
+  state: State,
+  name: Name,
+  command: Command,
+  is_accepted: Bool,
+  now: Resend,
+) -> Bool {
+  counts = is_accepted or was.is_repeated_by(state, name, command)
+  now.width == (if is_accepted and command is :delete { none } else { was.width })
+    and if counts and command is :step(_, _, wording) {
+      now.steps == was.steps + 1 and now.fingerprint == was.fingerprint.then(wording)
+    } else {
+      now.steps == was.steps and now.fingerprint == was.fingerprint
+    }
+}
+
+// The machine's own steps never shut it out, but any other does while it's behind, and for good.
+pub spec fn is_shut_out_fairly(
+  was: Resend,
+  state: State,
+  name: Name,
+  command: Command,
+  now: Resend,
+) -> Bool {
+  if was.shut_out is not none { return now == was }
+  may_go_on = was.is_caught_up(state, name)
+    or was.is_repeated_by(state, name, command)
+    or command is :break_yarn(_, _) | :mend
+  not was.began(state, name) or (now.shut_out is none) == may_go_on
 }

@@ -1,4 +1,5 @@
-// What a connection's earlier lines allow its next one to do.
+// What a connection's earlier lines allow its next one to do. `Session.check` has all of the rules.
+import ./commands
 import ./names { Name }
 import ./protocol { Command }
 import ./refusal { Refusal }
@@ -27,51 +28,128 @@ pub data Outcome { reply: Reply, resend: Resend? }
 // A change may be tried more than once, so this leaves the session as it is. Pass the outcome that
 // was saved to `record`.
 pub fn Session.run(self, edit state: State, name: Name, command: Command) -> Outcome {
-  // **Only a machine that it has named** can be changed after a malformed NEW.
-  claim if @barred_from.has(name) and command is not :create(_) { result.reply is :refused(_) }
+  spec is_accepted = result.reply is :accepted(_)
+  spec is_create = command is :create(_)
+  spec is_barred = @barred_from.has(name) and not is_create
+  spec is_caught_up = @resends.get(name) is not some(was) or was.is_caught_up(old state, name)
 
-  // **A halted pattern breaks no yarn.**
-  claim if @halted_on.has(name) and command is :break_yarn(_, _) { result.reply is :refused(_) }
-
-  claim if result.reply is :refused(_) { identical(state, old state) }
+  claim if not is_accepted { identical(state, old state) }
   claim only_touches(name, old state, state)
 
-  // Nothing else keeps a connection that's caught up from taking the next step.
+  // **Only a machine that it has named** can be changed after a malformed NEW.
+  claim if is_barred { not is_accepted }
+
+  // **Only its own fabric.** Nothing is run unless the machine is just what the pattern has sent.
+  claim if is_accepted and not is_create { is_caught_up }
+
+  // **A halted pattern breaks no yarn.**
+  claim if @halted_on.has(name) and command is :break_yarn(_, _) { not is_accepted }
+
+  // Nothing else keeps a connection from taking the next step, and that keeps it caught up.
   claim if command is :step(step, number, _) and (old state).saved_job(name) is some(job) {
-    (result.reply is :accepted(_))
-      == (not @barred_from.has(name)
-        and (if @resends.get(name) is some(was) { was.is_caught_up(old state, name) } else { true })
+    is_accepted
+      == (not is_barred
+        and is_caught_up
         and job.can_take(step)
         and (number is none or number == job.steps + 1))
   }
 
-  var resend: Resend? = copy @resends.get(name)
-  reply = {
-    if @barred_from.has(name) and command is not :create(_) {
-      job = state.outline(name) else fail Refusal.no_machine
-      fail Refusal.barred(job.first_width)
-    }
+  claim if is_accepted and command is :step(_, _, _) and result.resend is some(now) {
+    now.is_caught_up(state, name)
+  }
 
-    if command is :break_yarn(_, _) and @holds_back_breaks(name) {
-      var trial = copy state
+  // **It can carry on.** The comparison starts at a refused NEW, and follows each line after that.
+  claim (result.resend is none) == if is_create { is_accepted } else { not @resends.has(name) }
+  claim if is_create and (old state).saved_job(name) is not none { not is_accepted }
+  claim if command is :create(width) and result.resend is some(now) {
+    now.starts_at(old state, name, width)
+  }
 
-      // allow(lost-edit): it's only tried, so that one that wouldn't have run gets its own reason.
-      _ = resends.run(edit trial, edit resend, name, command)
-      fail Refusal.wrong_place(state.job(name).steps + 1)
-    }
+  claim if not (is_create or is_barred) and @resends.get(name) is some(was) {
+    result.resend is some(now)
+      and resends.keeps_count(was, old state, name, command, is_accepted, now)
+      and resends.is_shut_out_fairly(was, old state, name, command, now)
+  }
 
-    Reply.accepted(resends.run(edit state, edit resend, name, command))
-  } catch refusal {
+  @check(state, name, command) catch refusal {
+    return Outcome { reply: :refused(refusal), resend: @resend_after_check(name, command, refusal) }
+  }
+
+  reply = Reply.accepted(commands.run(edit state, name, command)) catch refusal {
     Reply.refused(refusal)
   }
 
-  Outcome { reply, resend }
+  Outcome { reply, resend: @resend_after_run(state, name, command, reply) }
+}
+
+// Fails unless the command is to be run as it would be on a new connection.
+fn Session.check(self, state: State, name: Name, command: Command) {
+  if command is :create(_) { return }
+  if @barred_from.has(name) {
+    job = state.outline(name) else fail Refusal.no_machine
+    fail Refusal.barred(job.first_width)
+  }
+
+  if @resends.get(name) is some(resend) { check_caught_up(resend, state, name, command) }
+  if command is :break_yarn(feeder, _) and @holds_back_breaks(name) {
+    job = state.job(name)
+    job.check_can_break(feeder)  // One that wouldn't have run gets its own reason.
+    fail Refusal.wrong_place(job.steps + 1)
+  }
+}
+
+fn check_caught_up(resend: Resend, state: State, name: Name, command: Command) {
+  match resend.standing(state, name) {
+    :caught_up => {}
+    :shut_out(mismatch) => fail Refusal.shut_out(mismatch)
+    :behind(due_step, next_step) => {
+      if resend.is_due(state, name, command) { fail Refusal.repeated(next_step) }
+
+      // The machine is past this point in the pattern.
+      if command is :break_yarn(_, _) | :mend { fail Refusal.wrong_place(next_step) }
+      fail Refusal.shut_out(:step(due_step))
+    }
+  }
 }
 
 // A BREAK has no number to keep it in its place, so it could break the yarn in the wrong step. That
 // would happen after a halt, or where a new machine would have refused it for being stopped.
 fn Session.holds_back_breaks(self, name: Name) -> Bool {
   @halted_on.has(name) or (@rehearsals.get(name) is some(rehearsal) and rehearsal.owes_mend())
+}
+
+// ## What it remembers
+
+fn Session.resend_after_check(self, name: Name, command: Command, refusal: Refusal) -> Resend? {
+  var resend = try @resends.get(name)
+  match (command, refusal) {
+    (:step(_, _, wording), :repeated(_)) => resend.add_step(wording)
+    (_, :shut_out(mismatch)) => resend.keep_out(mismatch)
+    else => {}
+  }
+
+  resend
+}
+
+fn Session.resend_after_run(
+  self,
+  state: State,
+  name: Name,
+  command: Command,
+  reply: Reply,
+) -> Resend? {
+  if command is :create(width) {
+    return if reply is :refused(_) { Resend(state, name, width) } else { none }
+  }
+
+  var resend = try @resends.get(name)
+  match (command, reply) {
+    (:step(_, _, wording), :accepted(_)) => resend.add_step(wording)
+    (:delete, :accepted(_)) => resend.delete()
+    else => {}
+  }
+
+  resend
 }
 
 pub fn Session.record(edit self, name: Name, command: Command, outcome: Outcome) {

@@ -1,8 +1,6 @@
 // These tests break each rule on purpose. No command does, so nothing else would notice if one
 // were weakened.
-import ./helpers { send, state_after }
-import ./protocol
-import ./resends { Resend }
+import ./helpers { Caller, send, state_after }
 
 // Step 2 casts on, and step 3 knits.
 fn swatch() -> State {
@@ -91,13 +89,13 @@ test "a fingerprint stands for the words of every step so far, without their spa
 }
 
 test "a step that was saved before fingerprints were matches nothing, but can be knitted on" {
-  var state = swatch(), resend: Resend? = none
+  var state = swatch(), caller = Caller {}
   _ = state.fingerprints.remove_range(:under("s"))
   expect broken_rule(state, [each("RACK s 1", "DELETE s")], _ => {}) is none
 
-  :command(_, first) = protocol.parse("AT 1 THREAD s 1 red") else panic("not a command")
-  expect resends.run(edit state, edit resend, "s", :create(10)) fails :name_taken
-  expect resends.run(edit state, edit resend, "s", first) fails :shut_out(:step(1))
+  expect caller.send(edit state, "NEW s 10") == "ERR exists a machine already has that name"
+  expect caller.send(edit state, "AT 1 THREAD s 1 red")
+    == "ERR other this pattern didn't repeat the machine's step 1"
 }
 
 test "a machine can't start with loops, or skip a step" {
