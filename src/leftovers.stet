@@ -8,21 +8,26 @@ import ./state { database }
 
 const retry_after = 10s
 
-// Makes a change that frees memory. Before each change, the store may compact some of its log. If
-// it has no memory for that, it stops two changes before it gives up.
-pub fn insist<R: Copy + Owned>(change: concurrent fn() -> R fails error.Error) -> R {
-  for _ in 0..3 {
+// Before each change, the store may compact some of its log. If it has no memory for that, it stops
+// two changes before it gives up, so a third try gets through.
+const max_tries = 3
+
+// For a change that frees memory, which has to work however little is left.
+pub fn retry_if_out_of_memory<R: Copy + Owned>(
+  change: concurrent fn() -> R fails error.Error,
+) -> R {
+  for _ in 0..max_tries {
     return tasks.isolated(change) catch tasks.StopReport(report) {
       if report.reason is :memory { continue } else { break }
     }
   }
 
-  fail error.new(500, "a change that frees memory was stopped")
+  fail error.other("a change that frees memory was stopped")
 }
 
 pub fn clear(name: Name) {
   while database.state().has_leftovers(name) {
-    insist(() => database.change(rules.no_caller(), (state, tx) => {
+    retry_if_out_of_memory(() => database.change(rules.no_caller(), (state, tx) => {
       tx.allow_when_full()
       state.clear_some_leftovers(name)
     }))

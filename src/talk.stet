@@ -1,15 +1,13 @@
-// Handles one connection. A write gets its reply only once it's safely on disk.
+// Reads one connection's lines, and writes their replies.
 import cores
 import error
 import net
 import server/listener
-import server/rules
-import ./leftovers
-import ./names { Name }
-import ./protocol { Command, Query }
+import ./changes
+import ./protocol { Query }
 import ./queries
 import ./refusal { Refusal }
-import ./sessions { Outcome, Session }
+import ./sessions { Session }
 import ./state { database }
 
 // This leaves room to name every needle of both beds, each with an action of its own.
@@ -94,7 +92,7 @@ fn respond(edit connection: listener.Connection, edit session: Session, line: [u
   match request {
     :query(query) => answer(edit connection, query)
     :command(name, command) => {
-      outcome = carry_out(session, name, command)
+      outcome = changes.carry_out(session, name, command)
       session.record(name, command, outcome)
       match outcome.reply {
         :accepted(text) => text
@@ -102,35 +100,6 @@ fn respond(edit connection: listener.Connection, edit session: Session, line: [u
       }
     }
   }
-}
-
-fn carry_out(session: Session, name: Name, command: Command) -> Outcome {
-  loop {
-    result = if command is :delete {
-      leftovers.insist(() => try_change(session, name, command))
-    } else {
-      try_change(session, name, command)
-    }
-
-    if result is some(outcome) {
-      if command is :delete { leftovers.try_to_clear(name) }
-      return outcome
-    }
-
-    leftovers.clear(name)
-  }
-}
-
-// The pattern is compared with the machine inside the change, so no other caller can come between.
-// Returns none if a NEW has to wait for the last machine of its name to be cleared away.
-fn try_change(session: Session, name: Name, command: Command) -> Outcome? {
-  database.change(rules.no_caller(), (state, tx) => {
-    if command is :create(_) and state.has_leftovers(name) { return none }
-    if command is :delete { tx.allow_when_full() }
-    outcome = session.run(edit state, name, command)
-    if outcome.reply is :refused(_) { tx.rollback() }
-    some(outcome)
-  })
 }
 
 // A chart of a whole garment is slow to draw and large, so it mustn't hold up other callers.
