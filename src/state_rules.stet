@@ -1,68 +1,82 @@
 // The rules that tie a machine to its saved courses and fingerprints. They guard every write.
 part of state
 
+table Rule     | text: Literal {
+  new_jobs     | "a new machine has no courses or fingerprints"
+  loops        | "a machine's loops change only as its latest course says"
+  widths       | "a machine never gets narrower, or forgets its first width"
+  courses      | "a course is saved with its step, and only a mend or a delete changes it"
+  fingerprints | "a fingerprint is saved with its step, and only a delete changes it"
+}
+
 pub State is saved_state.Stored {
   fn rules(before: State, after: State, edit tx: saved_state.Tx) {
-    courses_are_in_step = after.courses.all_changes(before.courses, (key, was, now) => {
-      may_change_course(before, after, key.0, key.1, was, now)
-    })
-
-    tx.guard_rule(
-      "a course is saved with its step, and only a mend or a delete changes it",
-      courses_are_in_step,
-    )
-
     // Checking a job copies it, which a DELETE may have no memory for. The rules about jobs say
     // nothing of one that's removed, and it's proved below that such a change writes no other.
     removes_job = after.jobs.size() < before.jobs.size()
+    if not removes_job {
+      enforce(edit tx, before, :new_jobs, new_jobs_are_bare(before, after))
+      enforce(edit tx, before, :loops, jobs_are_on_record(before, after))
+      enforce(edit tx, before, :widths, widths_are_kept(before, after))
+    }
 
-    starts_bare = removes_job or after.jobs.all_changes(before.jobs, (name, was, _) => {
-      was is not none
-        or (after.courses.count_under(name) == 0 and after.fingerprints.count_under(name) == 0)
-    })
-
-    tx.guard_rule("a new machine has no courses or fingerprints", starts_bare)
-
-    jobs_are_on_record = removes_job or after.jobs.all_changes(before.jobs, (name, was, now) => {
-      job = now else return true
-      key = (name, job.steps)
-      is_on_record(was, job, before.courses.get(key), after.courses.get(key))
-    })
-
-    tx.guard_rule("a machine's loops change only as its latest course says", jobs_are_on_record)
-
-    prints_are_in_step = after.fingerprints.all_changes(before.fingerprints, (key, was, now) => {
-      if now is none { return not after.jobs.has(key.0) }
-      was is none
-        and before.jobs.get(key.0)?.steps == key.1 - 1
-        and after.jobs.get(key.0)?.steps == key.1
-    })
-
-    tx.guard_rule(
-      "a fingerprint is saved with its step, and only a delete changes it",
-      prints_are_in_step,
-    )
-
-    widths_are_kept = removes_job or after.jobs.all_changes(before.jobs, (_, was, now) => {
-      old_job = was else return true
-      job = now else return true
-      job.machine.beds.width >= old_job.machine.beds.width
-        and job.first_width() == old_job.first_width()
-    })
-
-    tx.guard_rule("a machine never gets narrower, or forgets its first width", widths_are_kept)
+    enforce(edit tx, before, :courses, courses_are_in_step(before, after))
+    enforce(edit tx, before, :fingerprints, fingerprints_are_in_step(before, after))
 
     if not tx.skips_proof {
       proved require if before.is_valid() { after.is_valid() }
       proved require if before.is_valid() and before.adds_up() { after.adds_up() }
-      proved require if before.is_valid() { courses_are_in_step }
-      proved require if before.is_valid() { starts_bare }
-      proved require if before.is_valid() { jobs_are_on_record }
-      proved require if before.is_valid() { prints_are_in_step }
-      proved require if before.is_valid() { widths_are_kept }
       proved require if removes_job { writes_no_job(before, after) }
     }
   }
+}
+
+// The rule is checked on each write, and it's also proved that no command breaks it. This is inline
+// so that the proof is about the changes that are really made, and not about any two states.
+inline fn enforce(edit tx: saved_state.Tx, before: State, rule: Rule, holds: Bool) {
+  tx.guard_rule(rule.text, holds)
+  if not tx.skips_proof {
+    proved require if before.is_valid() { holds }
+  }
+}
+
+fn new_jobs_are_bare(before: State, after: State) -> Bool {
+  after.jobs.all_changes(before.jobs, (name, was, _) => {
+    was is not none
+      or (after.courses.count_under(name) == 0 and after.fingerprints.count_under(name) == 0)
+  })
+}
+
+fn jobs_are_on_record(before: State, after: State) -> Bool {
+  after.jobs.all_changes(before.jobs, (name, was, now) => {
+    job = now else return true
+    key = (name, job.steps)
+    is_on_record(was, job, before.courses.get(key), after.courses.get(key))
+  })
+}
+
+fn widths_are_kept(before: State, after: State) -> Bool {
+  after.jobs.all_changes(before.jobs, (_, was, now) => {
+    old_job = was else return true
+    job = now else return true
+    job.machine.beds.width >= old_job.machine.beds.width
+      and job.first_width() == old_job.first_width()
+  })
+}
+
+fn courses_are_in_step(before: State, after: State) -> Bool {
+  after.courses.all_changes(before.courses, (key, was, now) => {
+    may_change_course(before, after, key.0, key.1, was, now)
+  })
+}
+
+fn fingerprints_are_in_step(before: State, after: State) -> Bool {
+  after.fingerprints.all_changes(before.fingerprints, (key, was, now) => {
+    if now is none { return not after.jobs.has(key.0) }
+    was is none
+      and before.jobs.get(key.0)?.steps == key.1 - 1
+      and after.jobs.get(key.0)?.steps == key.1
+  })
 }
 
 fn may_change_course(
