@@ -2,7 +2,7 @@
 // the newest row is on top, as it hangs on the machine.
 import ./beds { Loop, LoopId }
 import ./courses { Course, Mark }
-import ./ladders { Ladders }
+import ./later_drops { LaterDrops }
 import ./needles { Bed, Needle, Number }
 
 const not_worked: u8 = '.'
@@ -17,12 +17,14 @@ pub type Chart {
 
 pub fn Chart.new(take decrease_ids: Set<LoopId>) -> Chart { Chart { decrease_ids } }
 
-// Allows for a row's cells, its line and that line's copies in the reply.
+// Allows for a row's cells, its line and that line's copies in the reply. Ten of the widest have to
+// stay under 64 KB, or the listener would make a chart of ten steps wait for memory on a full
+// server.
 pub fn memory_per_course(width: Number) -> Int { 8 * width + 512 }
 
-// Adds a course below the others, given the ladders just after it. One that uses both needles of
+// Adds a course below the others, given the drops that come after it. One that uses both needles of
 // the same number takes a row for each bed.
-pub fn Chart.add(edit self, step: Int, course: Course, ladders: Ladders) {
+pub fn Chart.add(edit self, step: Int, course: Course, later: LaterDrops) {
   yarn = if course.yarn is some(it) { " {it.name}" } else { "" }
   direction = match course.toward {
     some(:right) => ">"
@@ -31,8 +33,8 @@ pub fn Chart.add(edit self, step: Int, course: Course, ladders: Ladders) {
   }
 
   label = "{step} {direction}{yarn}"
-  front = @cells_on(:front, course.marks, ladders)
-  back = @cells_on(:back, course.marks, ladders)
+  front = @cells_on(:front, course.marks, later)
+  back = @cells_on(:back, course.marks, later)
   front_numbers = Set.of(front.map(cell => cell.number))
   if back.any(cell => front_numbers.has(cell.number)) {
     @rows.push(Row { cells: front, label: "{label} front" })
@@ -42,17 +44,17 @@ pub fn Chart.add(edit self, step: Int, course: Course, ladders: Ladders) {
   }
 }
 
-fn Chart.cells_on(self, bed: Bed, marks: [Mark], ladders: Ladders) -> List<Cell> {
+fn Chart.cells_on(self, bed: Bed, marks: [Mark], later: LaterDrops) -> List<Cell> {
   marks.filter_map(mark => {
     if mark.needle.bed != bed { return none }
-    Cell { number: mark.needle.number, symbol: try @symbol_for(mark, ladders) }
+    Cell { number: mark.needle.number, symbol: try @symbol_for(mark, later) }
   })
 }
 
 // A transfer leaves no mark of its own. It shows in the stitch that's knitted through the loop.
-fn Chart.symbol_for(self, mark: Mark, ladders: Ladders) -> u8? {
+fn Chart.symbol_for(self, mark: Mark, later: LaterDrops) -> u8? {
   match mark.effect {
-    :knit(_, _) | :tuck(_, _) if ladders.will_undo(mark.needle) => ':'
+    :knit(_, _) | :tuck(_, _) if later.will_undo(mark.needle) => ':'
     :knit(made, held) => if @decrease_ids.has(made) {
       '^'
     } else {

@@ -53,7 +53,11 @@ pub fn run(edit state: State, name: Name, command: Command) -> Text {
         and jobs.counts_down(job, step, now)
         and jobs.keeps_place(job, step, now, state.saved_course(name, now.steps))
         and (step is not :pass(_, _) | :fasten(_, _)
-          or jobs.is_start_of(state.saved_course(name, now.steps), job.machine.after(step).1, now))
+          or jobs.is_whole_or_start_of(
+            state.saved_course(name, now.steps),
+            job.machine.after(step).1,
+            now,
+          ))
       :break_yarn(feeder, after_loops) => identical(now.when_mended(), job.when_mended())
         and jobs.plans_break(job, feeder, after_loops, now)
       :mend => now.stop is none and identical(now.machine, job.when_mended())

@@ -14,6 +14,7 @@ pub data Course {
   marks: List<Mark>,  // In the order that they were made.
 }
 
+// A whole course isn't its own start.
 pub fn Course.is_start_of(self, whole: Course) -> Bool {
   @marks.size < whole.marks.size
     and self == Course { ..whole, marks: copy whole.marks[..@marks.size] }

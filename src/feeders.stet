@@ -14,8 +14,10 @@ pub type FeederNumber = Int where 1 <= it <= count
 pub data Feeder {
   yarn: Name,
   stretch: Stretch,
-  after_column: Int = 0,   // It rests between this column and the next.
-  anchor: Needle? = none,  // The needle that its latest loop hangs from, unless that was dropped.
+  after_column: Int = 0,  // It rests between this column and the next.
+
+  // The needle that its latest loop hangs from, unless that was dropped or fastened off.
+  anchor: Needle? = none,
 }
 
 // It waits left of every needle, even with the back bed slid all the way there.

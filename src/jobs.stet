@@ -78,10 +78,7 @@ pub fn Job.take_step(edit self, step: Step) -> Course? {
       and @first_width() == (old self).first_width()
   }
 
-  // A broken yarn can't be knitted past.
-  claim if old @stop is not none { fails }
-
-  // Otherwise any safe step is accepted, until the machine is full.
+  // A broken yarn can't be knitted past. Otherwise any safe step is accepted, until it's full.
   claim succeeds == (old self).can_take(step)
   claim if succeeds { @marks == old @marks + plans.needles_named(step) }
 
@@ -103,7 +100,9 @@ pub fn Job.take_step(edit self, step: Step) -> Course? {
     (result is not none) == (step is :pass(_, _) | :fasten(_, _))
   }
 
-  claim if succeeds { is_start_of(result, (old @machine).after(step).1, self) }
+  claim if succeeds {
+    is_whole_or_start_of(result, (old @machine).after(step).1, self)
+  }
 
   // The course accounts for all that changes, both now and at the mend.
   claim if succeeds {
@@ -151,7 +150,7 @@ pub fn Job.take_step(edit self, step: Step) -> Course? {
   course
 }
 
-// Only the loops that a feeder makes bring its break nearer, and a cut cancels that break.
+// Only the loops that a feeder makes bring its break nearer, and a CUT or FASTEN cancels it.
 pub spec fn counts_down(before: Job, step: Step, after: Job) -> Bool {
   every feeder: FeederNumber {
     spec planned = before.planned_for(feeder)
@@ -185,7 +184,7 @@ pub spec fn keeps_place(before: Job, step: Step, after: Job, result: Course?) ->
 }
 
 // The caller gets the whole course, unless the job keeps that for the mend and gives its start.
-pub spec fn is_start_of(given: Course?, whole: Course?, job: Job) -> Bool {
+pub spec fn is_whole_or_start_of(given: Course?, whole: Course?, job: Job) -> Bool {
   pass = job.stop?.pass else return given == whole
   whole == pass.course and given is some(start) and start.is_start_of(pass.course)
 }
@@ -248,12 +247,12 @@ fn Job.interrupt(
   start = Course { ..course, marks: copy course.marks[..done] }
   actions = Map.of(start.marks, mark => (mark.needle, pass.actions[mark.needle]))
   proof plans.start_of_plan(pass, YarnPass { ..pass, actions }, rack_for(@machine, step), done)
-  (halted, redone) = @machine.after(:pass(rack, :yarn(YarnPass { ..pass, actions }))) catch _ {
+  (stopped, redone) = @machine.after(:pass(rack, :yarn(YarnPass { ..pass, actions }))) catch _ {
     panic("the start of an accepted pass was refused")
   }
 
   prove redone?.marks == start.marks
-  @machine = halted
+  @machine = stopped
   @stop = Stop {
     feeder: pass.feeder,
     pass: InterruptedPass { next_needle: course.marks[done].needle, finished, course },

@@ -4,7 +4,7 @@ import ./chart { Chart }
 import ./courses { Course, Mark }
 import ./feeders { Feeder, FeederNumber }
 import ./jobs { Job }
-import ./ladders { Ladders }
+import ./later_drops { LaterDrops }
 import ./names { Name }
 import ./needles { Bed, Needle, Number }
 import ./protocol { Query }
@@ -64,7 +64,7 @@ fn width_in_use(state: State, name: Name, first: Int, last: Int) -> Number {
 
 // Its memory depends only on the steps asked for, though it reads all of the later ones too.
 fn chart_lines(state: State, name: Name, first: Int, last: Int) -> List<Text> {
-  var drawing = Chart(shaping.decreases_between(state, name, first, last)), later = Ladders()
+  var drawing = Chart(shaping.decreases_between(state, name, first, last)), later = LaterDrops()
   for row in state.courses_between(name, first, Int.max_value()).reversed() {
     step = row.key().1
     row.read(course => {

@@ -141,7 +141,7 @@ pub fn State.take_step(edit self, name: Name, step: Step, wording: Str) -> Cours
       and identical(now.when_mended(), was.machine.after(step).0)
       and jobs.counts_down(was, step, now)
       and jobs.keeps_place(was, step, now, result)
-      and jobs.is_start_of(result, was.machine.after(step).1, now)
+      and jobs.is_whole_or_start_of(result, was.machine.after(step).1, now)
       and match (step, result) {
         (:pass(_, work), some(course)) => @saved_course(name, now.steps) == course
           and outcomes.needs_empty_passes(

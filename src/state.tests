@@ -128,10 +128,11 @@ test "a course has to count the loops that were made, held and dropped" {
 
 test "a break saves the start of its course, and the mend saves the rest" {
   // Only skips are left, so the counts of loops wouldn't show either slip.
-  halted = stopped("skip f2-3")
-  start = halted.course("s", 4)
-  whole = after(halted, ["MEND s"]).course("s", 4)
-  expect broken_rule(halted, ["MEND s"], state => state.courses.put(("s", 4), start)) == on_record
+  in_mid_pass = stopped("skip f2-3")
+  start = in_mid_pass.course("s", 4)
+  whole = after(in_mid_pass, ["MEND s"]).course("s", 4)
+  expect broken_rule(in_mid_pass, ["MEND s"], state => state.courses.put(("s", 4), start))
+    == on_record
 
   before = after(swatch(), ["BREAK s 1 1"])
   pass = "PASS s right 1 knit f1 skip f2-3"

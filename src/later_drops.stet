@@ -5,14 +5,14 @@ import ./needles { max_width, Needle }
 
 // By listing place, whether the loops that a needle has at this point are dropped later, or held by
 // a stitch that's undone. It means nothing for a needle that's empty.
-pub type Ladders { is_undone: List<Bool> = List.filled(2 * max_width + 1, false) }
+pub type LaterDrops { is_undone: List<Bool> = List.filled(2 * max_width + 1, false) }
 
-pub fn Ladders.new() -> Ladders { Ladders {} }
+pub fn LaterDrops.new() -> LaterDrops { LaterDrops {} }
 
-pub fn Ladders.will_undo(self, needle: Needle) -> Bool { @is_undone[needle.listing_place()] }
+pub fn LaterDrops.will_undo(self, needle: Needle) -> Bool { @is_undone[needle.listing_place()] }
 
 // Moves from just after the course to just before it.
-pub fn Ladders.go_back_over(edit self, course: Course) {
+pub fn LaterDrops.go_back_over(edit self, course: Course) {
   for mark in course.marks {
     place = mark.needle.listing_place()
     match mark.effect {
