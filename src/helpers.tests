@@ -1,5 +1,6 @@
 // Shorthand that several files of tests share.
 import ./commands
+import ./names { Name }
 import ./needles { Needle, Number }
 import ./protocol
 import ./queries
@@ -9,20 +10,25 @@ import ./state { State }
 pub fn front(number: Number) -> Needle { Needle { bed: :front, number } }
 pub fn back(number: Number) -> Needle { Needle { bed: :back, number } }
 
-// Returns the reply that a server with this state would give.
+// Returns the reply that a new connection would get. This skips the session, which has nothing to
+// say about a first line, so a model of sessions can use it without sharing their code.
 pub fn send(edit state: State, line: Str) -> Text {
-  respond(edit state, line) catch refusal { "ERR {refusal.describe()}" }
+  run_without_session(edit state, line) catch refusal { "ERR {refusal.describe()}" }
 }
 
-fn respond(edit state: State, line: Str) -> Text {
+fn run_without_session(edit state: State, line: Str) -> Text {
   match protocol.parse(line) {
     :query(query) => queries.run(state, query)
     :command(name, command) => {
       reply = commands.run(edit state, name, command)
-      while state.has_leftovers(name) { state.clear_some_leftovers(name) }
+      clear_leftovers(edit state, name)
       reply
     }
   }
+}
+
+fn clear_leftovers(edit state: State, name: Name) {
+  while state.has_leftovers(name) { state.clear_some_leftovers(name) }
 }
 
 // Every line has to be accepted.
@@ -36,21 +42,19 @@ pub fn state_after(lines: [Str]) -> State {
   state
 }
 
-// One connection, which sends no queries.
+// One connection with a real session, but no store. It sends no queries.
 pub data Caller { session: Session = Session() }
 
 pub fn Caller.send(edit self, edit state: State, line: Str) -> Text {
-  request = protocol.parse(line) catch refusal {
-    @session.record_malformed(line)
-    return "ERR {refusal.describe()}"
-  }
-
-  :command(name, command) = request else panic("{line}")
-  outcome = @session.run(edit state, name, command)
-  @session.record(name, command, outcome)
-  while state.has_leftovers(name) { state.clear_some_leftovers(name) }
-  match outcome.reply {
-    :accepted(text) => text
-    :refused(refusal) => "ERR {refusal.describe()}"
+  @session.respond(
+    line,
+    _ => panic("{line}"),
+    (session, name, command) => {
+      outcome = session.run(edit state, name, command)
+      clear_leftovers(edit state, name)
+      outcome
+    },
+  ) catch refusal {
+    "ERR {refusal.describe()}"
   }
 }

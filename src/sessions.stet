@@ -1,7 +1,7 @@
 // What a connection's earlier lines allow its next one to do. `Session.check` has all of the rules.
 import ./commands
 import ./names { Name }
-import ./protocol { Command }
+import ./protocol { Command, Query }
 import ./refusal { Refusal }
 import ./rehearsals { Rehearsal }
 import ./resends { Resend }
@@ -25,8 +25,35 @@ pub type Reply = accepted(Text) | refused(Refusal)
 
 pub data Outcome { reply: Reply, resend: Resend? }
 
-// A change may be tried more than once, so this leaves the session as it is. Pass the outcome that
-// was saved to `record`.
+// Returns the reply to a line, or fails with its refusal. `carry_out` has to call `run`, and return
+// the outcome that was saved.
+pub fn Session.respond<E>(
+  edit self,
+  line: [u8],
+  answer: fn(Query) -> Text fails E,
+  carry_out: fn(Session, Name, Command) -> Outcome fails E,
+) -> Text {
+  request = protocol.parse(line) catch refusal {
+    @record_malformed(line)
+    fail refusal
+  }
+
+  match request {
+    :query(query) => answer(query)
+    :command(name, command) => {
+      outcome = carry_out(self, name, command)
+      @record(name, command, outcome)
+      match outcome.reply {
+        :accepted(text) => text
+        :refused(refusal) => fail refusal
+      }
+    }
+  }
+}
+
+// ## What it may do
+
+// A change may be tried more than once, so this leaves the session as it is.
 pub fn Session.run(self, edit state: State, name: Name, command: Command) -> Outcome {
   spec is_accepted = result.reply is :accepted(_)
   spec is_create = command is :create(_)
@@ -152,7 +179,7 @@ fn Session.resend_after_run(
   resend
 }
 
-pub fn Session.record(edit self, name: Name, command: Command, outcome: Outcome) {
+fn Session.record(edit self, name: Name, command: Command, outcome: Outcome) {
   claim every other: Name {
     @barred_from.has(other)
       == ((old self).barred_from.has(other) and not (other == name and command is :create(_)))
@@ -204,7 +231,7 @@ fn Session.rehearse(edit self, name: Name, command: Command, reply: Reply) {
 }
 
 // For a line that couldn't be parsed.
-pub fn Session.record_malformed(edit self, line: [u8]) {
+fn Session.record_malformed(edit self, line: [u8]) {
   claim every name: Name {
     @barred_from.has(name) == (protocol.looks_like_new(line) or (old self).barred_from.has(name))
       and @halted_on.has(name) == (protocol.is_numbered(line) or (old self).halted_on.has(name))

@@ -84,22 +84,7 @@ fn send_reply(edit connection: listener.Connection, reply: Str) {
 }
 
 fn respond(edit connection: listener.Connection, edit session: Session, line: [u8]) -> Text {
-  request = protocol.parse(line) catch refusal {
-    session.record_malformed(line)
-    fail refusal
-  }
-
-  match request {
-    :query(query) => answer(edit connection, query)
-    :command(name, command) => {
-      outcome = changes.carry_out(session, name, command)
-      session.record(name, command, outcome)
-      match outcome.reply {
-        :accepted(text) => text
-        :refused(refusal) => fail refusal
-      }
-    }
-  }
+  session.respond(line, query => answer(edit connection, query), changes.carry_out)
 }
 
 // A chart of a whole garment is slow to draw and large, so it mustn't hold up other callers.
