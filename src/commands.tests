@@ -1,12 +1,7 @@
-import ./helpers { send, state_after }
-
-// Four stitches on the front bed, with the carriage and the feeder at the left.
-fn swatch() -> State {
-  state_after(["NEW s 12", "THREAD s 1 red", "PASS s right 1 tuck f1-4", "PASS s left 1 knit f1-4"])
-}
+import ./helpers { send, state_after, swatch }
 
 test "a cable crosses in wool, but not in a yarn with less stretch" {
-  var state = swatch()
+  var state = swatch(stitches: 4)
   expect send(edit state, "CUT s 1") == "OK step 4"
   stretch = each(1, 2)
   expect send(edit state, "THREAD s 1 blue {stretch}") == "OK step 5"
@@ -22,7 +17,7 @@ test "a cable crosses in wool, but not in a yarn with less stretch" {
 }
 
 test "a refused pass says why, and changes nothing" {
-  var state = swatch()
+  var state = swatch(stitches: 4)
   before = state.job("s")
   (line, reply) = each(
     ("PASS s right 1 knit f1-5", "drop f5 has no loop to knit through, so tuck on it first"),
@@ -92,17 +87,17 @@ test "lace takes no more strands as it gets longer" {
 // ## Yarn breaks
 
 test "a break stops the pass at its needle, and the mend finishes it" {
-  var state = swatch(), unbroken = swatch()
+  var state = swatch(stitches: 4), unbroken = swatch(stitches: 4)
   pass = "PASS s right 1 knit f1 f3-4 skip f2"
   _ = send(edit unbroken, pass)
 
   expect send(edit state, "BREAK s 1 2") == "OK"
   expect send(edit state, pass) == "BROKE step 4 empty-passes 0 feeder 1 before f4"
   expect send(edit state, "NEEDLES s") == "OK 4\nf1 9\nf2 7\nf3 10\nf4 5"
-  expect send(edit state, "CHART s 4 4") == "OK 2\n|=|  4 > red\n123  needles 1-3"
+  expect send(edit state, "CHART s 4 4") == "OK 2\n|=|  4 > moss\n123  needles 1-3"
   status = send(edit state, "STATUS s").lines().map(line => "{line}")
   expect status.has("carriage before f4 toward right")
-  expect status.has("feeder 1 red stretch 2 after-column 3 from f3 broken")
+  expect status.has("feeder 1 moss stretch 2 after-column 3 from f3 broken")
 
   expect send(edit state, "MEND s") == "OK step 4"
   expect state.job("s") == unbroken.job("s")
@@ -110,7 +105,7 @@ test "a break stops the pass at its needle, and the mend finishes it" {
 }
 
 test "nothing moves until a broken yarn is mended" {
-  var state = swatch()
+  var state = swatch(stitches: 4)
   expect send(edit state, "BREAK s 1") == "OK"
   line = each(
     "PASS s right 1 knit f1-4",
@@ -128,7 +123,7 @@ test "nothing moves until a broken yarn is mended" {
 }
 
 test "a planned break counts the loops of accepted passes, and may come at the end of one" {
-  var state = swatch()
+  var state = swatch(stitches: 4)
   expect send(edit state, "BREAK s 1 8") == "OK"
   expect send(edit state, "PASS s right 1 knit f1-4") == "OK step 4 empty-passes 0"
   expect send(edit state, "STATUS s").ends_with("breaks-after 4")
@@ -141,7 +136,7 @@ test "a planned break counts the loops of accepted passes, and may come at the e
 }
 
 test "a planned break goes with the yarn when that's cut" {
-  var state = swatch()
+  var state = swatch(stitches: 4)
   for line in ["BREAK s 1 1", "CUT s 1"] { _ = send(edit state, line) }
   expect send(edit state, "BREAK s 1") == "ERR yarn feeder 1 has no yarn"
   _ = send(edit state, "THREAD s 1 blue")
@@ -151,7 +146,7 @@ test "a planned break goes with the yarn when that's cut" {
 // ## Fastening off
 
 test "a fastening takes the loops off, and empties its feeder as a cut does" {
-  var state = swatch()
+  var state = swatch(stitches: 4)
   expect send(edit state, "BREAK s 1 1") == "OK"
   expect send(edit state, "FASTEN s 1 f4 f1-3") == "OK step 4"
   expect send(edit state, "STATUS s")
@@ -161,25 +156,20 @@ test "a fastening takes the loops off, and empties its feeder as a cut does" {
 }
 
 test "scrap yarn fastens under another feeder's yarn, which goes slack" {
-  var state = swatch()
+  var state = swatch(stitches: 4)
   for line in ["PASS s right 1 skip f4", "THREAD s 2 scrap"] { _ = send(edit state, line) }
   expect send(edit state, "TRANSFER s f2").starts_with("ERR snag")
   expect send(edit state, "PASS s right 1 tuck f12").starts_with("ERR snag")
 
   expect send(edit state, "FASTEN s 2 f1-2") == "OK step 6"
-  expect send(edit state, "STATUS s").ends_with("\nfeeder 1 red stretch 2 after-column 4")
+  expect send(edit state, "STATUS s").ends_with("\nfeeder 1 moss stretch 2 after-column 4")
   expect send(edit state, "PASS s right 1 tuck f12") == "OK step 7 empty-passes 1"
 }
 
 // ## Widening
 
-// As a swatch, but it has three stitches, and they fill the bed.
-fn narrow_swatch() -> State {
-  state_after(["NEW s 3", "THREAD s 1 moss", "PASS s right 1 tuck f1-3", "PASS s left 1 knit f1-3"])
-}
-
 test "a widened machine has room for an increase at the edge" {
-  var state = narrow_swatch()
+  var state = swatch(width: 3)
   increase = "PASS s right 1 knit f1-3 tuck f4"
   expect send(edit state, increase).starts_with("ERR needle ")
   expect send(edit state, "WIDEN s 5") == "OK step 4"
@@ -196,7 +186,7 @@ test "a widened machine has room for an increase at the edge" {
 }
 
 test "widening leaves the carriage, the rack, the feeders and a planned break as they were" {
-  var state = narrow_swatch()
+  var state = swatch(width: 3)
   expect send(edit state, "RACK s 2") == "OK step 4"
   expect send(edit state, "BREAK s 1 2") == "OK"
   expect send(edit state, "WIDEN s 500") == "OK step 5"
@@ -215,7 +205,7 @@ test "widening leaves the carriage, the rack, the feeders and a planned break as
 }
 
 test "the back bed grows too" {
-  var state = narrow_swatch()
+  var state = swatch(width: 3)
   expect send(edit state, "TRANSFER s rack -1 f3").starts_with("ERR drop ")
   expect send(edit state, "WIDEN s 4") == "OK step 4"
   expect send(edit state, "TRANSFER s rack -1 f3") == "OK step 5 empty-passes 0"
@@ -223,7 +213,7 @@ test "the back bed grows too" {
 }
 
 test "a machine can be widened again, but only by a step that adds needles" {
-  var state = narrow_swatch()
+  var state = swatch(width: 3)
   for (line, word) in [
     ("WIDEN s 3", "needle"),
     ("WIDEN s 2", "needle"),
@@ -242,7 +232,7 @@ test "a machine can be widened again, but only by a step that adds needles" {
 }
 
 test "a pass has to be mended before its machine is widened" {
-  var state = narrow_swatch()
+  var state = swatch(width: 3)
   expect send(edit state, "BREAK s 1 1") == "OK"
   expect send(edit state, "PASS s right 1 knit f1-3")
     == "BROKE step 4 empty-passes 0 feeder 1 before f2"

@@ -32,14 +32,27 @@ fn clear_leftovers(edit state: State, name: Name) {
 }
 
 // Every line has to be accepted.
-pub fn state_after(lines: [Str]) -> State {
-  var state = State.new()
+pub fn after(before: State, lines: [Str]) -> State {
+  var state = copy before
   for line in lines {
     reply = send(edit state, line)
     if reply.starts_with("ERR") { panic("{line}: {reply}") }
   }
 
   state
+}
+
+pub fn state_after(lines: [Str]) -> State { after(State.new(), lines) }
+
+// Machine s has moss in feeder 1. Step 2 casts on from f1, and step 3 knits, which leaves the
+// carriage and the feeder at the left.
+pub fn swatch(stitches: Int = 3, width: Int = 12) -> State {
+  state_after([
+    "NEW s {width}",
+    "THREAD s 1 moss",
+    "PASS s right 1 tuck f1-{stitches}",
+    "PASS s left 1 knit f1-{stitches}",
+  ])
 }
 
 // One connection with a real session, but no store. It sends no queries.

@@ -1,6 +1,7 @@
 import ./helpers { send, state_after }
 
-fn swatch() -> State {
+// It has two feeders, loops on both beds, and every kind of mark but a fastening.
+fn mixed_piece() -> State {
   state_after([
     "NEW s 12",
     "THREAD s 2 red",
@@ -13,7 +14,7 @@ fn swatch() -> State {
 }
 
 test "STATUS accounts for every loop and feeder" {
-  var state = swatch()
+  var state = mixed_piece()
   expect send(edit state, "STATUS s") == """
     OK 7
     step 6
@@ -27,13 +28,13 @@ test "STATUS accounts for every loop and feeder" {
 }
 
 test "NEEDLES lists the loops on each needle that has any" {
-  var state = swatch()
+  var state = mixed_piece()
   _ = send(edit state, "TRANSFER s b1")
   expect send(edit state, "NEEDLES s") == "OK 1\nf2 2 5"
 }
 
 test "COURSE says what a pass did with each loop" {
-  var state = swatch()
+  var state = mixed_piece()
   expect send(edit state, "COURSE s 4") == "OK 2\ntoward left rack 0 empty-passes 0\nf1 transfer b1"
   expect send(edit state, "COURSE s 5") == """
     OK 4
@@ -47,7 +48,7 @@ test "COURSE says what a pass did with each loop" {
 }
 
 test "DELETE removes a machine with its fabric, and leaves the others" {
-  var state = swatch()
+  var state = mixed_piece()
   for line in ["NEW s2 5", "DROP s2 f1"] { _ = send(edit state, line) }
   expect send(edit state, "LIST") == "OK 2\ns\ns2"
   expect send(edit state, "DELETE s") == "OK"
@@ -60,7 +61,7 @@ test "DELETE removes a machine with its fabric, and leaves the others" {
 }
 
 test "COURSE lists a fastening's needles as NEEDLES does" {
-  var state = swatch()
+  var state = mixed_piece()
   _ = send(edit state, "PASS s left 2 tuck f2 f4")
   expect send(edit state, "FASTEN s 1 b1 f4 f2") == "OK step 8"
   expect send(edit state, "COURSE s 8")

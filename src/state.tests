@@ -1,17 +1,6 @@
 // These tests break each rule on purpose. No command does, so nothing else would notice if one
 // were weakened.
-import ./helpers { Caller, send, state_after }
-
-// Step 2 casts on, and step 3 knits.
-fn swatch() -> State {
-  state_after(["NEW s 10", "THREAD s 1 red", "PASS s right 1 tuck f1-3", "PASS s left 1 knit f1-3"])
-}
-
-fn after(before: State, lines: [Str]) -> State {
-  var state = copy before
-  for line in lines { expect not send(edit state, line).starts_with("ERR") }
-  state
-}
+import ./helpers { after, Caller, send, state_after, swatch }
 
 // Step 4 has stopped before f2.
 fn stopped(rest: Str = "knit f2-3") -> State {
@@ -40,7 +29,7 @@ test "no command breaks a rule" {
     "DROP s f1",
     "TRANSFER s f1",
     "FASTEN s 1 f1",
-    "WIDEN s 11",
+    "WIDEN s 13",
     "BREAK s 1",
   )
   expect broken_rule(swatch(), [line], _ => {}) is none
@@ -66,8 +55,8 @@ test "a deleted machine leaves no course for the next of its name" {
   }
 
   expect deleted.has_leftovers("s")
-  expect broken_rule(deleted, [], state => state.jobs.put("s", Job(10))) == no_fabric
-  expect broken_rule(before, [], state => state.jobs.put("s", Job(10))) == on_record
+  expect broken_rule(deleted, [], state => state.jobs.put("s", Job(12))) == no_fabric
+  expect broken_rule(before, [], state => state.jobs.put("s", Job(12))) == on_record
 }
 
 test "a fingerprint can't be removed, rewritten, saved without its step or left behind" {
@@ -93,8 +82,8 @@ test "a step that was saved before fingerprints were matches nothing, but can be
   _ = state.fingerprints.remove_range(:under("s"))
   expect broken_rule(state, [each("RACK s 1", "DELETE s")], _ => {}) is none
 
-  expect caller.send(edit state, "NEW s 10") == "ERR exists a machine already has that name"
-  expect caller.send(edit state, "AT 1 THREAD s 1 red")
+  expect caller.send(edit state, "NEW s 12") == "ERR exists a machine already has that name"
+  expect caller.send(edit state, "AT 1 THREAD s 1 moss")
     == "ERR other this pattern didn't repeat the machine's step 1"
 }
 

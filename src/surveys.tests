@@ -1,11 +1,4 @@
-import ./helpers { send, state_after }
-
-// Step 2 casts on f1 to f3, and step 3 knits them.
-fn swatch_after(lines: [Str]) -> State {
-  state_after(
-    ["NEW s 20", "THREAD s 1 moss", "PASS s right 1 tuck f1-3", "PASS s left 1 knit f1-3"] + lines
-  )
-}
+import ./helpers { after, send, swatch }
 
 // Returns a query's lines, without the OK that counts them.
 fn listing(edit state: State, query: Str) -> List<Text> {
@@ -16,7 +9,7 @@ fn listing(edit state: State, query: Str) -> List<Text> {
 }
 
 test "a dropped stitch ladders down to the cast-on" {
-  var state = swatch_after([])
+  var state = swatch()
   expect send(edit state, "DROP s f2") == "OK step 4 empty-passes 0"
   expect listing(edit state, "STATUS s").has("loops 6 on-needles 2 held 3 dropped 1")
   expect listing(edit state, "INSPECT s") == [
@@ -31,11 +24,11 @@ test "a dropped stitch ladders down to the cast-on" {
 }
 
 test "a gathered end is secure" {
-  var state = swatch_after([])
+  var state = swatch()
   expect send(edit state, "FASTEN s 1 f3 f1-2") == "OK step 4"
   expect listing(edit state, "INSPECT s") == ["loops 6 secure 6 live 0 undone 0"]
   expect listing(edit state, "STATUS s")
-    == ["step 4", "needles 20", "rack 0", "carriage left", "loops 6 on-needles 0 held 6 dropped 0"]
+    == ["step 4", "needles 12", "rack 0", "carriage left", "loops 6 on-needles 0 held 6 dropped 0"]
   expect listing(edit state, "COURSE s 4")
     == ["fasten feeder 1 moss", "f1 fasten 6", "f2 fasten 5", "f3 fasten 4"]
   expect listing(edit state, "CHART s")[0] == "***  4 fasten moss"
@@ -44,7 +37,7 @@ test "a gathered end is secure" {
 }
 
 test "a whole piece hangs from the last loop of its bind-off" {
-  var bound = swatch_after([
+  var bound = after(swatch(), [
     "PASS s right 1 knit f1",
     "TRANSFER s f1",
     "TRANSFER s rack 1 b1",
@@ -65,7 +58,7 @@ test "a whole piece hangs from the last loop of its bind-off" {
 }
 
 test "a planned ladder takes in a tuck, and ends where its needle began" {
-  var state = swatch_after([
+  var state = after(swatch(), [
     "PASS s right 1 knit f1-3 tuck f4",
     "PASS s left 1 knit f1-3 tuck f4",
     "PASS s right 1 knit f1-4",
@@ -83,7 +76,7 @@ test "a planned ladder takes in a tuck, and ends where its needle began" {
 }
 
 test "a ladder follows its stitch through a cable" {
-  var state = swatch_after([
+  var state = after(swatch(), [
     "TRANSFER s f2-3",
     "TRANSFER s rack 1 b2",
     "TRANSFER s rack -1 b3",
@@ -96,9 +89,9 @@ test "a ladder follows its stitch through a cable" {
 }
 
 test "refused fastenings leave no trace, and a stopped machine shows what it has worked" {
-  var state = swatch_after([])
-  expect send(edit state, "FASTEN s 2 f4 f21").starts_with("ERR yarn ")
-  expect send(edit state, "FASTEN s 1 f4 f21").starts_with("ERR needle ")
+  var state = swatch()
+  expect send(edit state, "FASTEN s 2 f4 f13").starts_with("ERR yarn ")
+  expect send(edit state, "FASTEN s 1 f4 f13").starts_with("ERR needle ")
   expect send(edit state, "FASTEN s 1 f3-4").starts_with("ERR drop ")
   expect send(edit state, "FASTEN s 1 f1 f1").starts_with("ERR syntax ")
   expect send(edit state, "BREAK s 1 1") == "OK"
@@ -116,7 +109,7 @@ test "refused fastenings leave no trace, and a stopped machine shows what it has
 }
 
 test "a drop's ladders are listed as NEEDLES would, and its empty needles are left out" {
-  var state = swatch_after(["TRANSFER s f1", "DROP s b1 f1-3"])
+  var state = after(swatch(), ["TRANSFER s f1", "DROP s b1 f1-3"])
   expect listing(edit state, "INSPECT s") == [
     "loops 6 secure 0 live 0 undone 6",
     "ladder step 5 f2 loops 2 down-to-step 2",
