@@ -2,6 +2,7 @@
 // main.tests runs them against the server.
 import random
 import ./helpers { send, state_after }
+import ./replies { other_machine, other_step, other_width, place }
 import ./state { State }
 
 // A NEW has no width if it's malformed. A step's `words` are those after its AT.
@@ -164,23 +165,14 @@ fn Sent.add_step(edit self, name: Str, words: Text) -> Bool {
   send(edit @alone, words).starts_with("BROKE")
 }
 
-pub const other_width = "ERR other this pattern wouldn't have made a machine of width"
-pub const other_step = "ERR other this pattern didn't repeat the machine's step"
-
-pub const not_named =
-  "ERR other a NEW was malformed, and none since has named this machine of width"
-
-pub const other_machine =
-  "ERR other the machine was replaced, and this pattern didn't repeat it from step 1"
-
 fn Sent.mismatch(self, fabric: Fabric, kind: Kind) -> Text? {
-  if @width != fabric.width { return "{other_width} {fabric.width}" }
+  if @width != fabric.width { return other_width(fabric.width) }
   if fabric.steps.first_items(@steps.size) != @steps { return other_machine }
 
   next = try fabric.steps.get(@steps.size)
   number = @steps.size + 1
   if kind is :break_yarn | :mend or kind == :step(number, next) { return none }
-  "{other_step} {number}"
+  other_step(number)
 }
 
 // Returns none if the line is to be run as usual.
@@ -193,12 +185,12 @@ fn Sent.refusal(edit self, found: Fabric?, line: Line) -> Text? {
   if line.kind is :mend { @owes_mend = false }
   if fabric.steps == @steps { return none }
   if line.kind is :step(_, words) { @owes_mend = @add_step(line.name, words) }
-  "ERR place the next step is {fabric.steps.size + 1}"
+  place(fabric.steps.size + 1)
 }
 
 // Returns the replies, which are each what the model says.
 pub fn expect_model_replies(traffic: [(Text, Line)], ask: fn(Str, Str) -> Text) -> Set<Text> {
-  var usual = Alone {}, refused = Map<(Text, Text), Sent>(), replies = Set<Text>()
+  var usual = Alone {}, refused = Map<(Text, Text), Sent>(), seen = Set<Text>()
   var barred = Set<(Text, Text)>(), halted = Set<(Text, Text)>()
   for (connection, line) in traffic {
     key = (connection, line.name)
@@ -211,7 +203,7 @@ pub fn expect_model_replies(traffic: [(Text, Line)], ask: fn(Str, Str) -> Text) 
     found = usual.fabrics.get(line.name)
     var refusal: Text? = none
     if barred.has(key) {
-      if found is some(it) { refusal = "{not_named} {it.width}" }
+      if found is some(it) { refusal = replies.barred(it.width) }
     } else if edit refused.get(key) is some(sent) {
       refusal = sent.refusal(found, line)
     }
@@ -220,9 +212,7 @@ pub fn expect_model_replies(traffic: [(Text, Line)], ask: fn(Str, Str) -> Text) 
     is_held_back = halted.has(key) or refused.get(key)?.owes_mend == true
     if refusal is none and line.kind is :break_yarn and is_held_back and found is some(it) {
       var trial = copy usual.state
-      if send(edit trial, line.text) == "OK" {
-        refusal = "ERR place the next step is {it.steps.size + 1}"
-      }
+      if send(edit trial, line.text) == "OK" { refusal = place(it.steps.size + 1) }
     }
 
     reply = refusal else send(edit usual.state, line.text)
@@ -238,9 +228,7 @@ pub fn expect_model_replies(traffic: [(Text, Line)], ask: fn(Str, Str) -> Text) 
         for name in machine_names { barred.add((connection, name)) }
       } else if line.kind is :new(width) {
         refused[key] = Sent { width, alone: state_after([line.text]) }
-        if found is some(it) and it.width != width {
-          refused[key].shut_out = "{other_width} {it.width}"
-        }
+        if found is some(it) and it.width != width { refused[key].shut_out = other_width(it.width) }
       }
     } else if edit refused.get(key) is some(sent) {
       if line.kind is :step(_, words) {
@@ -252,8 +240,8 @@ pub fn expect_model_replies(traffic: [(Text, Line)], ask: fn(Str, Str) -> Text) 
     }
 
     note_reply(edit usual.fabrics, line, reply)
-    replies.add(reply)
+    seen.add(reply)
   }
 
-  replies
+  seen
 }

@@ -2,6 +2,7 @@
 import tasks
 import server/scenarios { kill, power_loss, set_disk_fault, start, wait, write_bytes }
 import ./callers { random_traffic }
+import ./replies { barred, exists, other_machine, other_step, other_width, place }
 
 with scenarios
 
@@ -20,14 +21,14 @@ test "a machine survives a power failure" {
     expect send("before", "NEW scarf 20") == "OK"
     power_loss()
     start([])
-    expect send("after", "NEW scarf 20") == "ERR exists a machine already has that name"
+    expect send("after", "NEW scarf 20") == exists
   })
 }
 
 test "when two clients ask for the same name at once, only one gets it" {
   with_server(() => {
     replies = simulate(only: [], () => tasks.map_index(2, i => send("client-{i}", "NEW scarf 20")))
-    expect replies.sorted() == ["ERR exists a machine already has that name", "OK"]
+    expect replies.sorted() == [exists, "OK"]
   })
 }
 
@@ -91,7 +92,7 @@ test "when several clients send the same step at once, it's knitted once" {
     cast_on()
     replies = simulate(only: [], () => tasks.map_index(3, i => send("client-{i}", next_pass)))
     expect replies.count(reply => reply == "OK step 3 empty-passes 0") == 1
-    expect replies.count(reply => reply == "ERR place the next step is 4") == 2
+    expect replies.count(reply => reply == place(4)) == 2
     expect send("reader", "NEEDLES s") == knitted_needles
   })
 }
@@ -188,35 +189,28 @@ fn send_lines(connection: Str, lines: Str) -> Text {
 }
 
 fn start_for(name: Str) -> Text {
-  "NEW {name} 20; AT 1 THREAD {name} 1 moss; AT 2 PASS {name} right 1 tuck f1-4"
+  "NEW {name} 5; AT 1 THREAD {name} 1 moss; AT 2 PASS {name} right 1 tuck f1-5"
 }
 
 const started = "OK; OK step 1; OK step 2 empty-passes 0"
-const exists = "ERR exists a machine already has that name"
-const other_width = "ERR other this pattern wouldn't have made a machine of width 20"
-
-fn place(next_step: Int) -> Text { "ERR place the next step is {next_step}" }
-
-fn other_at(step: Int) -> Text {
-  "ERR other this pattern didn't repeat the machine's step {step}"
-}
 
 fn times(count: Size, reply: Text) -> Text { List.filled(count, reply).join("; ") }
 fn latest_step(name: Str) -> Text { send("reader", "STATUS {name}").lines()[1] }
 
 test "an edited pattern is shut out at the step that changed, and the first one still carries on" {
   with_server(() => {
-    first = "{start_for("e")}; AT 3 PASS e left 1 knit f1-4"
+    first = "{start_for("e")}; AT 3 PASS e left 1 knit f1-5"
     expect send_lines("before", first) == "{started}; OK step 3 empty-passes 0"
     kill()
     start([])
 
-    edited = "{start_for("e")}; AT 3 PASS e left 1 knit f1-5; AT 4 PASS e right 1 knit f1-4"
-    expect send_lines("after", edited) == "{exists}; {times(2, place(4))}; {times(2, other_at(3))}"
+    edited = "{start_for("e")}; AT 3 PASS e left 1 knit f1-6; AT 4 PASS e right 1 knit f1-5"
+    expect send_lines("after", edited)
+      == "{exists}; {times(2, place(4))}; {times(2, other_step(3))}"
     expect send_lines("after", "STATUS e").starts_with("OK 6; step 3; ")
 
     expect send_lines("after", first) == "{exists}; {times(3, place(4))}"
-    expect send_lines("after", "AT 4 PASS e right 1 knit f1-4; PASS e left 1 knit f1-4")
+    expect send_lines("after", "AT 4 PASS e right 1 knit f1-5; PASS e left 1 knit f1-5")
       == "OK step 4 empty-passes 0; OK step 5 empty-passes 0"
   })
 }
@@ -224,39 +218,39 @@ test "an edited pattern is shut out at the step that changed, and the first one 
 test "another pattern of the same name can't drop my loops or delete my machine" {
   with_server(() => {
     expect send_lines("ann", start_for("s")) == started
-    other = "NEW s 20; AT 1 THREAD s 1 red; AT 2 PASS s right 1 tuck f1-4; AT 3 DROP s f1-2"
+    other = "NEW s 5; AT 1 THREAD s 1 red; AT 2 PASS s right 1 tuck f1-5; AT 3 DROP s f1-2"
     expect send_lines("bo", "{other}; BREAK s 1; DELETE s; NEW t 5")
-      == "{exists}; {times(5, other_at(1))}; OK"
-    expect send("cy", "PASS s left 1 knit f1-4") == "OK step 3 empty-passes 0"
+      == "{exists}; {times(5, other_step(1))}; OK"
+    expect send("cy", "PASS s left 1 knit f1-5") == "OK step 3 empty-passes 0"
   })
 }
 
 test "a wrong width or a missing step shuts a pattern out" {
   with_server(() => {
     expect send_lines("ann", start_for("w")) == started
-    expect send_lines("bo", "NEW w 30; AT 1 THREAD w 1 moss") == "{exists}; {other_width}"
-    expect send_lines("cy", "NEW w 600; PASS w left 1 knit f1-4")
-      == "ERR syntax expected a needle number from 1 to 500; {callers.not_named} 20"
-    expect send_lines("di", "NEW w 20; AT 3 PASS w left 1 knit f1-4") == "{exists}; {other_at(1)}"
+    expect send_lines("bo", "NEW w 30; AT 1 THREAD w 1 moss") == "{exists}; {other_width(5)}"
+    expect send_lines("cy", "NEW w 600; PASS w left 1 knit f1-5")
+      == "ERR syntax expected a needle number from 1 to 500; {barred(5)}"
+    expect send_lines("di", "NEW w 5; AT 3 PASS w left 1 knit f1-5") == "{exists}; {other_step(1)}"
     expect latest_step("w") == "step 2"
   })
 }
 
 test "an unnumbered pattern doesn't knit on top of itself, but can start over" {
   with_server(() => {
-    pattern = "NEW p 20; THREAD p 1 moss; PASS p right 1 tuck f1-4"
+    pattern = "NEW p 5; THREAD p 1 moss; PASS p right 1 tuck f1-5"
     expect send_lines("first", pattern) == started
-    expect send_lines("second", pattern) == "{exists}; {times(2, other_at(1))}"
+    expect send_lines("second", pattern) == "{exists}; {times(2, other_step(1))}"
     expect send_lines("third", "DELETE p; {pattern}") == "OK; {started}"
   })
 }
 
-// Each pass makes four loops, so the needles would show one that was missed or done twice.
+// Each pass makes five loops, so the needles would show one that was missed or done twice.
 fn numbered_pattern() -> Text {
-  "{start_for("s")}; AT 3 PASS s left 1 knit f1-4; AT 4 PASS s right 1 knit f1-4"
+  "{start_for("s")}; AT 3 PASS s left 1 knit f1-5; AT 4 PASS s right 1 knit f1-5"
 }
 
-const finished_needles = "OK 4; f1 9; f2 10; f3 11; f4 12"
+const finished_needles = "OK 5; f1 11; f2 12; f3 13; f4 14; f5 15"
 
 test "whatever fails, a numbered pattern can be sent again, and no step is missed or done twice" {
   with_server(() => {
@@ -288,7 +282,7 @@ test "when two resent patterns race to differ, the loser is shut out" {
       send_lines("client-{i}", "AT 3 RACK s {i}; AT 4 CUT s 1")
     }))
 
-    expect replies.sorted() == [times(2, other_at(3)), "OK step 3; OK step 4"]
+    expect replies.sorted() == [times(2, other_step(3)), "OK step 3; OK step 4"]
   })
 }
 
@@ -326,18 +320,18 @@ test "the random callers are shut out in every way" {
     )
   }
 
-  expect replies.has_all(Set.of([other_width, other_at(1), other_at(3), callers.other_machine]))
-  expect replies.has("{callers.not_named} 20")
+  expect replies.has_all(Set.of([other_width(20), other_step(1), other_step(3), other_machine]))
+  expect replies.has(barred(20))
 }
 
 // ## Breaks in patterns that are sent again
 
 test "a resent pattern doesn't break its yarn again" {
   with_server(() => {
-    pattern = "{start_for("k")}; BREAK k 1 2; AT 3 PASS k left 1 knit f1-4; MEND k"
+    pattern = "{start_for("k")}; BREAK k 1 2; AT 3 PASS k left 1 knit f1-5; MEND k"
     expect send_lines("first", pattern)
-      == "{started}; OK; BROKE step 3 empty-passes 0 feeder 1 before f2; OK step 3"
-    expect send_lines("second", "{pattern}; AT 4 PASS k right 1 knit f1-4")
+      == "{started}; OK; BROKE step 3 empty-passes 0 feeder 1 before f3; OK step 3"
+    expect send_lines("second", "{pattern}; AT 4 PASS k right 1 knit f1-5")
       == "{exists}; {times(4, place(4))}; ERR running no yarn is broken; OK step 4 empty-passes 0"
   })
 }
@@ -452,8 +446,8 @@ test "when several callers send a widening pattern at once, none is shut out" {
 test "a pattern whose NEW gives a width that the machine only grew to is shut out" {
   with_server(() => {
     expect not send_lines("ann", widening_pattern()).contains("ERR")
-    other = widening_pattern().replace("NEW s 20", each("NEW s 25", "NEW s 30"))
-    expect send_lines("bo", "{other}; AT 7 DROP s f1") == "{exists}; {times(7, other_width)}"
+    other = widening_pattern().replace("NEW s 5", each("NEW s 25", "NEW s 30"))
+    expect send_lines("bo", "{other}; AT 7 DROP s f1") == "{exists}; {times(7, other_width(5))}"
   })
 }
 
@@ -461,7 +455,7 @@ test "a resent pattern has to repeat a widening that was sent by hand" {
   with_server(() => {
     expect send_lines("ann", "{start_for("s")}; WIDEN s 30") == "{started}; OK step 3"
     expect send_lines("bo", "{start_for("s")}; AT 3 DROP s f1")
-      == "{exists}; {times(2, place(4))}; {other_at(3)}"
+      == "{exists}; {times(2, place(4))}; {other_step(3)}"
     expect send_lines("bo", "{start_for("s")}; AT 3 WIDEN s 30; AT 4 WIDEN s 40; AT 5 CUT s 1")
       == "{exists}; {times(3, place(4))}; OK step 4; OK step 5"
   })
@@ -508,10 +502,6 @@ test "a NEW waits for a long piece to be cleared away, and loses none of its own
 
 // ## A slip in a NEW
 
-fn narrow_start(name: Str) -> Text {
-  "NEW {name} 5; AT 1 THREAD {name} 1 moss; AT 2 PASS {name} right 1 tuck f1-5"
-}
-
 // Each refusal is cut down to its word.
 fn outcomes_of(connection: Str, lines: Str) -> Text {
   send_lines(connection, lines)
@@ -522,7 +512,7 @@ fn outcomes_of(connection: Str, lines: Str) -> Text {
 
 test "after a malformed NEW, a connection changes only the machines that it has since named" {
   with_server(() => {
-    expect send_lines("ann", narrow_start("s")) == started
+    expect send_lines("ann", start_for("s")) == started
     slip = each("NEW 5 s", "NEW S 5", "NEW s5", "NEW", "at 1 new 5 s")
     steps = "AT 1 THREAD s 1 red; AT 2 PASS s right 1 tuck f1-2; AT 3 DROP s f1-2"
     expect outcomes_of("bo", "{slip}; {steps}; DELETE s; RACK z 1")
@@ -531,8 +521,7 @@ test "after a malformed NEW, a connection changes only the machines that it has 
     expect send_lines("bo", "NEEDLES s") == "OK 5; f1 1; f2 2; f3 3; f4 4; f5 5"
 
     expect outcomes_of("bo", "NEW y 5; RACK y 1; RACK s 1") == "OK; OK step 1; other"
-    expect outcomes_of("bo", "{narrow_start("s")}; AT 3 RACK s 1")
-      == "exists; place; place; OK step 3"
+    expect outcomes_of("bo", "{start_for("s")}; AT 3 RACK s 1") == "exists; place; place; OK step 3"
 
     // Another slip shuts it out of both again.
     expect outcomes_of("bo", "{slip}; RACK y 0; RACK s 0") == "syntax; other; other"
@@ -544,7 +533,7 @@ test "after a malformed NEW, a connection changes only the machines that it has 
 test "a halted pattern doesn't run its later BREAK, and breaks in the right step once it's corrected" {
   with_server(() => {
     rest = "BREAK u 1 2; AT 4 PASS u right 1 knit f1-5; MEND u; AT 5 PASS u left 1 knit f1-5"
-    pattern = "{narrow_start("u")}; AT 3 PASS u left 1 knit *; {rest}"
+    pattern = "{start_for("u")}; AT 3 PASS u left 1 knit *; {rest}"
     (slip, word) = each(("f1-6", "needle"), ("f1-x", "syntax"))
     expect outcomes_of("first", pattern.replace("*", slip))
       == "{started}; {word}; place; place; running; place"
@@ -564,7 +553,7 @@ test "a halted pattern doesn't run its later BREAK, and breaks in the right step
 
 test "a halted pattern can be corrected by hand" {
   with_server(() => {
-    expect send_lines("ann", narrow_start("h")) == started
+    expect send_lines("ann", start_for("h")) == started
     expect outcomes_of("ann", "AT 3 PASS h left 1 knit f1-6; BREAK h 1 2") == "needle; place"
     expect outcomes_of("ann", "AT 3 PASS h left 1 knit f1-5; BREAK h 1")
       == "OK step 3 empty-passes 0; OK"
@@ -575,7 +564,7 @@ test "a halted pattern can be corrected by hand" {
 
 test "a halt holds back the BREAKs of every machine, until each has a step or a NEW" {
   with_server(() => {
-    for name in ["a", "b", "c"] { expect send_lines("ann", narrow_start(name)) == started }
+    for name in ["a", "b", "c"] { expect send_lines("ann", start_for(name)) == started }
     halt = each("AT 9 RACK a 1", "at 1 RACK z 1", "AT 3 STATUS a", "AT")
     expect send("ann", halt).starts_with("ERR")
     breaks = "BREAK a 1 9; BREAK b 1 9; BREAK c 1 9"
@@ -588,8 +577,7 @@ test "a halt holds back the BREAKs of every machine, until each has a step or a 
     expect outcomes_of("ann", "BREAK a 1; MEND a; BREAK a 1") == "stopped; OK step 2; place"
 
     expect outcomes_of("ann", "RACK b 1; {breaks}") == "OK step 3; place; OK; place"
-    expect outcomes_of("ann", "{narrow_start("c")}; {breaks}")
-      == "exists; place; place; place; OK; OK"
+    expect outcomes_of("ann", "{start_for("c")}; {breaks}") == "exists; place; place; place; OK; OK"
 
     // A refused step with no number halts nothing.
     expect outcomes_of("ann", "CUT b 2; RACK b x; {breaks}") == "yarn; syntax; place; OK; OK"
@@ -604,7 +592,7 @@ const broke_in_third = "OK; BROKE step 3 empty-passes 0 feeder 1 before f3"
 
 test "a BREAK that was refused is refused again after a crash" {
   with_server(() => {
-    sent = "{narrow_start("t")}; {broken_pass}; BREAK t 1 3; MEND t"
+    sent = "{start_for("t")}; {broken_pass}; BREAK t 1 3; MEND t"
     expect outcomes_of("before", sent) == "{started}; {broke_in_third}; stopped; OK step 3"
     kill()
     start([])
@@ -615,7 +603,7 @@ test "a BREAK that was refused is refused again after a crash" {
 
 test "a BREAK that was still to come runs after a crash, and can be mended by hand" {
   with_server(() => {
-    sent = "{narrow_start("t")}; {broken_pass}; MEND t"
+    sent = "{start_for("t")}; {broken_pass}; MEND t"
     expect outcomes_of("before", sent) == "{started}; {broke_in_third}; OK step 3"
     kill()
     start([])
@@ -631,7 +619,7 @@ test "a BREAK that was still to come runs after a crash, and can be mended by ha
 
 test "a pattern that's mended by hand carries on without the BREAK that was refused" {
   with_server(() => {
-    pattern = "{narrow_start("t")}; {broken_pass}; BREAK t 1 3; {last_passes}"
+    pattern = "{start_for("t")}; {broken_pass}; BREAK t 1 3; {last_passes}"
     expect outcomes_of("first", pattern) == "{started}; {broke_in_third}; stopped; stopped; place"
     expect send("hand", "MEND t") == "OK step 3"
     expect outcomes_of("again", "{pattern}; BREAK t 1")
@@ -641,8 +629,8 @@ test "a pattern that's mended by hand carries on without the BREAK that was refu
 
 test "a caught-up caller can break the yarn again once another has mended it" {
   with_server(() => {
-    expect send_lines("ann", narrow_start("t")) == started
-    expect outcomes_of("bo", "{narrow_start("t")}; {broken_pass}")
+    expect send_lines("ann", start_for("t")) == started
+    expect outcomes_of("bo", "{start_for("t")}; {broken_pass}")
       == "exists; place; place; {broke_in_third}"
     for _ in 0..2 {
       expect send("ann", "MEND t") == "OK step 3"
@@ -655,7 +643,7 @@ test "a caught-up caller can break the yarn again once another has mended it" {
 
 test "a halt doesn't stop another machine's steps" {
   with_server(() => {
-    starts = "{narrow_start("a")}; {narrow_start("b")}"
+    starts = "{start_for("a")}; {start_for("b")}"
     pattern =
       "{starts}; AT 3 PASS a left 1 knit *; BREAK b 1 2; AT 3 PASS b left 1 knit f1-5; MEND b"
     expect outcomes_of("first", pattern.replace("*", "f1-6"))
@@ -667,7 +655,7 @@ test "a halt doesn't stop another machine's steps" {
 
 test "a repeat doesn't end a halt" {
   with_server(() => {
-    pattern = "{narrow_start("q")}; AT 3 STATUS q; AT 3 PASS q left 1 knit f1-5"
+    pattern = "{start_for("q")}; AT 3 STATUS q; AT 3 PASS q left 1 knit f1-5"
     expect outcomes_of("first", pattern) == "{started}; syntax; OK step 3 empty-passes 0"
     expect outcomes_of("second", pattern) == "exists; place; place; syntax; place"
     expect outcomes_of("second", "BREAK q 1 2; AT 4 PASS q right 1 knit f1-5; BREAK q 1 2")
@@ -677,7 +665,7 @@ test "a repeat doesn't end a halt" {
 
 test "a resent BREAK waits for the pattern's own MEND, even after one by hand" {
   with_server(() => {
-    pattern = "{narrow_start("w")}; BREAK w 1 2; AT 3 PASS w left 1 knit f1-5"
+    pattern = "{start_for("w")}; BREAK w 1 2; AT 3 PASS w left 1 knit f1-5"
     expect outcomes_of("first", pattern) == "{started}; {broke_in_third}"
     expect send("hand", "MEND w") == "OK step 3"
     expect outcomes_of("again", pattern) == "exists; {times(4, "place")}"
@@ -688,7 +676,7 @@ test "a resent BREAK waits for the pattern's own MEND, even after one by hand" {
 
 test "a BREAK with no count halts its pattern each time that it's sent" {
   with_server(() => {
-    pattern = "{narrow_start("s")}; BREAK s 1; AT 3 PASS s left 1 knit f1-5"
+    pattern = "{start_for("s")}; BREAK s 1; AT 3 PASS s left 1 knit f1-5"
     expect outcomes_of("first", pattern) == "{started}; OK; stopped"
     expect send("hand", "MEND s") == "OK step 2"
     expect outcomes_of("again", pattern) == "exists; place; place; OK; stopped"
@@ -702,7 +690,7 @@ test "a resent BREAK's count spans passes, and leaves out skips" {
       (9, "OK step 4 empty-passes 0", "running", "OK"),
     )
     passes = "AT 3 PASS k left 1 knit f1-3 skip f4-5; AT 4 PASS k right 1 knit f1-5"
-    pattern = "{narrow_start("k")}; BREAK k 1 {loops}; {passes}"
+    pattern = "{start_for("k")}; BREAK k 1 {loops}; {passes}"
     expect outcomes_of("first", pattern) == "{started}; OK; OK step 3 empty-passes 0; {fourth}"
     expect outcomes_of("hand", "MEND k") == mend
     expect outcomes_of("again", "{pattern}; BREAK k 1 1")
@@ -725,6 +713,6 @@ test "a NEW that's refused for lack of room is compared with a machine that's ma
     expect send_lines("ann", news.join("; ")) == times(1_000, "OK")
     expect outcomes_of("bo", "NEW x 5; RACK x 1; NEW m1 5") == "full; missing; exists"
     expect send_lines("cy", "DELETE m2; NEW x 5; THREAD x 1 red") == "OK; OK; OK step 1"
-    expect send("bo", "AT 1 THREAD x 1 moss") == other_at(1)
+    expect send("bo", "AT 1 THREAD x 1 moss") == other_step(1)
   })
 }

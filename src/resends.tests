@@ -1,4 +1,5 @@
 import ./helpers { Caller, send, state_after }
+import ./replies { other_machine, other_step, other_width, place }
 
 const new = "NEW s 10"
 const thread = "AT 1 THREAD s 1 red"
@@ -18,25 +19,20 @@ test "a caller falls behind again when another adds a step" {
   var state = state_after([new, thread, cast_on]), caller = caught_up(edit state)
   expect send(edit state, "RACK s 1") == "OK step 3"
   if each(true, false) {
-    expect caller.send(edit state, "AT 3 RACK s 1") == "ERR place the next step is 4"
+    expect caller.send(edit state, "AT 3 RACK s 1") == place(4)
     expect caller.send(edit state, "DELETE s") == "OK"
   } else {
-    expect caller.send(edit state, each("RACK s 1", "AT 4 CUT s 1", "DELETE s"))
-      == "ERR other this pattern didn't repeat the machine's step 3"
+    expect caller.send(edit state, each("RACK s 1", "AT 4 CUT s 1", "DELETE s")) == other_step(3)
   }
 }
 
 test "a machine that's replaced is the caller's own only if it's just the same" {
   var state = state_after([new, thread, cast_on]), caller = caught_up(edit state)
-  replaced = "ERR other the machine was replaced, and this pattern didn't repeat it from step 1"
-  (lines, reply): (List<Str>, Str) = each(
+  (lines, reply): (List<Str>, Text) = each(
     ([new, thread, cast_on], "OK step 3"),
-    ([new, "THREAD s 1 blue", cast_on], replaced),
-    ([new, thread], replaced),
-    (
-      ["NEW s 9", thread, cast_on],
-      "ERR other this pattern wouldn't have made a machine of width 9",
-    ),
+    ([new, "THREAD s 1 blue", cast_on], other_machine),
+    ([new, thread], other_machine),
+    (["NEW s 9", thread, cast_on], other_width(9)),
     ([], "ERR missing there's no such machine"),
   )
   state = state_after(lines)

@@ -1,6 +1,7 @@
 // These tests break each rule on purpose. No command does, so nothing else would notice if one
 // were weakened.
 import ./helpers { after, Caller, send, state_after, swatch }
+import ./replies
 
 // Step 4 has stopped before f2.
 fn stopped(rest: Str = "knit f2-3") -> State {
@@ -82,9 +83,8 @@ test "a step that was saved before fingerprints were matches nothing, but can be
   _ = state.fingerprints.remove_range(:under("s"))
   expect broken_rule(state, [each("RACK s 1", "DELETE s")], _ => {}) is none
 
-  expect caller.send(edit state, "NEW s 12") == "ERR exists a machine already has that name"
-  expect caller.send(edit state, "AT 1 THREAD s 1 moss")
-    == "ERR other this pattern didn't repeat the machine's step 1"
+  expect caller.send(edit state, "NEW s 12") == replies.exists
+  expect caller.send(edit state, "AT 1 THREAD s 1 moss") == replies.other_step(1)
 }
 
 test "a machine can't start with loops, or skip a step" {
