@@ -1,12 +1,9 @@
-// Compares the server's replies with a slow model that shares none of its code. The model keeps
-// every loop and every strand for ever, and finds where one hangs by climbing the fabric.
-import random
-import ./helpers { send, state_after }
-import ./state { State }
+// A slow model of one machine, which shares none of the server's code. It keeps every loop and
+// every strand for ever, and finds where one hangs by climbing the fabric. agreement.tests compares
+// the two.
+import ./requests { Hook, Move, Request, side_word }
 
-const first_width = 12
-
-data Hook { is_back: Bool, number: Int }
+pub const first_width = 12
 
 type Fate = on(Hook) | held_by(Int) | dropped | fastened
 
@@ -45,7 +42,7 @@ data Record {
   entries: List<Entry> = [],
 }
 
-data Model {
+pub data Model {
   width: Int = first_width,
   fates: List<Fate> = [],
   wales: List<Wale> = [],
@@ -59,15 +56,13 @@ data Model {
   waiting: List<(Hook, Text)> = [],  // What the carriage has yet to reach in this pass.
 }
 
-data Refused { word: Text }
-
-fn Hook.word(self) -> Text { "{if @is_back { "b" } else { "f" }}{@number}" }
+pub data Refused { word: Text }
 
 fn Model.check_exists(self, hook: Hook) {
   if hook.number > @width { fail Refused { word: "needle" } }
 }
 
-fn Model.all_hooks(self) -> List<Hook> {
+pub fn Model.all_hooks(self) -> List<Hook> {
   List.filled_by(2 * @width, i => Hook { is_back: i >= @width, number: i % @width + 1 })
 }
 
@@ -75,7 +70,7 @@ fn Model.column(self, hook: Hook) -> Int {
   hook.number + if hook.is_back { @rack } else { 0 }
 }
 
-fn Model.loops_on(self, hook: Hook) -> List<Int> {
+pub fn Model.loops_on(self, hook: Hook) -> List<Int> {
   List.filled_by(@fates.size, i => i).filter(i => @fates[i] == :on(hook))
 }
 
@@ -264,12 +259,12 @@ fn listing(lines: [Text]) -> Text { "OK {lines.size}{lines.map(line => "\n{line}
 
 fn id_words(indexes: [Int]) -> Text { indexes.map(i => " {i + 1}").join("") }
 
-fn Model.needles_reply(self) -> Text {
+pub fn Model.needles_reply(self) -> Text {
   used = @all_hooks().filter(hook => not @loops_on(hook).is_empty())
   listing(used.map(hook => "{hook.word()}{id_words(@loops_on(hook))}"))
 }
 
-fn Model.status_reply(self) -> Text {
+pub fn Model.status_reply(self) -> Text {
   hanging = @fates.count(fate => fate is :on(_))
   held = @fates.count(fate => fate is :held_by(_) | :fastened)
   dropped = @fates.count(fate => fate is :dropped)
@@ -290,7 +285,7 @@ fn Model.strip_words(self, tops: [Int], steps: Map<Int, Int>) -> Text {
   "loops {made_in.size} down-to-step {made_in.min() else 0}"
 }
 
-fn Model.inspect_reply(self) -> Text {
+pub fn Model.inspect_reply(self) -> Text {
   var steps = Map<Int, Int>()
   for step, record in @records {
     for entry in record.entries {
@@ -331,7 +326,7 @@ fn Model.feeder_line(self, feeder: Int) -> Text {
   line
 }
 
-fn Model.course_reply(self, step: Int) -> Text {
+pub fn Model.course_reply(self, step: Int) -> Text {
   record = @records.get(step) else return "ERR missing there's no pass at that step"
   var heading = "toward {side_word(record.is_rightward)} rack {record.rack}"
   heading.add(" empty-passes {record.empty_passes}")
@@ -358,7 +353,7 @@ fn Model.symbol_of(self, entry: Entry) -> Text? {
   if entry.made is some(index) and @fates[@top_of(index)] is :dropped { ":" } else { entry.symbol }
 }
 
-fn Model.chart_reply(self, first_step: Int, last_step: Int) -> Text {
+pub fn Model.chart_reply(self, first_step: Int, last_step: Int) -> Text {
   steps = @records.keys().filter(step => first_step <= step <= last_step).sorted().reversed()
   rows = steps.flat_map(step => @records[step].rows(step))
   used = rows.flat_map(row => row.0.map(entry => entry.hook.number))
@@ -377,63 +372,10 @@ fn Model.chart_reply(self, first_step: Int, last_step: Int) -> Text {
   listing(lines + ["{numbers.map(n => "{n % 10}").join("")}  needles {first}-{last}"])
 }
 
-// ## Random patterns
-
-type Move =
-  | thread(feeder: Int, yarn: Text, stretch: Int)
-  | cut(feeder: Int)
-  | shift(rack: Int)
-  | pass(rack: Int?, is_rightward: Bool, feeder: Int, actions: Map<Hook, Text>)
-  | transfer(rack: Int?, hooks: List<Hook>)
-  | drop(rack: Int?, hooks: List<Hook>)
-  | fasten(feeder: Int, hooks: List<Hook>)
-  | widen(width: Int)
-
-// `at` is the number that follows AT, if the line has one.
-type Request = step(at: Int?, move: Move) | break_yarn(feeder: Int, after_loops: Int) | mend
-
-fn hook_words(hooks: [Hook]) -> Text { hooks.map(hook => hook.word()).join(" ") }
-
-fn rack_words(rack: Int?) -> Text {
-  if rack is some(it) { " rack {it}" } else { "" }
-}
-
-fn side_word(is_right: Bool) -> Str {
-  if is_right { "right" } else { "left" }
-}
-
-fn Move.line(self) -> Text {
-  match self {
-    :thread(feeder, yarn, stretch) => "THREAD m {feeder} {yarn} {stretch}"
-    :cut(feeder) => "CUT m {feeder}"
-    :shift(rack) => "RACK m {rack}"
-    :pass(rack, is_rightward, feeder, actions) => {
-      work = actions.map((hook, action) => "{action} {hook.word()}").join(" ")
-      "PASS m{rack_words(rack)} {side_word(is_rightward)} {feeder} {work}"
-    }
-    :transfer(rack, hooks) => "TRANSFER m{rack_words(rack)} {hook_words(hooks)}"
-    :drop(rack, hooks) => "DROP m{rack_words(rack)} {hook_words(hooks)}"
-    :fasten(feeder, hooks) => "FASTEN m {feeder} {hook_words(hooks)}"
-    :widen(width) => "WIDEN m {width}"
-  }
-}
-
-fn Request.line(self) -> Text {
-  match self {
-    :step(some(at), move) => "AT {at} {move.line()}"
-    :step(none, move) => move.line()
-    :break_yarn(feeder, after_loops) => "BREAK m {feeder} {after_loops}"
-    :mend => "MEND m"
-  }
-}
-
-fn Request.verb(self) -> Text {
-  line = if self is :step(_, move) { move.line() } else { @line() }
-  line.cut(' ').0
-}
+// ## Requests
 
 // Returns the reply. The model is left half changed if it refuses.
-fn Model.answer(edit self, request: Request) -> Text {
+pub fn Model.answer(edit self, request: Request) -> Text {
   match request {
     :step(at, move) => @take_step(at, move)
     :break_yarn(feeder, after_loops) => {
@@ -490,298 +432,4 @@ fn Model.make(edit self, move: Move) {
       @width = width
     }
   }
-}
-
-// Most of these moves make sense for the model as it stands, so that a pattern gets somewhere.
-fn Model.random_move(self, edit rng: random.Rng) -> Move {
-  var hooks = @all_hooks()
-  rng.shuffle(edit hooks)
-  if rng.below(15) == 0 {
-    hooks[rng.below(2)] = Hook { is_back: rng.below(2) == 0, number: @width + 1 + rng.below(2) }
-  }
-
-  feeder = rng.below(2) + 1
-  rack: Int? = match rng.below(8) {
-    0 => rng.below(17) - 8
-    1..=3 => rng.below(5) - 2
-    else => none
-  }
-
-  match rng.below(23) {
-    0..=2 => :thread(feeder, "wool-{rng.below(9)}", rng.below(4))
-    3 => :cut(feeder)
-    4..=6 => :shift(rng.below(17) - 8)
-    7 => :drop(rack, copy hooks[..=rng.below(6)])
-    8..=12 => :transfer(rack, copy hooks[..=rng.below(3)])
-    13 => :fasten(feeder, copy hooks[..=rng.below(3)])
-    14 => {
-      filled_first = hooks.sorted_by(hook => @loops_on(hook).is_empty())
-      :fasten(feeder, copy filled_first[..=rng.below(5)])
-    }
-    15 => :widen(@width - 1 + rng.below(4))
-    else => {
-      var actions = Map<Hook, Text>()
-      for hook in hooks[..=rng.below(8)] {
-        actions[hook] = match rng.below(30) {
-          0 => "knit"
-          1..=4 => "skip"
-          5..=12 => "tuck"
-          else => if @loops_on(hook).is_empty() { "tuck" } else { "knit" }
-        }
-      }
-
-      :pass(rack, rng.below(2) == 0, feeder, actions)
-    }
-  }
-}
-
-fn Model.random_step(self, edit rng: random.Rng) -> Request {
-  at: Int? = match rng.below(30) {
-    0 => @steps
-    1 => @steps + 2
-    2..=11 => @steps + 1
-    else => none
-  }
-
-  :step(at, @random_move(edit rng))
-}
-
-fn random_break(edit rng: random.Rng) -> Request { :break_yarn(rng.below(2) + 1, rng.below(10)) }
-
-fn Model.compare_queries(self, edit state: State) {
-  expect send(edit state, "NEEDLES m") == @needles_reply()
-  expect send(edit state, "STATUS m") == @status_reply()
-  expect send(edit state, "INSPECT m") == @inspect_reply()
-  expect send(edit state, "COURSE m {@steps}") == @course_reply(@steps)
-  first = max(@steps - 3, 0)
-  expect send(edit state, "CHART m {first} {@steps}") == @chart_reply(first, @steps)
-}
-
-fn Model.compare_history(self, edit state: State) {
-  for step in 0..=@steps + 1 {
-    expect send(edit state, "COURSE m {step}") == @course_reply(step)
-  }
-
-  expect send(edit state, "CHART m") == @chart_reply(1, @steps)
-  expect send(edit state, "CHART m 10 20") == @chart_reply(10, 20)
-}
-
-// A server and a model, which are given the same requests.
-data Pair {
-  state: State,
-  model: Model = Model {},
-  outcomes: Set<Text> = Set(),  // The kinds of reply so far, such as "DROP OK" or "PASS ERR snag".
-}
-
-fn Pair.new() -> Pair { Pair { state: state_after(["NEW m {first_width}"]) } }
-
-fn Pair.ask(edit self, request: Request) {
-  reply = send(edit @state, request.line())
-  var next = copy @model
-  expected = next.answer(request) catch refused { "ERR {refused.word}" }
-  if expected.starts_with("ERR") {
-    expect reply.starts_with("{expected} ")
-    @outcomes.add("{request.verb()} {expected}")
-  } else {
-    expect reply == expected
-    @model = next
-    @outcomes.add("{request.verb()} {expected.cut(' ').0}")
-    if not @model.waiting.is_empty() { @outcomes.add("stopped in mid-pass") }
-  }
-
-  @model.compare_queries(edit @state)
-}
-
-// Asks a stopped machine for something that it has to refuse, and then mends it.
-fn Pair.pester_and_mend(edit self, edit rng: random.Rng) {
-  if @model.broken is not none {
-    @ask(if rng.below(4) == 0 { random_break(edit rng) } else { @model.random_step(edit rng) })
-  }
-
-  @ask(:mend)
-}
-
-// Knits one pattern on two machines, one of whose yarn keeps breaking. Returns their outcomes.
-fn compare_with_model(seed: u64) -> Set<Text> {
-  var rng = random.new(seed), sound = Pair(), fragile = Pair()
-  for _ in 0..100 {
-    step = sound.model.random_step(edit rng)
-    sound.ask(step)
-
-    if rng.below(3) > 0 {
-      fragile.ask(random_break(edit rng))
-      fragile.pester_and_mend(edit rng)
-    }
-
-    fragile.ask(step)
-    fragile.pester_and_mend(edit rng)
-    expect fragile.state.job("m").machine == sound.state.job("m").machine
-  }
-
-  sound.model.compare_history(edit sound.state)
-  sound.model.compare_history(edit fragile.state)
-  sound.outcomes.union(fragile.outcomes)
-}
-
-test "the server agrees with the model, however often its yarn breaks" (seed: u64) {
-  set_time_limit(120s)
-  _ = compare_with_model(seed)
-}
-
-test "the random patterns reach every kind of reply to every kind of request" {
-  set_time_limit(120s)
-  var outcomes = Set<Text>()
-  for seed in 0..20 { outcomes.add_all(compare_with_model(u64(seed))) }
-  refusals = [
-    ("THREAD", "stopped place yarn"),
-    ("CUT", "stopped place yarn"),
-    ("RACK", "stopped place stretch"),
-    ("PASS", "stopped place stretch needle drop snag yarn"),
-    ("TRANSFER", "stopped place stretch needle drop snag"),
-    ("DROP", "stopped place stretch needle"),
-    ("FASTEN", "stopped place yarn needle drop"),
-    ("WIDEN", "stopped place needle"),
-    ("BREAK", "stopped yarn"),
-    ("MEND", "running"),
-  ]
-  var expected: List<Text> = ["PASS BROKE", "stopped in mid-pass"]
-  for (verb, words) in refusals {
-    expected.push("{verb} OK")
-    for word in words.words() { expected.push("{verb} ERR {word}") }
-  }
-
-  expect outcomes.keys().sorted() == expected.sorted()
-}
-
-// ## Ladders, by the server's own replies
-// These use the model only to choose moves, so they'd catch a misreading that both share.
-
-data Inspection {
-  made: Int,
-  secure: Int,
-  live: Int,
-  undone: Int,
-  ladders: List<Text>,
-  hanging: List<Text>,
-}
-
-fn inspect(edit state: State) -> Inspection {
-  reply = send(edit state, "INSPECT m")
-  lines = reply.lines()
-  [made, secure, live, undone] =
-    lines[1].words().filter_map(word => word.to_int()) else panic("no counts")
-  Inspection {
-    made,
-    secure,
-    live,
-    undone,
-    ladders: lines.filter_map(line => "{try line.strip_prefix("ladder ")}"),
-    hanging: lines.filter_map(line => "{try line.strip_prefix("live ")}"),
-  }
-}
-
-// Adds up the numbers that follow "loops".
-fn loops_in(lines: [Text]) -> Int {
-  lines.sum(line => line.cut_text(" loops ").1?.cut(' ').0.to_int() else panic("no count"))
-}
-
-// Each is a row's label and a needle's number.
-fn undone_cells(edit state: State) -> Set<(Text, Int)> {
-  reply = send(edit state, "CHART m")
-  lines = reply.lines()
-  first = lines[lines.size - 1].cut_text("needles ").1?.cut('-').0.to_int() else return Set()
-  var cells = Set<(Text, Int)>()
-  for line in lines {
-    (symbols, label) = line.cut(' ')
-    for at, symbol in symbols.bytes {
-      if symbol == ':' { cells.add(("{label else ""}", first + at)) }
-    }
-  }
-
-  cells
-}
-
-// Checks the server's state after each step of a random pattern.
-fn after_random_steps(seed: u64, check: fn(edit State)) {
-  var rng = random.new(seed), pair = Pair()
-  for _ in 0..60 {
-    pair.ask(pair.model.random_step(edit rng))
-    check(edit pair.state)
-  }
-}
-
-test "every loop is just one of secure, live and undone, and only a live one changes" (seed: u64) {
-  set_time_limit(120s)
-  var secure = 0, ladders = List<Text>(), cells = Set<(Text, Int)>()
-  after_random_steps(seed, state => {
-    now = inspect(edit state)
-    expect send(edit state, "STATUS m").contains("\nloops {now.made} ")
-    expect now.made == now.secure + now.live + now.undone
-    expect (loops_in(now.hanging), loops_in(now.ladders)) == (now.live, now.undone)
-
-    drawn = undone_cells(edit state)
-    expect drawn.size == now.undone and drawn.has_all(cells)
-    expect now.secure >= secure and now.ladders.first_items(ladders.size) == ladders
-    secure = now.secure
-    ladders = now.ladders
-    cells = drawn
-  })
-}
-
-test "what hangs from a needle is what a drop undoes, or a fastening secures" (seed: u64) {
-  set_time_limit(120s)
-  after_random_steps(seed, state => {
-    before = inspect(edit state)
-    for line in before.hanging {
-      needle = line.cut(' ').0
-      loops = loops_in([line])
-      rest = Inspection {
-        ..before,
-        live: before.live - loops,
-        hanging: before.hanging.filter(it => it != line),
-      }
-
-      var dropped = copy state
-      step = state.job("m").steps + 1
-      expect send(edit dropped, "DROP m {needle}").starts_with("OK")
-      expect inspect(edit dropped) == Inspection {
-        ..rest,
-        undone: before.undone + loops,
-        ladders: before.ladders + ["step {step} {line}"],
-      }
-
-      var fastened = copy state
-      _ = send(edit fastened, "THREAD m 8 scrap")
-      expect send(edit fastened, "FASTEN m 8 {needle}").starts_with("OK")
-      expect inspect(edit fastened) == Inspection { ..rest, secure: before.secure + loops }
-    }
-  })
-}
-
-// ## Widening, by the server's own replies
-
-fn fabric_listings(edit state: State, last_step: Int) -> List<Text> {
-  queries: List<Text> = ["NEEDLES m", "CHART m", "INSPECT m"]
-  courses = List.filled_by(last_step, i => "COURSE m {i + 1}")
-  (queries + courses).map(query => send(edit state, query))
-}
-
-test "widening changes none of the fabric, and nothing in STATUS but the step and width" (
-  seed: u64,
-) {
-  set_time_limit(120s)
-  after_random_steps(seed, state => {
-    step = state.job("m").steps + 1
-    status = send(edit state, "STATUS m")
-    width = [state.job("m").machine.beds.width + 1, 500][step % 2]
-
-    var widened = copy state
-    expect send(edit widened, "WIDEN m {width}") == "OK step {step}"
-    expect fabric_listings(edit widened, step) == fabric_listings(edit state, step)
-
-    var lines = status.lines().map(line => "{line}")
-    lines[1] = "step {step}"
-    lines[2] = "needles {width}"
-    expect send(edit widened, "STATUS m") == lines.join("\n")
-  })
 }
