@@ -2,7 +2,7 @@
 // main.tests runs them against the server.
 import random
 import ./helpers { send, state_after }
-import ./replies { other_machine, other_step, other_width, place }
+import ./replies { barred, other_machine, other_step, other_width, place }
 import ./state { State }
 
 // A NEW has no width if it's malformed. A step's `words` are those after its AT.
@@ -135,12 +135,12 @@ pub fn expect_own_fabric(traffic: [(Text, Line)], ask: fn(Str, Str) -> Text) {
 
 // This doesn't look at what a malformed NEW says, since nobody can tell which machine it meant.
 pub fn expect_only_named_machines(traffic: [(Text, Line)], ask: fn(Str, Str) -> Text) {
-  var named_since_slip = Map<Text, Set<Text>>()
+  var named_since_barred = Map<Text, Set<Text>>()
   for (connection, line) in traffic {
     reply = ask(connection, line.text)
     if line.kind is :new(_) and reply.starts_with("ERR syntax") {
-      named_since_slip[connection] = Set()
-    } else if edit named_since_slip.get(connection) is some(named) {
+      named_since_barred[connection] = Set()
+    } else if edit named_since_barred.get(connection) is some(named) {
       if line.kind is :new(_) { named.add(line.name) }
       expect reply.starts_with("ERR") or named.has(line.name)
     }
@@ -156,6 +156,12 @@ data Sent {
   steps: List<Text> = [],
   shut_out: Text? = none,
   owes_mend: Bool = false,
+}
+
+fn Sent.new(found: Fabric?, width: Int, new_line: Str) -> Sent {
+  var sent = Sent { width, alone: state_after([new_line]) }
+  if found is some(fabric) and fabric.width != width { sent.shut_out = other_width(fabric.width) }
+  sent
 }
 
 // Returns whether the yarn breaks in this step.
@@ -188,58 +194,80 @@ fn Sent.refusal(edit self, found: Fabric?, line: Line) -> Text? {
   place(fabric.steps.size + 1)
 }
 
+// What the model remembers of one connection, by the names of machines.
+data Connection {
+  refused: Map<Text, Sent> = Map(),
+  barred: Set<Text> = Set(),
+  halted: Set<Text> = Set(),
+}
+
+// `server` has had just the lines that the model lets through.
+fn Connection.reply_to(edit self, edit server: Alone, line: Line) -> Text {
+  if line.kind is :new(_) { @start_afresh(line.name) }
+  found = server.fabrics.get(line.name)
+  refusal = @refusal(found, line)
+  is_repeat = refusal is some(text) and text.starts_with("ERR place")
+  reply = refusal else @held_back_break(server, line) else send(edit server.state, line.text)
+
+  if not reply.starts_with("ERR") {
+    @note_accepted(line)
+  } else if not is_repeat {
+    @note_refused(found, line)
+  }
+
+  note_reply(edit server.fabrics, line, reply)
+  reply
+}
+
+fn Connection.start_afresh(edit self, name: Text) {
+  @refused.swap_remove(name)
+  @barred.swap_remove(name)
+  @halted.swap_remove(name)
+}
+
+// Returns none unless the connection is barred, shut out or behind.
+fn Connection.refusal(edit self, found: Fabric?, line: Line) -> Text? {
+  if @barred.has(line.name) { return barred((try found).width) }
+  edit sent = @refused.get(line.name) else return none
+  sent.refusal(found, line)
+}
+
+// Returns none unless the line is a BREAK that would run, but has to wait for a step or a MEND.
+fn Connection.held_back_break(self, server: Alone, line: Line) -> Text? {
+  must_wait = @halted.has(line.name) or @refused.get(line.name)?.owes_mend == true
+  if line.kind is not :break_yarn or not must_wait { return none }
+
+  var trial = copy server.state
+  if send(edit trial, line.text) != "OK" { return none }
+  place(server.fabrics[line.name].steps.size + 1)
+}
+
+fn Connection.note_accepted(edit self, line: Line) {
+  if line.kind is :step(_, _) { @halted.swap_remove(line.name) }
+
+  edit sent = @refused.get(line.name) else return
+  if line.kind is :delete { sent.width = none }
+  if line.kind is :step(_, words) {
+    _ = sent.add_step(line.name, words)
+    sent.owes_mend = false
+  }
+}
+
+fn Connection.note_refused(edit self, found: Fabric?, line: Line) {
+  if line.text.starts_with("AT") { @halted.extend(machine_names) }
+  match line.kind {
+    :new(none) => @barred.extend(machine_names)
+    :new(some(width)) => @refused[line.name] = Sent(found, width, line.text)
+    else => {}
+  }
+}
+
 // Returns the replies, which are each what the model says.
 pub fn expect_model_replies(traffic: [(Text, Line)], ask: fn(Str, Str) -> Text) -> Set<Text> {
-  var usual = Alone {}, refused = Map<(Text, Text), Sent>(), seen = Set<Text>()
-  var barred = Set<(Text, Text)>(), halted = Set<(Text, Text)>()
-  for (connection, line) in traffic {
-    key = (connection, line.name)
-    if line.kind is :new(_) {
-      refused.swap_remove(key)
-      barred.swap_remove(key)
-      halted.swap_remove(key)
-    }
-
-    found = usual.fabrics.get(line.name)
-    var refusal: Text? = none
-    if barred.has(key) {
-      if found is some(it) { refusal = replies.barred(it.width) }
-    } else if edit refused.get(key) is some(sent) {
-      refusal = sent.refusal(found, line)
-    }
-
-    is_repeat = refusal is some(text) and text.starts_with("ERR place")
-    is_held_back = halted.has(key) or refused.get(key)?.owes_mend == true
-    if refusal is none and line.kind is :break_yarn and is_held_back and found is some(it) {
-      var trial = copy usual.state
-      if send(edit trial, line.text) == "OK" { refusal = place(it.steps.size + 1) }
-    }
-
-    reply = refusal else send(edit usual.state, line.text)
-    expect ask(connection, line.text) == reply
-
-    if line.kind is :step(_, _) and not reply.starts_with("ERR") { halted.swap_remove(key) }
-    if line.text.starts_with("AT") and reply.starts_with("ERR") and not is_repeat {
-      for name in machine_names { halted.add((connection, name)) }
-    }
-
-    if reply.starts_with("ERR") {
-      if line.kind is :new(none) {
-        for name in machine_names { barred.add((connection, name)) }
-      } else if line.kind is :new(width) {
-        refused[key] = Sent { width, alone: state_after([line.text]) }
-        if found is some(it) and it.width != width { refused[key].shut_out = other_width(it.width) }
-      }
-    } else if edit refused.get(key) is some(sent) {
-      if line.kind is :step(_, words) {
-        _ = sent.add_step(line.name, words)
-        sent.owes_mend = false
-      }
-
-      if line.kind is :delete { sent.width = none }
-    }
-
-    note_reply(edit usual.fabrics, line, reply)
+  var server = Alone {}, connections = Map<Text, Connection>(), seen = Set<Text>()
+  for (name, line) in traffic {
+    reply = connections.get_or_insert(name, Connection {}).reply_to(edit server, line)
+    expect ask(name, line.text) == reply
     seen.add(reply)
   }
 
