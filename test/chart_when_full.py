@@ -3,7 +3,8 @@
 import random
 import time
 
-from limited import Server, fill, piece
+from pieces import fill, piece
+from server import Server
 
 
 def chart(server, words):

@@ -4,7 +4,8 @@ import contextlib
 import random
 import time
 
-from limited import Server, fill, piece
+from pieces import fill, piece
+from server import Server
 
 for is_restarted in (False, True):
     with Server("64M") as server:
@@ -43,8 +44,8 @@ def crash_while_deleting(server, name, delay):
     """Returns whether the machine is gone. If it isn't, it has to be whole."""
     queries = [f"COURSE {name} {step}" for step in range(2, 6_000, 37)]
     courses = server.send(*queries)
-    with server.connect() as connection:
-        connection.sendall(f"DELETE {name}\n".encode())
+    with server.connect() as caller:
+        caller.write(f"DELETE {name}")
         time.sleep(delay)
         server.restart()
 

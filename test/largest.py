@@ -1,87 +1,59 @@
 #!/usr/bin/env python3
 """Fills a machine's quotas on the built server, kills the server, and reads everything back."""
-import os
-import socket
-import subprocess
+import contextlib
 import time
 
-PORT = int(os.environ["PORT"])
+from server import Server
 
 
-def start():
-    command = [os.environ["PROGRAM"], "--listen", f"127.0.0.1:{PORT}"]
-    server = subprocess.Popen(command, stdout=subprocess.PIPE)
-    assert server.stdout.readline().startswith(b"listening")
-    return server, socket.create_connection(("127.0.0.1", PORT), timeout=60).makefile("rw")
+@contextlib.contextmanager
+def timed(what):
+    began = time.monotonic()
+    yield
+    print(f"{what}: {time.monotonic() - began:.2f} s", flush=True)
 
 
-def send(line):
-    client.write(line + "\n")
-    client.flush()
-    return client.readline().rstrip("\n")
+def check_million_stitches(server):
+    with timed("a million stitches"), server.connect() as caller:
+        caller.run("NEW wide 500", "THREAD wide 1 red")
+        caller.run("PASS wide right 1 " + " ".join(f"tuck {bed}{n}" for bed in "fb" for n in range(1, 501)))
+        caller.run(*(f"PASS wide {'right' if row % 2 else 'left'} 1 knit f1-500 b1-500" for row in range(999)))
+        assert caller.ask("PASS wide right 1 knit f1").startswith("ERR full")
+        assert caller.ask("RACK wide 8").startswith("ERR stretch")
+
+    with timed("their chart"), server.connect() as caller:
+        chart = caller.listing("CHART wide")
+        assert len(chart) == 2001 and chart[0] == "|" * 500 + "  1001 < red front"
+        assert len(caller.listing("NEEDLES wide")) == 1000 and len(caller.listing("COURSE wide 1001")) == 1001
+
+    with timed("a restart"):
+        server.restart()
+
+    with server.connect() as caller:
+        assert caller.listing("CHART wide") == chart
+        assert "loops 1000000 on-needles 1000 held 999000 dropped 0" in caller.listing("STATUS wide")
+        caller.run("DELETE wide")
 
 
-def run(line):
-    reply = send(line)
-    assert reply.startswith("OK"), f"{line[:60]}: {reply}"
-    return reply
-
-
-def listing(line):
-    return [client.readline().rstrip("\n") for _ in range(int(run(line).split()[1]))]
-
-
-def report(what):
-    global since
-    print(f"{what}: {time.monotonic() - since:.2f} s", flush=True)
-    since = time.monotonic()
-
-
-since = time.monotonic()
-server, client = start()
-try:
-    run("NEW wide 500")
-    run("THREAD wide 1 red")
-    run("PASS wide right 1 " + " ".join(f"tuck {bed}{n}" for bed in "fb" for n in range(1, 501)))
-    for row in range(999):
-        run(f"PASS wide {'right' if row % 2 else 'left'} 1 knit f1-500 b1-500")
-    assert send("PASS wide right 1 knit f1").startswith("ERR full")
-    assert send("RACK wide 8").startswith("ERR stretch")
-    report("a million stitches")
-
-    chart = listing("CHART wide")
-    assert len(chart) == 2001 and chart[0] == "|" * 500 + "  1001 < red front"
-    assert len(listing("NEEDLES wide")) == 1000 and len(listing("COURSE wide 1001")) == 1001
-    report("their chart")
-
-    server.kill()
-    server.wait()
-    server, client = start()
-    assert listing("CHART wide") == chart
-    assert "loops 1000000 on-needles 1000 held 999000 dropped 0" in listing("STATUS wide")
-    report("a restart")
-
-    run("DELETE wide")
-
-    # This takes all 20,000 steps, and every widening that a machine can have.
-    run("NEW long 1")
-    run("THREAD long 1 red")
-    run("PASS long right 1 tuck f1")
-    for row in range(19_499):
-        run(f"PASS long {'right' if row % 2 else 'left'} 1 knit f1")
+def check_every_widening(caller):
+    """This takes all 20,000 steps, and every widening that a machine can have."""
     queries = ["NEEDLES long", "COURSE long 19501", "CHART long", "INSPECT long"]
-    fabric = [listing(query) for query in queries]
-    report("a long, narrow piece")
+    with timed("a long, narrow piece"):
+        caller.run("NEW long 1", "THREAD long 1 red", "PASS long right 1 tuck f1")
+        caller.run(*(f"PASS long {'right' if row % 2 else 'left'} 1 knit f1" for row in range(19_499)))
+        fabric = [caller.listing(query) for query in queries]
 
-    for width in range(2, 501):
-        run(f"WIDEN long {width}")
-    assert listing("STATUS long")[:2] == ["step 20000", "needles 500"]
-    assert [listing(query) for query in queries] == fabric
-    report("its widenings")
+    with timed("its widenings"):
+        caller.run(*(f"WIDEN long {width}" for width in range(2, 501)))
+        assert caller.listing("STATUS long")[:2] == ["step 20000", "needles 500"]
+        assert [caller.listing(query) for query in queries] == fabric
 
-    run("DELETE long")
-    assert listing("LIST") == []
-    server.terminate()
-    assert server.wait(timeout=30) == 0
-finally:
-    server.kill()
+    caller.run("DELETE long")
+
+
+with Server() as server:
+    check_million_stitches(server)
+    with server.connect() as caller:
+        check_every_widening(caller)
+        assert caller.listing("LIST") == []
+        server.shut_down()

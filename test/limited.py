@@ -1,101 +1,0 @@
-"""The built server under a memory limit, and pieces to fill it with. Other scripts import this."""
-import os
-import socket
-import subprocess
-import tempfile
-
-PORT = int(os.environ["PORT"])
-QUERIES = ("LIST", "STATUS", "NEEDLES", "COURSE", "CHART", "INSPECT")
-
-
-class Server:
-    """Begins with an empty data folder."""
-
-    def __init__(self, memory):
-        self.memory, self.folder = memory, tempfile.TemporaryDirectory(dir=".")
-
-    def __enter__(self):
-        self.start()
-        return self
-
-    def __exit__(self, *_):
-        self.kill()
-        self.folder.cleanup()
-
-    def start(self):
-        command = [os.environ["PROGRAM"], "--listen", f"127.0.0.1:{PORT}"]
-        settings = {**os.environ, "STET_MEMORY": self.memory}
-        self.process = subprocess.Popen(command, stdout=subprocess.PIPE, env=settings, cwd=self.folder.name)
-        assert self.process.stdout.readline().startswith(b"listening")
-
-    def kill(self):
-        self.process.kill()
-        self.process.wait()
-
-    def restart(self):
-        self.kill()
-        self.start()
-
-    def connect(self):
-        return socket.create_connection(("127.0.0.1", PORT), timeout=60)
-
-    def send(self, *lines):
-        """Returns the replies on a new connection, through any ERR down. A query's is a list of lines."""
-        replies = []
-        with self.connect() as connection, connection.makefile("rw") as client:
-            for line in lines:
-                client.write(line + "\n")
-                client.flush()
-                reply = client.readline().rstrip("\n")
-                if line.startswith(QUERIES) and reply.startswith("OK"):
-                    replies.append([client.readline().rstrip("\n") for _ in range(int(reply[3:]))])
-                else:
-                    replies.append(reply)
-                if reply.startswith("ERR down"):
-                    break
-        return replies
-
-    def knit(self, lines):
-        """Returns whether there was room for every line. None may be refused for another reason."""
-        *earlier, last = self.send(*lines)
-        assert all(reply.startswith("OK") for reply in earlier)
-        assert last.startswith(("OK", "BROKE", "ERR down")), last
-        return not last.startswith("ERR")
-
-
-def piece(name, width, rows, needles=None):
-    needles = needles or f"f1-{width}"
-    start = [f"NEW {name} {width}", f"THREAD {name} 1 red 8", f"PASS {name} right 1 tuck {needles}"]
-    return start + [f"PASS {name} {'right' if row % 2 else 'left'} 1 knit {needles}" for row in range(rows - 1)]
-
-
-def cables(name, width, rows):
-    """Its strands make the machine itself large. It ends stopped in a pass, which doubles that."""
-    def every_fourth(bed, first, offsets):
-        return " ".join(f"{bed}{first + offset}-{width - 8 + offset}/4" for offset in offsets)
-
-    lines = piece(name, width, 1)
-    for row in range(rows // 2):
-        first = 7 if row % 2 else 5
-        lines += [f"PASS {name} rack 0 {side} 1 knit f1-{width}" for side in ("left", "right")]
-        lines += [
-            f"TRANSFER {name} {every_fourth('f', first, (0, 1, 2, 3))}",
-            f"TRANSFER {name} rack 2 {every_fourth('b', first, (0, 1))}",
-            f"TRANSFER {name} rack -2 {every_fourth('b', first, (2, 3))}",
-        ]
-    return lines + [f"BREAK {name} 1 7", f"PASS {name} rack 0 left 1 knit f1-{width}"]
-
-
-def fill(server, rng, cable_rows=36):
-    """Knits pieces of every shape until memory is full. Returns their names, sorted."""
-    pieces = [
-        piece("narrow", rng.randint(1, 8), rng.randint(3_000, 6_000)),
-        piece("middling", rng.randint(20, 80), rng.randint(500, 1_000)),
-        piece("wide", 500, rng.randint(11, 30), "f1-500 b1-500"),
-    ]
-    rng.shuffle(pieces)
-
-    # Cables go first, since their steps need room to spare.
-    assert all(server.knit(lines) for lines in [cables("cabled", 480, cable_rows), *pieces])
-    assert not server.knit(piece("filler", rng.randint(150, 500), 6_000))
-    return server.send("LIST")[0]
