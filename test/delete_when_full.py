@@ -7,31 +7,6 @@ import time
 from pieces import fill, piece
 from server import Server
 
-for is_restarted in (False, True):
-    with Server("64M") as server:
-        assert not server.knit(piece("m", 200, 4_999))
-        if is_restarted:
-            server.restart()
-        assert server.send("DELETE m", "LIST") == ["OK", []]
-        assert server.knit(piece("m", 200, 1_000))
-
-with Server("128M") as server:
-    assert server.knit(piece("m", 50, 19_999))
-    replies = server.send("DELETE m", "NEW m 5", "CHART m", "COURSE m 20000")
-    assert replies == ["OK", "OK", [], "ERR missing there's no pass at that step"]
-    server.restart()
-    assert server.send("INSPECT m") == [["loops 0 secure 0 live 0 undone 0"]]
-
-# The store compacts its log a little in each change, and a full server has no room to do that to cables.
-with Server("20M") as server:
-    assert server.knit(piece("small", 300, 3))
-    names = fill(server, random.Random(0))
-    with contextlib.suppress(ConnectionResetError):
-        for _ in range(5_000):
-            server.send("BREAK small 1", "MEND small")
-
-    assert server.send(*(f"DELETE {name}" for name in names), "LIST") == ["OK"] * len(names) + [[]]
-
 
 def room_on(server):
     """Returns how many steps of one piece there's memory for."""
@@ -55,8 +30,38 @@ def crash_while_deleting(server, name, delay):
     return False
 
 
-# Any machine on a full server can be deleted, and leaves neither fabric nor memory behind.
-for seed in range(5):
+def check_piece_that_fills_memory(is_restarted):
+    with Server("64M") as server:
+        assert not server.knit(piece("m", 200, 4_999))
+        if is_restarted:
+            server.restart()
+        assert server.send("DELETE m", "LIST") == ["OK", []]
+        assert server.knit(piece("m", 200, 1_000))
+
+
+def check_longest_piece():
+    with Server("128M") as server:
+        assert server.knit(piece("m", 50, 19_999))
+        replies = server.send("DELETE m", "NEW m 5", "CHART m", "COURSE m 20000")
+        assert replies == ["OK", "OK", [], "ERR missing there's no pass at that step"]
+        server.restart()
+        assert server.send("INSPECT m") == [["loops 0 secure 0 live 0 undone 0"]]
+
+
+def check_while_compacting():
+    """The store compacts its log a little in each change, and a full server has no room to do that to cables."""
+    with Server("20M") as server:
+        assert server.knit(piece("small", 300, 3))
+        names = fill(server, random.Random(0))
+        with contextlib.suppress(ConnectionResetError):
+            for _ in range(5_000):
+                server.send("BREAK small 1", "MEND small")
+
+        assert server.send(*(f"DELETE {name}" for name in names), "LIST") == ["OK"] * len(names) + [[]]
+
+
+def check_any_machine(seed):
+    """Each on a full server can be deleted, and leaves neither fabric nor memory behind."""
     rng = random.Random(seed)
     with Server("40M") as server:
         room = room_on(server)
@@ -71,3 +76,11 @@ for seed in range(5):
         assert server.send("LIST") == [[]] and room_on(server) > room * 0.9
         for name in names:
             assert server.send(f"NEW {name} 5", f"CHART {name}") == ["OK", []]
+
+
+check_piece_that_fills_memory(is_restarted=False)
+check_piece_that_fills_memory(is_restarted=True)
+check_longest_piece()
+check_while_compacting()
+for seed in range(5):
+    check_any_machine(seed)

@@ -2,18 +2,12 @@
 # Widens the machines in a data folder that was written before there was a WIDEN. That build was
 # sent the first four lines below for s. It had the same for t, whose yarn broke in step 3.
 set -e
+source "$(dirname "$0")/server.bash"
 tar -xzf "$(dirname "$0")/data/before_widen.tar.gz"
-
-mkfifo ready
-"$PROGRAM" --listen "127.0.0.1:$PORT" > ready &
-server=$!
-trap 'kill "$server" 2> /dev/null || true' EXIT
-read -r -t 30 _ < ready
+start_server
 
 replies_to() {
-  exec 3<> "/dev/tcp/127.0.0.1/$PORT"
-  printf '%s\n' "$@" QUIT >&3
-  timeout 30 cat <&3
+  printf '%s\n' "$@" QUIT | send
 }
 
 pattern=(
@@ -50,5 +44,4 @@ OK step 4
 OK step 5 empty-passes 0
 REPLIES
 
-kill "$server"
-wait "$server"
+stop_server

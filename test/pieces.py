@@ -24,6 +24,18 @@ def cables(name, width, rows):
     return lines + [f"BREAK {name} 1 7", f"PASS {name} rack 0 left 1 knit f1-{width}"]
 
 
+def crowded(name):
+    """Its charts have the most to work out: four loops on every needle, decreases, and ladders."""
+    both = "f1-500 b1-500"
+    lines = piece(name, 500, 2, both)
+    works = [f"tuck {both}"] * 3 + [f"knit {both}"] * 10 + ["knit f1-500 tuck b1-500"] * 4
+    for row, work in enumerate(works):
+        if "tuck b" in work:
+            lines.append(f"TRANSFER {name} b1-500")
+        lines.append(f"PASS {name} {'left' if row % 2 else 'right'} 1 {work}")
+    return lines + [f"DROP {name} {both}"]
+
+
 def fill(server, rng, cable_rows=36):
     """Knits pieces of every shape until memory is full. Returns their names, sorted."""
     pieces = [

@@ -1,18 +1,11 @@
 #!/bin/bash
 # Knits the README's sampler on the built server, and checks its chart.
 set -e
+source "$(dirname "$0")/server.bash"
 pattern="$(dirname "$0")/../patterns/sampler.txt"
+start_server
 
-mkfifo ready
-"$PROGRAM" --listen "127.0.0.1:$PORT" > ready &
-server=$!
-trap 'kill "$server" 2> /dev/null || true' EXIT
-read -r -t 30 _ < ready
-
-exec 3<> "/dev/tcp/127.0.0.1/$PORT"
-cat "$pattern" >&3
-timeout 30 cat <&3 > replies
-exec 3<&-
+send < "$pattern" > replies
 
 diff - <(grep -v '^OK' replies) <<'CHART'
 ||||-||||-||||  19 > moss
@@ -27,5 +20,4 @@ oooooooooooooo  2 > moss
 12345678901234  needles 1-14
 CHART
 
-kill "$server"
-wait "$server"
+stop_server
