@@ -1,18 +1,28 @@
 # Flatbed
 
-A server of simulated knitting machines, for trying a pattern before risking good wool. Each machine
-tracks every loop on two needle beds, and refuses a pass that would drop stitches, snag yarn or
-overstretch it.
+Flatbed is a server of simulated knitting machines, so that you can try a pattern before you risk good
+wool. Each machine tracks every loop on two needle beds, and refuses a pass that would drop stitches,
+snag yarn or overstretch it. You send it lines of text over TCP, and it can draw a chart of the fabric so
+far.
+
+## Knitting a pattern
+Build the server and start it, from the top of this project. It keeps running until you press Ctrl-C, so
+give it a terminal of its own.
 
     stet build
     tmp/main --listen 127.0.0.1:7070 --data data
 
-Machines are saved in the data folder. There's no sign-in, so listen only where you trust the callers.
-To knit [the sampler](patterns/sampler.txt), run this in bash:
+It's ready when it prints `listening on 127.0.0.1:7070`. It saves its machines in the folder `data`. It
+has no sign-in, so listen only where you trust the callers.
 
-    exec 3<> /dev/tcp/127.0.0.1/7070; cat patterns/sampler.txt >&3; cat <&3
+In a second terminal, in the same folder, run this in bash to knit [the sampler](patterns/sampler.txt):
 
-The replies end with its chart:
+    exec 3<> /dev/tcp/127.0.0.1/7070
+    echo 'DELETE sampler' >&3; cat patterns/sampler.txt >&3; cat <&3
+
+The `DELETE` lets you run this again. Without it, the machine from last time would still be there, and
+every step would get `ERR other`. The first time, there's nothing to delete, so the first reply is
+`ERR missing`. Each command of the pattern then gets `OK`, and the replies end with its chart:
 
     ||||-||||-||||  19 > moss
     |^o|-||||-|o^|  18 < moss
@@ -30,7 +40,7 @@ A chart is seen from the front, and each row is labeled with its step, its direc
 
     |  knit              -  purl (knit on the back bed)    ^  decrease     / \  stitch that has moved
     o  cast on, eyelet   u  tuck      =  skip              x  dropped      .    not worked
-    *  fastened off      :  undone knit or tuck
+    *  fastened off      :  undone stitch or tuck, of any kind
 
 ## The protocol
 A request is one line of words. Blank lines, and lines that begin with `#`, get no reply. Needles are
@@ -53,18 +63,15 @@ These are the **steps** of a pattern. Each that's accepted gets the next number,
 | `FASTEN machine feeder needles ...` | Cuts that feeder's yarn, draws its tail through their loops, and takes them off. It's done by hand, so nothing else moves. Any yarn will do, even one that has knitted nothing. |
 | `WIDEN machine needles` | Gives each bed that many needles in all, up to 500. The new ones are empty, and go on the right. It's done by hand, so nothing else moves, and it has no course or chart row. |
 
-Put `AT n` before a step, and it's refused unless it would be step n. A numbered pattern halts at its
+Put `AT n` before a step, and it's refused unless it would be step n. A numbered pattern *halts* at its
 first refused step or yarn break, and can be [sent again](#sending-a-pattern-again) from the top.
 
-The commands below take no number. So once a line that begins with `AT` is refused, other than as a
-repeat while catching up, any `BREAK` on that connection that would have run gets `ERR place`, for every
-machine. That ends for a machine when the connection has a step of it accepted, or sends a well-formed
-`NEW` for it. `MEND` isn't affected.
+The commands below aren't steps, and take no number.
 
 | Command | What it does |
 |-|-|
 | `NEW machine needles`, `DELETE machine` | Makes a machine with up to 500 needles on each bed, or removes one with its fabric. |
-| `BREAK machine feeder [after-loops]` | Breaks the yarn now, or after that many more loops. The pass that it breaks in replies as in `BROKE step 7 empty-passes 0 feeder 1 before f4`. |
+| `BREAK machine feeder [after-loops]` | Breaks the yarn now, or after that many more loops, which stops the whole machine. The pass that it breaks in replies as in `BROKE step 7 empty-passes 0 feeder 1 before f4`. |
 | `MEND machine` | Mends the yarn, and finishes that pass. |
 | `QUIT` | Closes the connection. |
 
@@ -75,7 +82,7 @@ These reply with `OK n`, and then n lines.
 | `LIST` | The machines. |
 | `STATUS machine` | The latest step, the width, the rack, the carriage, the feeders and the count of loops. |
 | `NEEDLES machine` | Each needle that has loops, with their numbers. |
-| `COURSE machine step` | What that pass or `FASTEN` did at each needle, as in `f3 knit 12 holds 4 9`. |
+| `COURSE machine step` | That step's *course*, which is what a pass or `FASTEN` did at each needle, as in `f3 knit 12 holds 4 9`. |
 | `CHART machine [first-step last-step]` | The stitch chart. |
 | `INSPECT machine` | What's secure, what has [laddered](#ladders), and what hangs from each needle. |
 
@@ -87,7 +94,7 @@ A refusal is `ERR`, a word and an explanation, and changes nothing.
 | `snag` | A float past more than 8 needles, a transfer across a feeder's yarn, or two transfers head on. |
 | `stretch` | The shift would pull some yarn too far. |
 | `stopped`, `running` | A yarn has to be mended first, or there's none to mend. |
-| `place` | The number after `AT` isn't the next step's, a resent pattern is still catching up, or a `BREAK` follows a refused step. |
+| `place` | The number after `AT` isn't the next step's, a resent pattern is still catching up, or a `BREAK` is [held back](#breaks-and-mends). |
 | `other` | The connection's `NEW` was malformed, or was refused and the machine isn't the one that its pattern makes. |
 | `needle`, `yarn` | The bed has no such needle, or a `WIDEN` would add none. The feeder has no yarn, or has some already. |
 | `syntax`, `missing`, `exists` | The request is malformed, names no machine or pass, or takes a name in use. |
@@ -96,7 +103,13 @@ A refusal is `ERR`, a word and an explanation, and changes nothing.
 The server closes the connection after `ERR unknown` (not a command), `ERR long` (a line over 16 KB),
 `ERR busy` and `ERR down`. After `ERR down`, or no reply, the change may or may not have been saved.
 
-## Ladders
+### Stretch
+A *strand* is the yarn that a feeder lays between two needles. It can span the distance that it was laid
+across, plus its yarn's stretch, plus one needle width for each later stitch on either end. It follows
+its loops through a transfer, and counts however far down the fabric it is. It goes slack when the needle
+that either end hangs from is dropped or fastened.
+
+### Ladders
 A loop is *undone* if it was dropped, *secure* if it was fastened, and *live* if it's on a needle. A
 loop that a stitch holds is whatever that stitch is. So a ladder follows transfers, takes in tucks and
 every branch of a decrease, and ends at a cast-on or an eyelet. A chart shows it even if the drop came
@@ -114,31 +127,61 @@ On those lines, `loops` counts the needle's own loops and all that they hold, an
 earliest step that made one of them. A stopped machine shows what has been worked so far.
 
 ## Sending a pattern again
-If a well-formed `NEW` is refused, its connection has to catch up before it may change that machine.
-- The `NEW` must give the width that the machine was made with, even if it has been widened since. The
-  machine's steps must follow in order from 1, each with its `AT` number. Each that has the same words,
-  however they're spaced, gets `ERR place`.
-- The connection is caught up while it has sent every one of the machine's steps, and then works as
-  usual. It's behind again if another caller adds a step.
-- A wrong width shuts it out. While it's behind, so does a `DELETE`, or a step that differs, is out of
+You can send a numbered pattern again from the top, after a crash or once you've corrected the step that
+halted it. Its `NEW` gets `ERR exists`, the steps that were already done get `ERR place`, and the machine
+carries on from there. To start over, or to send an unnumbered pattern again, begin with `DELETE`.
+
+### Catching up
+If a well-formed `NEW` is refused, its connection has to catch up before it may change that machine. That
+keeps a pattern off fabric that isn't its own.
+- The `NEW` must give the width that the machine was made with, even if it has been widened since. All of
+  the machine's steps must follow in order from 1, each with its `AT` number, even those that were sent
+  by hand. Each that has the same words, however they're spaced, is a *repeat*, and gets `ERR place`.
+- The connection is *caught up* while it has sent every one of the machine's steps, and then works as
+  usual. It's *behind* again if another caller adds a step.
+- A wrong width *shuts it out*. While it's behind, so does a `DELETE`, or a step that differs, is out of
   order or has no number. That line gets `ERR other`, and so does each later step, `BREAK`, `MEND` and
-  `DELETE` for that machine. The explanation names the width, or the first step that wasn't repeated.
-- While it's behind, and not shut out, a `BREAK` or `MEND` gets `ERR place` and isn't run. One that
-  follows the machine's latest step does run.
-- But if the pattern's own lines break the yarn in that step, a `BREAK` before its next `MEND` or step is
-  refused, as it is on a new machine. It gets `ERR place` if the yarn has already been mended.
+  `DELETE` for that machine. The explanation names the width that the machine was made with, or the first
+  step that wasn't repeated.
 - Another `NEW` of that name starts the comparison afresh.
 
-A well-formed `NEW` guards only the machine that it names, so one with the wrong name doesn't protect
-the machine that was meant. Queries and connections with no refused `NEW` aren't affected either. So to
-start over, or to send an unnumbered pattern such as the sampler again, begin with `DELETE`. A step that
-was saved by a version without these rules matches nothing. To carry on from one, leave out the `NEW`.
+None of this affects queries, or a connection with no refused `NEW`.
 
-**After any `NEW` gets `ERR syntax`,** its connection may change no machine until it sends a well-formed
-`NEW` for that machine. Meanwhile its steps, `BREAK`, `MEND` and `DELETE` get `ERR other`, or
+### A malformed `NEW`
+After any `NEW` gets `ERR syntax`, its connection is *barred* from each machine until it sends a
+well-formed `NEW` for that machine. Meanwhile its steps, `BREAK`, `MEND` and `DELETE` get `ERR other`, or
 `ERR missing` if there's no such machine. Queries still work.
 
-## Time and memory
+### Breaks and mends
+A `BREAK` has no number to keep it in its place. So that the yarn doesn't break in the wrong step, one
+that would have run is held back in three cases, and gets `ERR place`.
+1. **The pattern has halted,** because a line that begins with `AT` was refused, and wasn't a repeat.
+   That holds back the connection's `BREAK`s for every machine. It ends for a machine when the connection
+   has a step of it accepted, or sends a well-formed `NEW` for it. `MEND` isn't affected.
+2. **The connection is behind.** A `MEND` then gets `ERR place` too. Either does run if it follows the
+   machine's latest step.
+3. **The pattern owes a `MEND`.** Its own lines break the yarn in the step that it has just repeated, and
+   it hasn't come to its next `MEND` or step. A new machine would refuse the `BREAK` here, so this one
+   does too, even if the `BREAK` was never sent before and the yarn has been mended by hand.
+
+Those rules leave three limits.
+- If a pattern drives two machines and halts on one, the other's steps still run but may lose a `BREAK`,
+  so its yarn may not break where it would have. A resend can't put that back.
+- A repeat doesn't end a halt. So if a pattern finishes despite a refused line such as `AT 3 STATUS s`, a
+  resend has its `BREAK`s held back until it has a new step accepted, and its yarn may break in other
+  steps.
+- A pattern that halts at a `BREAK` with no count, and has no `MEND` after it, breaks again each time
+  that it's resent, even after a `MEND` by hand.
+
+## Limits
+### Time and memory
+The server keeps its machines in memory. To limit that, set `STET_MEMORY` when you start it:
+
+    STET_MEMORY=512M tmp/main --listen 127.0.0.1:7070 --data data
+
+Without it, the limit is the container's, or else all of the computer's memory. The server is *full* once
+three quarters of the limit is in use.
+
 - **Cables that travel across a wide bed are slow,** because the stretch rule follows every strand
   exactly. 600 rows of basket weave on 480 needles take about 50 s and write 1.4 GB to disk, and other
   callers wait behind each step. Crossing one stitch over one on every row takes five times as long, and
@@ -153,124 +196,65 @@ was saved by a version without these rules matches nothing. To carry on from one
   or full the memory. So a large one can be fetched in parts.
 - **`CHART` and `INSPECT` take under a second on a full machine,** and other callers are served
   meanwhile. The longest `INSPECT`, of half a million ladders, needs about 85 MB more.
+- **One caller can use all of the server's memory.**
+- **A heavily cabled machine can reset a connection when memory is short.** Its steps, `BREAK`, `MEND`,
+  `STATUS`, `NEEDLES` and `INSPECT` may get no reply, where other machines get an answer or `ERR down`.
+  While such a machine is on a full server, compacting the log may reset any other change but a `DELETE`.
 
-## Other limits
-- One caller can use all of the server's memory.
-- When memory is short, a heavily cabled machine's steps, `BREAK`, `MEND`, `STATUS`, `NEEDLES` and
-  `INSPECT` may reset the connection with no reply, where other machines get an answer or `ERR down`.
-- While such a machine is on a full server, compacting the log may reset any other change but a `DELETE`.
+### Other limits
 - A caller that leaves a reply unread for a minute is reset, even if it has sent far less than 16 MB.
 - A line that's unfinished for 30 s closes the connection with no reply.
-- A pattern that halts at a `BREAK` with no count, and has no `MEND` after it, breaks again each time
-  that it's resent, even after a `MEND` by hand.
-- If a pattern drives two machines and halts on one, the other's steps still run but may lose a `BREAK`,
-  so its yarn may not break where it would have. A resend can't put that back.
-- A repeat doesn't end a halt. So if a pattern finishes despite a refused line such as `AT 3 STATUS s`, a
-  resend has its `BREAK`s refused until it has a new step accepted, and its yarn may break in other steps.
-- A resent `BREAK` that follows a broken pass is refused until the pattern's own `MEND` or next step, even
-  if it was never sent before and the yarn was mended by hand.
-- A pattern that tries a step's number twice may be shut out when it's sent again.
+- A well-formed `NEW` guards only the machine that it names, so one with the wrong name doesn't protect
+  the machine that was meant.
 - A connection whose `NEW` was accepted isn't checked again, so if another caller deletes its machine and
   makes one of the same name, its steps land on that one.
+- A pattern that tries a step's number twice may be shut out when it's sent again.
+- A step that was saved by a version with no catching up can't be repeated. To carry on from one, leave
+  out the `NEW`.
 - If the data folder's log is cut short after a kill, the server starts without the confirmed steps that
   were in the lost part, and only logs that it removed a few bytes.
 
 ## What's proved
-The proofs are about what a command does to a machine, and what's handed to the store.
-[hazards.stet](src/hazards.stet) says when a step is refused, and [outcomes.stet](src/outcomes.stet)
-says what an accepted one does. For all of the rules below, three jobs are only tested: reading a
-line, passing its command and reply unchanged through the check for resent patterns, and writing what
-a query lists.
+`stet prove --thorough` proves these rules about what a command does to a machine.
+[hazards.stet](src/hazards.stet) says exactly when a step is refused, and
+[outcomes.stet](src/outcomes.stet) says what an accepted one does.
 
-- **Refusals.** A step is refused if it meets one of the hazards above (`drop`, `snag`, `stretch`,
-  `needle` or `yarn`), has the wrong number after `AT`, is for a machine that's missing, stopped or
-  full, or comes from a connection that's behind, shut out or barred by a malformed `NEW`. Any other
-  step is accepted. A refused one leaves the machine as it was. Which reason the reply gives is only
-  tested.
-- **Loops.** After each step, a loop that was on a needle or has just been made is in exactly one
-  place: on one needle, or in that step's course as held or dropped. (A *course* is the record that
-  `COURSE` lists.) A knit, a tuck, a drop or a fastening changes just its own needle, and a transfer
-  puts the loops on the needle that faces it. No needle has more than four loops, and no loop is past
-  the end of the bed.
-- **Fastening off.** A `FASTEN` takes all the loops off just its needles, and they count as held. Its
-  course names them, in the order of `NEEDLES`. Its feeder is left empty, with no planned break, and
-  the yarn that hung from those needles goes slack. The carriage, the rack and the other feeders stay
-  where they were, and the reply is `OK step n`.
-- **Widening.** A `WIDEN` gives the beds just the width asked for, which has to be more than they had.
-  The loops, their yarn, the saved courses, the carriage, the rack, the feeders and any planned break
-  stay as they were, and the reply is `OK step n`. It counts toward the steps, but not the million
-  needles. No command makes a machine narrower, or changes the width that it's recorded as made with.
-  That the queries then list just what they did before is only tested.
-- **`INSPECT`'s counts.** They agree with each other: secure, live and undone add up to its total, and
-  its ladders add up to undone. Only a drop counts loops as undone, and only a fastening as secure.
-  That the counts are right for your fabric is only tested. That includes the total, what hangs from
-  each needle, `down-to-step`, and the loops that a chart draws as undone.
-- **Stretch.** A *strand* is the yarn that a feeder lays between two needles. It can span the distance
-  that it was laid across, plus its yarn's stretch, plus one needle width for each later stitch on
-  either end. It follows its loops through a transfer, and stops counting only when an end is dropped
-  or fastened, or when it could never be the first to tear. The beds never pull a strand farther than
-  it can span, and a shift is refused for stretch only if it would.
-- **Empty passes.** A new feeder is left of every needle, at any rack. The carriage and the feeders
-  are followed through every step. The number of empty passes in a pass's reply, and in its saved
-  course, is enough, and no fewer would do.
-- **Breaks.** A yarn breaks after just as many loops as were asked for. The stopped machine has worked
-  the needles up to that one and no others, its course says just that, and it accepts no step. A `MEND`
-  always finishes the pass. The needles, strands, feeders and carriage are then as if the yarn hadn't
-  broken, and the whole course is saved.
-- **Saved courses.** Each accepted pass or `FASTEN` has a course under its step's number. It says just
-  what the step did, and only a `MEND` or a `DELETE` changes it. A machine's counts of loops made, held
-  and dropped are the sums over its courses. A new machine has no courses, even if its name has been
-  used before. A command changes no machine but the one that it names, and clearing away deleted fabric
-  changes none.
+- **Refusals.** A step is refused if it meets a hazard (`drop`, `snag`, `stretch`, `needle` or `yarn`),
+  has the wrong number, is for a machine that's missing, stopped or full, or comes from a connection
+  that's behind, shut out or barred. Any other step is accepted. A refused command changes no machine.
+- **Loops.** After each step, each loop that was on a needle or has just been made is on just one needle,
+  or is in that step's course as held or dropped. No needle has more than four.
+- **Stretch.** The beds never pull a strand farther than it can span, and a shift is refused for stretch
+  only if it would.
+- **Empty passes.** A pass gets enough of them, and no fewer would do.
+- **Breaks.** A yarn breaks after just as many loops as were asked for, and the machine stops at that
+  needle. A `MEND` always finishes the pass as if the yarn hadn't broken.
+- **Fastening and widening.** A `FASTEN` takes the loops off just its needles, and empties its feeder. A
+  `WIDEN` changes no loop or course, and no machine ever gets narrower.
+- **Saved courses.** Each says just what its step did, and only a `MEND` or a `DELETE` changes it. A new
+  machine has none, and a command changes no machine but the one that it names.
+- **`INSPECT`'s counts** agree with each other. That they're right for your fabric is only tested.
 - **Resent patterns.** After a well-formed `NEW` is refused, its connection can change that machine only
-  while it's caught up: it gave the width that the machine was made with, and has sent just the
-  machine's steps. Giving that width and repeating those steps, numbered and in order, never shuts it
-  out, and its own accepted steps keep it caught up.
-  - Steps are compared by their *fingerprint*, a SHA-256 hash of the steps so far. It's assumed that
-    different steps never share one.
-  - Making a fingerprint, and remembering a connection's place from one line to the next, are only
-    tested. So is that a resent pattern finishes, and that its yarn breaks in the same steps.
-- **A malformed `NEW`** bars its connection from every machine, and only a well-formed `NEW` of a
-  machine's name lifts that. A barred connection's other commands are refused, and change nothing.
-- **A halted pattern** has every `BREAK` refused, from a refused numbered line that isn't a repeat, until
-  that machine has a step accepted or a well-formed `NEW`. For this rule and the last, it's only tested
-  that such lines are recognized, that each line reaches the connection's record, and which reason the
-  reply gives.
+  while it's caught up. The right width and the machine's own steps never shut it out. A barred
+  connection can't change the machine, and a halted one has its `BREAK`s refused.
 
-The proofs about saved courses assume that the data folder began empty, and that the store library
-works. The rules in [state_rules.stet](src/state_rules.stet) are also checked on every write, and a
-write that broke one would be discarded. (A `DELETE` skips those about the machine itself, so as not to
-copy it.) Those checks look only at what the write changes, so they
-wouldn't find a fault that's already in a data folder. The proofs don't rule out a panic in general,
-or running out of memory.
+The proofs assume that the data folder began empty, that the store library works, and that different
+steps never share a SHA-256 hash. They don't rule out a panic, or running out of memory. The rules in
+[state_rules.stet](src/state_rules.stet) are also checked on every write, except that a `DELETE` skips
+those about the machine itself. That wouldn't find a fault that's already in a data folder.
 
 ## What's only tested
-- Parsing, the other replies, and the text of the queries and charts have example tests. So do when
-  `NEW`, `DELETE` and `BREAK` are accepted, that no query shows a deleted machine, and the width and
-  carriage of a new one.
-- Random patterns are compared with a separate model that keeps every loop, and that really stops at
-  a break. They use racks, `AT`, `WIDEN` and needles past the end. After each request, even on a
-  stopped machine, the reply, `STATUS`, `NEEDLES`, `COURSE`, `CHART` and `INSPECT` have to agree with
-  the model. Of a refusal, just the word is compared.
-- After each step of other random patterns, every needle that has loops is dropped on one copy of the
-  machine and fastened on another. Just what `INSPECT` said hung from it has to come undone or be
-  secure. The chart has to show as many undone loops as `INSPECT` counts, and each has to stay undone.
-- A copy is also widened after each step of a random pattern. `NEEDLES`, `CHART`, `INSPECT` and every
-  `COURSE` have to list what they did before, and only the step and the width may change in `STATUS`.
-- Simulated crashes, full disks and racing callers check that a confirmed pass, fastening or mend is
-  kept, whole and once.
-- Random callers send patterns that share machines, and each reply is compared with a model of catching
-  up. Each pattern whose `NEW` is refused is also run alone, to check whose fabric it changes. Others
-  are sent again after a simulated crash, or by several callers at once.
-- Random patterns with breaks and mends are cut short after each line, or halted at each step and
-  corrected, and are then sent again. They have to end as they do on a new machine, with their yarn
-  broken in the same passes.
-- A script sends files with and without a byte order mark, cut off at every character.
-- A script knits a million stitches on the built server, kills it and reads them back, and then
-  widens a long piece from 1 needle to 500. Another sends as long a pattern before it reads any reply,
-  and then again after a kill. A third inspects and charts the deepest ladders and the most, while
-  another caller is served.
-- A script widens the machines in a data folder that was written before there was a `WIDEN`.
-- A script fills a server's memory with pieces of every shape, and deletes each of them, sometimes
-  with a kill. At least nine tenths of its room has to come back. Another charts up to ten steps of such
-  pieces on a full server, and compares them with charts from one that has memory to spare.
+`stet test --thorough --scripts` checks the rest.
+
+- **Reading lines and writing replies.** That includes which reason a refusal gives, all that the queries
+  and charts list, and when `NEW`, `DELETE` and `BREAK` are accepted. Besides examples, random patterns
+  are compared with a separate model that keeps every loop.
+- **What a connection remembers** from line to line, the hash that its steps are compared by, and that
+  its commands and their replies pass through unchanged. Random callers who share machines are compared
+  with a second model.
+- **That a resent pattern finishes, with its yarn broken in the same steps.** Random patterns are cut
+  short or halted at each line, and sent again.
+- **That a confirmed step is kept, whole and once.** Simulations try crashes, full disks and racing
+  callers.
+- **Time, memory and old data folders.** The scripts in `test/` run the built server on the largest
+  pieces, and with its memory full.
